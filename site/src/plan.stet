@@ -1,0 +1,98 @@
+// A plan is all that the engineer types: the coils, their couplings, and the table of currents.
+// Only this file can change one, so the claims on Plan hold everywhere on the page.
+import ./units { Kiloamps, Kilojoules, Millihenries, Milliohms, Span, Time, Volts, latest_time }
+
+// `couplings` is the coil's row of the coupling table, in which its own place has its inductance.
+pub data Coil {
+  name: Text,
+  resistance: Milliohms,
+  max_voltage: Volts,
+  max_heat: Kilojoules,
+  couplings: List<Millihenries>,
+}
+
+// `currents` has a place for each coil, which is none where it was left blank.
+pub data Row { time: Time, currents: List<Kiloamps?> }
+
+pub type Refusal =
+  | out_of_order(earlier: Time, later: Time)
+  | not_mirrored(first: Text, second: Text)
+  | misshapen
+
+// Interval k runs from row k to row k + 1.
+pub type Plan { pub readonly coils: List<Coil>, pub readonly rows: List<Row> }
+  claim has_shape(@coils, @rows)
+  claim times_increase(@rows)
+  claim is_mirrored(@coils)
+
+fn has_shape(coils: [Coil], rows: [Row]) -> Bool {
+  coils.size >= 1
+    and rows.size >= 2
+    and coils.all(coil => coil.couplings.size == coils.size)
+    and rows.all(row => row.currents.size == coils.size)
+}
+
+spec fn times_increase(rows: [Row]) -> Bool {
+  every later in 0..rows.size {
+    every earlier in 0..later { rows[earlier].time < rows[later].time }
+  }
+}
+
+spec fn is_mirrored(coils: [Coil]) -> Bool {
+  every a in 0..coils.size {
+    every b in 0..a { coils[a].couplings.get(b) == coils[b].couplings.get(a) }
+  }
+}
+
+pub fn Plan.new(take coils: List<Coil>, take rows: List<Row>) -> Plan {
+  claim succeeds == (has_shape(coils, rows) and times_increase(rows) and is_mirrored(coils))
+  claim if succeeds { result.coils == coils and result.rows == rows }
+
+  if not has_shape(coils, rows) { fail Refusal.misshapen }
+  for row in 1..rows.size {
+    (earlier, later) = (rows[row - 1].time, rows[row].time)
+    if later <= earlier { fail Refusal.out_of_order(earlier, later) }
+  }
+
+  for a, coil in coils {
+    for b in 0..a {
+      if coil.couplings[b] != coils[b].couplings[a] {
+        fail Refusal.not_mirrored(coils[b].name, coil.name)
+      }
+    }
+  }
+
+  Plan { coils, rows }
+}
+
+pub fn Plan.interval_count(self) -> Size { @rows.size - 1 }
+
+pub fn Plan.length(self, interval: Size) -> Span {
+  require interval < @interval_count()
+
+  @rows[interval + 1].time - @rows[interval].time
+}
+
+// The longest stretch that keeps the last row within the times that a plan can have.
+pub fn Plan.room(self) -> Span { latest_time - @rows[@rows.size - 1].time }
+
+pub fn Plan.stretched(self, interval: Size, extra: Span) -> Plan {
+  require interval < @interval_count() and extra <= @room()
+  claim result.coils == @coils and result.rows.size == @rows.size
+  claim every at, row in @rows {
+    result.rows[at].time == row.time + (if at > interval { extra } else { 0 })
+  }
+
+  claim every at, row in @rows { result.rows[at].currents == row.currents }
+
+  // The rest of the experiment is never hurried, or slowed, to pay for the stretch.
+  claim every other in 0..@interval_count() {
+    other == interval or result.length(other) == @length(other)
+  }
+
+  rows = List.filled_by(@rows.size, at => {
+    Row { ..@rows[at], time: @rows[at].time + (if at > interval { extra } else { 0 }) }
+  })
+
+  Plan { coils: @coils, rows }
+}

@@ -1,0 +1,17 @@
+// Plans for the tests to share.
+import ./plan { Coil, Plan, Row }
+
+// Small enough to work out by hand. B's blank at 100 ms is a quarter of the way along its ramp.
+pub fn pair() -> Plan {
+  coils: List<Coil> = [
+    Coil { name: "A", resistance: 10, max_voltage: 250, max_heat: 500, couplings: [2, 0.5] },
+    Coil { name: "B", resistance: 5, max_voltage: 100, max_heat: 60, couplings: [0.5, 1] },
+  ]
+
+  Plan(coils, [
+    Row { time: 0, currents: [0, 0] },
+    Row { time: 100, currents: [10, none] },
+    Row { time: 400, currents: [10, -8] },
+    Row { time: 600, currents: [0, none] },
+  ])
+}
