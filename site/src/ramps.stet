@@ -1,0 +1,85 @@
+// A blank follows the straight ramp between the typed currents on either side of it.
+import ./plan { Plan }
+import ./units { Kiloamps, Span, Thousandths }
+
+pub type End = start | finish
+
+// A coil's ramp, as seen from one interval. Where there are blanks, the ramp is longer than the
+// interval: it has run for `before` when the interval starts, and goes on for `after` beyond it.
+pub data Ramp { from: Kiloamps, to: Kiloamps, before: Span, during: Span, after: Span }
+  where during >= 1
+
+pub fn Ramp.span(self) -> Int { @before + @during + @after }
+
+// In amps.
+pub fn Ramp.rise(self) -> Int { @to.units - @from.units }
+
+pub fn Ramp.elapsed(self, end: End) -> Int {
+  if end is :start { @before } else { @before + @during }
+}
+
+// This is rounded to the amp, so it's only for showing. No limit is checked with it.
+pub fn Ramp.current(self, end: End) -> Thousandths {
+  @from + Thousandths.units(@rise() * @elapsed(end)).div(@span(), :half_up)
+}
+
+// The nearest row at or before the interval where the coil's current is typed, or else the first.
+fn first_row(plan: Plan, coil: Size, interval: Size) -> Size {
+  require coil < plan.coils.size and interval < plan.interval_count()
+  claim result <= interval
+  claim result == 0 or plan.rows[result].currents[coil] is not none
+  claim every row in result + 1..=interval { plan.rows[row].currents[coil] is none }
+
+  for row in reverse 1..=interval {
+    if plan.rows[row].currents[coil] is not none { return row }
+  }
+
+  0
+}
+
+// The nearest row after the interval where the coil's current is typed, or else the last.
+fn last_row(plan: Plan, coil: Size, interval: Size) -> Size {
+  require coil < plan.coils.size and interval < plan.interval_count()
+  claim interval < result < plan.rows.size
+  claim result == plan.rows.size - 1 or plan.rows[result].currents[coil] is not none
+  claim every row in interval + 1..result { plan.rows[row].currents[coil] is none }
+
+  for row in interval + 1..plan.rows.size {
+    if plan.rows[row].currents[coil] is not none { return row }
+  }
+
+  plan.rows.size - 1
+}
+
+// A coil starts at zero unless its first row says otherwise, and holds its last typed current.
+pub fn ramp_of(plan: Plan, coil: Size, interval: Size) -> Ramp {
+  require coil < plan.coils.size and interval < plan.interval_count()
+
+  first = plan.rows[first_row(plan, coil, interval)]
+  last = plan.rows[last_row(plan, coil, interval)]
+  from = first.currents[coil] else 0
+  Ramp {
+    from,
+    to: last.currents[coil] else from,
+    before: plan.rows[interval].time - first.time,
+    during: plan.length(interval),
+    after: last.time - plan.rows[interval + 1].time,
+  }
+}
+
+// Every coil's ramp in one interval.
+pub fn ramps_in(plan: Plan, interval: Size) -> List<Ramp> {
+  require interval < plan.interval_count()
+
+  List.filled_by(plan.coils.size, coil => ramp_of(plan, coil, interval))
+}
+
+// A stretch lengthens each ramp that crosses the interval, and changes nothing else about it.
+pub proof fn stretch_lengthens_ramp(plan: Plan, coil: Size, interval: Size, extra: Span) {
+  require coil < plan.coils.size and interval < plan.interval_count() and extra <= plan.room()
+
+  spec was = ramp_of(plan, coil, interval)
+  spec now = ramp_of(plan.stretched(interval, extra), coil, interval)
+  claim now.during == was.during + extra
+  claim (now.from, now.to, now.before, now.after) == (was.from, was.to, was.before, was.after)
+}
