@@ -1,0 +1,143 @@
+// The voltage that's asked of a supply at one moment, and whether that's over its limit.
+//
+// It's a sum of fractions, since each coil's ramp has a length of its own. Engineers design right
+// up to a limit, so the verdict is exact. Everything here takes an `extra`, and answers as if the
+// interval were that many milliseconds longer.
+import big
+import ./units { Span }
+
+// A flux in microvolt-milliseconds, spread over the span of a ramp, which makes microvolts.
+pub data Term { flux: i128, span: Int } where span >= 1
+
+// The voltage is `steady` plus the terms. It and the limit are in microvolts.
+pub data Demand { steady: Int, terms: List<Term>, limit: Int }
+
+// With its first `count` terms, the voltage is exactly `numerator` ÷ `denominator`.
+spec fn Demand.denominator(self, count: Int, extra: Int) -> Int {
+  require 0 <= count <= @terms.size and extra >= 0
+  claim result >= 1
+
+  if count == 0 { return 1 }
+  @denominator(count - 1, extra) * (@terms[count - 1].span + extra)
+}
+
+spec fn Demand.numerator(self, count: Int, extra: Int) -> Int {
+  require 0 <= count <= @terms.size and extra >= 0
+
+  if count == 0 { return @steady }
+  term = @terms[count - 1]
+  @numerator(count - 1, extra) * (term.span + extra) + term.flux * @denominator(count - 1, extra)
+}
+
+// A limit applies in both directions, and a voltage that's exactly at it is allowed.
+pub spec fn Demand.exceeds(self, extra: Int) -> Bool {
+  require extra >= 0
+
+  allowed = @limit * @denominator(@terms.size, extra)
+  not (-allowed <= @numerator(@terms.size, extra) <= allowed)
+}
+
+spec fn Demand.is_between(self, count: Int, extra: Int, low: Int, high: Int) -> Bool {
+  require 0 <= count <= @terms.size and extra >= 0
+
+  low * @denominator(count, extra) <= @numerator(count, extra) <= high * @denominator(count, extra)
+}
+
+// A term only shrinks as the interval grows, so its extremes are at the two ends of the range.
+fn Term.bounds(self, least: Span, most: Span) -> (i128, i128) {
+  require least <= most
+  claim every extra in least..=most {
+    result.0 * (@span + extra) <= @flux <= result.1 * (@span + extra)
+  }
+
+  if @flux == 0 {
+    (0, 0)
+  } else if @flux > 0 {
+    (@flux / (@span + most), @flux / (@span + least) + 1)
+  } else {
+    (@flux / (@span + least) - 1, @flux / (@span + most))
+  }
+}
+
+// Whole microvolts that the voltage stays between, for every stretch from `least` to `most`.
+fn Demand.bounds(self, least: Span, most: Span) -> (i128, i128) {
+  require least <= most
+  claim every extra in least..=most { @is_between(@terms.size, extra, result.0, result.1) }
+
+  var low = i128(@steady), high = i128(@steady)
+  for done, term in @terms {
+    invariant every extra in least..=most { @is_between(done, extra, low, high) }
+
+    (term_low, term_high) = term.bounds(least, most)
+    low += term_low
+    high += term_high
+  }
+
+  (low, high)
+}
+
+// True only if every stretch in the range is over the limit. False means that it couldn't tell.
+pub fn Demand.is_surely_over(self, least: Span, most: Span) -> Bool {
+  require least <= most
+  claim if result {
+    every extra in least..=most { @exceeds(extra) }
+  }
+
+  (low, high) = @bounds(least, most)
+  low > @limit or high < -@limit
+}
+
+pub fn Demand.is_over(self, extra: Span = 0) -> Bool {
+  claim result == @exceeds(extra)
+
+  (low, high) = @bounds(extra, extra)
+  if -@limit <= low and high <= @limit { return false }
+  @is_surely_over(extra, extra) or @is_over_by_fractions(extra)
+}
+
+// This is slow, and is only needed within a few microvolts of the limit.
+fn Demand.is_over_by_fractions(self, extra: Span) -> Bool {
+  claim result == @exceeds(extra)
+
+  var top = big.Integer.from_int(@steady), bottom = big.Integer.from_int(1)
+  for done, term in @terms {
+    invariant top.value() == @numerator(done, extra)
+    invariant bottom.value() == @denominator(done, extra)
+
+    top = top.mul_int(term.span + extra).add(big.Integer.from_i128(term.flux).mul(bottom))
+    bottom = bottom.mul_int(term.span + extra)
+  }
+
+  top.abs().compare(bottom.mul_int(@limit)) > 0
+}
+
+// The floats below are for figures and drawings. They never decide a verdict.
+pub fn Term.volts(self, extra: Span = 0) -> F64 { F64(@flux) / F64(@span + extra) / 1e6 }
+
+pub fn Demand.volts(self, extra: Span = 0) -> F64 {
+  F64(@steady) / 1e6 + @terms.sum(term => term.volts(extra))
+}
+
+// Whether this is `was` with each span made longer by `extra`.
+pub spec fn Demand.is_stretch_of(self, was: Demand, extra: Int) -> Bool {
+  (@steady, @limit, @terms.size) == (was.steady, was.limit, was.terms.size)
+    and every at, term in was.terms {
+      @terms[at].flux == term.flux and @terms[at].span == term.span + extra
+    }
+}
+
+// Asking about an `extra` is the same as really lengthening the spans.
+pub proof fn extra_predicts_stretch(was: Demand, now: Demand, extra: Int) {
+  require extra >= 0 and now.is_stretch_of(was, extra)
+  claim now.exceeds(0) == was.exceeds(extra)
+
+  same_fraction(was, now, extra, was.terms.size)
+}
+
+proof fn same_fraction(was: Demand, now: Demand, extra: Int, count: Int) {
+  require extra >= 0 and now.is_stretch_of(was, extra) and 0 <= count <= was.terms.size
+  claim now.numerator(count, 0) == was.numerator(count, extra)
+  claim now.denominator(count, 0) == was.denominator(count, extra)
+
+  if count > 0 { same_fraction(was, now, extra, count - 1) }
+}
