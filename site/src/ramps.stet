@@ -74,12 +74,15 @@ pub fn ramps_in(plan: Plan, interval: Size) -> List<Ramp> {
   List.filled_by(plan.coils.size, coil => ramp_of(plan, coil, interval))
 }
 
+pub spec fn Ramp.is_stretch_of(self, was: Ramp, extra: Int) -> Bool {
+  @during == was.during + extra
+    and (@from, @to, @before, @after) == (was.from, was.to, was.before, was.after)
+}
+
 // A stretch lengthens each ramp that crosses the interval, and changes nothing else about it.
 pub proof fn stretch_lengthens_ramp(plan: Plan, coil: Size, interval: Size, extra: Span) {
   require coil < plan.coils.size and interval < plan.interval_count() and extra <= plan.room()
 
   spec was = ramp_of(plan, coil, interval)
-  spec now = ramp_of(plan.stretched(interval, extra), coil, interval)
-  claim now.during == was.during + extra
-  claim (now.from, now.to, now.before, now.after) == (was.from, was.to, was.before, was.after)
+  claim ramp_of(plan.stretched(interval, extra), coil, interval).is_stretch_of(was, extra)
 }

@@ -1,6 +1,9 @@
 // Plans for the tests to share.
+import random
 import ./plan { Coil, Plan, Row }
-import ./units { Kiloamps, Time, Volts }
+import ./units {
+  Kiloamps, Kilojoules, Millihenries, Milliohms, Millionths, Thousandths, Time, Volts,
+}
 
 // Small enough to work out by hand. B's blank at 100 ms is a quarter of the way along its ramp.
 pub fn pair() -> Plan {
@@ -21,4 +24,38 @@ pub fn pair() -> Plan {
 pub fn single(points: [(Time, Kiloamps?)], max_voltage: Volts = 100) -> Plan {
   coil = Coil { name: "A", resistance: 1, max_voltage, max_heat: 100, couplings: [1] }
   Plan([coil], points.map(((time, current)) => Row { time, currents: [current] }))
+}
+
+// Up to four coils and seven times, with blanks, both signs, and limits that are often exceeded.
+pub fn random_plan(seed: u32) -> Plan {
+  var rng = random.new(seed)
+  count = 1 + rng.below(4)
+  var coils = List<Coil>(), rows = List<Row>(), time = -50
+  for index in 0..count {
+    var couplings = List<Millihenries>()
+    for edit earlier in coils {
+      mutual = Millihenries(Millionths.units(rng.below(2_000_000) - 1_000_000))
+      earlier.couplings.push(mutual)
+      couplings.push(mutual)
+    }
+
+    couplings.push(1.5)
+    resistance = Milliohms(rng.below(20))
+    max_voltage = Volts(20 + rng.below(300))
+    max_heat = Kilojoules(1 + rng.below(150))
+    coils.push(Coil { name: "C{index}", resistance, max_voltage, max_heat, couplings })
+  }
+
+  for _ in 0..2 + rng.below(6) {
+    time += 1 + rng.below(120)
+    var currents = List<Kiloamps?>()
+    for _ in 0..count {
+      current = Kiloamps(Thousandths.units(rng.below(20_000) - 10_000))
+      currents.push(if rng.below(3) == 0 { none } else { current })
+    }
+
+    rows.push(Row { time, currents })
+  }
+
+  Plan(coils, rows)
 }

@@ -1,0 +1,37 @@
+// The physics again, as a textbook has it, in floats and SI units. It shares no code with the page,
+// so that the tests can compare the two. Times are in milliseconds.
+import ./plan { Plan }
+
+pub fn amps(plan: Plan, coil: Size, time: F64) -> F64 {
+  var last = (F64(plan.rows[0].time), F64(plan.rows[0].currents[coil] else 0) * 1000.0)
+  for row in plan.rows[1..] {
+    next = (F64(row.time), F64(row.currents[coil] else continue) * 1000.0)
+    if time <= next.0 {
+      return last.1 + (next.1 - last.1) * (time - last.0) / (next.0 - last.0)
+    }
+
+    last = next
+  }
+
+  last.1
+}
+
+// `along` is 0 at the start of the interval, and 1 at its end.
+pub fn volts(plan: Plan, coil: Size, interval: Size, along: F64) -> F64 {
+  (from, to) = (F64(plan.rows[interval].time), F64(plan.rows[interval + 1].time))
+  ohms = F64(plan.coils[coil].resistance) / 1000.0
+  var total = ohms * amps(plan, coil, from + (to - from) * along)
+  for other, coupling in plan.coils[coil].couplings {
+    amps_a_second = (amps(plan, other, to) - amps(plan, other, from)) / ((to - from) / 1000.0)
+    total += F64(coupling) / 1000.0 * amps_a_second
+  }
+
+  total
+}
+
+pub fn is_over(plan: Plan, coil: Size, interval: Size) -> Bool {
+  limit = F64(plan.coils[coil].max_voltage) + 1e-9
+  [0.0, 0.25, 0.5, 0.75, 1.0].any(along => volts(plan, coil, interval, along).abs() > limit)
+}
+
+pub fn is_near(a: F64, b: F64) -> Bool { (a - b).abs() < 1e-6 }
