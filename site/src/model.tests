@@ -34,4 +34,18 @@ pub fn is_over(plan: Plan, coil: Size, interval: Size) -> Bool {
   [0.0, 0.25, 0.5, 0.75, 1.0].any(along => volts(plan, coil, interval, along).abs() > limit)
 }
 
+// The heat up to the end of an interval, by Simpson's rule, which is exact for a parabola.
+pub fn kilojoules(plan: Plan, coil: Size, interval: Size) -> F64 {
+  var total = 0.0
+  for row in 0..=interval {
+    (from, to) = (F64(plan.rows[row].time), F64(plan.rows[row + 1].time))
+    for (time, weight) in [(from, 1.0), ((from + to) / 2.0, 4.0), (to, 1.0)] {
+      current = amps(plan, coil, time)
+      total += current * current * weight / 6.0 * (to - from) / 1000.0
+    }
+  }
+
+  total * F64(plan.coils[coil].resistance) / 1e6
+}
+
 pub fn is_near(a: F64, b: F64) -> Bool { (a - b).abs() < 1e-6 }
