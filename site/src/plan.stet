@@ -2,6 +2,10 @@
 // Only this file can change one, so the claims on Plan hold everywhere on the page.
 import ./units { Kiloamps, Kilojoules, Millihenries, Milliohms, Span, Time, Volts, latest_time }
 
+// The whole plan is checked again at every edit, so its size has a limit.
+pub const max_coils = 40
+pub const max_rows = 500
+
 // `couplings` is the coil's row of the coupling table, in which its own place has its inductance.
 pub data Coil {
   name: Text,
@@ -26,8 +30,8 @@ pub type Plan { pub readonly coils: List<Coil>, pub readonly rows: List<Row> }
   claim is_mirrored(@coils)
 
 fn has_shape(coils: [Coil], rows: [Row]) -> Bool {
-  coils.size >= 1
-    and rows.size >= 2
+  1 <= coils.size <= max_coils
+    and 2 <= rows.size <= max_rows
     and coils.all(coil => coil.couplings.size == coils.size)
     and rows.all(row => row.currents.size == coils.size)
 }

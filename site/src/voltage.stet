@@ -67,6 +67,16 @@ pub fn Load.is_over(self, extra: Span = 0) -> Bool {
   @start.is_over(extra) or @finish.is_over(extra)
 }
 
+// True only if every stretch in the range is over the limit. False means that it couldn't tell.
+pub fn Load.is_surely_over(self, least: Span, most: Span) -> Bool {
+  require least <= most
+  claim if result {
+    every extra in least..=most { @exceeds(extra) }
+  }
+
+  @start.is_surely_over(least, most) or @finish.is_surely_over(least, most)
+}
+
 pub fn Load.at(self, end: End) -> read Demand {
   if end is :start { @start } else { @finish }
 }

@@ -1,0 +1,58 @@
+import ./model
+import ./plan { Coil, Row }
+import ./samples { pair, random_plan, single }
+
+test "a cure allows for the resistance, and for a neighbor on a longer ramp" {
+  // 100 + 20000 ÷ (100 + x) − 4000 ÷ (400 + x) is 250.6 at 25 ms, and 249.3 at 26 ms.
+  expect shortest_cure(pair(), [0], 0) == :stretch(26)
+}
+
+test "a stretch that lands exactly on the limit is a cure" {
+  expect shortest_cure(single([(0, 0), (100, 10)], max_voltage: 60), [0], 0) == :stretch(100)
+}
+
+test "nothing cures a ramp whose resistance alone reaches the limit" {
+  plan = single([(0, 0), (100, 100)])
+  expect shortest_cure(plan, [0], 0) == :none_up_to(plan.room())
+}
+
+test "a cure has to fit before the latest time" {
+  plan = single([(0, 0), (100, 10), (3_599_901, none)], max_voltage: 60)
+  expect shortest_cure(plan, [0], 0) == :none_up_to(99)
+}
+
+test "a cure is found even if only one length works" {
+  // The start needs 200 − 200,000 ÷ T volts and the end −200,000 ÷ T, so T has to be 2,000.
+  plan = single([(0, 200), (100, 0)])
+  expect shortest_cure(plan, [0], 0) == :stretch(1900)
+  expect load_on(plan.stretched(0, 1901), 0, 0).is_over()
+}
+
+test "a search that's cut off says only how far it got" {
+  // A holds a current that takes all of its voltage, between two pulls that nearly cancel.
+  coil = Coil { name: "A", resistance: 10, max_voltage: 100, max_heat: 1, couplings: [1, 1, 1] }
+  plan = Plan(
+    [coil, coil, coil],
+    [
+      Row { time: 0, currents: [10, 0, 0] },
+      Row { time: 100, currents: [10, 10, none] },
+      Row { time: 101, currents: [10, 10, -10] },
+    ],
+  )
+
+  expect shortest_cure(plan, [0], 0) is :none_up_to(1000..=10_000)
+}
+
+test "the model agrees that a cure works, and that a millisecond less doesn't" (seed: u32) {
+  plan = random_plan(seed)
+  interval = Int(seed) % plan.interval_count()
+  coils: List<Size> = List.filled_by(plan.coils.size, coil => coil)
+  match shortest_cure(plan, coils, interval) {
+    :stretch(extra) => {
+      expect not coils.any(coil => model.is_over(plan.stretched(interval, extra), coil, interval))
+      expect extra == 0
+        or coils.any(coil => model.is_over(plan.stretched(interval, extra - 1), coil, interval))
+    }
+    :none_up_to(longest) => expect longest == plan.room()
+  }
+}
