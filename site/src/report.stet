@@ -1,0 +1,113 @@
+// Checks a whole plan: every coil in every interval.
+import ./heating { Heat, heat_during, is_too_hot }
+import ./plan { Plan }
+import ./ramps { Ramp, ramp_of, ramps_in }
+import ./voltage { Load, load_on }
+
+// One coil in one interval. `heat` is all that it has gathered by the interval's end.
+pub data Reading {
+  ramp: Ramp,
+  start_volts: F64,
+  finish_volts: F64,
+  is_over_voltage: Bool,
+  heat: Heat,
+  is_too_hot: Bool,
+}
+
+// The voltage that's furthest from zero, with its sign.
+pub fn Reading.peak(self) -> F64 {
+  if @start_volts.abs() > @finish_volts.abs() { @start_volts } else { @finish_volts }
+}
+
+pub type Limit = voltage | heat
+
+pub data Failure { interval: Size, coil: Size, limit: Limit }
+
+// `readings` has a list for each interval, with a place for each coil.
+pub data Report { readings: List<List<Reading>>, failures: List<Failure> }
+
+spec fn are_marked(plan: Plan, interval: Size, readings: [Reading]) -> Bool {
+  require interval < plan.interval_count()
+
+  readings.size == plan.coils.size and every coil, reading in readings {
+    reading.is_over_voltage == load_on(plan, coil, interval).exceeds(0)
+      and reading.is_too_hot == is_too_hot(plan.coils[coil], reading.heat)
+  }
+}
+
+// `heats` has what each coil had gathered when the interval began.
+fn read_interval(plan: Plan, interval: Size, heats: [Heat]) -> List<Reading> {
+  require interval < plan.interval_count() and heats.size == plan.coils.size
+  claim are_marked(plan, interval, result)
+  claim every coil, reading in result {
+    reading.heat == heats[coil] + heat_during(plan.coils[coil], ramp_of(plan, coil, interval))
+  }
+
+  ramps = ramps_in(plan, interval)
+  List.filled_by(plan.coils.size, index => {
+    coil = plan.coils[index]
+    load = Load(coil, index, ramps)
+    heat = heats[index] + heat_during(coil, ramps[index])
+    Reading {
+      ramp: ramps[index],
+      start_volts: load.start.volts(),
+      finish_volts: load.finish.volts(),
+      is_over_voltage: load.is_over(),
+      heat,
+      is_too_hot: is_too_hot(coil, heat),
+    }
+  })
+}
+
+// A coil stays too hot once it is, so that counts as one failure, in the interval where it happens.
+fn has_failed(readings: [List<Reading>], failure: Failure) -> Bool {
+  (interval, coil) = (failure.interval, failure.coil)
+  if interval >= readings.size or coil >= readings[interval].size { return false }
+  reading = readings[interval][coil]
+  match failure.limit {
+    :voltage => reading.is_over_voltage
+    :heat => reading.is_too_hot and (interval == 0 or not readings[interval - 1][coil].is_too_hot)
+  }
+}
+
+// Every check that a plan has to pass, in order of time.
+fn possible_failures(plan: Plan) -> List<Failure> {
+  claim every failure: Failure {
+    if failure.interval < plan.interval_count() and failure.coil < plan.coils.size {
+      result.has(failure)
+    }
+  }
+
+  var all = List<Failure>()
+  for interval in 0..plan.interval_count() {
+    for coil in 0..plan.coils.size {
+      all.push(Failure { interval, coil, limit: :voltage })
+      all.push(Failure { interval, coil, limit: :heat })
+    }
+  }
+
+  all
+}
+
+pub fn Report.new(plan: Plan) -> Report {
+  // No supply is overloaded without the list saying so, and no false alarm is on it.
+  claim every interval in 0..plan.interval_count() {
+    every coil in 0..plan.coils.size {
+      result.failures.has(Failure { interval, coil, limit: :voltage })
+        == load_on(plan, coil, interval).exceeds(0)
+    }
+  }
+
+  claim result.readings.size == plan.interval_count()
+  claim every interval, line in result.readings { are_marked(plan, interval, line) }
+
+  var readings = List<List<Reading>>(), heats = List.filled(plan.coils.size, i128(0))
+  for interval in 0..plan.interval_count() {
+    line = read_interval(plan, interval, heats)
+    heats = line.map(reading => reading.heat)
+    readings.push(line)
+  }
+
+  failures = possible_failures(plan).filter(failure => has_failed(readings, failure))
+  Report { readings, failures }
+}

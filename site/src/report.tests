@@ -1,0 +1,69 @@
+import ./examples
+import ./heating { kilojoules }
+import ./model { is_near }
+import ./plan { Coil, Row }
+import ./samples { pair, random_plan }
+
+test "failures are listed in order of time, and overheating only where it begins" {
+  report = Report(pair().stretched(1, 500))
+  expect report.readings.map(line => line[1].is_too_hot) == [false, true, true]
+  expect report.failures == [
+    Failure { interval: 0, coil: 0, limit: :voltage },
+    Failure { interval: 1, coil: 0, limit: :heat },
+    Failure { interval: 1, coil: 1, limit: :heat },
+  ]
+}
+
+test "the example has the failures that it's meant to show, and a blank plan has none" {
+  expect Report(examples.tokamak()).failures == [
+    Failure { interval: 2, coil: 4, limit: :voltage },
+    Failure { interval: 6, coil: 3, limit: :voltage },
+    Failure { interval: 6, coil: 4, limit: :heat },
+  ]
+
+  expect Report(examples.blank()).failures.is_empty()
+}
+
+test "accumulated heat agrees with the model" (seed: u32) {
+  plan = random_plan(seed)
+  for interval, line in Report(plan).readings {
+    for coil, reading in line {
+      expected = model.kilojoules(plan, coil, interval)
+      expect is_near(kilojoules(reading.heat), expected)
+      expect reading.is_too_hot == (expected > F64(plan.coils[coil].max_heat))
+    }
+  }
+}
+
+test "no stretch lowers any coil's total heat" (seed: u32, extra: u16) {
+  plan = random_plan(seed)
+  last = plan.interval_count() - 1
+  before = Report(plan).readings[last]
+  for interval in 0..=last {
+    for coil, reading in Report(plan.stretched(interval, extra)).readings[last] {
+      expect reading.heat >= before[coil].heat
+    }
+  }
+}
+
+test "the largest numbers that can be typed don't overflow" {
+  coil = Coil {
+    name: "A",
+    resistance: 100_000,
+    max_voltage: 1_000_000,
+    max_heat: 1_000_000_000,
+    couplings: [1_000_000, 1_000_000],
+  }
+
+  plan = Plan(
+    [coil, coil],
+    [
+      Row { time: -3_600_000, currents: [-20_000, 20_000] },
+      Row { time: 3_599_998, currents: [none, none] },
+      Row { time: 3_599_999, currents: [20_000, none] },
+      Row { time: 3_600_000, currents: [-20_000, 20_000] },
+    ],
+  )
+
+  expect Report(plan).failures.size == 8
+}
