@@ -23,6 +23,17 @@ pub type Refusal =
   | not_mirrored(first: Text, second: Text)
   | misshapen
 
+pub fn Refusal.message(self) -> Text {
+  match self {
+    :out_of_order(earlier, later) =>
+      "Times must strictly increase, so {later} ms can't follow {earlier} ms."
+    :not_mirrored(first, second) =>
+      "The coupling of {first} and {second} has to be the same both ways."
+    :misshapen =>
+      "A plan has 1 to {max_coils} coils and 2 to {max_rows} times, with a cell for each."
+  }
+}
+
 // Interval k runs from row k to row k + 1.
 pub type Plan { pub readonly coils: List<Coil>, pub readonly rows: List<Row> }
   claim has_shape(@coils, @rows)

@@ -1,0 +1,71 @@
+// Turns what's typed or pasted into a new plan. A batch of entries is taken whole or not at all.
+import ./plan { Plan, Row }
+import ./units { Kiloamps, Thousandths, Time }
+
+// The text for one cell of a table.
+pub data Entry { line: Size, column: Size, text: Text }
+
+// Says what's wrong in a sentence for the person who typed it.
+pub data Mistake { message: Text }
+
+// A comma is refused, since 1,500 could be either of two numbers.
+fn read_number(text: Str) -> F64 {
+  if text.is_blank() { fail Mistake { message: "This cell needs a number." } }
+  if text.trim().replace("−", "-").to_float() is some(number) and number.is_finite() {
+    return number
+  }
+
+  fail Mistake { message: "“{text.trim().first_bytes(30)}” isn't a number such as -1250.5." }
+}
+
+// Places beyond the type's own are rounded, since a spreadsheet's formulas produce them.
+fn read_decimal<D: Decimal>(text: Str) -> D? {
+  number = read_number(text)
+  rounded = try D.from_float(number, :half_up)
+  if rounded.units == 0 and number != 0.0 {
+    fail Mistake { message: "{text.trim()} is too small to keep. Check its unit, or type 0." }
+  }
+
+  rounded
+}
+
+fn read_time(text: Str) -> Time {
+  number = read_number(text)
+  if number != number.floor() {
+    fail Mistake { message: "A time is a whole number of milliseconds." }
+  }
+
+  if number.to_int() is some(whole) and Time.of(whole) is some(time) { return time }
+  fail Mistake { message: "A time has to be within an hour of zero, which is 3600000 ms." }
+}
+
+fn read_current(text: Str) -> Kiloamps? {
+  if text.is_blank() { return none }
+  if read_decimal<Thousandths>(text) is some(number) and Kiloamps.of(number) is some(current) {
+    return current
+  }
+
+  fail Mistake { message: "A current has to be from -20000 to 20000 kA." }
+}
+
+// Column 0 has the times, and each later one is a coil. A time on the line after the last adds a
+// row.
+pub fn with_currents(plan: Plan, entries: [Entry]) -> Plan fails Mistake {
+  var rows = plan.rows
+  for entry in entries {
+    if entry.line >= rows.size {
+      if entry.text.is_blank() { continue }
+      if entry.column > 0 or entry.line > rows.size {
+        fail Mistake { message: "A new row needs a time before it can have currents." }
+      }
+
+      rows.push(Row { time: read_time(entry.text), currents: List.filled(plan.coils.size, none) })
+    } else if entry.column == 0 {
+      rows[entry.line].time = read_time(entry.text)
+    } else {
+      rows[entry.line].currents[entry.column - 1] = read_current(entry.text)
+    }
+  }
+
+  Plan(plan.coils, rows) catch refusal { fail Mistake { message: refusal.message() } }
+}

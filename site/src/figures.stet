@@ -1,0 +1,34 @@
+// How numbers are written on the page.
+
+// Drops the zeros that end a fraction, so that 12.500 is 12.5 and 20.000 is 20.
+pub fn trimmed(number: Str) -> Text {
+  if not number.has('.') { return number }
+  var size = number.size
+  while number[size - 1] == '0' { size -= 1 }
+  if number[size - 1] == '.' { size -= 1 }
+  if number[..size] == "-0" { "0" } else { number[..size] }
+}
+
+pub fn tenths(value: F64) -> Text {
+  text = value.to_fixed(1)
+  if text == "-0.0" { "0.0" } else { text }
+}
+
+// A figure that's only just over its limit gets as many places as it takes to show that.
+pub fn against(value: F64, limit: F64) -> Text {
+  excess = value.abs() - limit
+  if not (1e-7 < excess < 0.1) { return tenths(value) }
+  trimmed(value.to_fixed((1.0 - excess.log10()).round().to_int_clamped(2, 8)))
+}
+
+// A failure never reads as 100%, and a pass never reads as more.
+pub fn percent(value: F64, limit: F64, is_over: Bool) -> Text {
+  share = (100.0 * value.abs() / limit).round()
+  if is_over and share <= 100.0 { ">100%" } else { "{share.to_fixed(0)}%" }
+}
+
+expect ["12.500", "20.000", "100", "-0.000"].map(trimmed) == ["12.5", "20", "100", "0"]
+expect [-0.04, -1.26].map(tenths) == ["0.0", "-1.3"]
+expect [99.99, 100.004, -100.03].map(x => against(x, 100.0)) == ["100.0", "100.004", "-100.03"]
+expect percent(-150.0, 120.0, true) == "125%"
+expect (percent(100.2, 100.0, true), percent(99.8, 100.0, false)) == (">100%", "100%")
