@@ -1,0 +1,15 @@
+.name { font-weight: 600; white-space: nowrap }
+.name::before {
+  content: "";
+  display: inline-block;
+  width: 0.6em;
+  height: 0.6em;
+  margin-right: 0.4em;
+  border-radius: 50%;
+  background: var(--coil);
+}
+
+small { margin-left: 0.35em; font-weight: 400; color: var(--muted-foreground) }
+
+.value { display: flex; align-items: center; justify-content: end; gap: 0.35rem; height: 2rem; padding: 0 0.75rem; font-weight: 600 }
+.implied { font-weight: 400; font-style: italic; color: var(--muted-foreground) }

@@ -1,0 +1,89 @@
+// The edit that's under way in the open table, and the keys that drive it.
+import extra/data_table/cells { Cell, Move, move_for }
+import ./draft
+import ./entries { Entry }
+import ./selection
+
+const lines_per_page = 10
+
+pub var editing: Cell? = none
+pub var typed = ""
+
+// Why the latest entry was refused.
+pub var problem: Text? = none
+
+pub fn set_typed(text: Str) { @typed = text }
+
+// With no `first_key`, the edit starts from what the cell has now.
+pub fn begin(first_key: Str? = none) {
+  if @editing is not none { return }
+  cell = selection.cursor
+  @typed = first_key else selection.texts[cell.line][cell.column]
+  @editing = cell
+  @problem = none
+}
+
+pub fn cancel() { (@editing, @problem) = (none, none) }
+
+fn enter(entries: [Entry]) {
+  next = selection.open_table.entered(draft.plan, entries) catch mistake {
+    @problem = mistake.message
+    return
+  }
+
+  draft.change_to(next)
+  cancel()
+}
+
+// An entry that's refused stays open, so that it can be corrected.
+fn keep() {
+  cell = @editing else return
+  enter([Entry { line: cell.line, column: cell.column, text: @typed }])
+}
+
+// A refused entry can't stay once the person has moved on, or it would pass for part of the plan.
+pub fn leave() {
+  keep()
+  if @editing is not none and @problem is some(why) {
+    (@editing, @problem) = (none, "That entry wasn't kept. {why}")
+  }
+}
+
+fn move(direction: Move) {
+  selection.go_to(selection.cursor.after(direction, selection.last, lines_per_page))
+  selection.scroll_to_cursor()
+}
+
+pub fn press_in_table(event: KeyEvent) {
+  is_command = event.ctrl or event.meta
+  if move_for(event.key, is_command, false) is some(direction) and not event.alt {
+    move(direction)
+  } else if event.key is "Enter" | "F2" {
+    begin()
+  } else if event.key is "Delete" | "Backspace" {
+    enter([Entry { line: selection.cursor.line, column: selection.cursor.column, text: "" }])
+  } else if event.key == "Escape" {
+    cancel()
+  } else if event.key.char_count() == 1 and not is_command {
+    begin(event.key)
+  } else {
+    return
+  }
+
+  event.prevent_default()
+}
+
+pub fn press_in_field(event: KeyEvent) {
+  direction: Move = match event.key {
+    "Enter" => if event.shift { :up } else { :down }
+    "Tab" => if event.shift { :back } else { :forward }
+    "ArrowUp" => :up
+    "ArrowDown" => :down
+    "Escape" => return cancel()
+    else => return
+  }
+
+  event.prevent_default()
+  keep()
+  if @editing is none { move(direction) }
+}

@@ -1,0 +1,81 @@
+// Draws the open table as a spreadsheet. The table has the focus, except while a cell is edited.
+import extra/data_table/cells { Cell }
+import ./cell_views { Contents, Heading }
+import ./draft
+import ./editor
+import ./selection
+
+pub view Sheet() {
+  live cursor = selection.cursor
+
+  <div class="scroller">
+    <table
+      id="sheet"
+      role="grid"
+      tabindex="0"
+      aria-label={selection.open_table.title}
+      aria-activedescendant="cell-{@cursor.line}-{@cursor.column}"
+      on.keydown={
+        if event.in_text_field {
+          editor.press_in_field(event)
+        } else {
+          editor.press_in_table(event)
+        }
+      }
+    >
+      <thead>
+        <tr>
+          for column, heading in selection.open_table.headings(draft.plan) key column {
+            <th scope="col"><Heading column={column} text={heading}/></th>
+          }
+        </tr>
+      </thead>
+      <tbody>
+        for line, texts in selection.texts key line {
+          <tr>
+            for column, text in texts key column {
+              cell = Cell { line, column }
+              <SheetCell cell={cell} text={text} is_current={cell == @cursor}/>
+            }
+          </tr>
+        }
+      </tbody>
+    </table>
+  </div>
+  if editor.problem is some(problem) {
+    <p class="message refused" role="alert">{problem}</p>
+  } else {
+    <p class="message">{selection.open_table.hint()}</p>
+  }
+}
+
+view SheetCell(cell: Cell, text: Str, is_current: Bool) {
+  // A click on the cell that's already current opens it, which suits a finger as well as a mouse.
+  var was_current = false
+
+  fn point() {
+    @was_current = is_current
+    if editor.editing != cell { editor.leave() }
+    selection.go_to(cell)
+  }
+
+  <td
+    id="cell-{cell.line}-{cell.column}"
+    class.current={is_current}
+    on.pointerdown={point()}
+    on.click={if @was_current { editor.begin() }}
+  >
+    <Contents cell={cell} text={text}/>
+    if editor.editing == cell {
+      <input
+        aria-label="Cell value"
+        autocomplete="off"
+        autofocus
+        aria-invalid={editor.problem is not none}
+        value={editor.typed}
+        on.input={editor.set_typed(value)}
+        on.blur={editor.leave()}
+      />
+    }
+  </td>
+}

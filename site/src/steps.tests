@@ -1,0 +1,23 @@
+// Steps and questions that the page tests share. Lines and columns count from zero.
+import test_tabs { BrowserTab, css }
+
+pub fn cell(line: Int, column: Int) -> Text { css("#cell-{line}-{column}") }
+
+// Opens a cell and types in it, but doesn't press Enter.
+pub fn type_in(tab: BrowserTab, line: Int, column: Int, text: Str) {
+  tab.click(cell(line, column))
+  if not tab.is_visible("Cell value") { tab.press("enter") }
+  tab.type("Cell value", text)
+}
+
+pub fn enter(tab: BrowserTab, line: Int, column: Int, text: Str) {
+  type_in(tab, line, column, text)
+  tab.press("enter")
+}
+
+// What one column of the open table shows, without the line for a new time.
+pub fn column_of(tab: BrowserTab, column: Int) -> List<Text> {
+  tab.texts(css("#sheet td:nth-child({column + 1}) .figure"))
+}
+
+pub fn problem(tab: BrowserTab) -> Text { tab.texts(css(".refused")).join("") }
