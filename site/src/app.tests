@@ -47,3 +47,37 @@ test "a time that's typed on the last line adds a row" {
   enter(tab, 9, 0, "2500")
   expect column_of(tab, 0)[8..] == ["2200", "2500"]
 }
+
+test "a block is copied with its blanks still blank" {
+  tab = open_tab("/")
+  tab.click(cell(3, 0))
+  for key in ["shift+right", "shift+right", "shift+down", "ctrl+c"] { tab.press(key) }
+  expect tab.copied() == "60\t11\t4\r\n250\t2\t\r\n"
+}
+
+test "a block that's dragged out is filled by one value, and cleared by Delete" {
+  tab = open_tab("/")
+  tab.drag(cell(1, 1), cell(2, 2))
+  tab.hover(cell(5, 5))
+  tab.paste(css("#sheet"), "3")
+  expect (column_of(tab, 1)[..4], column_of(tab, 2)[..4])
+    == (["0", "3", "3", "11"], ["0", "3", "3", "4"])
+  tab.press("delete")
+  expect column_of(tab, 1)[..4] == ["0", "8.333", "10", "11"]
+}
+
+test "a paste that runs past the last row adds rows" {
+  tab = open_tab("/")
+  tab.click(cell(8, 0))
+  tab.paste(css("#sheet"), "2000\t1\r\n2100\t\r\n2400\t5\r\n")
+  expect column_of(tab, 0)[8..] == ["2000", "2100", "2400"]
+  expect column_of(tab, 1)[8..] == ["1", "2", "5"]
+}
+
+test "a paste that's too wide, or has a bad cell, changes nothing" {
+  tab = open_tab("/")
+  before = tab.texts(css(".figure"))
+  tab.click(cell(1, 4))
+  tab.paste(css("#sheet"), each("1\t2\t3", "1\t2\n3\tx"))
+  expect tab.texts(css(".figure")) == before and problem(tab) != ""
+}

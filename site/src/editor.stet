@@ -1,7 +1,8 @@
 // The edit that's under way in the open table, and the keys that drive it.
 import extra/data_table/cells { Cell, Move, move_for }
+import extra/data_table/clipboard_text
 import ./draft
-import ./entries { Entry }
+import ./entries { Entry, spread }
 import ./selection
 
 const lines_per_page = 10
@@ -49,19 +50,37 @@ pub fn leave() {
   }
 }
 
-fn move(direction: Move) {
-  selection.go_to(selection.cursor.after(direction, selection.last, lines_per_page))
+pub fn paste(text: Str) { enter(spread(clipboard_text.read(text), selection.block)) }
+
+action copy_block() {
+  restart if running
+
+  block = selection.block
+  texts: List<List<Text>> =
+    selection.texts[block.top..=block.bottom].map(line => line[block.left..=block.right])
+  if not await Clipboard.write(clipboard_text.write(texts)) {
+    @problem = "This browser wouldn't copy those cells."
+  }
+}
+
+fn move(direction: Move, extend: Bool = false) {
+  selection.go_to(selection.cursor.after(direction, selection.last, lines_per_page), extend: extend)
   selection.scroll_to_cursor()
 }
 
 pub fn press_in_table(event: KeyEvent) {
   is_command = event.ctrl or event.meta
   if move_for(event.key, is_command, false) is some(direction) and not event.alt {
-    move(direction)
+    move(direction, extend: event.shift)
   } else if event.key is "Enter" | "F2" {
     begin()
   } else if event.key is "Delete" | "Backspace" {
-    enter([Entry { line: selection.cursor.line, column: selection.cursor.column, text: "" }])
+    enter(spread([[""]], selection.block))
+  } else if event.key == "c" and is_command {
+    copy_block()
+  } else if event.key == "a" and is_command {
+    selection.go_to(selection.last)
+    selection.go_to(Cell { line: 0, column: 0 }, extend: true)
   } else if event.key == "Escape" {
     cancel()
   } else if event.key.char_count() == 1 and not is_command {

@@ -1,4 +1,5 @@
 // Turns what's typed or pasted into a new plan. A batch of entries is taken whole or not at all.
+import extra/data_table/cells { Block }
 import ./plan { Plan, Row }
 import ./units { Kiloamps, Thousandths, Time }
 
@@ -7,6 +8,25 @@ pub data Entry { line: Size, column: Size, text: Text }
 
 // Says what's wrong in a sentence for the person who typed it.
 pub data Mistake { message: Text }
+
+// Lays pasted cells over a table. A single value fills the block, and any more go in from its
+// corner.
+pub fn spread(values: [List<Text>], block: Block) -> List<Entry> {
+  var entries = List<Entry>()
+  if values is [[text]] {
+    for line in block.top..=block.bottom {
+      for column in block.left..=block.right { entries.push(Entry { line, column, text }) }
+    }
+  } else {
+    for down, texts in values {
+      for across, text in texts {
+        entries.push(Entry { line: block.top + down, column: block.left + across, text })
+      }
+    }
+  }
+
+  entries
+}
 
 // A comma is refused, since 1,500 could be either of two numbers.
 fn read_number(text: Str) -> F64 {

@@ -21,7 +21,14 @@ th:first-child { left: 0; z-index: 3; width: 8rem }
 td:first-child { position: sticky; left: 0; z-index: 1; background: var(--muted) }
 th:last-child, td:last-child { border-right: 0 }
 
-.current::after { content: ""; position: absolute; inset: 0; border: 2px solid var(--input); pointer-events: none }
+td[aria-selected="true"]::after {
+  content: "";
+  position: absolute;
+  inset: 0;
+  background: color-mix(in srgb, var(--ring) 12%, transparent);
+  pointer-events: none;
+}
+td.current::after { background: none; border: 2px solid var(--foreground) }
 table:focus-within .current::after { border-color: var(--ring) }
 
 input {

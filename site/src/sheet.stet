@@ -5,6 +5,13 @@ import ./draft
 import ./editor
 import ./selection
 
+// This runs for as long as the button is down, even if it's let go outside the table.
+action drag() {
+  restart if running
+
+  await Window.wait_for(["pointerup", "pointercancel", "contextmenu"])
+}
+
 pub view Sheet() {
   live cursor = selection.cursor
 
@@ -13,8 +20,10 @@ pub view Sheet() {
       id="sheet"
       role="grid"
       tabindex="0"
+      aria-multiselectable="true"
       aria-label={selection.open_table.title}
       aria-activedescendant="cell-{@cursor.line}-{@cursor.column}"
+      on.paste={if not event.in_text_field { editor.paste(event.text) }}
       on.keydown={
         if event.in_text_field {
           editor.press_in_field(event)
@@ -35,7 +44,12 @@ pub view Sheet() {
           <tr>
             for column, text in texts key column {
               cell = Cell { line, column }
-              <SheetCell cell={cell} text={text} is_current={cell == @cursor}/>
+              <SheetCell
+                cell={cell}
+                text={text}
+                is_current={cell == @cursor}
+                is_selected={selection.block.has(cell)}
+              />
             }
           </tr>
         }
@@ -49,20 +63,25 @@ pub view Sheet() {
   }
 }
 
-view SheetCell(cell: Cell, text: Str, is_current: Bool) {
+view SheetCell(cell: Cell, text: Str, is_current: Bool, is_selected: Bool) {
   // A click on the cell that's already current opens it, which suits a finger as well as a mouse.
   var was_current = false
 
-  fn point() {
-    @was_current = is_current
+  fn point(extend: Bool) {
+    @was_current = is_current and not extend
+    drag()
     if editor.editing != cell { editor.leave() }
-    selection.go_to(cell)
+    selection.go_to(cell, extend: extend)
   }
 
   <td
     id="cell-{cell.line}-{cell.column}"
     class.current={is_current}
-    on.pointerdown={point()}
+    aria-selected={is_selected}
+    on.pointerdown={point(event.shift)}
+    on.pointerenter={
+      if drag.running and editor.editing is none { selection.go_to(cell, extend: true) }
+    }
     on.click={if @was_current { editor.begin() }}
   >
     <Contents cell={cell} text={text}/>

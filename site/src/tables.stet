@@ -34,6 +34,11 @@ fn row_texts(row: Row) -> List<Text> {
 }
 
 pub fn Table.entered(self, plan: Plan, entries: [Entry]) -> Plan fails Mistake {
+  width = @headings(plan).size
+  if entries.any(entry => entry.column >= width) {
+    fail Mistake { message: "That has more columns than fit here, so nothing was pasted." }
+  }
+
   match self {
     :currents => with_currents(plan, entries)
   }
