@@ -8,7 +8,7 @@
   font-variant-numeric: tabular-nums;
 }
 
-body { background: var(--sidebar) }
+html, body { background: var(--sidebar) }
 
 h2 { font-size: 1rem; margin: 0 }
 h3 { font-size: 0.875rem; margin: 0 }

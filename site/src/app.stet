@@ -1,5 +1,9 @@
 import icons { Icon }
+import widgets/tabs
+import ./failures { Failures }
+import ./selection
 import ./sheet { Sheet }
+import ./tables { Table }
 
 view Page() {
   <div class="app">
@@ -7,7 +11,25 @@ view Page() {
       <h1><Icon name={icons.magnet}/> "Magnet Current Ramp Table"</h1>
     </header>
     <main>
-      <section class="panel tables" aria-label="Tables"><Sheet/></section>
+      <Tables/>
+      <aside><Failures/></aside>
     </main>
   </div>
+}
+
+view Tables() {
+  <section class="panel" aria-label="Tables">
+    <div class="table-bar">
+      <tabs.Tabs
+        id="tables"
+        aria-label="Table"
+        items={Table.all}
+        selected={selection.open_table}
+        on.select={selection.open(value)}
+      >
+        view label(table) { {table.title} }
+      </tabs.Tabs>
+    </div>
+    <tabs.Panel id="tables"><Sheet/></tabs.Panel>
+  </section>
 }

@@ -1,5 +1,5 @@
 import test_tabs { css, open_tab }
-import ./steps { cell, column_of, enter, problem, type_in }
+import ./steps { cell, choose_failure, column_of, enter, failures, problem, type_in }
 
 with test_tabs
 
@@ -80,4 +80,55 @@ test "a paste that's too wide, or has a bad cell, changes nothing" {
   tab.click(cell(1, 4))
   tab.paste(css("#sheet"), each("1\t2\t3", "1\t2\n3\tx"))
   expect tab.texts(css(".figure")) == before and problem(tab) != ""
+}
+
+test "failures are listed, and marked where their intervals end" {
+  tab = open_tab("/")
+  expect tab.is_visible("3 limits exceeded")
+  expect failures(tab) == [
+    "DIV, 0 → 60 ms, -282.0 / ±220 V",
+    "PF3, 1500 → 1700 ms, 404.7 / ±330 V",
+    "DIV, 1500 → 1700 ms, 965.6 / 950 kJ",
+  ]
+  expect tab.count(css("td .mark")) == 4
+  expect tab.count(css("#cell-3-5 .mark-voltage, #cell-7-4 .mark-voltage")) == 2
+  expect tab.count(css("#cell-7-5 .mark-heat, #cell-8-5 .mark-heat")) == 2
+}
+
+test "easing one coil's ramp clears its neighbor's failure" {
+  tab = open_tab("/")
+  enter(tab, 3, 1, "13.324")
+  expect failures(tab)[0] == "DIV, 0 → 60 ms, -220.027 / ±220 V"
+  enter(tab, 3, 1, "13.325")
+  expect tab.is_visible("2 limits exceeded")
+}
+
+test "the calculated tables show both ends' voltages and the heat so far" {
+  tab = open_tab("/")
+  tab.click("Voltages")
+  expect column_of(tab, 0)[2] == "0 → 60"
+  expect column_of(tab, 1)[2] == "-1716.0 → -1797.0"
+  expect tab.texts(css("td .over .figure")) == ["-282.0 → -282.0", "292.7 → 404.7"]
+  tab.click("Heating")
+  expect column_of(tab, 5)[3..] == ["0.0", "65.3", "849.3", "965.6", "1032.3"]
+  expect tab.texts(css("td .over .figure")) == ["965.6", "1032.3"]
+}
+
+test "a calculated table can't be edited" {
+  tab = open_tab("/")
+  tab.click("Heating")
+  tab.click(cell(1, 1))
+  tab.press(each("5", "delete"))
+  expect problem(tab) == "These figures are calculated. To change them, edit the currents."
+  tab.click("Currents")
+  expect problem(tab) == "" and column_of(tab, 1)[1..3] == ["20", "20"]
+}
+
+test "the cursor and the chosen failure follow each other" {
+  tab = open_tab("/")
+  expect tab.attribute(css(".current"), "id") == "cell-3-5"
+  choose_failure(tab, "404.7")
+  expect tab.attribute(css(".current"), "id") == "cell-7-4"
+  tab.click(cell(7, 5))
+  expect tab.texts(css(".failure[aria-pressed=true] b")) == ["965.6"]
 }

@@ -1,33 +1,79 @@
 // What's drawn inside each table's cells.
+import icons { Icon }
 import extra/data_table/cells { Cell }
 import ./draft
-import ./figures { trimmed }
+import ./figures { against, trimmed }
+import ./plan { Coil }
+import ./report { Limit, Reading }
+import ./selection
+import ./wording { Gauge, gauge_for }
 
 pub view CoilName(coil: Size) {
   <span class="name coil-{coil % 8}">{draft.plan.coils[coil].name}</span>
 }
 
-pub view Heading(column: Size, text: Str) {
-  if column == 0 { {text} } else { <CoilName coil={column - 1}/> <small>"kA"</small> }
+pub view LimitIcon(limit: Limit) {
+  <span class="mark mark-{limit.name}" role="img" aria-label="Over its {limit.name} limit">
+    <Icon name={if limit is :voltage { icons.zap } else { icons.flame }}/>
+  </span>
 }
 
-pub view Contents(cell: Cell, text: Str) {
-  if cell.line == draft.plan.rows.size {
-    <div class="value implied">
-      if cell.column == 0 { "Add a time…" }
-    </div>
-  } else if cell.column == 0 {
-    <div class="value figure">{text}</div>
+pub view Heading(column: Size, text: Str) {
+  if column == 0 {
+    {text}
   } else {
-    <Current row={cell.line} coil={cell.column - 1} typed={text}/>
+    <CoilName coil={column - 1}/>
+    <small>{selection.open_table.unit(draft.plan.coils[column - 1])}</small>
   }
 }
 
-view Current(row: Size, coil: Size, typed: Str) {
-  reading = draft.report.readings[max(row - 1, 0)][coil]
-  current = reading.ramp.current(if row == 0 { :start } else { :finish })
+pub view Contents(cell: Cell, text: Str) {
+  table = selection.open_table
 
-  <div class="value" class.implied={typed.is_empty()}>
+  if table is :currents and cell.line == draft.plan.rows.size {
+    <div class="value implied">
+      if cell.column == 0 { "Add a time…" }
+    </div>
+  } else if cell.column > 0 and table.interval_at(cell.line) is some(interval) {
+    coil = draft.plan.coils[cell.column - 1]
+    reading = draft.report.readings[interval][cell.column - 1]
+    match table {
+      :voltages => <Voltages coil={coil} reading={reading}/>
+      :heating => <Heating gauge={gauge_for(coil, reading, :heat)}/>
+      else => <Current reading={reading} is_first={cell.line == 0} is_blank={text.is_empty()}/>
+    }
+  } else {
+    <div class="value figure">{text}</div>
+  }
+}
+
+// A row has the marks of the interval that leads up to it, so the first row has none.
+view Current(reading: Reading, is_first: Bool, is_blank: Bool) {
+  current = reading.ramp.current(if is_first { :start } else { :finish })
+  is_over = not is_first and (reading.is_over_voltage or reading.is_too_hot)
+
+  <div class="value" class.implied={is_blank} class.over={is_over}>
+    if is_over and reading.is_over_voltage { <LimitIcon limit={:voltage}/> }
+    if is_over and reading.is_too_hot { <LimitIcon limit={:heat}/> }
     <span class="figure">{trimmed("{current}")}</span>
+  </div>
+}
+
+view Voltages(coil: Coil, reading: Reading) {
+  most = F64(coil.max_voltage)
+
+  <Metered gauge={gauge_for(coil, reading, :voltage)}>
+    "{against(reading.start_volts, most)} → {against(reading.finish_volts, most)}"
+  </Metered>
+}
+
+view Heating(gauge: Gauge) { <Metered gauge={gauge}>{gauge.figure()}</Metered> }
+
+// The bar along the bottom fills the cell at the limit.
+view Metered(gauge: Gauge, children: view()) {
+  <div class="value metered" class.over={gauge.is_over}>
+    if gauge.is_over { <LimitIcon limit={gauge.limit}/> }
+    <span class="figure">children()</span>
+    <span class="meter" style.width="{min(gauge.share().abs(), 1.0) * 100.0}%"></span>
   </div>
 }

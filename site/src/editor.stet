@@ -4,6 +4,7 @@ import extra/data_table/clipboard_text
 import ./draft
 import ./entries { Entry, spread }
 import ./selection
+import ./tables { not_editable }
 
 const lines_per_page = 10
 
@@ -18,6 +19,11 @@ pub fn set_typed(text: Str) { @typed = text }
 // With no `first_key`, the edit starts from what the cell has now.
 pub fn begin(first_key: Str? = none) {
   if @editing is not none { return }
+  if selection.open_table.is_calculated() {
+    @problem = not_editable
+    return
+  }
+
   cell = selection.cursor
   @typed = first_key else selection.texts[cell.line][cell.column]
   @editing = cell
@@ -25,6 +31,13 @@ pub fn begin(first_key: Str? = none) {
 }
 
 pub fn cancel() { (@editing, @problem) = (none, none) }
+
+// An edit or a complaint is about one table of one plan, and mustn't outlast either.
+task drop_stale_edit {
+  restart on draft.plan, selection.open_table
+
+  cancel()
+}
 
 fn enter(entries: [Entry]) {
   next = selection.open_table.entered(draft.plan, entries) catch mistake {

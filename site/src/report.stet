@@ -21,10 +21,11 @@ pub fn Reading.peak(self) -> F64 {
 
 pub type Limit = voltage | heat
 
-pub data Failure { interval: Size, coil: Size, limit: Limit }
+// One limit of one coil, in one interval.
+pub data Check { interval: Size, coil: Size, limit: Limit }
 
 // `readings` has a list for each interval, with a place for each coil.
-pub data Report { readings: List<List<Reading>>, failures: List<Failure> }
+pub data Report { readings: List<List<Reading>>, failures: List<Check> }
 
 spec fn are_marked(plan: Plan, interval: Size, readings: [Reading]) -> Bool {
   require interval < plan.interval_count()
@@ -60,29 +61,27 @@ fn read_interval(plan: Plan, interval: Size, heats: [Heat]) -> List<Reading> {
 }
 
 // A coil stays too hot once it is, so that counts as one failure, in the interval where it happens.
-fn has_failed(readings: [List<Reading>], failure: Failure) -> Bool {
-  (interval, coil) = (failure.interval, failure.coil)
+fn has_failed(readings: [List<Reading>], check: Check) -> Bool {
+  (interval, coil) = (check.interval, check.coil)
   if interval >= readings.size or coil >= readings[interval].size { return false }
   reading = readings[interval][coil]
-  match failure.limit {
+  match check.limit {
     :voltage => reading.is_over_voltage
     :heat => reading.is_too_hot and (interval == 0 or not readings[interval - 1][coil].is_too_hot)
   }
 }
 
 // Every check that a plan has to pass, in order of time.
-fn possible_failures(plan: Plan) -> List<Failure> {
-  claim every failure: Failure {
-    if failure.interval < plan.interval_count() and failure.coil < plan.coils.size {
-      result.has(failure)
-    }
+fn all_checks(plan: Plan) -> List<Check> {
+  claim every check: Check {
+    if check.interval < plan.interval_count() and check.coil < plan.coils.size { result.has(check) }
   }
 
-  var all = List<Failure>()
+  var all = List<Check>()
   for interval in 0..plan.interval_count() {
     for coil in 0..plan.coils.size {
-      all.push(Failure { interval, coil, limit: :voltage })
-      all.push(Failure { interval, coil, limit: :heat })
+      all.push(Check { interval, coil, limit: :voltage })
+      all.push(Check { interval, coil, limit: :heat })
     }
   }
 
@@ -93,7 +92,7 @@ pub fn Report.new(plan: Plan) -> Report {
   // No supply is overloaded without the list saying so, and no false alarm is on it.
   claim every interval in 0..plan.interval_count() {
     every coil in 0..plan.coils.size {
-      result.failures.has(Failure { interval, coil, limit: :voltage })
+      result.failures.has(Check { interval, coil, limit: :voltage })
         == load_on(plan, coil, interval).exceeds(0)
     }
   }
@@ -108,6 +107,6 @@ pub fn Report.new(plan: Plan) -> Report {
     readings.push(line)
   }
 
-  failures = possible_failures(plan).filter(failure => has_failed(readings, failure))
+  failures = all_checks(plan).filter(check => has_failed(readings, check))
   Report { readings, failures }
 }

@@ -8,17 +8,17 @@ test "failures are listed in order of time, and overheating only where it begins
   report = Report(pair().stretched(1, 500))
   expect report.readings.map(line => line[1].is_too_hot) == [false, true, true]
   expect report.failures == [
-    Failure { interval: 0, coil: 0, limit: :voltage },
-    Failure { interval: 1, coil: 0, limit: :heat },
-    Failure { interval: 1, coil: 1, limit: :heat },
+    Check { interval: 0, coil: 0, limit: :voltage },
+    Check { interval: 1, coil: 0, limit: :heat },
+    Check { interval: 1, coil: 1, limit: :heat },
   ]
 }
 
 test "the example has the failures that it's meant to show, and a blank plan has none" {
   expect Report(examples.tokamak()).failures == [
-    Failure { interval: 2, coil: 4, limit: :voltage },
-    Failure { interval: 6, coil: 3, limit: :voltage },
-    Failure { interval: 6, coil: 4, limit: :heat },
+    Check { interval: 2, coil: 4, limit: :voltage },
+    Check { interval: 6, coil: 3, limit: :voltage },
+    Check { interval: 6, coil: 4, limit: :heat },
   ]
 
   expect Report(examples.blank()).failures.is_empty()

@@ -1,20 +1,31 @@
-// Which table is open, and where its cursor is.
+// Which table is open, where its cursor is, and which check is being inspected. The cursor and the
+// inspector follow each other.
 import extra/data_table/cells { Block, Cell }
 import ./draft
+import ./report { Check, Limit }
 import ./tables { Table }
+
+const first_check = Check { interval: 0, coil: 0, limit: :voltage }
 
 pub var open_table = Table.currents
 var wanted = Cell { line: 0, column: 1 }
+var wanted_check = first_check
 
 // The corner of the selected block that's opposite the cursor.
 var anchor: Cell? = none
 
-pub live texts = @open_table.texts(draft.plan)
+pub live texts = @open_table.texts(draft.plan, draft.report)
 pub live last = Cell { line: @texts.size - 1, column: @texts[0].size - 1 }
 
 // A table can shrink under the cursor, which then moves to the nearest cell that's left.
 pub live cursor = within(@wanted, @last)
 pub live block = Block.between(@cursor, within(@anchor else @cursor, @last))
+
+pub live inspected = Check {
+  ..@wanted_check,
+  interval: min(@wanted_check.interval, draft.plan.interval_count() - 1),
+  coil: min(@wanted_check.coil, draft.plan.coils.size - 1),
+}
 
 fn within(cell: Cell, corner: Cell) -> Cell {
   Cell { line: min(cell.line, corner.line), column: min(cell.column, corner.column) }
@@ -23,6 +34,41 @@ fn within(cell: Cell, corner: Cell) -> Cell {
 pub fn go_to(cell: Cell, extend: Bool = false) {
   @anchor = if extend { @anchor else @cursor } else { none }
   @wanted = cell
+
+  interval = min(@open_table.interval_at(cell.line) else return, draft.plan.interval_count() - 1)
+  coil = if cell.column == 0 { @inspected.coil } else { cell.column - 1 }
+  @wanted_check = Check { interval, coil, limit: limit_of_interest(interval, coil) }
+}
+
+fn limit_of_interest(interval: Size, coil: Size) -> Limit {
+  reading = draft.report.readings[interval][coil]
+  match @open_table {
+    :heating => :heat
+    :currents if reading.is_too_hot and not reading.is_over_voltage => :heat
+    else => :voltage
+  }
+}
+
+pub fn inspect(check: Check) {
+  @wanted_check = check
+  if @open_table.interval_at(0) is none { return }
+  line = if @open_table is :currents { check.interval + 1 } else { check.interval }
+  (@wanted, @anchor) = (Cell { line, column: check.coil + 1 }, none)
+}
+
+pub fn inspect_first_failure() { inspect(draft.report.failures.first() else first_check) }
+
+task start_at_first_failure { inspect_first_failure() }
+
+pub fn open(table: Table) {
+  (@open_table, @wanted, @anchor) = (table, Cell { line: 0, column: 1 }, none)
+  limit: Limit = match table {
+    :voltages => :voltage
+    :heating => :heat
+    else => @inspected.limit
+  }
+
+  inspect(Check { ..@inspected, limit })
 }
 
 pub fn scroll_to_cursor() {

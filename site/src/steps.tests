@@ -21,3 +21,13 @@ pub fn column_of(tab: BrowserTab, column: Int) -> List<Text> {
 }
 
 pub fn problem(tab: BrowserTab) -> Text { tab.texts(css(".refused")).join("") }
+
+// Each failure in the list, as its coil, its interval and its figures.
+pub fn failures(tab: BrowserTab) -> List<Text> {
+  parts = tab.texts(css(".failure .name, .failure .when, .failure .excess"))
+  List.filled_by(parts.size / 3, index => parts[3 * index..3 * index + 3].join(", "))
+}
+
+pub fn choose_failure(tab: BrowserTab, showing: Str) {
+  tab.click(css(".failure", showing: showing))
+}

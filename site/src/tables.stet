@@ -1,16 +1,26 @@
 // The tables that the page can show, each as the plain text that's edited in it or copied from it.
 import ./entries { Entry, Mistake, with_currents }
 import ./figures { trimmed }
-import ./plan { Plan, Row }
+import ./plan { Coil, Plan, Row }
+import ./report { Limit, Report }
+import ./wording { gauge_for, interval_name }
 
 pub table Table | title: Str {
   currents      | "Currents"
+  voltages      | "Voltages"
+  heating       | "Heating"
 }
+
+pub const not_editable = "These figures are calculated. To change them, edit the currents."
+
+pub fn Table.is_calculated(self) -> Bool { self is :voltages | :heating }
 
 pub fn Table.hint(self) -> Str {
   match self {
     :currents =>
       "Type target currents in kA. A blank follows a straight ramp, and is shown in gray."
+    :voltages => "Each supply's voltage at the start and the end of each interval, with every coupling included."
+    :heating => "The heat that each coil has gathered by the end of each interval, with no cooling."
   }
 }
 
@@ -18,14 +28,45 @@ pub fn Table.headings(self, plan: Plan) -> List<Text> {
   names = plan.coils.map(coil => coil.name)
   match self {
     :currents => ["Time (ms)"] + names
+    :voltages | :heating => ["Interval (ms)"] + names
   }
 }
 
-pub fn Table.texts(self, plan: Plan) -> List<List<Text>> {
+// What's written after a coil's name, at the top of its column.
+pub fn Table.unit(self, coil: Coil) -> Text {
+  match self {
+    :currents => "kA"
+    :voltages => "±{trimmed("{coil.max_voltage}")} V"
+    :heating => "≤ {trimmed("{coil.max_heat}")} kJ"
+  }
+}
+
+// A row of currents stands for the interval that leads up to it, and the first row for the first.
+pub fn Table.interval_at(self, line: Size) -> Size? {
+  match self {
+    :currents => max(line - 1, 0)
+    :voltages | :heating => line
+  }
+}
+
+pub fn Table.texts(self, plan: Plan, report: Report) -> List<List<Text>> {
   match self {
     // The empty line at the end is where a new time is typed.
     :currents => plan.rows.map(row_texts) + [List.filled(plan.coils.size + 1, Text(""))]
+    :voltages => result_texts(plan, report, :voltage)
+    :heating => result_texts(plan, report, :heat)
   }
+}
+
+fn result_texts(plan: Plan, report: Report, limit: Limit) -> List<List<Text>> {
+  List.filled_by(plan.interval_count(), interval => {
+    var texts: List<Text> = [interval_name(plan, interval)]
+    for coil, reading in report.readings[interval] {
+      texts.push(gauge_for(plan.coils[coil], reading, limit).figure())
+    }
+
+    texts
+  })
 }
 
 fn row_texts(row: Row) -> List<Text> {
@@ -41,5 +82,6 @@ pub fn Table.entered(self, plan: Plan, entries: [Entry]) -> Plan fails Mistake {
 
   match self {
     :currents => with_currents(plan, entries)
+    :voltages | :heating => fail Mistake { message: not_editable }
   }
 }

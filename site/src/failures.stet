@@ -1,0 +1,44 @@
+// The list of exceeded limits, from which one is chosen to inspect.
+import icons { Icon }
+import ./cell_views { CoilName, LimitIcon }
+import ./draft
+import ./report { Check }
+import ./selection
+import ./wording { gauge_for, interval_name }
+
+pub view Failures() {
+  live failures = draft.report.failures
+
+  <section class="panel" aria-label="Failures">
+    <h2 id="verdict" role="status" class={if @failures.is_empty() { "success" } else { "danger" }}>
+      if @failures.is_empty() {
+        <Icon name={icons.circle_check}/>
+        "Every ramp is within its limits"
+      } else {
+        <Icon name={icons.triangle_alert}/>
+        "{@failures.size.with_noun("limit", "limits")} exceeded"
+      }
+    </h2>
+    <ul>
+      for index, failure in @failures key index row_height 32 {
+        <li><FailureButton failure={failure}/></li>
+      }
+    </ul>
+  </section>
+}
+
+view FailureButton(failure: Check) {
+  reading = draft.report.readings[failure.interval][failure.coil]
+  gauge = gauge_for(draft.plan.coils[failure.coil], reading, failure.limit)
+
+  <button
+    class="plain failure"
+    aria-pressed={failure == selection.inspected}
+    on.click={selection.inspect(failure)}
+  >
+    <LimitIcon limit={failure.limit}/>
+    <CoilName coil={failure.coil}/>
+    <span class="when">"{interval_name(draft.plan, failure.interval)} ms"</span>
+    <span class="excess"><b class="danger">{gauge.figure()}</b> " / {gauge.rating()}"</span>
+  </button>
+}

@@ -1,0 +1,42 @@
+// Names and figures that several parts of the page show, and have to agree on.
+import ./figures { against, percent, trimmed }
+import ./heating { kilojoules }
+import ./plan { Coil, Plan }
+import ./report { Limit, Reading }
+import ./units { Thousandths }
+
+pub fn interval_name(plan: Plan, interval: Size) -> Text {
+  "{plan.rows[interval].time} → {plan.rows[interval + 1].time}"
+}
+
+// A value beside the most that's allowed.
+pub data Gauge { value: F64, most: Thousandths, limit: Limit, is_over: Bool }
+
+pub fn gauge_for(coil: Coil, reading: Reading, limit: Limit) -> Gauge {
+  match limit {
+    :voltage => Gauge {
+      value: reading.peak(),
+      most: coil.max_voltage,
+      limit,
+      is_over: reading.is_over_voltage,
+    }
+    :heat => Gauge {
+      value: kilojoules(reading.heat),
+      most: coil.max_heat,
+      limit,
+      is_over: reading.is_too_hot,
+    }
+  }
+}
+
+pub fn Gauge.figure(self) -> Text { against(@value, F64(@most)) }
+
+pub fn Gauge.rating(self) -> Text {
+  most = trimmed("{@most}")
+  if @limit is :voltage { "±{most} V" } else { "{most} kJ" }
+}
+
+pub fn Gauge.percent(self) -> Text { percent(@value, F64(@most), @is_over) }
+
+// This is 1 at the limit.
+pub fn Gauge.share(self) -> F64 { @value / F64(@most) }
