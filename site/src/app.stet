@@ -1,6 +1,7 @@
 import icons { Icon }
 import widgets/tabs
 import ./failures { Failures }
+import ./inspector { Inspector }
 import ./selection
 import ./sheet { Sheet }
 import ./tables { Table }
@@ -12,7 +13,7 @@ view Page() {
     </header>
     <main>
       <Tables/>
-      <aside><Failures/></aside>
+      <aside><Failures/><Inspector/></aside>
     </main>
   </div>
 }

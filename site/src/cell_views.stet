@@ -2,7 +2,7 @@
 import icons { Icon }
 import extra/data_table/cells { Cell }
 import ./draft
-import ./figures { against, trimmed }
+import ./figures { against, exact }
 import ./plan { Coil }
 import ./report { Limit, Reading }
 import ./selection
@@ -55,7 +55,7 @@ view Current(reading: Reading, is_first: Bool, is_blank: Bool) {
   <div class="value" class.implied={is_blank} class.over={is_over}>
     if is_over and reading.is_over_voltage { <LimitIcon limit={:voltage}/> }
     if is_over and reading.is_too_hot { <LimitIcon limit={:heat}/> }
-    <span class="figure">{trimmed("{current}")}</span>
+    <span class="figure">{exact(current)}</span>
   </div>
 }
 

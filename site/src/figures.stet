@@ -9,6 +9,8 @@ pub fn trimmed(number: Str) -> Text {
   if number[..size] == "-0" { "0" } else { number[..size] }
 }
 
+pub fn exact<D: Decimal>(number: D) -> Text { trimmed(number.text()) }
+
 pub fn tenths(value: F64) -> Text {
   text = value.to_fixed(1)
   if text == "-0.0" { "0.0" } else { text }

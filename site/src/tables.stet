@@ -1,6 +1,6 @@
 // The tables that the page can show, each as the plain text that's edited in it or copied from it.
 import ./entries { Entry, Mistake, with_currents }
-import ./figures { trimmed }
+import ./figures { exact }
 import ./plan { Coil, Plan, Row }
 import ./report { Limit, Report }
 import ./wording { gauge_for, interval_name }
@@ -36,8 +36,8 @@ pub fn Table.headings(self, plan: Plan) -> List<Text> {
 pub fn Table.unit(self, coil: Coil) -> Text {
   match self {
     :currents => "kA"
-    :voltages => "±{trimmed("{coil.max_voltage}")} V"
-    :heating => "≤ {trimmed("{coil.max_heat}")} kJ"
+    :voltages => "±{exact(coil.max_voltage)} V"
+    :heating => "≤ {exact(coil.max_heat)} kJ"
   }
 }
 
@@ -70,8 +70,7 @@ fn result_texts(plan: Plan, report: Report, limit: Limit) -> List<List<Text>> {
 }
 
 fn row_texts(row: Row) -> List<Text> {
-  ["{row.time}"]
-    + row.currents.map(cell => if cell is some(current) { trimmed("{current}") } else { "" })
+  ["{row.time}"] + row.currents.map(cell => if cell is some(current) { exact(current) } else { "" })
 }
 
 pub fn Table.entered(self, plan: Plan, entries: [Entry]) -> Plan fails Mistake {

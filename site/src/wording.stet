@@ -1,5 +1,6 @@
 // Names and figures that several parts of the page show, and have to agree on.
-import ./figures { against, percent, trimmed }
+import ./demand { Demand }
+import ./figures { against, exact, percent }
 import ./heating { kilojoules }
 import ./plan { Coil, Plan }
 import ./report { Limit, Reading }
@@ -29,10 +30,19 @@ pub fn gauge_for(coil: Coil, reading: Reading, limit: Limit) -> Gauge {
   }
 }
 
+pub fn gauge_at(coil: Coil, demand: Demand) -> Gauge {
+  Gauge {
+    value: demand.volts(),
+    most: coil.max_voltage,
+    limit: :voltage,
+    is_over: demand.is_over(),
+  }
+}
+
 pub fn Gauge.figure(self) -> Text { against(@value, F64(@most)) }
 
 pub fn Gauge.rating(self) -> Text {
-  most = trimmed("{@most}")
+  most = exact(@most)
   if @limit is :voltage { "±{most} V" } else { "{most} kJ" }
 }
 

@@ -1,0 +1,95 @@
+// Explains the chosen check: what the coil needs in that interval, and where that comes from.
+import ./breakdown { Breakdown }
+import ./cell_views { CoilName }
+import ./draft
+import ./figures { tenths }
+import ./report { Check }
+import ./selection
+import ./shares { heat_shares, voltage_shares }
+import ./voltage { load_on }
+import ./wording { Gauge, gauge_at, gauge_for, interval_name }
+
+pub view Inspector() {
+  live check = selection.inspected
+
+  <section id="inspector" class="panel" aria-label="Inspector">
+    <header>
+      <h2><CoilName coil={@check.coil}/> ", {interval_name(draft.plan, @check.interval)} ms"</h2>
+      <div class="segmented" role="group" aria-label="Limit">
+        <button
+          class="small"
+          aria-pressed={@check.limit is :voltage}
+          on.click={selection.inspect(Check { ..@check, limit: :voltage })}
+        >
+          "Voltage"
+        </button>
+        <button
+          class="small"
+          aria-pressed={@check.limit is :heat}
+          on.click={selection.inspect(Check { ..@check, limit: :heat })}
+        >
+          "Heat"
+        </button>
+      </div>
+    </header>
+    match @check.limit {
+      :voltage => <VoltageDetails own={@check.coil} interval={@check.interval}/>
+      :heat => <HeatDetails own={@check.coil} interval={@check.interval}/>
+    }
+  </section>
+}
+
+view VoltageDetails(own: Size, interval: Size) {
+  live load = load_on(draft.plan, own, interval)
+
+  (coil, end) = (draft.plan.coils[own], @load.worse_end())
+  (from, to) = (draft.plan.rows[interval].time, draft.plan.rows[interval + 1].time)
+
+  <dl>
+    <Dial label="At {from} ms" gauge={gauge_at(coil, @load.start)} unit="V"/>
+    <Dial label="At {to} ms" gauge={gauge_at(coil, @load.finish)} unit="V"/>
+  </dl>
+  <h3>"What contributes at {if end is :start { from } else { to }} ms"</h3>
+  <Breakdown
+    shares={voltage_shares(draft.plan, own, interval, end)}
+    source="Source"
+    unit="Volts"
+    empty="Nothing asks for any voltage here."
+  />
+}
+
+view HeatDetails(own: Size, interval: Size) {
+  (coil, readings) = (draft.plan.coils[own], draft.report.readings)
+  so_far = gauge_for(coil, readings[interval][own], :heat)
+  total = gauge_for(coil, readings[readings.size - 1][own], :heat)
+
+  <dl>
+    <Dial label="By {draft.plan.rows[interval + 1].time} ms" gauge={so_far} unit="kJ"/>
+    <Dial label="Whole shot" gauge={total} unit="kJ"/>
+  </dl>
+  <h3>"Only {coil.name}'s own current heats it"</h3>
+  <Breakdown
+    shares={heat_shares(draft.plan, own)}
+    source="Interval"
+    unit="kJ"
+    empty="Nothing heats this coil."
+  />
+  if total.is_over {
+    // Heat goes as the square of the current. Rounding down keeps the advice on the safe side.
+    percent = (1000.0 / total.share().sqrt()).floor() / 10.0
+    <h3>"Would stretching cure it?"</h3>
+    <p class="answer">
+      <b class="danger">"No."</b>
+      " A longer ramp never makes less heat. Shorten the hottest intervals, or scale "
+      "{coil.name}'s currents down to {tenths(percent)}%."
+    </p>
+  }
+}
+
+view Dial(label: Str, gauge: Gauge, unit: Str) {
+  <div class="dial" class.over={gauge.is_over}>
+    <dt>{label}</dt>
+    <dd class="reading">"{gauge.figure()} {unit}"</dd>
+    <dd>"{gauge.percent()} of {gauge.rating()}"</dd>
+  </div>
+}

@@ -1,0 +1,50 @@
+import test_tabs { css, open_tab }
+import ./steps { cell, choose_failure, enter, failures }
+
+with test_tabs
+
+test "an idle coil's failure is traced to its neighbors" {
+  tab = open_tab("/")
+  expect tab.texts(css("#inspector h2")) == ["DIV, 0 → 60 ms"]
+  expect tab.texts(css(".source")) == ["CS", "PF1", "PF2", "PF3"]
+  expect tab.texts(css(".amount")) == ["-240.0", "-30.0", "-9.0", "-3.0"]
+  expect tab.texts(css(".working"))[..2] == ["1.6 mH × -150 kA/s", "0.9 mH × -33.33 kA/s"]
+}
+
+test "both ends are shown, and the worse one is broken down" {
+  tab = open_tab("/")
+  choose_failure(tab, "404.7")
+  expect tab.texts(css(".dial dd")) == ["292.7 V", "89% of ±330 V", "404.7 V", "123% of ±330 V"]
+  expect tab.texts(css(".dial.over dt")) == ["At 1700 ms"]
+  expect tab.is_visible("What contributes at 1700 ms")
+  expect tab.texts(css(".source")) == ["Own ramp", "PF2", "CS", "Resistance", "DIV", "PF1"]
+  expect tab.texts(css(".amount")) == ["360.0", "42.0", "18.3", "-14.0", "-3.0", "1.4"]
+}
+
+test "a cell that passes can be inspected too, here at the start of its interval" {
+  tab = open_tab("/")
+  tab.click(cell(8, 5))
+  tab.click("Voltage")
+  expect tab.is_visible("What contributes at 1700 ms")
+  expect tab.texts(css(".working"))[0] == "16 mΩ × 5 kA"
+  expect tab.texts(css(".amount"))[0] == "80.0"
+}
+
+test "bars are in proportion, and an opposing one is on the other side of zero" {
+  tab = open_tab("/")
+  choose_failure(tab, "404.7")
+  [own, neighbor, _, resistance, ..] = tab.bounding_boxes(css(".bar")) else panic("there are six")
+  expect (own.width * 42.0 / 360.0 - neighbor.width).abs() < 0.1
+  expect (resistance.x + resistance.width - own.x).abs() < 0.1
+}
+
+test "overheating is broken down by interval, and its advice works" {
+  tab = open_tab("/")
+  choose_failure(tab, "965.6")
+  expect tab.texts(css(".reading")) == ["965.6 kJ", "1032.3 kJ"]
+  expect tab.texts(css(".amount")) == ["784.0", "116.3", "66.7", "65.3"]
+  expect tab.texts(css(".source"))[0] == "500 → 1500 ms"
+  expect tab.texts(css(".answer b")) == ["No."] and tab.has_text(css(".answer"), "down to 95.9%.")
+  for line in [5, 6] { enter(tab, line, 5, "6.713") }
+  expect failures(tab).size == 2
+}
