@@ -6,6 +6,7 @@ import ./figures { tenths }
 import ./report { Check }
 import ./selection
 import ./shares { heat_shares, voltage_shares }
+import ./stretcher { Stretcher }
 import ./voltage { load_on }
 import ./wording { Gauge, gauge_at, gauge_for, interval_name }
 
@@ -56,6 +57,7 @@ view VoltageDetails(own: Size, interval: Size) {
     unit="Volts"
     empty="Nothing asks for any voltage here."
   />
+  <Stretcher own={own} interval={interval}/>
 }
 
 view HeatDetails(own: Size, interval: Size) {

@@ -88,6 +88,9 @@ pub fn Load.worse_end(self, extra: Span = 0) -> End {
 // The voltage that's furthest from zero, with its sign.
 pub fn Load.peak(self, extra: Span = 0) -> F64 { @at(@worse_end(extra)).volts(extra) }
 
+// The size that the peak tends to as the interval grows without end, which is all resistance.
+pub fn Load.steady_peak(self) -> F64 { F64(max(@start.steady.abs(), @finish.steady.abs())) / 1e6 }
+
 // The volts that one coil's changing current induces, which are the same at both ends.
 pub fn Load.induced_by(self, coil: Size) -> F64 { @start.terms[coil].volts() }
 

@@ -3,11 +3,25 @@ import ./demand { Demand }
 import ./figures { against, exact, percent }
 import ./heating { kilojoules }
 import ./plan { Coil, Plan }
-import ./report { Limit, Reading }
+import ./report { Check, Limit, Reading }
 import ./units { Thousandths }
 
 pub fn interval_name(plan: Plan, interval: Size) -> Text {
   "{plan.rows[interval].time} → {plan.rows[interval + 1].time}"
+}
+
+// Names the first few failures, and counts the rest.
+pub fn failure_names(plan: Plan, failures: [Check]) -> Text {
+  names = failures[..min(failures.size, 4)].map(failure => {
+    name = plan.coils[failure.coil].name
+    match failure.limit {
+      :voltage => "{name}'s voltage in {interval_name(plan, failure.interval)} ms"
+      :heat => "{name}'s heat"
+    }
+  })
+
+  rest = failures.size - names.size
+  if rest == 0 { names.join(", ") } else { "{names.join(", ")} and {rest} more" }
 }
 
 // A value beside the most that's allowed.

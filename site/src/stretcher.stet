@@ -1,0 +1,117 @@
+// Says whether a stretch would cure a supply's failure, and lets one be tried before it's made.
+import ./cure { Cure, shortest_cure }
+import ./draft
+import ./figures { tenths }
+import ./trial { Trial }
+import ./units { Span }
+import ./voltage { load_on }
+import ./wording { failure_names, gauge_for }
+
+pub view Stretcher(own: Size, interval: Size) {
+  var typed: Text? = none
+
+  live cure = shortest_cure(draft.plan, [own], interval)
+  live every_coil: List<Size> = List.filled_by(draft.plan.coils.size, coil => coil)
+  live cure_for_all = shortest_cure(draft.plan, @every_coil, interval)
+  live suggested: Text = if @cure is :stretch(found) and found > 0 { "{found}" } else { "" }
+  live text = @typed else @suggested
+  live extra = read_stretch(@text, draft.plan.room())
+
+  task forget_typed_length {
+    restart on draft.plan, own, interval
+
+    @typed = none
+  }
+
+  fn stretch() {
+    draft.change_to(draft.plan.stretched(interval, @extra else return))
+  }
+
+  if @cure == :stretch(0) {
+    <h3>"Stretch this interval"</h3>
+    <p class="answer">
+      "{draft.plan.coils[own].name} is within its voltage limit here, and needs no stretch."
+    </p>
+  } else {
+    <h3>"Would stretching cure it?"</h3>
+    <p class="answer"><Answer own={own} interval={interval} cure={@cure}/></p>
+  }
+  if @cure_for_all is :stretch(for_all) and @cure_for_all != @cure {
+    <p>
+      <button class="link" on.click={@typed = "{for_all}"}>
+        "Try {for_all} ms, which suits every supply here"
+      </button>
+    </p>
+  }
+  <form on.submit={stretch()}>
+    <label class="input">
+      "Add"
+      <input
+        aria-label="Milliseconds to add"
+        inputmode="numeric"
+        autocomplete="off"
+        value={@text}
+        on.input={@typed = value}
+      />
+      "ms"
+    </label>
+    <button class="primary" disabled={@extra is none}>"Stretch"</button>
+  </form>
+  if @extra is some(extra) {
+    <Forecast own={own} interval={interval} extra={extra}/>
+  } else if not @text.is_blank() {
+    <p class="danger" role="alert">
+      "Type a whole number of milliseconds, from 1 to {draft.plan.room()}."
+    </p>
+  }
+}
+
+fn read_stretch(text: Str, room: Span) -> Span? {
+  extra = try text.trim().to_int()
+  if 1 <= extra <= room { extra } else { none }
+}
+
+view Answer(own: Size, interval: Size, cure: Cure) {
+  length = draft.plan.length(interval)
+
+  match cure {
+    :stretch(extra) => {
+      <b class="success">"Yes."</b>
+      " The least that does is {extra} ms more, from {length} ms to {length + extra} ms."
+    }
+    :none_up_to(longest) if longest < draft.plan.room() => {
+      <b class="warning">"Not by up to {longest} ms."</b>
+      " The search stopped there, since the pulls on this coil nearly cancel."
+    }
+    :none_up_to(_) => {
+      steady = load_on(draft.plan, own, interval).steady_peak()
+      <b class="danger">"No."</b>
+      if steady >= F64(draft.plan.coils[own].max_voltage) {
+        " However slow the ramp, resistance alone takes {tenths(steady)} V. Lower the current."
+      } else {
+        " Nothing cures it before the shot would run past one hour."
+      }
+    }
+  }
+}
+
+view Forecast(own: Size, interval: Size, extra: Span) {
+  live trial = Trial(draft.plan, draft.report, interval, extra)
+
+  (coil, rows) = (draft.plan.coils[own], @trial.plan.rows)
+  gauge = gauge_for(coil, @trial.report.readings[interval][own], :voltage)
+
+  <ul class="forecast">
+    <li>
+      "{coil.name} would peak at {gauge.figure()} V, and the shot end at {rows[rows.size - 1].time} ms."
+    </li>
+    if not @trial.cured.is_empty() {
+      <li class="success">"Cures {failure_names(draft.plan, @trial.cured)}."</li>
+    }
+    if @trial.caused.is_empty() {
+      <li>"Causes no new failure."</li>
+    } else {
+      <li class="danger">"Puts {failure_names(draft.plan, @trial.caused)} over the limit."</li>
+    }
+  </ul>
+}

@@ -1,0 +1,88 @@
+import test_tabs { BrowserTab, css, open_tab }
+import ./steps { cell, choose_failure, column_of, enter, failures, type_in }
+
+with test_tabs
+
+const field = "Milliseconds to add"
+
+fn answer(tab: BrowserTab) -> Text { tab.texts(css(".answer")).join("") }
+
+fn typed_currents(tab: BrowserTab) -> List<Text> {
+  tab.texts(css(".value:not(.implied) > .figure"))
+}
+
+test "the offered stretch cures the failure, shifts later times and keeps typed currents" {
+  tab = open_tab("/")
+  before = typed_currents(tab)
+
+  // 16380 ÷ 78 + 4500 ÷ 518 is 218.7, and a millisecond less gives 221.4.
+  expect answer(tab) == "Yes. The least that does is 18 ms more, from 60 ms to 78 ms."
+  expect tab.texts(css(".forecast li")) == [
+    "DIV would peak at -218.7 V, and the shot end at 2218 ms.",
+    "Cures DIV's voltage in 0 → 60 ms.",
+    "Causes no new failure.",
+  ]
+
+  tab.click("Stretch")
+  expect column_of(tab, 0) == ["-600", "-100", "0", "78", "268", "518", "1518", "1718", "2218"]
+  expect typed_currents(tab) == before and before.size == 34
+  expect tab.texts(css(".reading")) == ["-218.7 V", "-218.7 V"]
+  expect failures(tab).size == 2 and tab.is_disabled("Stretch")
+}
+
+test "a millisecond less isn't called a cure, and leaves one more to add" {
+  tab = open_tab("/")
+  tab.type(field, "17")
+  expect tab.texts(css(".forecast li"))
+    == ["DIV would peak at -221.4 V, and the shot end at 2217 ms.", "Causes no new failure."]
+  tab.press("enter")
+  expect column_of(tab, 0)[3] == "77" and tab.value(field) == "1"
+}
+
+test "a stretch that would overheat another coil says so first" {
+  tab = open_tab("/")
+  tab.type(field, "500")
+  expect tab.texts(css(".forecast .danger")) == ["Puts PF1's heat, CS's heat over the limit."]
+}
+
+test "only a whole, positive number that fits can be applied" {
+  tab = open_tab("/")
+  for text in ["1.5", "-5", "0", "soon", "3597801"] {
+    tab.type(field, text)
+    expect tab.is_disabled("Stretch")
+    expect tab.is_visible("Type a whole number of milliseconds, from 1 to 3597800.")
+  }
+}
+
+test "a length that was typed for one failure isn't carried to the next" {
+  tab = open_tab("/")
+  tab.type(field, "5")
+  choose_failure(tab, "404.7")
+  expect tab.value(field) == "45"
+}
+
+test "a stretch that suits every supply is offered when one supply's isn't enough" {
+  tab = open_tab("/")
+  enter(tab, 3, 4, "-4")
+  tab.click(cell(3, 5))
+  expect tab.value(field) == "23"
+  tab.click("Try 121 ms, which suits every supply here")
+  tab.click("Stretch")
+  expect tab.count(css("tr:nth-child(4) .mark")) == 0
+}
+
+test "no stretch is offered for a current that the supply can't even hold" {
+  tab = open_tab("/")
+  enter(tab, 5, 5, "20")
+  tab.click(cell(5, 5))
+  expect answer(tab)
+    == "No. However slow the ramp, resistance alone takes 320.0 V. Lower the current."
+  expect tab.is_disabled("Stretch")
+}
+
+test "a cell that's left half typed is kept before the stretch is made" {
+  tab = open_tab("/")
+  type_in(tab, 3, 0, "70")
+  tab.click("Stretch")
+  expect column_of(tab, 0)[3..5] == ["78", "258"]
+}
