@@ -14,7 +14,7 @@ small { margin-left: 0.35em; font-weight: 400; color: var(--muted-foreground) }
 .value { display: flex; align-items: center; justify-content: end; gap: 0.35rem; height: 2rem; padding: 0 0.75rem; font-weight: 600 }
 .implied { font-weight: 400; font-style: italic; color: var(--muted-foreground) }
 .value > .figure { margin-left: auto }
-.metered { font-weight: 400 }
+.metered, .mutual { font-weight: 400 }
 .over { background: var(--destructive-soft) }
 .over:not(.implied) { font-weight: 600; color: var(--destructive) }
 .mark { display: inline-flex; color: var(--destructive) }

@@ -19,7 +19,7 @@ pub view LimitIcon(limit: Limit) {
 }
 
 pub view Heading(column: Size, text: Str) {
-  if column == 0 {
+  if column == 0 or selection.open_table is :coils {
     {text}
   } else {
     <CoilName coil={column - 1}/>
@@ -42,6 +42,10 @@ pub view Contents(cell: Cell, text: Str) {
       :heating => <Heating gauge={gauge_for(coil, reading, :heat)}/>
       else => <Current reading={reading} is_first={cell.line == 0} is_blank={text.is_empty()}/>
     }
+  } else if table is :couplings and cell.column > 0 {
+    <Coupling first={cell.line} second={cell.column - 1} text={text}/>
+  } else if table is :coils | :couplings and cell.column == 0 {
+    <div class="value figure"><CoilName coil={cell.line}/></div>
   } else {
     <div class="value figure">{text}</div>
   }
@@ -56,6 +60,19 @@ view Current(reading: Reading, is_first: Bool, is_blank: Bool) {
     if is_over and reading.is_over_voltage { <LimitIcon limit={:voltage}/> }
     if is_over and reading.is_too_hot { <LimitIcon limit={:heat}/> }
     <span class="figure">{exact(current)}</span>
+  </div>
+}
+
+// The tighter two coils are coupled, the darker their cell.
+view Coupling(first: Size, second: Size, text: Str) {
+  strength = if first == second { 0.0 } else { draft.plan.coupling_strength(first, second) }
+
+  <div
+    class="value figure"
+    class.mutual={first != second}
+    style.background-color="rgb(60 140 220 / {min(strength, 1.0) * 50.0}%)"
+  >
+    {text}
   </div>
 }
 

@@ -32,7 +32,7 @@ test "a search that's cut off says only how far it got" {
   // A holds a current that takes all of its voltage, between two pulls that nearly cancel.
   coil = Coil { name: "A", resistance: 10, max_voltage: 100, max_heat: 1, couplings: [1, 1, 1] }
   plan = Plan(
-    [coil, coil, coil],
+    [coil, Coil { ..coil, name: "B" }, Coil { ..coil, name: "C" }],
     [
       Row { time: 0, currents: [10, 0, 0] },
       Row { time: 100, currents: [10, 10, none] },

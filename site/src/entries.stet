@@ -1,6 +1,6 @@
 // Turns what's typed or pasted into a new plan. A batch of entries is taken whole or not at all.
 import extra/data_table/cells { Block }
-import ./plan { Plan, Row }
+import ./plan { Coil, Plan, Row }
 import ./units { Kiloamps, Thousandths, Time }
 
 // The text for one cell of a table.
@@ -39,7 +39,7 @@ fn read_number(text: Str) -> F64 {
 }
 
 // Places beyond the type's own are rounded, since a spreadsheet's formulas produce them.
-fn read_decimal<D: Decimal>(text: Str) -> D? {
+pub fn read_decimal<D: Decimal>(text: Str) -> D? {
   number = read_number(text)
   rounded = try D.from_float(number, :half_up)
   if rounded.units == 0 and number != 0.0 {
@@ -87,5 +87,9 @@ pub fn with_currents(plan: Plan, entries: [Entry]) -> Plan fails Mistake {
     }
   }
 
-  Plan(plan.coils, rows) catch refusal { fail Mistake { message: refusal.message() } }
+  checked(plan.coils, rows)
+}
+
+pub fn checked(take coils: List<Coil>, take rows: List<Row>) -> Plan {
+  Plan(coils, rows) catch refusal { fail Mistake { message: refusal.message() } }
 }

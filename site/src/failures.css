@@ -10,3 +10,4 @@ ul:has(li) { margin-bottom: 0.4rem }
 
 .when { color: var(--muted-foreground) }
 .excess { margin-left: auto; text-align: right; color: var(--muted-foreground) }
+.doubt { margin: 0; padding: 0 1rem 0.7rem }

@@ -19,6 +19,11 @@ pub view Failures() {
         "{@failures.size.with_noun("limit", "limits")} exceeded"
       }
     </h2>
+    if draft.plan.impossible_pair() is some((first, second)) {
+      <p class="doubt warning">
+        "Check the couplings: {first} and {second} are coupled more tightly than real coils can be."
+      </p>
+    }
     <ul>
       for index, failure in @failures key index row_height 32 {
         <li><FailureButton failure={failure}/></li>

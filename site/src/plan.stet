@@ -6,9 +6,11 @@ import ./units { Kiloamps, Kilojoules, Millihenries, Milliohms, Span, Time, Volt
 pub const max_coils = 40
 pub const max_rows = 500
 
+pub type Name = Text where not it.is_blank() and it.size <= 24
+
 // `couplings` is the coil's row of the coupling table, in which its own place has its inductance.
 pub data Coil {
-  name: Text,
+  name: Name,
   resistance: Milliohms,
   max_voltage: Volts,
   max_heat: Kilojoules,
@@ -21,6 +23,7 @@ pub data Row { time: Time, currents: List<Kiloamps?> }
 pub type Refusal =
   | out_of_order(earlier: Time, later: Time)
   | not_mirrored(first: Text, second: Text)
+  | same_name(Text)
   | misshapen
 
 pub fn Refusal.message(self) -> Text {
@@ -29,6 +32,7 @@ pub fn Refusal.message(self) -> Text {
       "Times must strictly increase, so {later} ms can't follow {earlier} ms."
     :not_mirrored(first, second) =>
       "The coupling of {first} and {second} has to be the same both ways."
+    :same_name(name) => "Two coils can't both be called {name}."
     :misshapen =>
       "A plan has 1 to {max_coils} coils and 2 to {max_rows} times, with a cell for each."
   }
@@ -59,8 +63,18 @@ spec fn is_mirrored(coils: [Coil]) -> Bool {
   }
 }
 
+spec fn names_differ(coils: [Coil]) -> Bool {
+  every a in 0..coils.size {
+    every b in 0..a { coils[a].name != coils[b].name }
+  }
+}
+
 pub fn Plan.new(take coils: List<Coil>, take rows: List<Row>) -> Plan {
-  claim succeeds == (has_shape(coils, rows) and times_increase(rows) and is_mirrored(coils))
+  claim succeeds
+    == (has_shape(coils, rows)
+      and times_increase(rows)
+      and is_mirrored(coils)
+      and names_differ(coils))
   claim if succeeds { result.coils == coils and result.rows == rows }
 
   if not has_shape(coils, rows) { fail Refusal.misshapen }
@@ -71,6 +85,7 @@ pub fn Plan.new(take coils: List<Coil>, take rows: List<Row>) -> Plan {
 
   for a, coil in coils {
     for b in 0..a {
+      if coil.name == coils[b].name { fail Refusal.same_name(coil.name) }
       if coil.couplings[b] != coils[b].couplings[a] {
         fail Refusal.not_mirrored(coils[b].name, coil.name)
       }
@@ -86,6 +101,25 @@ pub fn Plan.length(self, interval: Size) -> Span {
   require interval < @interval_count()
 
   @rows[interval + 1].time - @rows[interval].time
+}
+
+// This is |M| ÷ √(L₁L₂), which is at most 1 for any real pair of coils.
+pub fn Plan.coupling_strength(self, first: Size, second: Size) -> F64 {
+  mutual = F64(@coils[first].couplings[second]).abs()
+  if mutual == 0.0 { return 0.0 }
+  mutual
+    / (F64(@coils[first].couplings[first]) * F64(@coils[second].couplings[second])).abs().sqrt()
+}
+
+// Such a pair is allowed, since it comes up while a table is half typed, but it's probably a slip.
+pub fn Plan.impossible_pair(self) -> (Name, Name)? {
+  for second, coil in @coils {
+    for first in 0..second {
+      if @coupling_strength(first, second) > 1.000001 { return (@coils[first].name, coil.name) }
+    }
+  }
+
+  none
 }
 
 // The longest stretch that keeps the last row within the times that a plan can have.

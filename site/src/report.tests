@@ -56,7 +56,7 @@ test "the largest numbers that can be typed don't overflow" {
   }
 
   plan = Plan(
-    [coil, coil],
+    [coil, Coil { ..coil, name: "B" }],
     [
       Row { time: -3_600_000, currents: [-20_000, 20_000] },
       Row { time: 3_599_998, currents: [none, none] },

@@ -1,4 +1,5 @@
 // The tables that the page can show, each as the plain text that's edited in it or copied from it.
+import ./coil_entries { with_coils, with_couplings }
 import ./entries { Entry, Mistake, with_currents }
 import ./figures { exact }
 import ./plan { Coil, Plan, Row }
@@ -9,6 +10,8 @@ pub table Table | title: Str {
   currents      | "Currents"
   voltages      | "Voltages"
   heating       | "Heating"
+  coils         | "Coils"
+  couplings     | "Couplings"
 }
 
 pub const not_editable = "These figures are calculated. To change them, edit the currents."
@@ -21,6 +24,8 @@ pub fn Table.hint(self) -> Str {
       "Type target currents in kA. A blank follows a straight ramp, and is shown in gray."
     :voltages => "Each supply's voltage at the start and the end of each interval, with every coupling included."
     :heating => "The heat that each coil has gathered by the end of each interval, with no cooling."
+    :coils => "Name each coil, and give its resistance and limits. A voltage limit applies in both directions."
+    :couplings => "Type or paste inductances in mH, with each coil's own on the diagonal. An entry also sets its mirror."
   }
 }
 
@@ -29,6 +34,8 @@ pub fn Table.headings(self, plan: Plan) -> List<Text> {
   match self {
     :currents => ["Time (ms)"] + names
     :voltages | :heating => ["Interval (ms)"] + names
+    :coils => ["Coil", "Resistance (mΩ)", "Voltage limit (V)", "Heat limit (kJ)"]
+    :couplings => ["Coil"] + names
   }
 }
 
@@ -38,6 +45,8 @@ pub fn Table.unit(self, coil: Coil) -> Text {
     :currents => "kA"
     :voltages => "±{exact(coil.max_voltage)} V"
     :heating => "≤ {exact(coil.max_heat)} kJ"
+    :coils => ""
+    :couplings => "mH"
   }
 }
 
@@ -46,6 +55,7 @@ pub fn Table.interval_at(self, line: Size) -> Size? {
   match self {
     :currents => max(line - 1, 0)
     :voltages | :heating => line
+    :coils | :couplings => none
   }
 }
 
@@ -55,6 +65,14 @@ pub fn Table.texts(self, plan: Plan, report: Report) -> List<List<Text>> {
     :currents => plan.rows.map(row_texts) + [List.filled(plan.coils.size + 1, Text(""))]
     :voltages => result_texts(plan, report, :voltage)
     :heating => result_texts(plan, report, :heat)
+    :coils => plan.coils.map(coil => [
+      coil.name,
+      exact(coil.resistance),
+      exact(coil.max_voltage),
+      exact(coil.max_heat),
+    ])
+    :couplings =>
+      plan.coils.map(coil => [Text(coil.name)] + coil.couplings.map(mutual => exact(mutual)))
   }
 }
 
@@ -82,5 +100,7 @@ pub fn Table.entered(self, plan: Plan, entries: [Entry]) -> Plan fails Mistake {
   match self {
     :currents => with_currents(plan, entries)
     :voltages | :heating => fail Mistake { message: not_editable }
+    :coils => with_coils(plan, entries)
+    :couplings => with_couplings(plan, entries)
   }
 }
