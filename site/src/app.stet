@@ -4,6 +4,7 @@ import ./failures { Failures }
 import ./inspector { Inspector }
 import ./selection
 import ./sheet { Sheet }
+import ./table_tools { TableTools }
 import ./tables { Table }
 
 view Page() {
@@ -30,6 +31,7 @@ view Tables() {
       >
         view label(table) { {table.title} }
       </tabs.Tabs>
+      <TableTools/>
     </div>
     <tabs.Panel id="tables"><Sheet/></tabs.Panel>
   </section>

@@ -2,7 +2,8 @@
 import extra/data_table/cells { Cell, Move, move_for }
 import extra/data_table/clipboard_text
 import ./draft
-import ./entries { Entry, spread }
+import ./entries { Entry, Mistake, spread }
+import ./plan { Plan }
 import ./selection
 import ./tables { not_editable }
 
@@ -39,14 +40,20 @@ task drop_stale_edit {
   cancel()
 }
 
-fn enter(entries: [Entry]) {
-  next = selection.open_table.entered(draft.plan, entries) catch mistake {
+// Makes a change to the plan, or else returns false and says why not.
+pub fn attempt(change: fn(Plan) -> Plan fails Mistake) -> Bool {
+  next = change(draft.plan) catch mistake {
     @problem = mistake.message
-    return
+    return false
   }
 
   draft.change_to(next)
   cancel()
+  true
+}
+
+fn enter(entries: [Entry]) {
+  _ = attempt(plan => selection.open_table.entered(plan, entries))
 }
 
 // An entry that's refused stays open, so that it can be corrected.

@@ -74,3 +74,9 @@ pub fn open(table: Table) {
 pub fn scroll_to_cursor() {
   Window.scroll_into_view("cell-{@cursor.line}-{@cursor.column}")
 }
+
+pub fn focus_line(line: Size) {
+  go_to(Cell { line, column: @cursor.column })
+  Window.focus("sheet")
+  scroll_to_cursor()
+}
