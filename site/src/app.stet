@@ -1,5 +1,6 @@
 import icons { Icon }
 import widgets/tabs
+import ./charts { Charts }
 import ./failures { Failures }
 import ./inspector { Inspector }
 import ./selection
@@ -15,6 +16,7 @@ view Page() {
     <main>
       <Tables/>
       <aside><Failures/><Inspector/></aside>
+      <Charts/>
     </main>
   </div>
 }

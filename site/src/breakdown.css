@@ -1,7 +1,7 @@
-.breakdown { font-size: 0.8125rem }
+.breakdown { --background: var(--card); font-size: 0.8125rem }
 @media screen { .breakdown { max-height: 14rem } }
 .breakdown :global(table) { font-size: inherit }
-.breakdown :global(:is(th, td)) { height: 1.75rem; padding: 0 0.4rem }
+.breakdown :global(:is(th, td)) { height: 1.75rem; min-width: 0; padding: 0 0.4rem }
 
 .result { display: flex; align-items: center; justify-content: end; gap: 0.25rem }
 .track { position: relative; flex: none; width: 5.5rem; height: 1.1rem }

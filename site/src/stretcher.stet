@@ -2,6 +2,7 @@
 import ./cure { Cure, shortest_cure }
 import ./draft
 import ./figures { tenths }
+import ./stretch_curve { StretchCurve }
 import ./trial { Trial }
 import ./units { Span }
 import ./voltage { load_on }
@@ -13,8 +14,8 @@ pub view Stretcher(own: Size, interval: Size) {
   live cure = shortest_cure(draft.plan, [own], interval)
   live every_coil: List<Size> = List.filled_by(draft.plan.coils.size, coil => coil)
   live cure_for_all = shortest_cure(draft.plan, @every_coil, interval)
-  live suggested: Text = if @cure is :stretch(found) and found > 0 { "{found}" } else { "" }
-  live text = @typed else @suggested
+  live suggested: Span = if @cure is :stretch(found) { found } else { 0 }
+  live text = @typed else (if @suggested > 0 { "{@suggested}" } else { "" })
   live extra = read_stretch(@text, draft.plan.room())
 
   task forget_typed_length {
@@ -43,6 +44,13 @@ pub view Stretcher(own: Size, interval: Size) {
       </button>
     </p>
   }
+  <StretchCurve
+    own={own}
+    interval={interval}
+    extra={@extra else 0}
+    suggested={@suggested}
+    on.pick={@typed = "{value}"}
+  />
   <form on.submit={stretch()}>
     <label class="input">
       "Add"
@@ -77,7 +85,7 @@ view Answer(own: Size, interval: Size, cure: Cure) {
   match cure {
     :stretch(extra) => {
       <b class="success">"Yes."</b>
-      " The least that does is {extra} ms more, from {length} ms to {length + extra} ms."
+      " The shortest cure adds {extra} ms, making it {length + extra} ms long."
     }
     :none_up_to(longest) if longest < draft.plan.room() => {
       <b class="warning">"Not by up to {longest} ms."</b>
@@ -103,7 +111,7 @@ view Forecast(own: Size, interval: Size, extra: Span) {
 
   <ul class="forecast">
     <li>
-      "{coil.name} would peak at {gauge.figure()} V, and the shot end at {rows[rows.size - 1].time} ms."
+      "{coil.name} would peak at {gauge.figure()} V, and the shot would end at {rows[rows.size - 1].time} ms."
     </li>
     if not @trial.cured.is_empty() {
       <li class="success">"Cures {failure_names(draft.plan, @trial.cured)}."</li>

@@ -16,9 +16,9 @@ test "the offered stretch cures the failure, shifts later times and keeps typed 
   before = typed_currents(tab)
 
   // 16380 ÷ 78 + 4500 ÷ 518 is 218.7, and a millisecond less gives 221.4.
-  expect answer(tab) == "Yes. The least that does is 18 ms more, from 60 ms to 78 ms."
+  expect answer(tab) == "Yes. The shortest cure adds 18 ms, making it 78 ms long."
   expect tab.texts(css(".forecast li")) == [
-    "DIV would peak at -218.7 V, and the shot end at 2218 ms.",
+    "DIV would peak at -218.7 V, and the shot would end at 2218 ms.",
     "Cures DIV's voltage in 0 → 60 ms.",
     "Causes no new failure.",
   ]
@@ -34,7 +34,7 @@ test "a millisecond less isn't called a cure, and leaves one more to add" {
   tab = open_tab("/")
   tab.type(field, "17")
   expect tab.texts(css(".forecast li"))
-    == ["DIV would peak at -221.4 V, and the shot end at 2217 ms.", "Causes no new failure."]
+    == ["DIV would peak at -221.4 V, and the shot would end at 2217 ms.", "Causes no new failure."]
   tab.press("enter")
   expect column_of(tab, 0)[3] == "77" and tab.value(field) == "1"
 }

@@ -1,0 +1,70 @@
+import test_tabs { BrowserTab, css, open_tab }
+import ./steps { enter }
+
+with test_tabs
+
+fn part(chart: Str, selector: Str = "") -> Text { css("svg[aria-label^='{chart}'] {selector}") }
+
+fn number(text: Str?) -> F64 { text?.to_float() else panic("that should be a number") }
+
+// The bold line's points, in percent from the left and from the top.
+fn drawn(tab: BrowserTab, chart: Str) -> List<(F64, F64)> {
+  points = tab.attribute(part(chart, ".chosen"), "points") else panic("a line has points")
+  points.split(' ').list().map(point => (number(point.cut(',').0), number(point.cut(',').1)))
+}
+
+// Reads a height off a chart whose line starts at zero, by its dashed line at 100%.
+fn percent_drawn(tab: BrowserTab, chart: Str, index: Int) -> Text {
+  points = drawn(tab, chart)
+  limit = number(tab.attribute(part(chart, "line:last-of-type"), "y1"))
+  (100.0 * (points[index].1 - points[0].1) / (limit - points[0].1)).to_fixed(0)
+}
+
+fn click_along(tab: BrowserTab, chart: Str, fraction: F64) {
+  frame = css(".plot:has(svg[aria-label^='{chart}'])")
+  tab.point_at(frame, tab.bounding_box(frame).width * fraction, 5.0)
+  tab.pointer_down()
+  tab.pointer_up()
+}
+
+test "the chosen coil's current is drawn to scale, and follows an edit" {
+  tab = open_tab("/")
+  tab.click("Follow CS")
+
+  // The axes run from -600 to 2200 ms, and from -18.88 to 22.88 kA.
+  expect drawn(tab, "Current")[..2] == [(0.0, 54.79), (17.86, 6.9)]
+  enter(tab, 1, 1, "2")
+  expect drawn(tab, "Current")[1] == (17.86, 50.0)
+}
+
+test "heat is drawn against its limit" {
+  tab = open_tab("/")
+  expect percent_drawn(tab, "Accumulated", 71) == "109"
+}
+
+test "a flag sits on the failing end of its line, and inspects that failure" {
+  tab = open_tab("/")
+  flag = "Inspect PF3's voltage in 1500 → 1700 ms"
+  tab.click(flag)
+  expect tab.texts(css("#inspector h2")) == ["PF3, 1500 → 1700 ms"]
+  (dot, frame, (x, y)) =
+    (tab.bounding_box(flag), tab.bounding_box(part("Supply")), drawn(tab, "Supply")[13])
+  expect (x, y) == (82.14, 6.9)
+  expect (dot.x + dot.width / 2.0 - frame.x - frame.width * x / 100.0).abs() < 1.0
+  expect (dot.y + dot.height / 2.0 - frame.y - frame.height * y / 100.0).abs() < 1.0
+}
+
+test "a click on a chart inspects the interval under it" {
+  tab = open_tab("/")
+  click_along(tab, "Accumulated", 0.5)
+  expect tab.texts(css("#inspector h2")) == ["DIV, 500 → 1500 ms"]
+  expect tab.texts(css(".reading"))[0] == "849.3 kJ"
+}
+
+test "the stretch curve crosses the limit at the cure, and a click tries another length" {
+  tab = open_tab("/")
+  limit = number(tab.attribute(part("Peak", "line"), "y1"))
+  expect drawn(tab, "Peak")[17].1 < limit < drawn(tab, "Peak")[18].1
+  click_along(tab, "Peak", 0.5)
+  expect tab.value("Milliseconds to add") == "30"
+}

@@ -1,0 +1,67 @@
+// A line chart. Its drawing is 100 units each way and stretches to fit, so its labels are HTML.
+import ./figures { trimmed }
+import ./scale { Scale }
+
+pub data Trace { key coil: Size, points: List<(F64, F64)> }
+
+// `limits` are drawn as dashed lines. `on.pick` has the place along `across` that was clicked.
+pub view Plot(
+  label: Str,
+  across: Scale,
+  up: Scale,
+  traces: [Trace],
+  chosen: Size,
+  limits: [F64],
+  children: view(),
+  on.pick: F64,
+) {
+  <div class="plot">
+    for tick in up.ticks(5) key "{tick}" {
+      <span class="level" style.bottom="{up.percent(tick)}%"><span>{tick_text(tick)}</span></span>
+    }
+    <svg
+      viewBox="0 0 100 100"
+      preserveAspectRatio="none"
+      role="img"
+      aria-label={label}
+      on.click={on.pick(across.value_at(event.x / max(event.width, 1.0)))}
+    >
+      for index, limit in limits key index {
+        <line
+          class="limit"
+          x1="0"
+          x2="100"
+          y1={100.0 - up.percent(limit)}
+          y2={100.0 - up.percent(limit)}
+        />
+      }
+      for trace in traces {
+        <polyline
+          class="coil-{trace.coil % 8}"
+          class.chosen={trace.coil == chosen}
+          points={points_text(trace, across, up)}
+        />
+      }
+    </svg>
+    children()
+  </div>
+}
+
+pub view Axis(scale: Scale, parts: Int, unit: Str) {
+  <div class="axis" aria-hidden="true">
+    <span class="unit">{unit}</span>
+    for tick in scale.ticks(parts) key "{tick}" {
+      <span class="tick" style.left="{scale.percent(tick)}%">{tick_text(tick)}</span>
+    }
+  </div>
+}
+
+fn tick_text(tick: F64) -> Text {
+  if tick.abs() >= 1e6 { "{trimmed((tick / 1e6).to_fixed(6))}M" } else { trimmed(tick.to_fixed(4)) }
+}
+
+fn points_text(trace: Trace, across: Scale, up: Scale) -> Text {
+  trace.points
+    .map(((x, y)) => "{across.percent(x).to_fixed(2)},{(100.0 - up.percent(y)).to_fixed(2)}")
+    .join(" ")
+}
