@@ -1,23 +1,54 @@
 import icons { Icon }
+import widgets/shortcuts { Command }
 import widgets/tabs
+import widgets/toasts
+import widgets/tooltips
 import ./charts { Charts }
+import ./draft
 import ./failures { Failures }
 import ./inspector { Inspector }
 import ./selection
 import ./sheet { Sheet }
 import ./table_tools { TableTools }
 import ./tables { Table }
+import ./toolbar { Toolbar }
+
+type Shortcut = undo | redo
+
+const commands: List<Command<Shortcut>> = [
+  Command { id: Shortcut.undo, label: "Undo", keys: "mod+z" },
+  Command { id: Shortcut.redo, label: "Redo", keys: "mod+shift+z" },
+  Command { id: Shortcut.redo, label: "Redo", keys: "mod+y" },
+]
 
 view Page() {
-  <div class="app">
+  var listener = shortcuts.Listener()
+
+  fn press(event: KeyEvent) {
+    shortcut = @listener.press(event, commands) else return
+    match shortcut {
+      :undo => draft.undo()
+      :redo => draft.redo()
+    }
+  }
+
+  <div class="app" on.keydown={press(event)}>
     <header>
       <h1><Icon name={icons.magnet}/> "Magnet Current Ramp Table"</h1>
+      <div class="commands"><Toolbar/></div>
     </header>
+    if draft.is_unreadable {
+      <p class="alert warning" role="alert">
+        "The plan that this browser had saved couldn't be read, so this is the example."
+      </p>
+    }
     <main>
       <Tables/>
       <aside><Failures/><Inspector/></aside>
       <Charts/>
     </main>
+    <toasts.ToastList/>
+    <tooltips.Tooltips/>
   </div>
 }
 

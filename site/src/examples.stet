@@ -39,7 +39,12 @@ pub fn tokamak() -> Plan {
 }
 
 pub fn blank() -> Plan {
-  coils: List<Coil> = [coil("C1", 10, 1000, 1000, [1, 0]), coil("C2", 10, 1000, 1000, [0, 1])]
-  rows: List<Row> = [Row { time: 0, currents: [0, 0] }, Row { time: 100, currents: [none, none] }]
-  Plan(coils, rows) catch _ { panic("a blank plan is valid") }
+  blank_shot([coil("C1", 10, 1000, 1000, [1, 0]), coil("C2", 10, 1000, 1000, [0, 1])])
+}
+
+pub fn blank_shot(coils: [Coil]) -> Plan {
+  first = Row { time: 0, currents: List.filled(coils.size, none) }
+  Plan(coils, [first, Row { ..first, time: 100 }]) catch _ {
+    panic("these are a valid plan's coils")
+  }
 }

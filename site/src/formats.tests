@@ -1,0 +1,24 @@
+import ./samples { pair, random_plan }
+
+test "a saved plan reads back the same, blanks and all" (seed: u32) {
+  expect read_plan(plan_file(random_plan(seed))) == random_plan(seed)
+}
+
+test "a file can't get round the rules" {
+  good = json.encode(Saved(pair()))
+  (part, damaged) = each(
+    (`"time":400`, `"time":100`),
+    (`"time":400`, `"time":400.5`),
+    ("250.000", "0"),
+    (",null", ""),
+    ("rows", "lines"),
+  )
+  expect read_plan(good.replace(part, damaged)) fails Mistake { .. }
+}
+
+test "the results have each coil's figures and verdicts" {
+  lines = csv.rows(results_file(pair(), Report(pair())), ',').map(row => row.join(","))
+  expect lines.size == 7
+  expect lines[1] == "A,0,100,0,10,190,290,33.333,over,ok"
+  expect lines[6] == "B,400,600,-8,-8,-65,-65,106.667,ok,over"
+}

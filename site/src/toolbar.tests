@@ -1,0 +1,79 @@
+import test_tabs { css, open_tab }
+import ./steps { cell, column_of, enter, failures, type_in }
+
+with test_tabs
+
+test "each edit and stretch is one step to undo or redo" {
+  tab = open_tab("/")
+  tab.click("Stretch")
+  enter(tab, 1, 1, "19")
+  enter(tab, 1, 1, "19.0")
+  tab.press("ctrl+z")
+  expect (column_of(tab, 0)[3], column_of(tab, 1)[1]) == ("78", "20")
+  tab.click("Undo")
+  expect column_of(tab, 0)[3] == "60" and tab.is_disabled("Undo")
+  tab.click("Redo")
+  tab.press("ctrl+shift+z")
+  expect (column_of(tab, 0)[3], column_of(tab, 1)[1]) == ("78", "19")
+}
+
+test "the plan outlasts a reload" {
+  tab = open_tab("/")
+  enter(tab, 1, 1, "")
+  tab.reload()
+  expect tab.texts(css("#cell-1-1 .implied")) == ["16.667"]
+}
+
+test "two tabs share one plan, and neither can undo the other's work" {
+  (first, second) = (open_tab("/"), open_tab("/"))
+  enter(first, 1, 1, "19")
+  type_in(first, 8, 5, "3")
+  enter(second, 2, 1, "18")
+  expect column_of(first, 1)[1..3] == ["19", "18"] and column_of(second, 1) == column_of(first, 1)
+  expect first.is_disabled("Undo") and not first.is_visible("Cell value")
+}
+
+test "editing goes on when the browser's storage is full" {
+  tab = open_tab("/")
+  tab.set_storage_full(true)
+  enter(tab, 1, 1, "19")
+  expect column_of(tab, 1)[1] == "19"
+}
+
+test "a damaged save isn't passed off as the person's plan" {
+  tab = open_tab("/")
+  tab.store(:unsent, "plan", `{"coils":[],"rows":[]}`)
+  tab.reload()
+  expect tab.is_visible(
+    "The plan that this browser had saved couldn't be read, so this is the example."
+  )
+}
+
+test "a saved file opens again, after starting over with a smaller plan" {
+  tab = open_tab("/")
+  tab.click("Stretch")
+  tab.click(cell(8, 5))
+  for button in ["Save", "Plan, to open again (JSON)", "New", "Blank machine"] { tab.click(button) }
+  expect column_of(tab, 0) == ["0", "100"] and failures(tab).is_empty()
+  tab.add_file("shot.json", "application/json", tab.downloads()[0].body)
+  tab.type(css("input[type=file]"), "shot.json")
+  expect column_of(tab, 0)[3] == "78" and failures(tab).size == 2
+}
+
+test "a file that isn't a plan changes nothing" {
+  tab = open_tab("/")
+  tab.add_file("notes.json", "application/json", "[1, 2]")
+  tab.type(css("input[type=file]"), "notes.json")
+  expect tab.has_text(css(".toast"), "That file wasn't opened.") and tab.is_disabled("Undo")
+}
+
+test "a blank shot keeps the machine, and its results can be saved" {
+  tab = open_tab("/")
+  for button in ["New", "Blank shot on these coils", "Save", "Results, for a spreadsheet (CSV)"] {
+    tab.click(button)
+  }
+
+  expect tab.downloads()[0].text().lines()[5] == "DIV,0,100,0,0,0,0,0,ok,ok"
+  tab.click("Undo")
+  expect failures(tab).size == 3
+}
