@@ -6,6 +6,7 @@ import widgets/tooltips
 import ./charts { Charts }
 import ./draft
 import ./failures { Failures }
+import ./help { Help }
 import ./inspector { Inspector }
 import ./selection
 import ./sheet { Sheet }
@@ -35,7 +36,7 @@ view Page() {
   <div class="app" on.keydown={press(event)}>
     <header>
       <h1><Icon name={icons.magnet}/> "Magnet Current Ramp Table"</h1>
-      <div class="commands"><Toolbar/></div>
+      <div class="commands"><Toolbar/><Help/></div>
     </header>
     if draft.is_unreadable {
       <p class="alert warning" role="alert">

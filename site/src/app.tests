@@ -132,3 +132,25 @@ test "the cursor and the chosen failure follow each other" {
   tab.click(cell(7, 5))
   expect tab.texts(css(".failure[aria-pressed=true] b")) == ["965.6"]
 }
+
+test "the help opens and closes" {
+  tab = open_tab("/")
+  tab.click("How it works")
+  expect tab.is_visible("Stretching")
+  tab.press("escape")
+  expect not tab.is_visible("Stretching")
+}
+
+test "every table fits a phone" {
+  tab = open_tab("/")
+  tab.resize(390, 800)
+  for title in ["Currents", "Voltages", "Heating", "Coils", "Couplings"] {
+    tab.click(title)
+    expect not tab.overflows_horizontally(css("html"))
+  }
+}
+
+test "random use never breaks the page" {
+  set_time_limit(120s)
+  open_tab("/").run_random_steps(120)
+}

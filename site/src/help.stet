@@ -1,0 +1,54 @@
+// Says what the page assumes, so that an engineer can judge how far to trust it.
+import icons { Icon }
+import widgets/dialog
+
+pub view Help() {
+  var is_open = false
+
+  <button
+    class="ghost icon"
+    aria-label="How it works"
+    data-tip="How it works"
+    on.click={@is_open = true}
+  >
+    <Icon name={icons.info}/>
+  </button>
+  if @is_open {
+    <dialog.Dialog class="help" aria-label="How the page works" on.close={@is_open = false}>
+      <h2 tabindex="-1" autofocus>"How the page works"</h2>
+      <Physics/>
+      <Controls/>
+      <button on.click={@is_open = false}>"Close"</button>
+    </dialog.Dialog>
+  }
+}
+
+view Physics() {
+  <h3>"Currents"</h3>
+  <p>
+    "A blank lies on the straight ramp between the typed currents above and below it. A coil "
+    "starts at zero if its first row is blank, and holds its last typed current. Nothing before "
+    "the first row is checked."
+  </p>
+  <h3>"Voltage" <var>"V = R·I + Σ M·dI/dt"</var></h3>
+  <p>
+    "The sum has every coil, including the supply's own. It's checked at both ends of every "
+    "interval, and passes if it's exactly at the limit. The plasma and the vessel are left out."
+  </p>
+  <h3>"Heat" <var>"Q = ∫ R·I² dt"</var></h3>
+  <p>"Heat gathers from the first row. Resistance is constant, and nothing cools."</p>
+  <h3>"Stretching"</h3>
+  <p>
+    "Every later time moves by the same whole number of milliseconds. Typed currents stay as they "
+    "are, and blanks follow their longer ramps."
+  </p>
+}
+
+view Controls() {
+  <h3>"The tables"</h3>
+  <p>
+    "A mark on a row is for the interval that leads up to it. Type over a cell, or press Enter to "
+    "edit it, and Delete to blank it. Drag or hold Shift to select a block, and copy and paste as "
+    "in a spreadsheet. Your plan is kept in this browser, and is sent nowhere."
+  </p>
+}
