@@ -32,6 +32,13 @@ pub view Failures() {
   </section>
 }
 
+fn choose(failure: Check) {
+  selection.inspect(failure)
+
+  // On a narrow screen the table is above this list, and going there would hide the explanation.
+  if Window.matches_media("(min-width: 1050px)") { selection.scroll_to_cursor() }
+}
+
 view FailureButton(failure: Check) {
   reading = draft.report.readings[failure.interval][failure.coil]
   gauge = gauge_for(draft.plan.coils[failure.coil], reading, failure.limit)
@@ -39,7 +46,7 @@ view FailureButton(failure: Check) {
   <button
     class="plain failure"
     aria-pressed={failure == selection.inspected}
-    on.click={selection.inspect(failure)}
+    on.click={choose(failure)}
   >
     <LimitIcon limit={failure.limit}/>
     <CoilName coil={failure.coil}/>

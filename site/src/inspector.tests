@@ -48,3 +48,11 @@ test "overheating is broken down by interval, and its advice works" {
   for line in [5, 6] { enter(tab, line, 5, "6.713") }
   expect failures(tab).size == 2
 }
+
+test "no bar or figure is cut off, on a desktop or a phone" {
+  tab = open_tab("/")
+  tab.resize(each(1440, 390), 900)
+  holder = tab.bounding_boxes(css("td:has(.track)"))[0]
+  expect tab.bounding_boxes(css(".track"))[0].x >= holder.x
+  expect not tab.overflows_horizontally(css(".breakdown"))
+}

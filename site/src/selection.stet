@@ -69,6 +69,7 @@ pub fn open(table: Table) {
   }
 
   inspect(Check { ..@inspected, limit })
+  scroll_to_cursor()
 }
 
 pub fn scroll_to_cursor() {

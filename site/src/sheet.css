@@ -46,3 +46,7 @@ input {
 
 .message { margin: 0; padding: 0.5rem 1rem; font-size: 0.8125rem; color: var(--muted-foreground); border-radius: 0 0 10px 10px }
 .refused { color: var(--destructive); background: var(--destructive-soft); font-weight: 600 }
+
+@media (width < 700px) {
+  th, td { min-width: 4rem }
+}
