@@ -154,3 +154,10 @@ test "random use never breaks the page" {
   set_time_limit(120s)
   open_tab("/").run_random_steps(120)
 }
+
+test "a block that's pasted into an open cell still goes to the table" {
+  tab = open_tab("/")
+  tab.double_click(cell(1, 1))
+  tab.paste("Cell value", "1\n2")
+  expect column_of(tab, 1)[..4] == ["0", "1", "2", "11"] and not tab.is_visible("Cell value")
+}

@@ -70,7 +70,14 @@ pub fn leave() {
   }
 }
 
-pub fn paste(text: Str) { enter(spread(clipboard_text.read(text), selection.block)) }
+// Several cells go to the table even if one is open, since a click before pasting may have opened it.
+pub fn paste(event: TextEvent) {
+  values = clipboard_text.read(event.text)
+  if event.text.is_empty() or (event.in_text_field and values is [[_]]) { return }
+  event.prevent_default()
+  cancel()
+  enter(spread(values, selection.block))
+}
 
 action copy_block() {
   restart if running

@@ -23,7 +23,7 @@ pub view Sheet() {
       aria-multiselectable="true"
       aria-label={selection.open_table.title}
       aria-activedescendant="cell-{@cursor.line}-{@cursor.column}"
-      on.paste={if not event.in_text_field { editor.paste(event.text) }}
+      on.paste={editor.paste(event)}
       on.keydown={
         if event.in_text_field {
           editor.press_in_field(event)
