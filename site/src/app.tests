@@ -161,3 +161,15 @@ test "a block that's pasted into an open cell still goes to the table" {
   tab.paste("Cell value", "1\n2")
   expect column_of(tab, 1)[..4] == ["0", "1", "2", "11"] and not tab.is_visible("Cell value")
 }
+
+test "the cursor reaches the end of a long table, and an edit outlasts being scrolled away" {
+  tab = open_tab("/")
+  tab.click(cell(9, 0))
+  tab.paste(css("#sheet"), List.filled_by(491, index => "{3000 + index}").join("\n"))
+  for key in ["ctrl+end", "up", "2"] { tab.press(key) }
+  tab.scroll_by(css("#scroller"), 0.0, -20_000.0)
+  tab.press("enter")
+  expect tab.texts(css("#cell-499-5 .figure")) == ["2"]
+  enter(tab, 500, 0, "9000")
+  expect problem(tab) == "A plan has 1 to 40 coils and 2 to 500 times, with a cell for each."
+}

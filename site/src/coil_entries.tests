@@ -6,7 +6,7 @@ with test_tabs
 test "a coil's name, resistance and limits each reach the verdicts" {
   tab = open_tab("/")
   tab.click("Coils")
-  expect tab.texts(css("tr:nth-child(5) .figure")) == ["DIV", "16", "220", "950"]
+  expect tab.texts(css("[id^=cell-4-] .figure")) == ["DIV", "16", "220", "950"]
   tab.click(cell(4, 0))
   tab.paste(css("#sheet"), "D1\t32\t282\t2000")
   expect failures(tab)
@@ -25,7 +25,7 @@ test "a name that's blank or taken, or a rating out of range, is refused" {
     tab.press("escape")
   }
 
-  expect tab.texts(css("tr:nth-child(5) .figure")) == ["DIV", "16", "220", "950"]
+  expect tab.texts(css("[id^=cell-4-] .figure")) == ["DIV", "16", "220", "950"]
 }
 
 test "a coupling sets its mirror, and its sign counts" {

@@ -70,7 +70,8 @@ pub fn leave() {
   }
 }
 
-// Several cells go to the table even if one is open, since a click before pasting may have opened it.
+// Several cells go to the table even if one is open, since a click before pasting may have opened
+// it.
 pub fn paste(event: TextEvent) {
   values = clipboard_text.read(event.text)
   if event.text.is_empty() or (event.in_text_field and values is [[_]]) { return }
@@ -95,7 +96,11 @@ fn move(direction: Move, extend: Bool = false) {
   selection.scroll_to_cursor()
 }
 
-pub fn press_in_table(event: KeyEvent) {
+pub fn press(event: KeyEvent) {
+  if @editing is none { press_in_table(event) } else { press_in_field(event) }
+}
+
+fn press_in_table(event: KeyEvent) {
   is_command = event.ctrl or event.meta
   if move_for(event.key, is_command, false) is some(direction) and not event.alt {
     move(direction, extend: event.shift)
@@ -119,7 +124,7 @@ pub fn press_in_table(event: KeyEvent) {
   event.prevent_default()
 }
 
-pub fn press_in_field(event: KeyEvent) {
+fn press_in_field(event: KeyEvent) {
   direction: Move = match event.key {
     "Enter" => if event.shift { :up } else { :down }
     "Tab" => if event.shift { :back } else { :forward }

@@ -2,9 +2,11 @@
 .plot { height: var(--plot-height, 5.75rem) }
 .axis { height: 1rem }
 
-svg { position: absolute; inset: 0; width: 100%; height: 100%; overflow: visible; cursor: crosshair }
+.drawing { position: absolute; inset: 0; cursor: crosshair }
+svg { display: block; width: 100%; height: 100%; overflow: visible }
 line, polyline { fill: none; vector-effect: non-scaling-stroke }
 polyline { stroke: var(--coil); stroke-width: 1.25; stroke-linejoin: round; opacity: 0.75 }
+.crowded polyline:not(.chosen) { opacity: 0.3 }
 .chosen { stroke-width: 2.75; opacity: 1 }
 .limit { stroke: var(--destructive); stroke-dasharray: 5 4 }
 

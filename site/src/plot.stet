@@ -19,32 +19,37 @@ pub view Plot(
     for tick in up.ticks(5) key "{tick}" {
       <span class="level" style.bottom="{up.percent(tick)}%"><span>{tick_text(tick)}</span></span>
     }
-    <svg
-      viewBox="0 0 100 100"
-      preserveAspectRatio="none"
-      role="img"
-      aria-label={label}
+    <div
+      class="drawing"
+      role="presentation"
       on.click={on.pick(across.value_at(event.x / max(event.width, 1.0)))}
     >
-      for index, limit in limits key index {
-        <line
-          class="limit"
-          x1="0"
-          x2="100"
-          y1={100.0 - up.percent(limit)}
-          y2={100.0 - up.percent(limit)}
-        />
-      }
-      for trace in traces {
-        <polyline
-          class="coil-{trace.coil % 8}"
-          class.chosen={trace.coil == chosen}
-          points={points_text(trace, across, up)}
-        />
-      }
-    </svg>
+      <svg
+        viewBox="0 0 100 100"
+        preserveAspectRatio="none"
+        role="img"
+        aria-label={label}
+        class.crowded={traces.size > 8}
+      >
+        for trace in traces { <Line trace={trace} across={across} up={up}/> }
+        for index, limit in limits key index {
+          height = 100.0 - up.percent(limit)
+          <line class="limit" x1="0" x2="100" y1={height} y2={height}/>
+        }
+        // The chosen line is drawn again, so that it's on top.
+        if traces.first_where(trace => trace.coil == chosen) is some(trace) {
+          <Line class="chosen" trace={trace} across={across} up={up}/>
+        }
+      </svg>
+    </div>
     children()
   </div>
+}
+
+view Line(trace: Trace, across: Scale, up: Scale, ...polyline) {
+  live points = points_text(trace, across, up)
+
+  <polyline class="coil-{trace.coil % 8}" points={@points} .../>
 }
 
 pub view Axis(scale: Scale, parts: Int, unit: Str) {

@@ -73,6 +73,7 @@ pub fn open(table: Table) {
 }
 
 pub fn scroll_to_cursor() {
+  Window.reveal_row("scroller", "{@cursor.line}")
   Window.scroll_into_view("cell-{@cursor.line}-{@cursor.column}")
 }
 

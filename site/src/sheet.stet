@@ -15,7 +15,7 @@ action drag() {
 pub view Sheet() {
   live cursor = selection.cursor
 
-  <div class="scroller">
+  <div id="scroller" class="scroller">
     <table
       id="sheet"
       role="grid"
@@ -24,13 +24,7 @@ pub view Sheet() {
       aria-label={selection.open_table.title}
       aria-activedescendant="cell-{@cursor.line}-{@cursor.column}"
       on.paste={editor.paste(event)}
-      on.keydown={
-        if event.in_text_field {
-          editor.press_in_field(event)
-        } else {
-          editor.press_in_table(event)
-        }
-      }
+      on.keydown={editor.press(event)}
     >
       <thead>
         <tr>
@@ -40,7 +34,7 @@ pub view Sheet() {
         </tr>
       </thead>
       <tbody>
-        for line, texts in selection.texts key line {
+        for line, texts in selection.texts key line row_height 33 {
           <tr>
             for column, text in texts key column {
               cell = Cell { line, column }
@@ -76,6 +70,7 @@ view SheetCell(cell: Cell, text: Str, is_current: Bool, is_selected: Bool) {
 
   <td
     id="cell-{cell.line}-{cell.column}"
+    role="gridcell"
     class.current={is_current}
     aria-selected={is_selected}
     on.pointerdown={point(event.shift)}

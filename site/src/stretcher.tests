@@ -65,10 +65,10 @@ test "a stretch that suits every supply is offered when one supply's isn't enoug
   tab = open_tab("/")
   enter(tab, 3, 4, "-4")
   tab.click(cell(3, 5))
-  expect tab.value(field) == "23"
+  expect tab.value(field) == "23" and tab.count(css("[id^=cell-3-] .mark")) == 3
   tab.click("Try 121 ms, which suits every supply here")
   tab.click("Stretch")
-  expect tab.count(css("tr:nth-child(4) .mark")) == 0
+  expect tab.count(css("[id^=cell-3-] .mark")) == 0
 }
 
 test "no stretch is offered for a current that the supply can't even hold" {

@@ -6,7 +6,7 @@ with test_tabs
 test "an inserted row lies on the ramps that were there" {
   tab = open_tab("/")
   tab.click("Insert above")
-  expect tab.texts(css("tr:nth-child(4) .figure")) == ["30", "15.5", "5", "1.05", "-0.3", "0"]
+  expect tab.texts(css("[id^=cell-3-] .figure")) == ["30", "15.5", "5", "1.05", "-0.3", "0"]
   expect failures(tab)[..2]
     == ["DIV, 0 → 30 ms, -282.0 / ±220 V", "DIV, 30 → 60 ms, -282.0 / ±220 V"]
   expect tab.is_focused(css("#sheet"))

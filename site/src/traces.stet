@@ -17,8 +17,8 @@ pub fn Quantity.limit_lines(self) -> List<F64> {
   }
 }
 
-// Heat is a cubic in time, so it's drawn in this many pieces for each interval.
-const heat_pieces = 8
+// Heat is a cubic in time, so each interval is drawn in pieces, unless they'd be too small to see.
+fn heat_pieces(plan: Plan) -> Int { (200 / plan.interval_count()).clamp(1, 8) }
 
 // `along` is 0 at the start of the interval, and 1 at its end.
 pub fn Quantity.level(self, coil: Coil, reading: Reading, along: F64) -> F64 {
@@ -44,7 +44,7 @@ pub fn time_at(plan: Plan, interval: Size, along: F64) -> F64 {
 
 // Each interval has both of its ends, since a voltage jumps where two ramps meet.
 pub fn Quantity.points(self, plan: Plan, report: Report, coil: Size) -> List<(F64, F64)> {
-  pieces = if self is :heat { heat_pieces } else { 1 }
+  pieces = if self is :heat { heat_pieces(plan) } else { 1 }
   var points = List<(F64, F64)>()
   for interval, line in report.readings {
     for piece in 0..=pieces {
