@@ -16,11 +16,17 @@ pub fn tenths(value: F64) -> Text {
   if text == "-0.0" { "0.0" } else { text }
 }
 
-// A figure that's only just over its limit gets as many places as it takes to show that.
+// A figure that's near its limit gets as many places as it takes to show which side it's on. A
+// small coil's figures get more too.
 pub fn against(value: F64, limit: F64) -> Text {
   excess = value.abs() - limit
-  if not (1e-7 < excess < 0.1) { return tenths(value) }
-  trimmed(value.to_fixed((1.0 - excess.log10()).round().to_int_clamped(2, 8)))
+  if 1e-7 < excess < 0.1 {
+    trimmed(value.to_fixed((1.0 - excess.log10()).round().to_int_clamped(2, 8)))
+  } else if excess.abs() < 0.1 or limit < 10.0 {
+    trimmed(value.to_fixed(3))
+  } else {
+    tenths(value)
+  }
 }
 
 // A failure never reads as 100%, and a pass never reads as more.
@@ -31,6 +37,7 @@ pub fn percent(value: F64, limit: F64, is_over: Bool) -> Text {
 
 expect ["12.500", "20.000", "100", "-0.000"].map(trimmed) == ["12.5", "20", "100", "0"]
 expect [-0.04, -1.26].map(tenths) == ["0.0", "-1.3"]
-expect [99.99, 100.004, -100.03].map(x => against(x, 100.0)) == ["100.0", "100.004", "-100.03"]
+expect [99.99, 100.004, -100.03].map(x => against(x, 100.0)) == ["99.99", "100.004", "-100.03"]
+expect (against(109.96, 109.98), against(0.034, 0.5)) == ("109.96", "0.034")
 expect percent(-150.0, 120.0, true) == "125%"
 expect (percent(100.2, 100.0, true), percent(99.8, 100.0, false)) == (">100%", "100%")
