@@ -63,7 +63,6 @@ pub fn with_couplings(plan: Plan, entries: [Entry]) -> Plan fails Mistake {
     }
 
     value = read_inductance(entry.text)
-    if own == other and value < 0 { refuse("A coil's own inductance can't be negative.") }
     is_mirror_given = given.has((other, own))
     if not is_mirror_given { coils[other].couplings[own] = value }
     if not (is_mirror_given and entry.text.is_blank()) { coils[own].couplings[other] = value }

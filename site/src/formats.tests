@@ -12,6 +12,7 @@ test "a file can't get round the rules" {
     ("250.000", "0"),
     (",null", ""),
     ("rows", "lines"),
+    ("[2.000000", "[-2"),
   )
   expect read_plan(good.replace(part, damaged)) fails Mistake { .. }
 }
