@@ -1,6 +1,5 @@
 import ./model
-import ./plan { Coil, Row }
-import ./samples { pair, random_plan, single }
+import ./samples { balanced, pair, random_plan, single }
 
 test "a cure allows for the resistance, and for a neighbor on a longer ramp" {
   // 100 + 20000 ÷ (100 + x) − 4000 ÷ (400 + x) is 250.6 at 25 ms, and 249.3 at 26 ms.
@@ -29,18 +28,7 @@ test "a cure is found even if only one length works" {
 }
 
 test "a search that's cut off says only how far it got" {
-  // A holds a current that takes all of its voltage, between two pulls that nearly cancel.
-  coil = Coil { name: "A", resistance: 10, max_voltage: 100, max_heat: 1, couplings: [1, 1, 1] }
-  plan = Plan(
-    [coil, Coil { ..coil, name: "B" }, Coil { ..coil, name: "C" }],
-    [
-      Row { time: 0, currents: [10, 0, 0] },
-      Row { time: 100, currents: [10, 10, none] },
-      Row { time: 101, currents: [10, 10, -10] },
-    ],
-  )
-
-  expect shortest_cure(plan, [0], 0) is :none_up_to(1000..=10_000)
+  expect shortest_cure(balanced(), [0], 0) is :none_up_to(1000..=10_000)
 }
 
 test "the model agrees that a cure works, and that a millisecond less doesn't" (seed: u32) {

@@ -55,6 +55,17 @@ fn last_row(plan: Plan, coil: Size, interval: Size) -> Size {
 pub fn ramp_of(plan: Plan, coil: Size, interval: Size) -> Ramp {
   require coil < plan.coils.size and interval < plan.interval_count()
 
+  // No typed current is skipped: the coil is at that current at that time.
+  claim if plan.rows[interval].currents[coil] is some(typed) {
+    result.from == typed and result.before == 0
+  }
+
+  claim if plan.rows[interval + 1].currents[coil] is some(typed) {
+    result.to == typed and result.after == 0
+  }
+
+  claim result.during == plan.rows[interval + 1].time - plan.rows[interval].time
+
   first = plan.rows[first_row(plan, coil, interval)]
   last = plan.rows[last_row(plan, coil, interval)]
   from = first.currents[coil] else 0

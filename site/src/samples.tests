@@ -59,3 +59,16 @@ pub fn random_plan(seed: u32) -> Plan {
 
   Plan(coils, rows)
 }
+
+// A holds a current that takes all of its voltage, between two pulls that nearly cancel.
+pub fn balanced() -> Plan {
+  coil = Coil { name: "A", resistance: 10, max_voltage: 100, max_heat: 1, couplings: [1, 1, 1] }
+  Plan(
+    [coil, Coil { ..coil, name: "B" }, Coil { ..coil, name: "C" }],
+    [
+      Row { time: 0, currents: [10, 0, 0] },
+      Row { time: 100, currents: [10, 10, none] },
+      Row { time: 101, currents: [10, 10, -10] },
+    ],
+  )
+}

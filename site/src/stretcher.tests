@@ -1,4 +1,6 @@
 import test_tabs { BrowserTab, css, open_tab }
+import ./formats { plan_file }
+import ./samples { balanced }
 import ./steps { cell, choose_failure, column_of, enter, failures, type_in }
 
 with test_tabs
@@ -85,4 +87,18 @@ test "a cell that's left half typed is kept before the stretch is made" {
   type_in(tab, 3, 0, "70")
   tab.click("Stretch")
   expect column_of(tab, 0)[3..5] == ["78", "258"]
+}
+
+test "a cure that wouldn't fit in the hour isn't offered" {
+  tab = open_tab("/")
+  enter(tab, 8, 0, each("3599983", "3600000"))
+  tab.click(cell(3, 5))
+  expect answer(tab) == "No. Nothing cures it before the shot would run past one hour."
+}
+
+test "a search that was cut off doesn't answer no" {
+  tab = open_tab("/")
+  tab.store(:unsent, "plan", plan_file(balanced()))
+  tab.reload()
+  expect answer(tab).starts_with("Not by up to ")
 }
