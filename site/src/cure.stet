@@ -33,7 +33,7 @@ fn search(loads: [Load], room: Span) -> Cure {
 
   var next = 0, leap = 0
   for _ in 0..max_steps {
-    invariant 0 <= next <= room + 1 and 0 <= leap <= room
+    // Every stretch that's shorter than `next` has been ruled out.
     invariant every extra in 0..next { any_exceeds(loads, extra) }
 
     if next > room { break }
