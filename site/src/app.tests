@@ -173,3 +173,13 @@ test "the cursor reaches the end of a long table, and an edit outlasts being scr
   enter(tab, 500, 0, "9000")
   expect problem(tab) == "A plan has 1 to 40 coils and 2 to 500 times, with a cell for each."
 }
+
+test "a voltage's bar and its copy both go by the end that's further from zero" {
+  tab = open_tab("/")
+  tab.click("Voltages")
+  tab.click(cell(7, 5))
+  tab.press("ctrl+c")
+  expect tab.copied()?.trim() == "102.5"
+  filled = tab.bounding_box(css("#cell-2-1 .meter")).width / tab.bounding_box(cell(2, 1)).width
+  expect (filled - 1797.0 / 2000.0).abs() < 0.01
+}

@@ -68,3 +68,16 @@ test "the stretch curve crosses the limit at the cure, and a click tries another
   click_along(tab, "Peak", 0.5)
   expect tab.value("Milliseconds to add") == "30"
 }
+
+test "a failure at the start of an interval is flagged there, at the edge of its band" {
+  tab = open_tab("/")
+  tab.click("Coils")
+  enter(tab, 4, 2, "150")
+  flag = "Inspect DIV's voltage in 1500 → 1700 ms"
+  tab.click(flag)
+  (dot, frame) = (tab.bounding_box(flag), tab.bounding_box(part("Supply")))
+  band = tab.bounding_boxes(css(".band"))[1]
+  expect (band.x - frame.x - frame.width * 0.75).abs() < 1.0
+  expect (band.width - frame.width / 14.0).abs() < 1.0
+  expect (dot.x + dot.width / 2.0 - band.x).abs() < 1.0
+}

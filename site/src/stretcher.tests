@@ -102,3 +102,12 @@ test "a search that was cut off doesn't answer no" {
   tab.reload()
   expect answer(tab).starts_with("Not by up to ")
 }
+
+test "a coil that would only overheat sooner is neither cured nor newly failed" {
+  tab = open_tab("/")
+  tab.click(cell(6, 5))
+  tab.type(field, "200")
+  expect tab.texts(css(".forecast li"))[1..] == ["Causes no new failure."]
+  tab.click("Stretch")
+  expect failures(tab).has("DIV, 500 → 1700 ms, 1006.1 / 950 kJ")
+}
