@@ -52,6 +52,11 @@ pub fn Load.new(coil: Coil, own: Size, ramps: [Ramp]) -> Load {
 pub fn load_on(plan: Plan, coil: Size, interval: Size) -> Load {
   require coil < plan.coils.size and interval < plan.interval_count()
 
+  // Both ends are worked out, each with this coil's own ramp.
+  spec own = ramp_of(plan, coil, interval)
+  claim result.start == demand_at(plan.coils[coil], own, ramps_in(plan, interval), :start)
+  claim result.finish == demand_at(plan.coils[coil], own, ramps_in(plan, interval), :finish)
+
   Load(plan.coils[coil], coil, ramps_in(plan, interval))
 }
 
