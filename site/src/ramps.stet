@@ -18,8 +18,15 @@ pub fn Ramp.elapsed(self, end: End) -> Int {
   if end is :start { @before } else { @before + @during }
 }
 
+// The exact current at one end of the interval, multiplied by the span to make it a whole number.
+pub spec fn Ramp.amps_by_span(self, end: End) -> Int {
+  @from.units * (@span() - @elapsed(end)) + @to.units * @elapsed(end)
+}
+
 // This is rounded to the amp, so it's only for showing. No limit is checked with it.
 pub fn Ramp.current(self, end: End) -> Thousandths {
+  claim -@span() <= 2 * (result.units * @span() - @amps_by_span(end)) <= @span()
+
   @from + Thousandths.units(@rise() * @elapsed(end)).div(@span(), :half_up)
 }
 
@@ -51,9 +58,32 @@ fn last_row(plan: Plan, coil: Size, interval: Size) -> Size {
   plan.rows.size - 1
 }
 
-// A coil starts at zero unless its first row says otherwise, and holds its last typed current.
+// A ramp has only blanks inside it, and at each end a typed current or the edge of the table.
+spec fn has_ramp(plan: Plan, coil: Size, first: Size, last: Size) -> Bool {
+  require coil < plan.coils.size and first < last < plan.rows.size
+
+  (first == 0 or plan.rows[first].currents[coil] is not none)
+    and (last == plan.rows.size - 1 or plan.rows[last].currents[coil] is not none)
+    and every row in first + 1..last { plan.rows[row].currents[coil] is none }
+}
+
 pub fn ramp_of(plan: Plan, coil: Size, interval: Size) -> Ramp {
   require coil < plan.coils.size and interval < plan.interval_count()
+
+  // It runs between the nearest typed currents, at their times. A coil starts at zero unless its
+  // first row says otherwise, and holds its last typed current.
+  claim any first in 0..=interval {
+    any last in interval + 1..plan.rows.size {
+      has_ramp(plan, coil, first, last)
+        and result.from == (plan.rows[first].currents[coil] else 0)
+        and result.to == (plan.rows[last].currents[coil] else result.from)
+        and result.before == plan.rows[interval].time - plan.rows[first].time
+        and result.after == plan.rows[last].time - plan.rows[interval + 1].time
+        and result.span() == plan.rows[last].time - plan.rows[first].time
+        and result.elapsed(:start) == plan.rows[interval].time - plan.rows[first].time
+        and result.elapsed(:finish) == plan.rows[interval + 1].time - plan.rows[first].time
+    }
+  }
 
   // No typed current is skipped: the coil is at that current at that time.
   claim if plan.rows[interval].currents[coil] is some(typed) {
@@ -81,8 +111,19 @@ pub fn ramp_of(plan: Plan, coil: Size, interval: Size) -> Ramp {
 // Every coil's ramp in one interval.
 pub fn ramps_in(plan: Plan, interval: Size) -> List<Ramp> {
   require interval < plan.interval_count()
+  claim result.size == plan.coils.size
+  claim every coil, ramp in result { ramp == ramp_of(plan, coil, interval) }
 
   List.filled_by(plan.coils.size, coil => ramp_of(plan, coil, interval))
+}
+
+// A jump between two intervals would take an endless voltage, which neither one's check would see.
+pub proof fn current_never_jumps(plan: Plan, coil: Size, row: Size) {
+  require coil < plan.coils.size and 0 < row < plan.interval_count()
+
+  spec above = ramp_of(plan, coil, row - 1)
+  spec below = ramp_of(plan, coil, row)
+  claim above.amps_by_span(:finish) * below.span() == below.amps_by_span(:start) * above.span()
 }
 
 pub spec fn Ramp.is_stretch_of(self, was: Ramp, extra: Int) -> Bool {

@@ -23,7 +23,7 @@ fn demand_at(coil: Coil, own: Ramp, ramps: [Ramp], end: End) -> Demand {
   // The rest is R·I, for the current that's on the straight ramp at this end of the interval.
   claim result.terms[ramps.size].span == own.span()
   claim result.steady * own.span() + result.terms[ramps.size].flux
-    == coil.resistance.units * (own.from.units * own.span() + own.rise() * own.elapsed(end))
+    == coil.resistance.units * own.amps_by_span(end)
   claim result.limit == coil.max_voltage.units * 1000
 
   var terms = List.filled_by(ramps.size, other => Term {
