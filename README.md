@@ -25,6 +25,7 @@ The plan is kept in the browser, and edits can be undone. **Save** writes it as 
 The brief leaves these open, and this is what was decided:
 
 - A coil starts at zero if its first row is blank, and holds its last typed current. Nothing before the first row is checked.
+- An inserted row is blank, and moves no current. Above the first row, it types a 0 in that row for each coil that ramped away from a blank there. A coil with a typed first current gains a ramp from zero up to it, which is checked like any other.
 - A voltage limit applies in both directions. A value that's exactly at a limit passes.
 - A heat limit is in kilojoules. Resistance is constant, nothing cools, and the plasma and the vessel are left out. A coil that overheats is one failure, in the interval where it happens.
 - A coupling is the same both ways. Typing one sets its mirror, and a pasted table that disagrees with itself is refused. One that's too tight for real coils gets a warning.

@@ -31,7 +31,7 @@ pub fn Ramp.current(self, end: End) -> Thousandths {
 }
 
 // The nearest row at or before the interval where the coil's current is typed, or else the first.
-fn first_row(plan: Plan, coil: Size, interval: Size) -> Size {
+pub fn first_row(plan: Plan, coil: Size, interval: Size) -> Size {
   require coil < plan.coils.size and interval < plan.interval_count()
   claim result <= interval
   claim result == 0 or plan.rows[result].currents[coil] is not none
@@ -45,7 +45,7 @@ fn first_row(plan: Plan, coil: Size, interval: Size) -> Size {
 }
 
 // The nearest row after the interval where the coil's current is typed, or else the last.
-fn last_row(plan: Plan, coil: Size, interval: Size) -> Size {
+pub fn last_row(plan: Plan, coil: Size, interval: Size) -> Size {
   require coil < plan.coils.size and interval < plan.interval_count()
   claim interval < result < plan.rows.size
   claim result == plan.rows.size - 1 or plan.rows[result].currents[coil] is not none

@@ -1,13 +1,72 @@
 // Adds and removes a plan's rows and coils.
 import ./entries { Mistake, checked }
 import ./plan { Coil, Plan, Row }
+import ./ramps { first_row, last_row, ramp_of }
 import ./units { Millihenries, Time }
+
+part proofs/reshape
 
 // How far beyond the first or the last time a new row goes, in milliseconds.
 const outer_step = 100
 
-// The new row is blank, and halfway between its neighbors, so that it changes no ramp.
+// Whether the coil's first cell is a blank that stands for the zero that it ramps away from.
+fn ramps_from_blank(plan: Plan, coil: Size) -> Bool {
+  require coil < plan.coils.size
+
+  plan.rows[0].currents[coil] is none and ramp_of(plan, coil, 0).to != 0
+}
+
+// Whether `longer` is the plan with a blank row at `place`, and those zeros typed in if it's first.
+spec fn has_new_row(plan: Plan, longer: Plan, place: Size) -> Bool {
+  require place <= plan.rows.size
+
+  longer.coils == plan.coils
+    and longer.rows.size == plan.rows.size + 1
+    and longer.rows[place].currents.all(cell => cell is none)
+    and every at, row in plan.rows {
+      kept = longer.rows[if at < place { at } else { at + 1 }]
+      kept.time == row.time and every coil, cell in row.currents {
+        if place == 0 and at == 0 and ramps_from_blank(plan, coil) {
+          kept.currents[coil] == 0
+        } else {
+          kept.currents[coil] == cell
+        }
+      }
+    }
+}
+
+// Whether a coil is on one straight line in both plans, for any time that two intervals share.
+spec fn is_in_line(plan: Plan, longer: Plan, coil: Size, interval: Size, part: Size) -> Bool {
+  require coil < plan.coils.size and interval < plan.interval_count()
+  require coil < longer.coils.size and part < longer.interval_count()
+
+  (start, part_start) = (plan.rows[interval].time, longer.rows[part].time)
+  (was, now) = (ramp_of(plan, coil, interval), ramp_of(longer, coil, part))
+  if start < longer.rows[part + 1].time and part_start < plan.rows[interval + 1].time {
+    has_same_times = part_start - now.before == start - was.before and now.span() == was.span()
+    now.from == was.from and now.to == was.to and (has_same_times or was.from == was.to)
+  } else {
+    true
+  }
+}
+
+// The new row is blank, and halfway between its neighbors. A blank means zero only on the first
+// row, so a row that goes above that one types in the zeros that would otherwise move.
 pub fn with_row_at(plan: Plan, place: Size) -> Plan fails Mistake {
+  require place <= plan.rows.size
+  claim if succeeds { has_new_row(plan, result, place) }
+
+  // No coil's current moves, at any moment from the plan's first time to its last.
+  claim if succeeds {
+    every coil in 0..plan.coils.size {
+      every interval in 0..plan.interval_count() {
+        every part in 0..result.interval_count() { is_in_line(plan, result, coil, interval, part) }
+      }
+    }
+  } by {
+    new_row_is_in_line(plan, result, place, coil, interval, part)
+  }
+
   var rows = plan.rows
   wanted = if place == 0 {
     rows[0].time - outer_step
@@ -15,6 +74,12 @@ pub fn with_row_at(plan: Plan, place: Size) -> Plan fails Mistake {
     rows[place - 1].time + outer_step
   } else {
     rows[place - 1].time + plan.length(place - 1) / 2
+  }
+
+  if place == 0 {
+    rows[0].currents = List.filled_by(plan.coils.size, coil => {
+      if ramps_from_blank(plan, coil) { 0 } else { plan.rows[0].currents[coil] }
+    })
   }
 
   if Time.of(wanted) is some(time) and not rows.any(row => row.time == time) {

@@ -24,6 +24,15 @@ test "a row can go before the first or after the last, but not inside one millis
   expect problem(tab) == "There's no free millisecond there for another row."
 }
 
+test "a row above the first doesn't move a coil that started blank" {
+  tab = open_tab("/")
+  enter(tab, 0, 1, "")
+  tab.click(cell(0, 1))
+  tab.click("Insert above")
+  expect column_of(tab, 0)[..3] == ["-700", "-600", "-100"]
+  expect column_of(tab, 1)[..3] == ["0", "0", "20"]
+}
+
 test "selected rows are deleted, until only two are left" {
   tab = open_tab("/")
   tab.click(cell(2, 1))
