@@ -1,11 +1,30 @@
 // A coil's heating is R times the integral of I² since the first row. Nothing cools during a shot.
-import ./plan { Coil }
-import ./ramps { End, Ramp }
+import ./plan { Coil, Plan }
+import ./ramps { End, Ramp, ramp_of }
+import ./units { latest_time }
+
+part proofs/heating
 
 // In thirds of a nanojoule, in which the heat of a whole ramp is a whole number.
 pub type Heat = i128
 
 const heat_per_joule = 3_000_000_000
+
+// The most that the units allow, from which it's proved that no heat overflows.
+const most_amps = 20_000_000
+const most_microhms = 100_000_000
+const longest_ramp = 2 * latest_time
+const most_heat_per_microhm: Heat = i128(3) * most_amps * most_amps * longest_ramp
+pub const most_ramp_heat: Heat = most_heat_per_microhm * most_microhms
+
+// This is ∫ R·(a + b·t ÷ span)² dt, from the beginning of a ramp to one end of the interval. It's
+// multiplied by span², to make it a whole number.
+spec fn heat_integral(coil: Coil, ramp: Ramp, end: End) -> Int {
+  (a, b) = (ramp.from.units, ramp.to.units - ramp.from.units)
+  (span, t) = (ramp.span(), ramp.elapsed(end))
+  coil.resistance.units
+    * (3 * a * a * span * span * t + 3 * a * b * span * t * t + b * b * t * t * t)
+}
 
 // A straight ramp from a to b has a mean I² of (a² + ab + b²) ÷ 3.
 fn thrice_mean_square(a: i128, b: i128) -> i128 {
@@ -14,18 +33,40 @@ fn thrice_mean_square(a: i128, b: i128) -> i128 {
   a * a + a * b + b * b
 }
 
-// The heat from the beginning of a ramp to one end of the interval. It's rounded only partway
-// along.
+// The heat from the beginning of a ramp to one end of the interval. Partway along it's rounded up,
+// so that it's over a limit just when the exact heat is.
 fn heat_until(coil: Coil, ramp: Ramp, end: End) -> Heat {
+  spec scale = ramp.span() * ramp.span()
+  claim (result - 1) * scale < heat_integral(coil, ramp, end) <= result * scale
+  claim 0 <= result <= most_ramp_heat
+  claim never panics
+
   (span, elapsed) = (i128(ramp.span()), i128(ramp.elapsed(end)))
+  resistance = coil.resistance.units
+  if elapsed == 0 { return 0 }
   if elapsed == span {
-    return thrice_mean_square(ramp.from.units, ramp.to.units) * span * coil.resistance.units
+    return thrice_mean_square(ramp.from.units, ramp.to.units) * span * resistance
   }
 
   // Both currents are multiplied by the span, which makes them whole numbers.
   from = span * ramp.from.units
   reached = from + elapsed * ramp.rise()
-  thrice_mean_square(from, reached) * elapsed / (span * span) * coil.resistance.units
+  (scaled, square) = (thrice_mean_square(from, reached) * elapsed, span * span)
+  proof partial_heat_is_bounded(from, reached, elapsed, span)
+  scale_rounding_up(scaled, resistance, square)
+}
+
+// This is value × factor ÷ divisor. It divides first, since the product could overflow.
+fn scale_rounding_up(value: i128, factor: Int, divisor: i128) -> i128 {
+  require value >= 0 and 0 <= factor <= most_microhms and 1 <= divisor <= Int.max_value()
+  require value / divisor < most_heat_per_microhm
+  claim (result - 1) * divisor < value * factor <= result * divisor
+  claim 0 <= result <= most_ramp_heat
+  claim never panics
+
+  (whole, rest) = (value / divisor, (value % divisor * factor + divisor - 1) / divisor)
+  prove 0 <= rest <= factor
+  whole * factor + rest
 }
 
 // The heat of one interval. Being a difference, its rounding cancels along the ramp.
@@ -36,6 +77,16 @@ pub fn heat_during(coil: Coil, ramp: Ramp) -> Heat {
     result == coil.resistance.units * ramp.during * (a * a + a * b + b * b)
   }
 
+  // Among blanks, it's less than a third of a nanojoule from the integral over the interval.
+  spec scale = ramp.span() * ramp.span()
+  claim (result - 1) * scale
+    < heat_integral(coil, ramp, :finish) - heat_integral(coil, ramp, :start)
+    < (result + 1) * scale
+
+  // No interval cools a coil.
+  claim 0 <= result <= most_ramp_heat
+
+  proof integral_grows(coil, ramp)
   heat_until(coil, ramp, :finish) - heat_until(coil, ramp, :start)
 }
 

@@ -1,4 +1,4 @@
-import ./plan { Plan }
+import ./plan { Coil, Plan }
 import ./ramps { ramp_of }
 import ./samples { single }
 
@@ -29,4 +29,16 @@ test "heat that's exactly at the limit passes" {
   plan = single([(0, 0), (3000, 10)])
   expect not is_too_hot(plan.coils[0], total(plan))
   expect is_too_hot(plan.coils[0], total(plan.stretched(0, 1)))
+}
+
+test "heat that's barely over the limit at a blank row is too hot there" {
+  // 1 Ω × (41 A ÷ 11 ms)² × (6 ms)³ ÷ 3 is 1.00026 J.
+  plan = single([(0, 0), (6, none), (11, 0.041)])
+  coil = Coil { ..plan.coils[0], resistance: 1000, max_heat: 0.001 }
+  expect is_too_hot(coil, heat_during(coil, ramp_of(plan, 0, 0)))
+}
+
+test "heat that's exactly at the limit passes at a blank row too" {
+  plan = single([(0, 0), (3000, none), (6000, 20)])
+  expect not is_too_hot(plan.coils[0], heat_during(plan.coils[0], ramp_of(plan, 0, 0)))
 }
