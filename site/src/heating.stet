@@ -1,6 +1,6 @@
 // A coil's heating is R times the integral of I² since the first row. Nothing cools during a shot.
 import ./plan { Coil, Plan }
-import ./ramps { End, Ramp, ramp_of }
+import ./ramps { End, Ramp, ramp_of, ramps_join }
 import ./units { latest_time }
 
 part proofs/heating
@@ -85,6 +85,7 @@ pub fn heat_during(coil: Coil, ramp: Ramp) -> Heat {
 
   // No interval cools a coil.
   claim 0 <= result <= most_ramp_heat
+  claim never panics
 
   proof integral_grows(coil, ramp)
   heat_until(coil, ramp, :finish) - heat_until(coil, ramp, :start)
@@ -92,6 +93,68 @@ pub fn heat_during(coil: Coil, ramp: Ramp) -> Heat {
 
 pub fn is_too_hot(coil: Coil, heat: Heat) -> Bool {
   heat > i128(coil.max_heat.units) * heat_per_joule
+}
+
+// The heat of every interval before this row.
+pub spec fn heat_by(plan: Plan, coil: Size, row: Size) -> Int {
+  require coil < plan.coils.size and row < plan.rows.size
+  claim 0 <= result <= row * most_ramp_heat
+
+  if row == 0 { return 0 }
+  heat_by(plan, coil, row - 1) + heat_during(plan.coils[coil], ramp_of(plan, coil, row - 1))
+}
+
+// The heat of the ramps that have ended by this row, which needs no rounding.
+spec fn heat_of_ended_ramps(plan: Plan, coil: Size, row: Size) -> Int {
+  require coil < plan.coils.size and row < plan.rows.size
+
+  if row == 0 { return 0 }
+  ramp = ramp_of(plan, coil, row - 1)
+  heat_of_ended_ramps(plan, coil, row - 1)
+    + (if ramp.after == 0 { whole_heat(plan.coils[coil], ramp) } else { 0 })
+}
+
+spec fn whole_heat(coil: Coil, ramp: Ramp) -> Int {
+  (a, b) = (ramp.from.units, ramp.to.units)
+  coil.resistance.units * ramp.span() * (a * a + a * b + b * b)
+}
+
+// Whether the coil's exact heat is over its limit at the interval's end.
+pub spec fn is_overheated(plan: Plan, coil: Size, interval: Size) -> Bool {
+  opaque
+
+  require coil < plan.coils.size and interval < plan.interval_count()
+
+  ramp = ramp_of(plan, coil, interval)
+  left = plan.coils[coil].max_heat.units * 3_000_000_000 - heat_of_ended_ramps(plan, coil, interval)
+  heat_integral(plan.coils[coil], ramp, :finish) > left * (ramp.span() * ramp.span())
+}
+
+// However many intervals are added up, their rounding never changes a verdict.
+pub proof fn heat_verdict_is_exact(plan: Plan, coil: Size, interval: Size) {
+  require coil < plan.coils.size and interval < plan.interval_count()
+  claim is_overheated(plan, coil, interval)
+    == (heat_by(plan, coil, interval + 1) > plan.coils[coil].max_heat.units * heat_per_joule)
+
+  rounding_cancels(plan, coil, interval)
+  ramp = ramp_of(plan, coil, interval)
+  rounding_up_keeps_order(
+    heat_integral(plan.coils[coil], ramp, :finish),
+    ramp.span() * ramp.span(),
+    heat_until(plan.coils[coil], ramp, :finish),
+    plan.coils[coil].max_heat.units * heat_per_joule - heat_of_ended_ramps(plan, coil, interval),
+  )
+}
+
+pub proof fn stays_overheated(plan: Plan, coil: Size, earlier: Size, later: Size) {
+  require coil < plan.coils.size and earlier <= later < plan.interval_count()
+  claim if is_overheated(plan, coil, earlier) { is_overheated(plan, coil, later) }
+
+  if earlier < later {
+    stays_overheated(plan, coil, earlier, later - 1)
+    heat_verdict_is_exact(plan, coil, later - 1)
+    heat_verdict_is_exact(plan, coil, later)
+  }
 }
 
 pub fn kilojoules(heat: Heat) -> F64 { F64(heat) / F64(heat_per_joule * 1000) }

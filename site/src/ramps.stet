@@ -95,6 +95,7 @@ pub fn ramp_of(plan: Plan, coil: Size, interval: Size) -> Ramp {
   }
 
   claim result.during == plan.rows[interval + 1].time - plan.rows[interval].time
+  claim never panics
 
   first = plan.rows[first_row(plan, coil, interval)]
   last = plan.rows[last_row(plan, coil, interval)]
@@ -117,12 +118,24 @@ pub fn ramps_in(plan: Plan, interval: Size) -> List<Ramp> {
   List.filled_by(plan.coils.size, coil => ramp_of(plan, coil, interval))
 }
 
-// A jump between two intervals would take an endless voltage, which neither one's check would see.
-pub proof fn current_never_jumps(plan: Plan, coil: Size, row: Size) {
+// Either a new ramp begins at the current where the last one ended, or the same one goes on.
+pub spec fn Ramp.follows(self, above: Ramp) -> Bool {
+  if above.after == 0 {
+    @before == 0 and @from == above.to
+  } else {
+    (@from, @to, @span()) == (above.from, above.to, above.span())
+      and @before == above.elapsed(:finish)
+  }
+}
+
+pub proof fn ramps_join(plan: Plan, coil: Size, row: Size) {
   require coil < plan.coils.size and 0 < row < plan.interval_count()
 
   spec above = ramp_of(plan, coil, row - 1)
   spec below = ramp_of(plan, coil, row)
+  claim below.follows(above)
+
+  // A current never jumps. That would take an endless voltage, which no interval's check would see.
   claim above.amps_by_span(:finish) * below.span() == below.amps_by_span(:start) * above.span()
 }
 

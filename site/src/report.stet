@@ -1,5 +1,7 @@
 // Checks a whole plan: every coil in every interval.
-import ./heating { Heat, heat_during, is_too_hot }
+import ./heating {
+  Heat, heat_by, heat_during, heat_verdict_is_exact, is_overheated, is_too_hot, stays_overheated,
+}
 import ./plan { Plan }
 import ./ramps { Ramp, ramp_of, ramps_in }
 import ./voltage { Load, load_on }
@@ -31,14 +33,21 @@ spec fn are_marked(plan: Plan, interval: Size, readings: [Reading]) -> Bool {
   require interval < plan.interval_count()
 
   readings.size == plan.coils.size and every coil, reading in readings {
-    reading.is_over_voltage == load_on(plan, coil, interval).exceeds(0)
+    load = load_on(plan, coil, interval)
+    reading.ramp == ramp_of(plan, coil, interval)
+      and identical(reading.start_volts, load.start.volts())
+      and identical(reading.finish_volts, load.finish.volts())
+      and reading.is_over_voltage == load.exceeds(0)
+      and reading.heat == heat_by(plan, coil, interval + 1)
       and reading.is_too_hot == is_too_hot(plan.coils[coil], reading.heat)
+      and reading.is_too_hot == is_overheated(plan, coil, interval)
   }
 }
 
 // `heats` has what each coil had gathered when the interval began.
 fn read_interval(plan: Plan, interval: Size, heats: [Heat]) -> List<Reading> {
   require interval < plan.interval_count() and heats.size == plan.coils.size
+  proved require every coil, heat in heats { heat == heat_by(plan, coil, interval) }
   claim are_marked(plan, interval, result)
   claim every coil, reading in result {
     reading.heat == heats[coil] + heat_during(plan.coils[coil], ramp_of(plan, coil, interval))
@@ -49,6 +58,11 @@ fn read_interval(plan: Plan, interval: Size, heats: [Heat]) -> List<Reading> {
     coil = plan.coils[index]
     load = Load(coil, index, ramps)
     heat = heats[index] + heat_during(coil, ramps[index])
+    proof heat_verdict_is_exact(plan, index, interval)
+    prove identical(load, load_on(plan, index, interval))
+    prove heat == heat_by(plan, index, interval + 1)
+    prove is_too_hot(coil, heat) == is_overheated(plan, index, interval)
+    prove identical(load.start.volts(), load_on(plan, index, interval).start.volts())
     Reading {
       ramp: ramps[index],
       start_volts: load.start.volts(),
@@ -61,6 +75,27 @@ fn read_interval(plan: Plan, interval: Size, heats: [Heat]) -> List<Reading> {
 }
 
 // A coil stays too hot once it is, so that counts as one failure, in the interval where it happens.
+pub spec fn is_failure(plan: Plan, check: Check) -> Bool {
+  (interval, coil) = (check.interval, check.coil)
+  interval < plan.interval_count() and coil < plan.coils.size and match check.limit {
+    :voltage => load_on(plan, coil, interval).exceeds(0)
+    :heat => is_overheated(plan, coil, interval)
+      and (interval == 0 or not is_overheated(plan, coil, interval - 1))
+  }
+}
+
+spec fn Check.is_before(self, other: Check) -> Bool {
+  if @interval != other.interval { return @interval < other.interval }
+  if @coil != other.coil { return @coil < other.coil }
+  @limit is :voltage and other.limit is :heat
+}
+
+spec fn are_in_order(checks: [Check]) -> Bool {
+  every later in 0..checks.size {
+    every earlier in 0..later { checks[earlier].is_before(checks[later]) }
+  }
+}
+
 fn has_failed(readings: [List<Reading>], check: Check) -> Bool {
   (interval, coil) = (check.interval, check.coil)
   if interval >= readings.size or coil >= readings[interval].size { return false }
@@ -76,6 +111,8 @@ fn all_checks(plan: Plan) -> List<Check> {
   claim every check: Check {
     if check.interval < plan.interval_count() and check.coil < plan.coils.size { result.has(check) }
   }
+
+  claim are_in_order(result)
 
   var all = List<Check>()
   for interval in 0..plan.interval_count() {
@@ -97,11 +134,18 @@ pub fn Report.new(plan: Plan) -> Report {
     }
   }
 
+  // The same goes for heat, and nothing else is listed. Each failure is there once, in order.
+  claim every check: Check { result.failures.has(check) == is_failure(plan, check) }
+  claim are_in_order(result.failures)
+
   claim result.readings.size == plan.interval_count()
   claim every interval, line in result.readings { are_marked(plan, interval, line) }
 
   var readings = List<List<Reading>>(), heats = List.filled(plan.coils.size, i128(0))
   for interval in 0..plan.interval_count() {
+    invariant heats.size == plan.coils.size
+    invariant every coil, heat in heats { heat == heat_by(plan, coil, interval) }
+
     line = read_interval(plan, interval, heats)
     heats = line.map(reading => reading.heat)
     readings.push(line)
@@ -109,4 +153,20 @@ pub fn Report.new(plan: Plan) -> Report {
 
   failures = all_checks(plan).filter(check => has_failed(readings, check))
   Report { readings, failures }
+}
+
+// No coil gets too hot without a failure by then, and one that's still cool enough has had none.
+pub proof fn overheating_is_a_failure(plan: Plan, coil: Size, until: Size) {
+  require coil < plan.coils.size and until < plan.interval_count()
+  claim is_overheated(plan, coil, until)
+    == any interval in 0..=until { is_failure(plan, Check { interval, coil, limit: :heat }) }
+
+  prove is_failure(plan, Check { interval: until, coil, limit: :heat })
+    == (is_overheated(plan, coil, until)
+      and (until == 0 or not is_overheated(plan, coil, until - 1)))
+
+  if until > 0 {
+    overheating_is_a_failure(plan, coil, until - 1)
+    stays_overheated(plan, coil, until - 1, until)
+  }
 }

@@ -35,3 +35,44 @@ proof fn ramp_never_cools(resistance: Int, time: Int, a: Int, b: Int) {
 
   mul_nonnegative(resistance * time, a * a + a * b + b * b)
 }
+
+// Each interval takes off just what the one before it added, so only the last rounding is left.
+proof fn rounding_cancels(plan: Plan, coil: Size, interval: Size) {
+  require coil < plan.coils.size and interval < plan.interval_count()
+  claim heat_by(plan, coil, interval + 1)
+    == heat_of_ended_ramps(plan, coil, interval)
+      + heat_until(plan.coils[coil], ramp_of(plan, coil, interval), :finish)
+
+  (own, below) = (plan.coils[coil], ramp_of(plan, coil, interval))
+  if interval == 0 {
+    prove below.before == 0
+  } else {
+    rounding_cancels(plan, coil, interval - 1)
+    above = ramp_of(plan, coil, interval - 1)
+    ramps_join(plan, coil, interval)
+    heats_join(own, above, below)
+  }
+}
+
+proof fn heats_join(coil: Coil, above: Ramp, below: Ramp) {
+  require below.follows(above)
+  claim heat_until(coil, above, :finish)
+    == heat_until(coil, below, :start)
+      + (if above.after == 0 { whole_heat(coil, above) } else { 0 })
+
+  if above.after == 0 {
+    prove heat_until(coil, below, :start) == 0
+    prove heat_until(coil, above, :finish) == whole_heat(coil, above)
+  } else {
+    (exact, scale) = (heat_integral(coil, above, :finish), above.span() * above.span())
+    prove heat_integral(coil, below, :start) == exact
+    (reached, resumed) = (heat_until(coil, above, :finish), heat_until(coil, below, :start))
+    rounding_up_keeps_order(exact, scale, reached, resumed)
+    rounding_up_keeps_order(exact, scale, resumed, reached)
+  }
+}
+
+proof fn rounding_up_keeps_order(exact: Int, scale: Int, rounded: Int, limit: Int) {
+  require scale >= 1 and (rounded - 1) * scale < exact <= rounded * scale
+  claim (rounded > limit) == (exact > limit * scale)
+}
