@@ -82,6 +82,10 @@ pub fn shortest_cure(plan: Plan, coils: [Size], interval: Size) -> Cure {
       and every extra in 0..=longest { not is_cured_by(plan, coils, interval, extra) }
   }
 
+  // No plan is too large for the search, or keeps it going forever.
+  claim never panics except ["deep recursion"]
+  claim terminates
+
   loads = coils.map(coil => load_on(plan, coil, interval))
   prove every extra in 0..=plan.room() {
     every at, coil in coils {

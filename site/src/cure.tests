@@ -1,5 +1,6 @@
 import ./model
-import ./samples { balanced, pair, random_plan, single }
+import ./plan { Coil }
+import ./samples { balanced, largest, pair, random_plan, single }
 
 test "a cure allows for the resistance, and for a neighbor on a longer ramp" {
   // 100 + 20000 ÷ (100 + x) − 4000 ÷ (400 + x) is 250.6 at 25 ms, and 249.3 at 26 ms.
@@ -43,4 +44,30 @@ test "the model agrees that a cure works, and that a millisecond less doesn't" (
     }
     :none_up_to(longest) => expect longest == plan.room()
   }
+}
+
+test "the search doesn't overflow on the largest plan, however much room is left" {
+  plan = largest(each(-3_599_000, 3_599_000))
+  coils: List<Size> = List.filled_by(40, coil => coil)
+  for interval in [0, 250, 498] {
+    expect shortest_cure(plan, coils, interval) == :none_up_to(plan.room())
+  }
+}
+
+test "the search finds a cure for forty coils that's over an hour long" {
+  // With no resistance, 40 × 4 H × 40 MA takes 6,400 s at a million volts.
+  huge = largest(-3_599_000)
+  plan = Plan(
+    huge.coils.map(coil => Coil { ..coil, resistance: 0, couplings: List.filled(40, 4000) }),
+    huge.rows,
+  )
+  coils: List<Size> = List.filled_by(40, coil => coil)
+  expect shortest_cure(plan, coils, 498) == :stretch(6_399_999)
+}
+
+test "a length that fails by less than a microvolt isn't taken for the cure" {
+  // 1 nH × 3001 A is 1000.33 µV over 3 ms.
+  tiny = single([(0, 0), (1, 3.001)], max_voltage: 0.001)
+  plan = Plan([Coil { ..tiny.coils[0], resistance: 0, couplings: [0.000001] }], tiny.rows)
+  expect shortest_cure(plan, [0], 0) == :stretch(3)
 }

@@ -4,13 +4,21 @@
 // up to a limit, so the verdict is exact. Everything here takes an `extra`, and answers as if the
 // interval were that many milliseconds longer.
 import big
-import ./units { Span }
+import ./plan { max_coils }
+import ./units { Span, longest_span, most_amps, most_microhms }
+
+// Both come from R·I, which can be larger than any pull. They show that no voltage overflows.
+const most_microvolts = most_microhms * most_amps
+const most_flux: i128 = i128(2) * most_microvolts * longest_span
+
+type Microvolts = Int where -most_microvolts <= it <= most_microvolts
 
 // A flux in microvolt-milliseconds, spread over the span of a ramp, which makes microvolts.
-pub data Term { flux: i128, span: Int } where span >= 1
+pub data Term { flux: i128, span: Span } where span >= 1 and -most_flux <= flux <= most_flux
 
-// The voltage is `steady` plus the terms. It and the limit are in microvolts.
-pub data Demand { steady: Int, terms: List<Term>, limit: Int }
+// The voltage is `steady` plus the terms.
+pub data Demand { steady: Microvolts, terms: List<Term>, limit: Microvolts }
+  where terms.size <= max_coils + 1
 
 // With its first `count` terms, the voltage is exactly `numerator` ÷ `denominator`.
 spec fn Demand.denominator(self, count: Int, extra: Int) -> Int {
@@ -50,6 +58,8 @@ fn Term.bounds(self, least: Span, most: Span) -> (i128, i128) {
     result.0 * (@span + extra) <= @flux <= result.1 * (@span + extra)
   }
 
+  claim result.0.abs() <= most_flux + 1 and result.1.abs() <= most_flux + 1
+
   if @flux == 0 {
     (0, 0)
   } else if @flux > 0 {
@@ -63,10 +73,12 @@ fn Term.bounds(self, least: Span, most: Span) -> (i128, i128) {
 fn Demand.bounds(self, least: Span, most: Span) -> (i128, i128) {
   require least <= most
   claim every extra in least..=most { @is_between(@terms.size, extra, result.0, result.1) }
+  claim never panics
 
   var low = i128(@steady), high = i128(@steady)
   for done, term in @terms {
     invariant every extra in least..=most { @is_between(done, extra, low, high) }
+    invariant max(low.abs(), high.abs()) <= most_microvolts + done * (most_flux + 1)
 
     (term_low, term_high) = term.bounds(least, most)
     low += term_low
@@ -98,6 +110,9 @@ pub fn Demand.is_over(self, extra: Span = 0) -> Bool {
 // This is slow, and is only needed within a few microvolts of the limit.
 fn Demand.is_over_by_fractions(self, extra: Span) -> Bool {
   claim result == @exceeds(extra)
+
+  // The only recursion is in `big`, which multiplies very long numbers by halves.
+  claim never panics except ["deep recursion"]
 
   var top = big.Integer.from_int(@steady), bottom = big.Integer.from_int(1)
   for done, term in @terms {

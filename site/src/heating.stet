@@ -1,7 +1,7 @@
 // A coil's heating is R times the integral of I² since the first row. Nothing cools during a shot.
 import ./plan { Coil, Plan }
 import ./ramps { End, Ramp, ramp_of, ramps_join }
-import ./units { latest_time }
+import ./units { longest_span, most_amps, most_microhms }
 
 part proofs/heating
 
@@ -11,10 +11,7 @@ pub type Heat = i128
 const heat_per_joule = 3_000_000_000
 
 // The most that the units allow, from which it's proved that no heat overflows.
-const most_amps = 20_000_000
-const most_microhms = 100_000_000
-const longest_ramp = 2 * latest_time
-const most_heat_per_microhm: Heat = i128(3) * most_amps * most_amps * longest_ramp
+const most_heat_per_microhm: Heat = i128(3) * most_amps * most_amps * longest_span
 pub const most_ramp_heat: Heat = most_heat_per_microhm * most_microhms
 
 // This is ∫ R·(a + b·t ÷ span)² dt, from the beginning of a ramp to one end of the interval. It's

@@ -1,13 +1,13 @@
 // A blank follows the straight ramp between the typed currents on either side of it.
 import ./plan { Plan }
-import ./units { Kiloamps, Span, Thousandths, latest_time }
+import ./units { Kiloamps, Span, Thousandths, longest_span }
 
 pub type End = start | finish
 
 // A coil's ramp, as seen from one interval. Where there are blanks, the ramp is longer than the
 // interval: it has run for `before` when the interval starts, and goes on for `after` beyond it.
 pub data Ramp { from: Kiloamps, to: Kiloamps, before: Span, during: Span, after: Span }
-  where during >= 1 and before + during + after <= 2 * latest_time
+  where during >= 1 and before + during + after <= longest_span
 
 pub fn Ramp.span(self) -> Int { @before + @during + @after }
 

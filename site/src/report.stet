@@ -53,6 +53,8 @@ fn read_interval(plan: Plan, interval: Size, heats: [Heat]) -> List<Reading> {
     reading.heat == heats[coil] + heat_during(plan.coils[coil], ramp_of(plan, coil, interval))
   }
 
+  claim never panics except ["deep recursion"]
+
   ramps = ramps_in(plan, interval)
   List.filled_by(plan.coils.size, index => {
     coil = plan.coils[index]
@@ -140,6 +142,7 @@ pub fn Report.new(plan: Plan) -> Report {
 
   claim result.readings.size == plan.interval_count()
   claim every interval, line in result.readings { are_marked(plan, interval, line) }
+  claim never panics except ["deep recursion"]
 
   var readings = List<List<Reading>>(), heats = List.filled(plan.coils.size, i128(0))
   for interval in 0..plan.interval_count() {

@@ -2,7 +2,7 @@ import ./examples
 import ./heating { kilojoules }
 import ./model { is_near }
 import ./plan { Coil, Row }
-import ./samples { pair, random_plan }
+import ./samples { largest, pair, random_plan }
 
 test "failures are listed in order of time, and overheating only where it begins" {
   report = Report(pair().stretched(1, 500))
@@ -66,4 +66,14 @@ test "the largest numbers that can be typed don't overflow" {
   )
 
   expect Report(plan).failures.size == 8
+}
+
+test "nor do they in the largest plan, where every supply fails and every coil overheats" {
+  report = Report(largest(3_600_000))
+  expect report.failures.size == 40 * 499 + 40
+
+  // 40 × 1000 H × 40 MA ÷ 1 ms, and 100 Ω × 20 MA. The heat is 100 Ω × (20 MA)² ÷ 3 × 7200 s.
+  last = report.readings[498][39]
+  expect is_near(last.peak() / 1e9, -1_600_002.0)
+  expect is_near(kilojoules(last.heat) / 1e12, 96_000.0)
 }

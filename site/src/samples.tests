@@ -1,6 +1,6 @@
 // Plans for the tests to share.
 import random
-import ./plan { Coil, Plan, Row }
+import ./plan { Coil, Plan, Row, max_coils, max_rows }
 import ./units {
   Kiloamps, Kilojoules, Millihenries, Milliohms, Millionths, Thousandths, Time, Volts,
 }
@@ -71,4 +71,24 @@ pub fn balanced() -> Plan {
       Row { time: 101, currents: [10, 10, -10] },
     ],
   )
+}
+
+// As many coils and times as a plan can have, with the largest numbers that can be typed. Every
+// coil rises through blanks from the earliest time, and swings back in the last millisecond.
+pub fn largest(last_time: Time) -> Plan {
+  coils = List.filled_by(max_coils, index => Coil {
+    name: "C{index}",
+    resistance: 100_000,
+    max_voltage: 1_000_000,
+    max_heat: 1_000_000_000,
+    couplings: List.filled(max_coils, Millihenries(1_000_000)),
+  })
+
+  rows = List.filled_by(max_rows, row => {
+    left = max_rows - 1 - row
+    current: Kiloamps? = if row == 0 or left == 0 { -20_000 } else if left == 1 { 20_000 } else { none }
+    Row { time: if row == 0 { -3_600_000 } else { last_time - left }, currents: List.filled(max_coils, current) }
+  })
+
+  Plan(coils, rows)
 }

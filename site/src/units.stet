@@ -4,12 +4,13 @@
 // The ranges are wide enough for any tokamak, and keep every product within an i128.
 
 pub const latest_time = 3_600_000
+pub const longest_span = 2 * latest_time
 
 // In milliseconds. A time may be negative, since coils are charged before the shot begins at 0.
 pub type Time = Int where -latest_time <= it <= latest_time
 
 // A length of time in milliseconds.
-pub type Span = Int where 0 <= it <= 2 * latest_time
+pub type Span = Int where 0 <= it <= longest_span
 
 pub type Thousandths = Decimal(3)
 pub type Millionths = Decimal(6)
@@ -19,3 +20,7 @@ pub type Milliohms = Thousandths where 0 <= it <= 100_000
 pub type Millihenries = Millionths where -1_000_000 <= it <= 1_000_000
 pub type Volts = Thousandths where 0 < it <= 1_000_000
 pub type Kilojoules = Thousandths where 0 < it <= 1_000_000_000
+
+// The largest Kiloamps and Milliohms, counted in their last places.
+pub const most_amps = 20_000_000
+pub const most_microhms = 100_000_000

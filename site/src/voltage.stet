@@ -1,7 +1,7 @@
 // The circuit law: a supply gives R·I for its own coil, plus M·dI/dt for every coil, itself
 // included.
 import ./demand { Demand, Term, extra_predicts_stretch }
-import ./plan { Coil, Plan }
+import ./plan { Coil, Plan, max_coils }
 import ./ramps { End, Ramp, ramp_of, ramps_in, stretch_lengthens_ramp }
 import ./units { Span }
 
@@ -11,7 +11,7 @@ pub data Load { start: Demand, finish: Demand }
 
 // The terms are one for each coil, and then the part of R·I that isn't steady.
 fn demand_at(coil: Coil, own: Ramp, ramps: [Ramp], end: End) -> Demand {
-  require coil.couplings.size == ramps.size
+  require coil.couplings.size == ramps.size and ramps.size <= max_coils
 
   // No coil is left out, however weak its coupling.
   claim result.terms.size == ramps.size + 1
@@ -25,6 +25,7 @@ fn demand_at(coil: Coil, own: Ramp, ramps: [Ramp], end: End) -> Demand {
   claim result.steady * own.span() + result.terms[ramps.size].flux
     == coil.resistance.units * own.amps_by_span(end)
   claim result.limit == coil.max_voltage.units * 1000
+  claim never panics
 
   var terms = List.filled_by(ramps.size, other => Term {
     flux: i128(coil.couplings[other].units) * ramps[other].rise(),
@@ -41,7 +42,7 @@ fn demand_at(coil: Coil, own: Ramp, ramps: [Ramp], end: End) -> Demand {
 
 // `ramps` has every coil's ramp in the interval, and `own` is this coil's place among them.
 pub fn Load.new(coil: Coil, own: Size, ramps: [Ramp]) -> Load {
-  require own < ramps.size and coil.couplings.size == ramps.size
+  require own < ramps.size <= max_coils and coil.couplings.size == ramps.size
 
   Load {
     start: demand_at(coil, ramps[own], ramps, :start),

@@ -6,14 +6,14 @@ proof fn mean_square_is_bounded(a: Int, b: Int, most: Int) {
 }
 
 proof fn partial_heat_is_bounded(a: Int, b: Int, elapsed: Int, span: Int) {
-  require 0 < elapsed < span <= longest_ramp
+  require 0 < elapsed < span <= longest_span
   require -most_amps * span <= a <= most_amps * span and -most_amps * span <= b <= most_amps * span
   claim (a * a + a * b + b * b) * elapsed >= 0
   claim (a * a + a * b + b * b) * elapsed / (span * span) < most_heat_per_microhm
 
   mean_square_is_bounded(a, b, most_amps * span)
   (mean, square) = (a * a + a * b + b * b, span * span)
-  mul_monotonic(elapsed, longest_ramp - 1, mean)
+  mul_monotonic(elapsed, longest_span - 1, mean)
   prove 0 <= mean * elapsed < most_heat_per_microhm * square
 }
 
