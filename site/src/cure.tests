@@ -1,6 +1,6 @@
 import ./model
 import ./plan { Coil }
-import ./samples { balanced, largest, pair, random_plan, single }
+import ./samples { balanced, large_plan, largest, pair, random_plan, single }
 
 test "a cure allows for the resistance, and for a neighbor on a longer ramp" {
   // 100 + 20000 ÷ (100 + x) − 4000 ÷ (400 + x) is 250.6 at 25 ms, and 249.3 at 26 ms.
@@ -33,7 +33,7 @@ test "a search that's cut off says only how far it got" {
 }
 
 test "the model agrees that a cure works, and that a millisecond less doesn't" (seed: u32) {
-  plan = random_plan(seed)
+  plan = each(random_plan(seed), large_plan(seed, 40, 8), large_plan(seed, 4, 500))
   interval = Int(seed) % plan.interval_count()
   coils: List<Size> = List.filled_by(plan.coils.size, coil => coil)
   match shortest_cure(plan, coils, interval) {

@@ -34,18 +34,34 @@ pub fn is_over(plan: Plan, coil: Size, interval: Size) -> Bool {
   [0.0, 0.25, 0.5, 0.75, 1.0].any(along => volts(plan, coil, interval, along).abs() > limit)
 }
 
-// The heat up to the end of an interval, by Simpson's rule, which is exact for a parabola.
-pub fn kilojoules(plan: Plan, coil: Size, interval: Size) -> F64 {
+// The heat of one interval, by Simpson's rule, which is exact for a parabola.
+pub fn kilojoules_in(plan: Plan, coil: Size, interval: Size) -> F64 {
+  (from, to) = (F64(plan.rows[interval].time), F64(plan.rows[interval + 1].time))
   var total = 0.0
-  for row in 0..=interval {
-    (from, to) = (F64(plan.rows[row].time), F64(plan.rows[row + 1].time))
-    for (time, weight) in [(from, 1.0), ((from + to) / 2.0, 4.0), (to, 1.0)] {
-      current = amps(plan, coil, time)
-      total += current * current * weight / 6.0 * (to - from) / 1000.0
-    }
+  for (time, weight) in [(from, 1.0), ((from + to) / 2.0, 4.0), (to, 1.0)] {
+    current = amps(plan, coil, time)
+    total += current * current * weight / 6.0 * (to - from) / 1000.0
   }
 
   total * F64(plan.coils[coil].resistance) / 1e6
+}
+
+// The heat up to the end of an interval.
+pub fn kilojoules(plan: Plan, coil: Size, interval: Size) -> F64 {
+  var total = 0.0
+  for earlier in 0..=interval { total += kilojoules_in(plan, coil, earlier) }
+  total
+}
+
+// The interval in which a coil first gets too hot.
+pub fn overheats_in(plan: Plan, coil: Size) -> Size? {
+  var total = 0.0
+  for interval in 0..plan.interval_count() {
+    total += kilojoules_in(plan, coil, interval)
+    if total > F64(plan.coils[coil].max_heat) { return interval }
+  }
+
+  none
 }
 
 pub fn is_near(a: F64, b: F64) -> Bool { (a - b).abs() < 1e-6 }

@@ -2,7 +2,7 @@ import ./examples
 import ./heating { kilojoules }
 import ./model { is_near }
 import ./plan { Coil, Row }
-import ./samples { largest, pair, random_plan }
+import ./samples { large_plan, largest, pair, random_plan }
 
 test "failures are listed in order of time, and overheating only where it begins" {
   report = Report(pair().stretched(1, 500))
@@ -33,6 +33,43 @@ test "accumulated heat agrees with the model" (seed: u32) {
       expect reading.is_too_hot == (expected > F64(plan.coils[coil].max_heat))
     }
   }
+}
+
+// The model is slow, so this follows one coil through the shot, and looks at one interval's volts.
+fn expect_model_agrees(plan: Plan, report: Report, coil: Size, sampled: Size) {
+  overheats_in = model.overheats_in(plan, coil)
+  listed = report.failures.filter(check => check.coil == coil and check.limit is :heat)
+  expect listed.size <= 1 and listed.first()?.interval == overheats_in
+
+  var heat = 0.0
+  for interval, line in report.readings {
+    heat += model.kilojoules_in(plan, coil, interval)
+    amps = model.amps(plan, coil, F64(plan.rows[interval + 1].time))
+    expect is_near(kilojoules(line[coil].heat), heat)
+    expect (F64(line[coil].ramp.current(:finish).units) - amps).abs() < 0.500001
+  }
+
+  reading = report.readings[sampled][coil]
+  expect is_near(reading.start_volts, model.volts(plan, coil, sampled, 0.0))
+  expect is_near(reading.finish_volts, model.volts(plan, coil, sampled, 1.0))
+  expect report.failures.has(Check { interval: sampled, coil, limit: :voltage })
+    == model.is_over(plan, coil, sampled)
+}
+
+test "a plan with many coils, or many times, agrees with the model" (seed: u32) {
+  (coils, rows) = each((40, 5), (12, 30), (2, 500))
+  plan = large_plan(seed, coils, rows)
+  expect_model_agrees(plan, Report(plan), Int(seed) % coils, Int(seed) % (rows - 1))
+}
+
+test "every coil of a plan of the largest size agrees with the model" {
+  plan = large_plan(1, 40, 500)
+  report = Report(plan)
+  for coil in 0..40 { expect_model_agrees(plan, report, coil, 498 - 12 * coil) }
+
+  // Both verdicts come up, for both limits.
+  expect 5 <= report.failures.count(check => check.limit is :heat) <= 35
+  expect 1000 <= report.failures.count(check => check.limit is :voltage) <= 19_000
 }
 
 test "no stretch lowers any coil's total heat" (seed: u32, extra: u16) {

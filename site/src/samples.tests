@@ -26,11 +26,8 @@ pub fn single(points: [(Time, Kiloamps?)], max_voltage: Volts = 100) -> Plan {
   Plan([coil], points.map(((time, current)) => Row { time, currents: [current] }))
 }
 
-// Up to four coils and seven times, with blanks, both signs, and limits that are often exceeded.
-pub fn random_plan(seed: u32) -> Plan {
-  var rng = random.new(seed)
-  count = 1 + rng.below(4)
-  var coils = List<Coil>(), rows = List<Row>(), time = -50
+fn random_coils(edit rng: random.Rng, count: Size, volts: Int, kilojoules: Int) -> List<Coil> {
+  var coils = List<Coil>()
   for index in 0..count {
     var couplings = List<Millihenries>()
     for edit earlier in coils {
@@ -41,19 +38,49 @@ pub fn random_plan(seed: u32) -> Plan {
 
     couplings.push(1.5)
     resistance = Milliohms(rng.below(20))
-    max_voltage = Volts(20 + rng.below(300))
-    max_heat = Kilojoules(1 + rng.below(150))
+    max_voltage = Volts(20 + rng.below(volts))
+    max_heat = Kilojoules(1 + rng.below(kilojoules))
     coils.push(Coil { name: "C{index}", resistance, max_voltage, max_heat, couplings })
   }
 
+  coils
+}
+
+fn random_current(edit rng: random.Rng) -> Kiloamps {
+  Kiloamps(Thousandths.units(rng.below(20_000) - 10_000))
+}
+
+// Up to four coils and seven times, with blanks, both signs, and limits that are often exceeded.
+pub fn random_plan(seed: u32) -> Plan {
+  var rng = random.new(seed)
+  count = 1 + rng.below(4)
+  coils = random_coils(edit rng, count, 300, 150)
+  var rows = List<Row>(), time = -50
   for _ in 0..2 + rng.below(6) {
     time += 1 + rng.below(120)
     var currents = List<Kiloamps?>()
     for _ in 0..count {
-      current = Kiloamps(Thousandths.units(rng.below(20_000) - 10_000))
+      current = random_current(edit rng)
       currents.push(if rng.below(3) == 0 { none } else { current })
     }
 
+    rows.push(Row { time, currents })
+  }
+
+  Plan(coils, rows)
+}
+
+// Each coil has its own share of blanks, from none to nearly all, so some ramps cross many rows.
+// The limits grow with the plan, so that some checks pass and some fail.
+pub fn large_plan(seed: u32, coil_count: Size, row_count: Size) -> Plan {
+  var rng = random.new(seed)
+  coils = random_coils(edit rng, coil_count, 150 * coil_count, 30 * row_count)
+  var gaps = List<Int>(), rows = List<Row>(), time = -5000
+  for _ in coils { gaps.push([1, 2, 10, row_count][rng.below(4)]) }
+  for _ in 0..row_count {
+    time += 1 + rng.below(120)
+    var currents = List<Kiloamps?>()
+    for gap in gaps { currents.push(if rng.below(gap) == 0 { random_current(edit rng) } else { none }) }
     rows.push(Row { time, currents })
   }
 
