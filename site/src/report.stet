@@ -26,8 +26,18 @@ pub type Limit = voltage | heat
 // One limit of one coil, in one interval.
 pub data Check { interval: Size, coil: Size, limit: Limit }
 
-// `readings` has a list for each interval, with a place for each coil.
-pub data Report { readings: List<List<Reading>>, failures: List<Check> }
+// `readings` has a list for each interval, with a place for each coil. Only this file can make a
+// report, so it's always true of its plan.
+pub type Report {
+  pub readonly plan: Plan,
+  pub readonly readings: List<List<Reading>>,
+  pub readonly failures: List<Check>,
+}
+  claim @readings.size == @plan.interval_count()
+  claim every interval, line in @readings { are_marked(@plan, interval, line) }
+  // Each failure is listed once, in order, and nothing else is.
+  claim every check: Check { @failures.has(check) == is_failure(@plan, check) }
+  claim are_in_order(@failures)
 
 spec fn are_marked(plan: Plan, interval: Size, readings: [Reading]) -> Bool {
   require interval < plan.interval_count()
@@ -136,12 +146,7 @@ pub fn Report.new(plan: Plan) -> Report {
     }
   }
 
-  // The same goes for heat, and nothing else is listed. Each failure is there once, in order.
-  claim every check: Check { result.failures.has(check) == is_failure(plan, check) }
-  claim are_in_order(result.failures)
-
-  claim result.readings.size == plan.interval_count()
-  claim every interval, line in result.readings { are_marked(plan, interval, line) }
+  claim identical(result.plan, plan)
   claim never panics except ["deep recursion"]
 
   var readings = List<List<Reading>>(), heats = List.filled(plan.coils.size, i128(0))
@@ -155,7 +160,7 @@ pub fn Report.new(plan: Plan) -> Report {
   }
 
   failures = all_checks(plan).filter(check => has_failed(readings, check))
-  Report { readings, failures }
+  Report { plan, readings, failures }
 }
 
 // No coil gets too hot without a failure by then, and one that's still cool enough has had none.

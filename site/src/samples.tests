@@ -80,7 +80,10 @@ pub fn large_plan(seed: u32, coil_count: Size, row_count: Size) -> Plan {
   for _ in 0..row_count {
     time += 1 + rng.below(120)
     var currents = List<Kiloamps?>()
-    for gap in gaps { currents.push(if rng.below(gap) == 0 { random_current(edit rng) } else { none }) }
+    for gap in gaps {
+      currents.push(if rng.below(gap) == 0 { random_current(edit rng) } else { none })
+    }
+
     rows.push(Row { time, currents })
   }
 
@@ -113,8 +116,18 @@ pub fn largest(last_time: Time) -> Plan {
 
   rows = List.filled_by(max_rows, row => {
     left = max_rows - 1 - row
-    current: Kiloamps? = if row == 0 or left == 0 { -20_000 } else if left == 1 { 20_000 } else { none }
-    Row { time: if row == 0 { -3_600_000 } else { last_time - left }, currents: List.filled(max_coils, current) }
+    current: Kiloamps? = if row == 0 or left == 0 {
+      -20_000
+    } else if left == 1 {
+      20_000
+    } else {
+      none
+    }
+
+    Row {
+      time: if row == 0 { -3_600_000 } else { last_time - left },
+      currents: List.filled(max_coils, current),
+    }
   })
 
   Plan(coils, rows)

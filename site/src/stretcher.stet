@@ -104,9 +104,9 @@ view Answer(own: Size, interval: Size, cure: Cure) {
 }
 
 view Forecast(own: Size, interval: Size, extra: Span) {
-  live trial = Trial(draft.plan, draft.report, interval, extra)
+  live trial = Trial(draft.report, interval, extra)
 
-  (coil, rows) = (draft.plan.coils[own], @trial.plan.rows)
+  (coil, rows) = (draft.plan.coils[own], @trial.report.plan.rows)
   gauge = gauge_for(coil, @trial.report.readings[interval][own], :voltage)
 
   <ul class="forecast">
