@@ -18,7 +18,7 @@ pub data Term { flux: i128, span: Span } where span >= 1 and -most_flux <= flux 
 
 // The voltage is `steady` plus the terms.
 pub data Demand { steady: Microvolts, terms: List<Term>, limit: Microvolts }
-  where terms.size <= max_coils + 1
+  where 1 <= terms.size <= max_coils + 1
 
 // With its first `count` terms, the voltage is exactly `numerator` ÷ `denominator`.
 spec fn Demand.denominator(self, count: Int, extra: Int) -> Int {

@@ -23,6 +23,12 @@ pub spec fn Ramp.amps_by_span(self, end: End) -> Int {
   @from.units * (@span() - @elapsed(end)) + @to.units * @elapsed(end)
 }
 
+pub fn Ramp.has_current(self, end: End) -> Bool {
+  claim result == (@amps_by_span(end) != 0)
+
+  @from.units * @span() + @rise() * @elapsed(end) != 0
+}
+
 // This is rounded to the amp, so it's only for showing. No limit is checked with it.
 pub fn Ramp.current(self, end: End) -> Thousandths {
   claim -@span() <= 2 * (result.units * @span() - @amps_by_span(end)) <= @span()

@@ -101,6 +101,8 @@ pub fn Load.steady_peak(self) -> F64 { F64(max(@start.steady.abs(), @finish.stea
 pub fn Load.induced_by(self, coil: Size) -> F64 { @start.terms[coil].volts() }
 
 pub fn Load.resistive(self, end: End) -> F64 {
+  claim never panics
+
   demand = @at(end)
   F64(demand.steady) / 1e6 + demand.terms[demand.terms.size - 1].volts()
 }
