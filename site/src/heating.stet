@@ -1,7 +1,7 @@
 // A coil's heating is R times the integral of I² since the first row. Nothing cools during a shot.
 import ./plan { Coil, Plan }
-import ./ramps { End, Ramp, ramp_of, ramps_join }
-import ./units { longest_span, most_amps, most_microhms }
+import ./ramps { End, Ramp, ramp_of, ramps_join, stretch_shortens_no_ramp }
+import ./units { Span, longest_span, most_amps, most_microhms }
 
 part proofs/heating
 
@@ -156,8 +156,23 @@ pub proof fn stays_overheated(plan: Plan, coil: Size, earlier: Size, later: Size
 
 pub fn kilojoules(heat: Heat) -> F64 { F64(heat) / F64(heat_per_joule * 1000) }
 
-// This is why the page never offers a stretch as a cure for heating.
 pub proof fn longer_ramp_is_no_cooler(coil: Coil, was: Ramp, now: Ramp, extra: Size) {
   require now.is_stretch_of(was, extra) and was.after == 0
   claim heat_until(coil, now, :finish) >= heat_until(coil, was, :finish)
+}
+
+// This is why the page never offers a stretch as a cure for heating.
+pub proof fn no_stretch_cools(plan: Plan, coil: Size, interval: Size, extra: Span) {
+  require coil < plan.coils.size and interval < plan.interval_count() and extra <= plan.room()
+
+  spec longer = plan.stretched(interval, extra)
+  spec count = plan.interval_count()
+  claim heat_by(longer, coil, count) >= heat_by(plan, coil, count)
+  claim if is_overheated(plan, coil, count - 1) { is_overheated(longer, coil, count - 1) }
+
+  ended_ramps_are_no_cooler(plan, coil, interval, extra, count)
+  total_is_of_whole_ramps(plan, coil)
+  total_is_of_whole_ramps(longer, coil)
+  heat_verdict_is_exact(plan, coil, count - 1)
+  heat_verdict_is_exact(longer, coil, count - 1)
 }

@@ -157,3 +157,24 @@ pub proof fn stretch_lengthens_ramp(plan: Plan, coil: Size, interval: Size, extr
   spec was = ramp_of(plan, coil, interval)
   claim ramp_of(plan.stretched(interval, extra), coil, interval).is_stretch_of(was, extra)
 }
+
+// In every interval, stretched or not, a ramp keeps its two currents and takes at least as long.
+pub proof fn stretch_shortens_no_ramp(
+  plan: Plan,
+  coil: Size,
+  interval: Size,
+  extra: Span,
+  other: Size,
+) {
+  require coil < plan.coils.size and interval < plan.interval_count() and extra <= plan.room()
+  require other < plan.interval_count()
+
+  spec longer = plan.stretched(interval, extra)
+  spec was = ramp_of(plan, coil, other)
+  spec now = ramp_of(longer, coil, other)
+  claim (now.from, now.to) == (was.from, was.to) and now.span() >= was.span()
+  claim (now.after == 0) == (was.after == 0)
+
+  prove first_row(longer, coil, other) == first_row(plan, coil, other)
+  prove last_row(longer, coil, other) == last_row(plan, coil, other)
+}

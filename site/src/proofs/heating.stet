@@ -76,3 +76,37 @@ proof fn rounding_up_keeps_order(exact: Int, scale: Int, rounded: Int, limit: In
   require scale >= 1 and (rounded - 1) * scale < exact <= rounded * scale
   claim (rounded > limit) == (exact > limit * scale)
 }
+
+// Every ramp has ended by the last row.
+proof fn total_is_of_whole_ramps(plan: Plan, coil: Size) {
+  require coil < plan.coils.size
+
+  spec count = plan.interval_count()
+  claim heat_by(plan, coil, count) == heat_of_ended_ramps(plan, coil, count)
+
+  rounding_cancels(plan, coil, count - 1)
+  last = ramp_of(plan, coil, count - 1)
+  prove last.after == 0
+  prove heat_until(plan.coils[coil], last, :finish) == whole_heat(plan.coils[coil], last)
+}
+
+proof fn ended_ramps_are_no_cooler(plan: Plan, coil: Size, interval: Size, extra: Span, row: Size) {
+  require coil < plan.coils.size and interval < plan.interval_count() and extra <= plan.room()
+  require row < plan.rows.size
+
+  spec longer = plan.stretched(interval, extra)
+  claim heat_of_ended_ramps(longer, coil, row) >= heat_of_ended_ramps(plan, coil, row)
+
+  if row > 0 {
+    ended_ramps_are_no_cooler(plan, coil, interval, extra, row - 1)
+    stretch_shortens_no_ramp(plan, coil, interval, extra, row - 1)
+    whole_heat_grows(plan.coils[coil], ramp_of(plan, coil, row - 1), ramp_of(longer, coil, row - 1))
+  }
+}
+
+proof fn whole_heat_grows(coil: Coil, was: Ramp, now: Ramp) {
+  require (now.from, now.to) == (was.from, was.to) and now.span() >= was.span()
+  claim whole_heat(coil, now) >= whole_heat(coil, was)
+
+  ramp_never_cools(coil.resistance.units, now.span() - was.span(), was.from.units, was.to.units)
+}
