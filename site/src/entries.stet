@@ -92,11 +92,5 @@ pub fn with_currents(plan: Plan, entries: [Entry]) -> Plan fails Mistake {
 
 // Every plan that a person types, pastes or opens comes through here.
 pub fn checked(take coils: List<Coil>, take rows: List<Row>) -> Plan {
-  for own, coil in coils {
-    if coil.couplings.get(own) is some(inductance) and inductance < 0 {
-      fail Mistake { message: "{coil.name}'s own inductance can't be negative." }
-    }
-  }
-
   Plan(coils, rows) catch refusal { fail Mistake { message: refusal.message() } }
 }

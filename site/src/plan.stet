@@ -24,6 +24,7 @@ pub type Refusal =
   | out_of_order(earlier: Time, later: Time)
   | not_mirrored(first: Text, second: Text)
   | same_name(Text)
+  | negative_inductance(Text)
   | misshapen
 
 pub fn Refusal.message(self) -> Text {
@@ -33,6 +34,7 @@ pub fn Refusal.message(self) -> Text {
     :not_mirrored(first, second) =>
       "The coupling of {first} and {second} has to be the same both ways."
     :same_name(name) => "Two coils can't both be called {name}."
+    :negative_inductance(name) => "{name}'s own inductance can't be negative."
     :misshapen =>
       "A plan has 1 to {max_coils} coils and 2 to {max_rows} times, with a cell for each."
   }
@@ -43,6 +45,8 @@ pub type Plan { pub readonly coils: List<Coil>, pub readonly rows: List<Row> }
   claim has_shape(@coils, @rows)
   claim times_increase(@rows)
   claim is_mirrored(@coils)
+  claim names_differ(@coils)
+  claim has_no_negative_inductance(@coils)
 
 fn has_shape(coils: [Coil], rows: [Row]) -> Bool {
   1 <= coils.size <= max_coils
@@ -69,12 +73,17 @@ spec fn names_differ(coils: [Coil]) -> Bool {
   }
 }
 
+spec fn has_no_negative_inductance(coils: [Coil]) -> Bool {
+  every own, coil in coils { own >= coil.couplings.size or coil.couplings[own] >= 0 }
+}
+
 pub fn Plan.new(take coils: List<Coil>, take rows: List<Row>) -> Plan {
   claim succeeds
     == (has_shape(coils, rows)
       and times_increase(rows)
       and is_mirrored(coils)
-      and names_differ(coils))
+      and names_differ(coils)
+      and has_no_negative_inductance(coils))
   claim if succeeds { result.coils == coils and result.rows == rows }
 
   if not has_shape(coils, rows) { fail Refusal.misshapen }
@@ -84,6 +93,7 @@ pub fn Plan.new(take coils: List<Coil>, take rows: List<Row>) -> Plan {
   }
 
   for a, coil in coils {
+    if coil.couplings[a] < 0 { fail Refusal.negative_inductance(coil.name) }
     for b in 0..a {
       if coil.name == coils[b].name { fail Refusal.same_name(coil.name) }
       if coil.couplings[b] != coils[b].couplings[a] {

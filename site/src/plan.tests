@@ -13,6 +13,15 @@ test "a coupling has to be the same both ways" {
   expect Plan(coils, pair().rows) fails Refusal.not_mirrored("A", "B")
 }
 
+test "a mutual inductance may be negative, but a coil's own can't" {
+  var coils = pair().coils
+  coils[0].couplings = [0, -0.5]
+  coils[1].couplings[0] = -0.5
+  expect Plan(coils, pair().rows) succeeds
+  coils[1].couplings[1] = -0.000001
+  expect Plan(coils, pair().rows) fails Refusal.negative_inductance("B")
+}
+
 test "a plan needs a coil, two times and a place for every current" {
   expect Plan([], []) fails Refusal.misshapen
   expect Plan(pair().coils, pair().rows[..1]) fails Refusal.misshapen
