@@ -1,8 +1,8 @@
 // Adds and removes a plan's rows and coils.
 import ./entries { Mistake, checked }
-import ./plan { Coil, Plan, Row }
+import ./plan { Coil, Plan, Row, max_coils, max_rows }
 import ./ramps { first_row, last_row, ramp_of }
-import ./units { Millihenries, Time }
+import ./units { Millihenries, Time, latest_time }
 
 part proofs/reshape
 
@@ -50,10 +50,19 @@ spec fn is_in_line(plan: Plan, longer: Plan, coil: Size, interval: Size, part: S
   }
 }
 
+spec fn has_free_time(plan: Plan, place: Size) -> Bool {
+  require place <= plan.rows.size
+
+  if place == 0 { return plan.rows[0].time - outer_step >= -latest_time }
+  if place == plan.rows.size { return plan.room() >= outer_step }
+  plan.rows[place].time - plan.rows[place - 1].time >= 2
+}
+
 // The new row is blank, and halfway between its neighbors. A blank means zero only on the first
 // row, so a row that goes above that one types in the zeros that would otherwise move.
 pub fn with_row_at(plan: Plan, place: Size) -> Plan fails Mistake {
   require place <= plan.rows.size
+  claim succeeds == (plan.rows.size < max_rows and has_free_time(plan, place))
   claim if succeeds { has_new_row(plan, result, place) }
 
   // No coil's current moves, at any moment from the plan's first time to its last.
@@ -91,11 +100,48 @@ pub fn with_row_at(plan: Plan, place: Size) -> Plan fails Mistake {
 }
 
 pub fn without_rows(plan: Plan, first: Size, last: Size) -> Plan fails Mistake {
+  require first <= last < plan.rows.size
+
+  spec count = last - first + 1
+  claim succeeds == (plan.rows.size - count >= 2)
+  claim if succeeds {
+    result.coils == plan.coils
+      and result.rows.size == plan.rows.size - count
+      and every at, row in result.rows {
+        row == plan.rows[if at < first { at } else { at + count }]
+      }
+  }
+
   checked(plan.coils, plan.rows[..first] + plan.rows[last + 1..])
+}
+
+// Whether `fewer` is the plan without one coil. The rest keep their ratings, couplings and
+// currents.
+spec fn lacks_coil(plan: Plan, fewer: Plan, place: Size) -> Bool {
+  place < plan.coils.size
+    and fewer.coils.size == plan.coils.size - 1
+    and fewer.rows.size == plan.rows.size
+    and every at, coil in fewer.coils {
+      was = plan.coils[if at < place { at } else { at + 1 }]
+      coil == Coil { ..was, couplings: coil.couplings }
+        and coil.couplings == was.couplings[..place] + was.couplings[place + 1..]
+    }
+    and every at, row in fewer.rows {
+      was = plan.rows[at]
+      row.time == was.time and row.currents == was.currents[..place] + was.currents[place + 1..]
+    }
 }
 
 // The new coil is idle, and isn't coupled to any other.
 pub fn with_new_coil(plan: Plan) -> Plan fails Mistake {
+  spec added = plan.coils.size
+  claim succeeds == (added < max_coils)
+  claim if succeeds {
+    lacks_coil(result, plan, added)
+      and every row in result.rows { row.currents[added] is none }
+      and every other in 0..added { result.coils[other].couplings[added] == 0 }
+  }
+
   var coils = plan.coils, rows = plan.rows, number = plan.coils.size + 1
   while coils.any(coil => coil.name == "C{number}") { number += 1 }
   var couplings = List.filled(coils.size, Millihenries(0))
@@ -114,6 +160,10 @@ pub fn with_new_coil(plan: Plan) -> Plan fails Mistake {
 }
 
 pub fn without_coil(plan: Plan, place: Size) -> Plan fails Mistake {
+  require place < plan.coils.size
+  claim succeeds == (plan.coils.size > 1)
+  claim if succeeds { lacks_coil(plan, result, place) }
+
   var coils = plan.coils, rows = plan.rows
   _ = coils.remove(place)
   for edit coil in coils { _ = coil.couplings.remove(place) }
