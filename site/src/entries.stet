@@ -68,11 +68,31 @@ fn read_current(text: Str) -> Kiloamps? {
   fail Mistake { message: "A current has to be from -20000 to 20000 kA." }
 }
 
+spec fn has_entry(entries: [Entry], line: Int, column: Int) -> Bool {
+  any entry in entries { entry.line == line and entry.column == column }
+}
+
+spec fn keeps_other_cells(before: [Row], after: [Row], entries: [Entry]) -> Bool {
+  after.size >= before.size and every line, row in before {
+    (after[line].time == row.time or has_entry(entries, line, 0))
+      and after[line].currents.size == row.currents.size
+      and every coil, cell in row.currents {
+        after[line].currents[coil] == cell or has_entry(entries, line, coil + 1)
+      }
+  }
+}
+
 // Column 0 has the times, and each later one is a coil. A time on the line after the last adds a
 // row.
 pub fn with_currents(plan: Plan, entries: [Entry]) -> Plan fails Mistake {
+  claim if succeeds {
+    result.coils == plan.coils and keeps_other_cells(plan.rows, result.rows, entries)
+  }
+
   var rows = plan.rows
   for entry in entries {
+    invariant keeps_other_cells(plan.rows, rows, entries)
+
     if entry.line >= rows.size {
       if entry.text.is_blank() { continue }
       if entry.column > 0 or entry.line > rows.size {

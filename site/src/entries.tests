@@ -1,4 +1,7 @@
-import ./samples { pair }
+import ./examples { blank_shot }
+import ./report { Report }
+import ./samples { large_plan, pair, random_plan }
+import ./tables { Table }
 
 fn typed(line: Size, column: Size, text: Str) -> Plan {
   with_currents(pair(), [Entry { line, column, text }])
@@ -35,4 +38,23 @@ test "a time after the last line adds a blank row, and nothing else there does" 
   expect typed(4, 0, "600") fails Mistake { .. }
   expect typed(4, 1, "700") fails Mistake { .. }
   expect typed(5, 0, "700") fails Mistake { .. }
+}
+
+test "a plan's own tables, pasted over blank ones, give that plan" (seed: u32) {
+  plan = each(random_plan(seed), large_plan(seed, 40, 12))
+  corner = Block { top: 0, left: 0, bottom: 0, right: 0 }
+  var pasted = blank_shot(plan.coils.map(coil => Coil {
+    ..coil,
+    resistance: 0,
+    max_voltage: 1,
+    max_heat: 1,
+    couplings: List.filled(plan.coils.size, 0),
+  }))
+
+  report = Report(plan)
+  for table in [Table.coils, :couplings, :currents] {
+    pasted = table.entered(pasted, spread(table.texts(plan, report), corner))
+  }
+
+  expect pasted == plan
 }

@@ -1,6 +1,6 @@
 import test_tabs { BrowserTab, css, open_tab }
 import ./formats { plan_file }
-import ./samples { balanced }
+import ./samples { balanced, largest }
 import ./steps { cell, choose_failure, column_of, enter, failures, type_in }
 
 with test_tabs
@@ -110,4 +110,17 @@ test "a coil that would only overheat sooner is neither cured nor newly failed" 
   expect tab.texts(css(".forecast li"))[1..] == ["Causes no new failure."]
   tab.click("Stretch")
   expect failures(tab).has("DIV, 500 → 1700 ms, 1006.1 / 950 kJ")
+}
+
+// The proofs and the other tests of this plan don't run the page's own JavaScript.
+test "the largest plan is checked, searched and forecast in the browser" {
+  set_time_limit(120s)
+  tab = open_tab("/")
+  tab.store(:unsent, "plan", plan_file(largest(3_599_000)))
+  tab.reload()
+  expect tab.texts(css("#verdict")) == ["20,000 limits exceeded"]
+  expect answer(tab)
+    == "No. However slow the ramp, resistance alone takes 2000000000.0 V. Lower the current."
+  tab.type(field, "1000")
+  expect tab.texts(css(".forecast li"))[1..] == ["Causes no new failure."]
 }
