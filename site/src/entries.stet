@@ -91,8 +91,6 @@ pub fn with_currents(plan: Plan, entries: [Entry]) -> Plan fails Mistake {
 
   var rows = plan.rows
   for entry in entries {
-    invariant keeps_other_cells(plan.rows, rows, entries)
-
     if entry.line >= rows.size {
       if entry.text.is_blank() { continue }
       if entry.column > 0 or entry.line > rows.size {

@@ -62,7 +62,6 @@ fn scale_rounding_up(value: i128, factor: Int, divisor: i128) -> i128 {
   claim never panics
 
   (whole, rest) = (value / divisor, (value % divisor * factor + divisor - 1) / divisor)
-  prove 0 <= rest <= factor
   whole * factor + rest
 }
 
@@ -174,5 +173,4 @@ pub proof fn no_stretch_cools(plan: Plan, coil: Size, interval: Size, extra: Spa
   total_is_of_whole_ramps(plan, coil)
   total_is_of_whole_ramps(longer, coil)
   heat_verdict_is_exact(plan, coil, count - 1)
-  heat_verdict_is_exact(longer, coil, count - 1)
 }

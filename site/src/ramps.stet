@@ -175,6 +175,7 @@ pub proof fn stretch_shortens_no_ramp(
   claim (now.from, now.to) == (was.from, was.to) and now.span() >= was.span()
   claim (now.after == 0) == (was.after == 0)
 
+  // No blank is filled, so the ramp runs between the same two rows.
   prove first_row(longer, coil, other) == first_row(plan, coil, other)
   prove last_row(longer, coil, other) == last_row(plan, coil, other)
 }

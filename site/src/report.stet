@@ -73,7 +73,6 @@ fn read_interval(plan: Plan, interval: Size, heats: [Heat]) -> List<Reading> {
     proof heat_verdict_is_exact(plan, index, interval)
     prove identical(load, load_on(plan, index, interval))
     prove heat == heat_by(plan, index, interval + 1)
-    prove is_too_hot(coil, heat) == is_overheated(plan, index, interval)
     prove identical(load.start.volts(), load_on(plan, index, interval).start.volts())
     Reading {
       ramp: ramps[index],
@@ -168,10 +167,6 @@ pub proof fn overheating_is_a_failure(plan: Plan, coil: Size, until: Size) {
   require coil < plan.coils.size and until < plan.interval_count()
   claim is_overheated(plan, coil, until)
     == any interval in 0..=until { is_failure(plan, Check { interval, coil, limit: :heat }) }
-
-  prove is_failure(plan, Check { interval: until, coil, limit: :heat })
-    == (is_overheated(plan, coil, until)
-      and (until == 0 or not is_overheated(plan, coil, until - 1)))
 
   if until > 0 {
     overheating_is_a_failure(plan, coil, until - 1)

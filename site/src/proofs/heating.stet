@@ -12,16 +12,15 @@ proof fn partial_heat_is_bounded(a: Int, b: Int, elapsed: Int, span: Int) {
   claim (a * a + a * b + b * b) * elapsed / (span * span) < most_heat_per_microhm
 
   mean_square_is_bounded(a, b, most_amps * span)
-  (mean, square) = (a * a + a * b + b * b, span * span)
-  mul_monotonic(elapsed, longest_span - 1, mean)
-  prove 0 <= mean * elapsed < most_heat_per_microhm * square
+  mul_monotonic(elapsed, longest_span - 1, a * a + a * b + b * b)
 }
 
-// The difference is the heat of a straight ramp between the currents at the interval's two ends.
 proof fn integral_grows(coil: Coil, ramp: Ramp) {
   claim heat_integral(coil, ramp, :start) <= heat_integral(coil, ramp, :finish)
 
   (a, b) = (ramp.amps_by_span(:start), ramp.amps_by_span(:finish))
+
+  // The difference is the heat of a straight ramp between the currents at the interval's two ends.
   prove heat_integral(coil, ramp, :finish) - heat_integral(coil, ramp, :start)
     == coil.resistance.units * ramp.during * (a * a + a * b + b * b)
   ramp_never_cools(coil.resistance.units, ramp.during, a, b)
@@ -30,10 +29,6 @@ proof fn integral_grows(coil: Coil, ramp: Ramp) {
 proof fn ramp_never_cools(resistance: Int, time: Int, a: Int, b: Int) {
   require resistance >= 0 and time >= 0
   claim resistance * time * (a * a + a * b + b * b) >= 0
-
-  prove a * a + a * b + b * b >= 0
-
-  mul_nonnegative(resistance * time, a * a + a * b + b * b)
 }
 
 // Each interval takes off just what the one before it added, so only the last rounding is left.
@@ -49,6 +44,8 @@ proof fn rounding_cancels(plan: Plan, coil: Size, interval: Size) {
   } else {
     rounding_cancels(plan, coil, interval - 1)
     above = ramp_of(plan, coil, interval - 1)
+
+    // The lower ramp takes up where the upper one left off.
     ramps_join(plan, coil, interval)
     heats_join(own, above, below)
   }
@@ -60,10 +57,8 @@ proof fn heats_join(coil: Coil, above: Ramp, below: Ramp) {
     == heat_until(coil, below, :start)
       + (if above.after == 0 { whole_heat(coil, above) } else { 0 })
 
-  if above.after == 0 {
-    prove heat_until(coil, below, :start) == 0
-    prove heat_until(coil, above, :finish) == whole_heat(coil, above)
-  } else {
+  // Where the ramp goes on, both round the same integral.
+  if above.after > 0 {
     (exact, scale) = (heat_integral(coil, above, :finish), above.span() * above.span())
     prove heat_integral(coil, below, :start) == exact
     (reached, resumed) = (heat_until(coil, above, :finish), heat_until(coil, below, :start))
