@@ -133,7 +133,12 @@ pub fn Plan.impossible_pair(self) -> (Name, Name)? {
 }
 
 // The longest stretch that keeps the last row within the times that a plan can have.
-pub fn Plan.room(self) -> Span { latest_time - @rows[@rows.size - 1].time }
+pub fn Plan.room(self) -> Span {
+  claim every row in @rows { row.time + result <= latest_time }
+  claim any row in @rows { row.time + result == latest_time }
+
+  latest_time - @rows[@rows.size - 1].time
+}
 
 pub fn Plan.stretched(self, interval: Size, extra: Span) -> Plan {
   require interval < @interval_count() and extra <= @room()

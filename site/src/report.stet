@@ -33,7 +33,7 @@ pub type Report {
   pub readonly readings: List<List<Reading>>,
   pub readonly failures: List<Check>,
 }
-  claim @readings.size == @plan.interval_count()
+  claim @readings.size == @plan.interval_count() and @readings.size == @plan.rows.size - 1
   claim every interval, line in @readings { are_marked(@plan, interval, line) }
   // Each failure is listed once, in order, and nothing else is.
   claim every check: Check { @failures.has(check) == is_failure(@plan, check) }
