@@ -34,26 +34,49 @@ The brief leaves these open, and this is what was decided:
 
 ## What's proved
 
-These hold for every plan, whenever the calculation finishes. That it doesn't overflow is only tested.
+These hold for every plan. The proofs stop at the values that the rules return, and say nothing of what's drawn.
 
-- Times strictly increase, however the plan was typed, pasted, opened or stretched (`plan.stet`).
+**Editing**
+
+- Times strictly increase, couplings are the same both ways, names differ and no self-inductance is negative, however the plan was typed, pasted, opened or stretched (`plan.stet`).
 - A stretch moves just the later times, all by the same amount, and changes no typed current, blank or coil (`plan.stet`).
-- A coil's ramps pass through each of its typed currents (`ramps.stet`).
-- Given the coils' ramps, the voltage at each end has R·I and a term for every coil (`voltage.stet`). It's compared with the limit exactly, with no rounding (`demand.stet`).
-- A supply is among the failures if, and only if, it's over its limit at either end of the interval (`report.stet`).
+- An entry in the table of currents changes no other cell that was there, and no coil (`entries.stet`). What it puts in its own cell is only tested.
+- An inserted row moves no coil's current, at any moment from the plan's old first time to its old last. It's refused only if the table is full or there's no time free for it. Deleting rows, or adding or removing a coil, keeps all else that was typed (`reshape.stet`).
+
+**Ramps, voltage and heat**
+
+- A ramp runs between the nearest typed currents, at their times. A blank first row is zero, and the last typed current is held. A current never jumps between intervals, and a blank's value is its ramp's, to the nearest amp (`ramps.stet`).
+- The voltage at each end has R·I and a term for every coil (`voltage.stet`). It's compared with the limit exactly, with no rounding (`demand.stet`).
+- A coil is too hot at a row if, and only if, the exact ∫ R·I² dt since the first row is over its limit, even among blanks. The heat that's reported is that integral, rounded up by less than a nanojoule, and never falls (`heating.stet`, `report.stet`).
+- A supply is among the failures if, and only if, it's over its limit at either end of the interval. A coil that overheats is listed in the interval where that first happens. Each failure is listed once, in order of time, and nothing else is (`report.stet`).
+
+**Explaining and curing a failure**
+
+- A coil is listed once among a voltage's contributions if it's coupled and its current is changing, and otherwise isn't. It has its own name and its own term of the voltage that was checked. Resistance is listed if R·I isn't zero, and a heat's contributions have each interval that heats the coil, once (`shares.stet`). Turning them into volts and kilojoules is only tested.
 - A stretch that's found as a cure passes the voltage check in the stretched plan, and no shorter one does. When none is found up to some length, there is none (`cure.stet`).
-- Making a whole ramp longer never lowers its heat (`heating.stet`).
+- A forecast lists as cured just the failures that the stretched plan doesn't have, and as caused just those that only it has. If it lists none as caused, every limit that was kept still is. A coil that only overheats sooner or later is on neither list (`trial.stet`).
+- No stretch lowers a coil's heat over the whole shot, so none cures overheating (`heating.stet`).
+
+**Overflow**
+
+- The report, the search for a cure and the forecast never overflow or panic, and the search always ends. That leaves out running out of memory, or of stack in Stet's big integers.
 
 ## What's only tested
 
-- The ramps through blanks, the accumulated heat and its verdicts, and the voltages as figures, which are floats. Random plans are compared with a separate textbook model (`model.tests`), which also looks between each interval's ends.
-- That no stretch lowers a coil's heat over the whole shot, and where overheating is listed.
+- The voltages and heats as figures, which are floats, and that the contributions add up to them, largest first. Random plans of up to 40 coils and 500 times are compared with a separate textbook model (`model.tests`), which also looks between each interval's ends.
 - That the search for a cure gets far enough. Where pulls nearly cancel it can stop early, and the page then says how far it looked.
-- Reading entries and files, saving, undo, the forecast of a stretch, and all that's drawn. Page tests read back the tables, the contributions and the charts.
+- That listing the contributions and drawing the page don't overflow. The largest plan, with the largest numbers, is opened in the browser.
+- Reading entries and files, editing the tables of coils and couplings, saving and undo.
+- All that's drawn or worded, including the advice on how far to scale a hot coil's currents down, and that the page asks about the cell that was chosen. Page tests read back the tables, the contributions, the forecast and the charts.
+
+## What's checked as it runs
+
+- That each number that's typed or opened is within its range (`units.stet`).
+- That a coil, a row or an interval that the page asks about is in the plan, and that a stretch fits within the hour.
 
 ## The code
 
-It's all in site/src. The rules are in the files named above, which have no vars or views. The state is in `draft.stet`, `selection.stet` and `editor.stet`, and the views begin at `app.stet`.
+It's all in site/src. The rules are in the files named above, which have no vars or views, and their longer proofs are in site/src/proofs. The state is in `draft.stet`, `selection.stet` and `editor.stet`, and the views begin at `app.stet`.
 
 It uses Stet's look, icons, tabs, menus, dialog, toasts, tooltips, shortcuts, uploads and undo, and extra/data_table for the contributions. These parts were left:
 
