@@ -107,13 +107,19 @@ spec fn Share.is_heat_of(self, plan: Plan, coil: Size) -> Bool {
     )
 }
 
+spec fn is_heated_in(plan: Plan, coil: Size, interval: Size) -> Bool {
+  require coil < plan.coils.size and interval < plan.interval_count()
+
+  heat_during(plan.coils[coil], ramp_of(plan, coil, interval)) > 0
+}
+
 pub fn heat_shares(plan: Plan, coil: Size) -> List<Share> {
   require coil < plan.coils.size
 
   // Each interval that heats the coil is there once, with the heat that the report adds up.
   claim every interval in 0..plan.interval_count() {
     result.count(share => share.interval == interval)
-      == if heat_during(plan.coils[coil], ramp_of(plan, coil, interval)) > 0 { 1 } else { 0 }
+      == if is_heated_in(plan, coil, interval) { 1 } else { 0 }
   }
 
   claim every share in result { share.is_heat_of(plan, coil) }
@@ -122,12 +128,7 @@ pub fn heat_shares(plan: Plan, coil: Size) -> List<Share> {
   for interval in 0..plan.interval_count() {
     invariant every counted in 0..plan.interval_count() {
       shares.count(share => share.interval == counted)
-        == if counted < interval
-            and heat_during(plan.coils[coil], ramp_of(plan, coil, counted)) > 0 {
-              1
-            } else {
-              0
-            }
+        == if counted < interval and is_heated_in(plan, coil, counted) { 1 } else { 0 }
     }
 
     invariant every share in shares { share.is_heat_of(plan, coil) }
