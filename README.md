@@ -40,19 +40,19 @@ These hold for every plan. The proofs stop at the values that the rules return, 
 
 - Times strictly increase, couplings are the same both ways, names differ and no self-inductance is negative, however the plan was typed, pasted, opened or stretched (`plan.stet`).
 - A stretch moves just the later times, all by the same amount, and changes no typed current, blank or coil (`plan.stet`).
-- An entry in the table of currents changes no other cell that was there, and no coil (`entries.stet`). What it puts in its own cell is only tested.
-- An inserted row moves no coil's current, at any moment from the plan's old first time to its old last. It's refused only if the table is full or there's no time free for it. Deleting rows, or adding or removing a coil, keeps all else that was typed (`reshape.stet`).
+- An entry in the table of currents changes no other cell that was there, and no coil (`entries.stet`). Which entries are accepted, and what they put in their own cells, is only tested.
+- An inserted row moves no coil's current, at any moment from the plan's old first time to its old last. It's refused only if the table is full or there's no room: a free millisecond between two rows, or 100 ms within the hour at either end. Deleting rows, or adding or removing a coil, keeps all else that was typed (`reshape.stet`).
 
 **Ramps, voltage and heat**
 
 - A ramp runs between the nearest typed currents, at their times. A blank first row is zero, and the last typed current is held. A current never jumps between intervals, and a blank's value is its ramp's, to the nearest amp (`ramps.stet`).
 - The voltage at each end has R·I and a term for every coil (`voltage.stet`). It's compared with the limit exactly, with no rounding (`demand.stet`).
-- A coil is too hot at a row if, and only if, the exact ∫ R·I² dt since the first row is over its limit, even among blanks. The heat that's reported is that integral, rounded up by less than a nanojoule, and never falls (`heating.stet`, `report.stet`).
+- A coil is too hot at a row if, and only if, the exact ∫ R·I² dt since the first row is over its limit, even among blanks. The heat that's gathered is that integral, rounded up by less than a nanojoule, and never falls (`heating.stet`, `report.stet`).
 - A supply is among the failures if, and only if, it's over its limit at either end of the interval. A coil that overheats is listed in the interval where that first happens. Each failure is listed once, in order of time, and nothing else is (`report.stet`).
 
 **Explaining and curing a failure**
 
-- A coil is listed once among a voltage's contributions if it's coupled and its current is changing, and otherwise isn't. It has its own name and its own term of the voltage that was checked. Resistance is listed if R·I isn't zero, and a heat's contributions have each interval that heats the coil, once (`shares.stet`). Turning them into volts and kilojoules is only tested.
+- A coil is listed once among a voltage's contributions if it's coupled and its current is changing, and otherwise isn't. It has its own name and its own term of the voltage that was checked. Resistance is listed if R·I isn't zero, and a heat's contributions have each interval that heats the coil, once (`shares.stet`). Their amounts in volts and kilojoules, and the working beside them, are only tested.
 - A stretch that's found as a cure passes the voltage check in the stretched plan, and no shorter one does. When none is found up to some length, there is none (`cure.stet`).
 - A forecast lists as cured just the failures that the stretched plan doesn't have, and as caused just those that only it has. If it lists none as caused, every limit that was kept still is. A coil that only overheats sooner or later is on neither list (`trial.stet`).
 - No stretch lowers a coil's heat over the whole shot, so none cures overheating (`heating.stet`).
