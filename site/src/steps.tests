@@ -1,5 +1,15 @@
 // Steps and questions that the page tests share. Lines and columns count from zero.
-import test_tabs { BrowserTab, css }
+import test_tabs { BrowserTab, css, open_tab }
+import ./formats { plan_file }
+import ./plan { Plan }
+
+// Opens the page in a browser that has this plan saved.
+pub fn open_with(plan: Plan) -> BrowserTab {
+  tab = open_tab("/")
+  tab.store(:unsent, "plan", plan_file(plan))
+  tab.reload()
+  tab
+}
 
 pub fn cell(line: Int, column: Int) -> Text { css("#cell-{line}-{column}") }
 
