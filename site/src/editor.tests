@@ -1,4 +1,5 @@
-import test_tabs { css }
+import test_tabs { BrowserTab, css }
+import ./formats { plan_file }
 import ./samples { single }
 import ./steps { cell, open_with }
 
@@ -15,4 +16,38 @@ test "a number that's typed while its cell is scrolled away is kept whole" {
   tab.scroll_by(css("#scroller"), 0.0, 3000.0)
   for key in ["1", "2", ".", "5", "enter"] { tab.press(key) }
   expect tab.texts(cell(2, 1)) == ["12.5"]
+}
+
+type Way = wheel | load | file | chart
+
+// Leaves the cursor on line 150, and the table scrolled to its top.
+fn open_with_cursor_out_of_sight(way: Way) -> BrowserTab {
+  tab = open_with(long_plan(if way is :file { 1 } else { 150 }))
+  match way {
+    :load => {}
+    :wheel => {
+      tab.click(css(".failure[aria-pressed=true]"))
+      tab.scroll_by(css("#scroller"), 0.0, -9000.0)
+    }
+    :file => {
+      tab.add_file("shot.json", "application/json", plan_file(long_plan(150)))
+      tab.type(css("input[type=file]"), "shot.json")
+    }
+    :chart => {
+      tab.click(cell(0, 1))
+      tab.click("Inspect A's voltage in 14900 → 15000 ms")
+    }
+  }
+
+  tab
+}
+
+test "an edit shows and takes every key, however the cursor got out of sight" {
+  set_time_limit(120s)
+  tab = open_with_cursor_out_of_sight(each(Way.wheel, :load, :file, :chart))
+  tab.press_in(css("#sheet"), each("7", "enter"))
+  for key in ["backspace", "backspace", "-", "2", ".", "5"] { tab.press(key) }
+  expect tab.bounding_box("Cell value").overlaps(tab.bounding_box(css("#scroller")))
+  tab.press("enter")
+  expect tab.texts(cell(150, 1)) == ["-2.5"]
 }
