@@ -29,6 +29,9 @@ pub fn begin(first_key: Str? = none) {
   @typed = first_key else selection.texts[cell.line][cell.column]
   @editing = cell
   @problem = none
+
+  // A row that's far out of sight isn't drawn, so it would have no field to take the next keys.
+  selection.scroll_to_cursor()
 }
 
 pub fn cancel() { (@editing, @problem) = (none, none) }
