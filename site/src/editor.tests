@@ -1,7 +1,7 @@
-import test_tabs { BrowserTab, css }
+import test_tabs { BrowserTab, css, open_tab }
 import ./formats { plan_file }
 import ./samples { single }
-import ./steps { cell, open_with }
+import ./steps { cell, open_with, type_in }
 
 with test_tabs
 
@@ -50,4 +50,11 @@ test "an edit shows and takes every key, however the cursor got out of sight" {
   expect tab.bounding_box("Cell value").overlaps(tab.bounding_box(css("#scroller")))
   tab.press("enter")
   expect tab.texts(cell(150, 1)) == ["-2.5"]
+}
+
+test "a refused entry isn't dropped in silence when another table is opened" {
+  tab = open_tab("/")
+  type_in(tab, 3, 5, "1,5")
+  tab.click("Voltages")
+  expect tab.has_text(css("body"), "That entry wasn't kept. “1,5” isn't a number")
 }
