@@ -58,3 +58,23 @@ test "a refused entry isn't dropped in silence when another table is opened" {
   tab.click("Voltages")
   expect tab.has_text(css("body"), "That entry wasn't kept. “1,5” isn't a number")
 }
+
+test "whatever an entry is left for, it's either in the plan or said to be dropped" {
+  set_time_limit(120s)
+  tab = open_tab("/")
+  (text, is_good) = each(("0.007", true), ("0,007", false))
+  for control in [
+    cell(1, 1), "Heating", "Coils", "Insert above", "Insert below", "Stretch", "Save", "Follow CS",
+  ] {
+    tab.store(:unsent, "plan", none)
+    tab.reload()
+    type_in(tab, 3, 5, text)
+
+    // A kept entry can move the control from under the pointer, which `click` wouldn't allow.
+    tab.hover(control)
+    tab.pointer_down()
+    tab.pointer_up()
+    expect (tab.stored(:unsent, "plan") else "").contains("0.007") == is_good
+    expect tab.has_text(css("body"), "That entry wasn't kept.") != is_good
+  }
+}
