@@ -35,7 +35,7 @@ test "leaving a cell keeps a good entry, and says that a bad one was dropped" {
   type_in(tab, 2, 1, "lots")
   tab.click(cell(0, 0))
   expect column_of(tab, 1)[..3] == ["0", "15", "20"]
-  expect problem(tab) == "That entry wasn't kept. “lots” isn't a number such as -1250.5."
+  expect tab.is_visible("That entry wasn't kept. “lots” isn't a number such as -1250.5.")
   expect not tab.is_visible("Cell value")
 }
 

@@ -1,6 +1,7 @@
 // The edit that's under way in the open table, and the keys that drive it.
 import extra/data_table/cells { Cell, Move, move_for }
 import extra/data_table/clipboard_text
+import widgets/toasts
 import ./draft
 import ./entries { Entry, Mistake, spread }
 import ./plan { Plan }
@@ -66,10 +67,12 @@ fn keep() {
 }
 
 // A refused entry can't stay once the person has moved on, or it would pass for part of the plan.
+// That's said in a toast, since what they've moved on to may clear `problem`.
 pub fn leave() {
   keep()
   if @editing is not none and @problem is some(why) {
-    (@editing, @problem) = (none, "That entry wasn't kept. {why}")
+    toasts.show("That entry wasn't kept. {why}", kind: :error, duration: 15s)
+    cancel()
   }
 }
 
