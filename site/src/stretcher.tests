@@ -89,6 +89,14 @@ test "a cell that's left half typed is kept before the stretch is made" {
   expect column_of(tab, 0)[3..5] == ["78", "258"]
 }
 
+test "a typed length is what's added, even if a cell was left half typed" {
+  tab = open_tab("/")
+  tab.type(field, "100")
+  type_in(tab, 3, 0, "70")
+  tab.click("Stretch")
+  expect column_of(tab, 0)[3..5] == ["170", "350"]
+}
+
 test "a cure that wouldn't fit in the hour isn't offered" {
   tab = open_tab("/")
   enter(tab, 8, 0, each("3599983", "3600000"))
