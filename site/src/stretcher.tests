@@ -97,6 +97,24 @@ test "a typed length is what's added, even if a cell was left half typed" {
   expect column_of(tab, 0)[3..5] == ["170", "350"]
 }
 
+test "a typed length outlasts each kind of change to the plan, until it's been added" {
+  tab = open_tab("/")
+  tab.type(field, "100")
+  always(
+    () => tab.value(field) == "100",
+    () => {
+      tab.paste(css("#sheet"), "-1")
+      tab.press_in(css("#sheet"), "delete")
+      for button in ["Undo", "Redo", "Insert above"] { tab.click(button) }
+      enter(open_tab("/"), 9, 0, "2300")
+    },
+  )
+
+  expect tab.has_text(css(".forecast"), "the shot would end at 2400 ms.")
+  tab.click("Stretch")
+  expect column_of(tab, 0).last() == "2400" and tab.value(field) == ""
+}
+
 test "a cure that wouldn't fit in the hour isn't offered" {
   tab = open_tab("/")
   enter(tab, 8, 0, each("3599983", "3600000"))
