@@ -19,13 +19,14 @@ pub view Stretcher(own: Size, interval: Size) {
   live extra = read_stretch(@text, draft.plan.room())
 
   task forget_typed_length {
-    restart on draft.plan, own, interval
+    restart on own, interval
 
     @typed = none
   }
 
   fn stretch() {
     draft.change_to(draft.plan.stretched(interval, @extra else return))
+    @typed = none
   }
 
   if @cure == :stretch(0) {
