@@ -1,5 +1,7 @@
 import test_tabs { css, open_tab }
-import ./steps { cell, choose_failure, enter, failures }
+import ./plan { Coil, Plan }
+import ./samples { single }
+import ./steps { cell, choose_failure, enter, failures, open_with }
 
 with test_tabs
 
@@ -55,4 +57,17 @@ test "no bar or figure is cut off, on a desktop or a phone" {
   holder = tab.bounding_boxes(css("td:has(.track)"))[0]
   expect tab.bounding_boxes(css(".track"))[0].x >= holder.x
   expect not tab.overflows_horizontally(css(".breakdown"))
+}
+
+test "a large coil's slow ramp isn't written as no ramp at all" {
+  coil = Coil { name: "TF", resistance: 0, max_voltage: 50, max_heat: 1, couplings: [18_000] }
+  tab = open_with(Plan([coil], single([(-3_000_000, 0), (0, 14)]).rows))
+  expect tab.texts(css(".working, .amount")) == ["18000 mH × 0.004667 kA/s", "84.0"]
+}
+
+test "a small coil's failure isn't explained by zeros" {
+  coil = Coil { name: "T", resistance: 2, max_voltage: 0.03, max_heat: 1, couplings: [0.05] }
+  tab = open_with(Plan([coil], single([(0, 0), (100, 0.02)]).rows))
+  expect tab.texts(css(".amount")) == ["0.04", "0.01"]
+  expect tab.has_text(css(".answer"), "resistance alone takes 0.04 V.")
 }
