@@ -1,7 +1,9 @@
-import test_tabs { css, open_tab }
+import test_tabs { BrowserTab, css, open_tab }
+import ./model
 import ./plan { Coil, Plan }
 import ./samples { single }
 import ./steps { cell, choose_failure, enter, failures, open_with }
+import ./units { Kiloamps, Millihenries, Milliohms, Time, Volts }
 
 with test_tabs
 
@@ -70,4 +72,48 @@ test "a small coil's failure isn't explained by zeros" {
   tab = open_with(Plan([coil], single([(0, 0), (100, 0.02)]).rows))
   expect tab.texts(css(".amount")) == ["0.04", "0.01"]
   expect tab.has_text(css(".answer"), "resistance alone takes 0.04 V.")
+}
+
+// The numbers in each match's text.
+fn numbers(tab: BrowserTab, selector: Str) -> List<List<F64>> {
+  tab.texts(css(selector)).map(text => text.split(' ').list().filter_map(word => word.to_float()))
+}
+
+// Coils from the smallest limit to the slowest ramp. `limit` is in both volts and kilojoules.
+table Magnet | resistance: Milliohms | inductance: Millihenries | limit: Volts | top: Kiloamps
+    | at: Time {
+  tiny   | 0.7   | 0.03      | 0.001 | 0.003 | 70
+  trim   | 13    | 0.9       | 0.4   | 0.047 | 130
+  bench  | 11    | 2.3       | 3     | 0.31  | 430
+  pulsed | 9     | 12        | 2000  | 19    | 110
+  slow   | 0.001 | 1_000_000 | 0.01  | 0.05  | 3_500_000
+}
+
+test "the figures on the page multiply and add up, whatever the coil's size" {
+  set_time_limit(120s)
+  magnet = each(Magnet.all)
+  coil = Coil {
+    name: "A",
+    resistance: magnet.resistance,
+    max_voltage: magnet.limit,
+    max_heat: magnet.limit,
+    couplings: [magnet.inductance],
+  }
+
+  plan = Plan([coil], single([(0, 0), (magnet.at, magnet.top), (magnet.at + 900, 0)]).rows)
+  tab = open_with(plan)
+  tolerance = F64(magnet.limit) / 500.0
+  amounts = numbers(tab, ".amount")
+  for at, factors in numbers(tab, ".working") {
+    expect (factors[0] * factors[1] - amounts[at][0]).abs() < tolerance
+  }
+
+  for (limit, total) in [
+    ("Voltage", model.volts(plan, 0, 0, 1.0)),
+    ("Heat", model.kilojoules(plan, 0, 1)),
+  ] {
+    tab.click(limit)
+    expect (numbers(tab, ".amount").sum(amount => amount[0]) - total).abs() < tolerance
+    expect (numbers(tab, ".reading")[1][0] - total).abs() < tolerance
+  }
 }
