@@ -1,9 +1,10 @@
 // A table of shares, each with a bar that grows from a common zero.
 import extra/data_table { column }
-import ./figures { tenths }
+import ./figures { at_scale }
 import ./shares { Share }
 
-pub view Breakdown(shares: List<Share>, source: Str, unit: Str, empty: Str) {
+// `limit` is the coil's, and sets how many places the amounts have.
+pub view Breakdown(shares: List<Share>, limit: F64, source: Str, unit: Str, empty: Str) {
   live columns = [
     column("source", source, sortable: false),
     column("working", "From", sortable: false),
@@ -25,13 +26,13 @@ pub view Breakdown(shares: List<Share>, source: Str, unit: Str, empty: Str) {
       match field {
         "source" => <b class="source">{share.source}</b>
         "working" => <span class="working muted">{share.working}</span>
-        else => <Bar share={share} low={@low} high={@high}/>
+        else => <Bar share={share} limit={limit} low={@low} high={@high}/>
       }
     }
   </data_table.Table>
 }
 
-view Bar(share: Share, low: F64, high: F64) {
+view Bar(share: Share, limit: F64, low: F64, high: F64) {
   scale = 100.0 / (high - low)
 
   <div class="result">
@@ -43,6 +44,6 @@ view Bar(share: Share, low: F64, high: F64) {
       ></span>
       <span class="zero" style.left="{-low * scale}%"></span>
     </div>
-    <span class="amount">{tenths(share.amount)}</span>
+    <span class="amount">{at_scale(share.amount, limit)}</span>
   </div>
 }

@@ -16,17 +16,29 @@ pub fn tenths(value: F64) -> Text {
   if text == "-0.0" { "0.0" } else { text }
 }
 
-// A figure that's near its limit gets as many places as it takes to show which side it's on. A
-// small coil's figures get more too.
+// The places that give a number of this size four significant digits.
+fn places_for(size: F64) -> Int { (3.0 - size.abs().log10().floor()).to_int_clamped(0, 12) }
+
+// Has two places, or four significant digits if that's more.
+pub fn significant(value: F64) -> Text { trimmed(value.to_fixed(max(2, places_for(value)))) }
+
+// A voltage or a heat, which gets more places if its coil's limit is small.
+pub fn at_scale(value: F64, limit: F64) -> Text {
+  if limit < 10.0 { trimmed(value.to_fixed(places_for(limit))) } else { tenths(value) }
+}
+
+// A figure that's near its limit gets as many places as it takes to show which side it's on.
 pub fn against(value: F64, limit: F64) -> Text {
   excess = value.abs() - limit
-  if 1e-7 < excess < 0.1 {
-    trimmed(value.to_fixed((1.0 - excess.log10()).round().to_int_clamped(2, 8)))
-  } else if excess.abs() < 0.1 or limit < 10.0 {
-    trimmed(value.to_fixed(3))
+  places = if 1e-7 < excess < 0.1 {
+    (1.0 - excess.log10()).round().to_int_clamped(2, 8)
+  } else if excess.abs() < 0.1 {
+    3
   } else {
-    tenths(value)
+    return at_scale(value, limit)
   }
+
+  trimmed(value.to_fixed(max(places, places_for(limit))))
 }
 
 // A failure never reads as 100%, and a pass never reads as more.
@@ -39,5 +51,6 @@ expect ["12.500", "20.000", "100", "-0.000"].map(trimmed) == ["12.5", "20", "100
 expect [-0.04, -1.26].map(tenths) == ["0.0", "-1.3"]
 expect [99.99, 100.004, -100.03].map(x => against(x, 100.0)) == ["99.99", "100.004", "-100.03"]
 expect (against(109.96, 109.98), against(0.034, 0.5)) == ("109.96", "0.034")
+expect [-133.333, 0.0046666, 0.0].map(significant) == ["-133.33", "0.004667", "0"]
 expect percent(-150.0, 120.0, true) == "125%"
 expect (percent(100.2, 100.0, true), percent(99.8, 100.0, false)) == (">100%", "100%")

@@ -53,6 +53,7 @@ view VoltageDetails(own: Size, interval: Size) {
   <h3>"What contributes at {if end is :start { from } else { to }} ms"</h3>
   <Breakdown
     shares={voltage_shares(draft.plan, own, interval, end)}
+    limit={F64(coil.max_voltage)}
     source="Source"
     unit="Volts"
     empty="Nothing asks for any voltage here."
@@ -72,6 +73,7 @@ view HeatDetails(own: Size, interval: Size) {
   <h3>"Only {coil.name}'s own current heats it"</h3>
   <Breakdown
     shares={heat_shares(draft.plan, own)}
+    limit={F64(coil.max_heat)}
     source="Interval"
     unit="kJ"
     empty="Nothing heats this coil."

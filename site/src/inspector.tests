@@ -105,7 +105,9 @@ test "the figures on the page multiply and add up, whatever the coil's size" {
   tolerance = F64(magnet.limit) / 500.0
   amounts = numbers(tab, ".amount")
   for at, factors in numbers(tab, ".working") {
-    expect (factors[0] * factors[1] - amounts[at][0]).abs() < tolerance
+    // A slope has four digits, so it can be off by one part in 2,000.
+    amount = amounts[at][0]
+    expect (factors[0] * factors[1] - amount).abs() < tolerance + amount.abs() / 2000.0
   }
 
   for (limit, total) in [

@@ -2,7 +2,7 @@
 // numbers decide what's listed, so that rounding neither hides a part nor invents one.
 import fields
 import ./demand { Demand }
-import ./figures { exact, trimmed }
+import ./figures { exact, significant }
 import ./heating { heat_during, kilojoules }
 import ./plan { Plan }
 import ./ramps { End, ramp_of, ramps_in }
@@ -77,7 +77,7 @@ pub fn voltage_shares(plan: Plan, own: Size, interval: Size, end: End) -> List<S
       coil: other,
       interval,
       source: if other == own { "Own ramp" } else { plan.coils[other].name },
-      working: "{exact(coil.couplings[other])} mH × {trimmed(slope.to_fixed(2))} kA/s",
+      working: "{exact(coil.couplings[other])} mH × {significant(slope)} kA/s",
       amount: load.induced_by(other),
     })
   }

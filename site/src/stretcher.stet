@@ -1,7 +1,7 @@
 // Says whether a stretch would cure a supply's failure, and lets one be tried before it's made.
 import ./cure { Cure, shortest_cure }
 import ./draft
-import ./figures { tenths }
+import ./figures { against }
 import ./stretch_curve { StretchCurve }
 import ./trial { Trial }
 import ./units { Span }
@@ -94,9 +94,10 @@ view Answer(own: Size, interval: Size, cure: Cure) {
     }
     :none_up_to(_) => {
       steady = load_on(draft.plan, own, interval).steady_peak()
+      limit = F64(draft.plan.coils[own].max_voltage)
       <b class="danger">"No."</b>
-      if steady >= F64(draft.plan.coils[own].max_voltage) {
-        " However slow the ramp, resistance alone takes {tenths(steady)} V. Lower the current."
+      if steady >= limit {
+        " However slow the ramp, resistance alone takes {against(steady, limit)} V. Lower the current."
       } else {
         " Nothing cures it before the shot would run past one hour."
       }
