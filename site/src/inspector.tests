@@ -53,6 +53,30 @@ test "overheating is broken down by interval, and its advice works" {
   expect failures(tab).size == 2
 }
 
+test "the advice still works once the scaled currents are rounded to the amp" {
+  tab = open_tab("/")
+  for line in [5, 6] { enter(tab, line, 5, "7.3") }
+  tab.click("Coils")
+  enter(tab, 4, 3, "940")
+  tab.click("Currents")
+  choose_failure(tab, "940 kJ")
+  advice = tab.texts(css(".answer"))[0]
+
+  // 91.5% is 6.6795 kA, which would be cool enough, but it's kept as 6.68 kA, which isn't.
+  for (scaled, failing) in [("6.6795", 1), ("6.6722", 0)] {
+    for line in [5, 6] { enter(tab, line, 5, scaled) }
+    expect tab.count(css(".failure .mark-heat")) == failing
+  }
+
+  expect advice.ends_with("down to 91.4%.")
+}
+
+test "a coil that's far too hot isn't told to scale its currents to nothing" {
+  tab = open_with(single([(0, 20_000), (1000, 20_000)]))
+  tab.click("Heat")
+  expect tab.has_text(css(".answer"), "down to less than 0.1%.")
+}
+
 test "no bar or figure is cut off, on a desktop or a phone" {
   tab = open_tab("/")
   tab.resize(each(1440, 390), 900)
