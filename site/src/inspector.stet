@@ -1,6 +1,7 @@
 // Explains the chosen check: what the coil needs in that interval, and where that comes from.
 import ./breakdown { Breakdown }
 import ./cell_views { CoilName }
+import ./cooling { cool_scale }
 import ./draft
 import ./figures { tenths }
 import ./report { Check }
@@ -78,16 +79,20 @@ view HeatDetails(own: Size, interval: Size) {
     unit="kJ"
     empty="Nothing heats this coil."
   />
-  if total.is_over {
-    // Heat goes as the square of the current. Rounding down keeps the advice on the safe side.
-    percent = (1000.0 / total.share().sqrt()).floor() / 10.0
-    <h3>"Would stretching cure it?"</h3>
-    <p class="answer">
-      <b class="danger">"No."</b>
-      " A longer ramp never makes less heat. Shorten the hottest intervals, or scale "
-      "{coil.name}'s currents down to {tenths(percent)}%."
-    </p>
-  }
+  if total.is_over { <HeatAdvice own={own}/> }
+}
+
+view HeatAdvice(own: Size) {
+  live scale = cool_scale(draft.plan, own)
+
+  percent = tenths(F64(@scale) / 10.0)
+
+  <h3>"Would stretching cure it?"</h3>
+  <p class="answer">
+    <b class="danger">"No."</b>
+    " A longer ramp never makes less heat. Shorten the hottest intervals, or scale "
+    "{draft.plan.coils[own].name}'s currents down to {percent}%."
+  </p>
 }
 
 view Dial(label: Str, gauge: Gauge, unit: Str) {

@@ -1,6 +1,9 @@
 // A plan is all that the engineer types: the coils, their couplings, and the table of currents.
 // Only this file can change one, so the claims on Plan hold everywhere on the page.
-import ./units { Kiloamps, Kilojoules, Millihenries, Milliohms, Span, Time, Volts, latest_time }
+import ./units {
+  Kiloamps, Kilojoules, Millihenries, Milliohms, Permille, Span, Thousandths, Time, Volts,
+  latest_time,
+}
 
 // The whole plan is checked again at every edit, so its size has a limit.
 pub const max_coils = 40
@@ -156,6 +159,36 @@ pub fn Plan.stretched(self, interval: Size, extra: Span) -> Plan {
 
   rows = List.filled_by(@rows.size, at => {
     Row { ..@rows[at], time: @rows[at].time + (if at > interval { extra } else { 0 }) }
+  })
+
+  Plan { coils: @coils, rows }
+}
+
+// It's rounded to the nearest amp, as an entry is.
+fn scale_current(current: Kiloamps, scale: Permille) -> Kiloamps {
+  claim -500 <= 1000 * result.units - current.units * scale <= 500
+
+  Thousandths.units(current.units * scale).div(1000, :half_up)
+}
+
+// Scales one coil's typed currents. Its blanks stay blank.
+pub fn Plan.scaled(self, coil: Size, scale: Permille) -> Plan {
+  require coil < @coils.size
+  claim result.coils == @coils and result.rows.size == @rows.size
+  claim every at, row in @rows {
+    result.rows[at].time == row.time and every other, cell in row.currents {
+      if other == coil and cell is some(current) {
+        result.rows[at].currents[other] == scale_current(current, scale)
+      } else {
+        result.rows[at].currents[other] == cell
+      }
+    }
+  }
+
+  rows = @rows.map(row => {
+    var currents = row.currents
+    if row.currents[coil] is some(current) { currents[coil] = scale_current(current, scale) }
+    Row { time: row.time, currents }
   })
 
   Plan { coils: @coils, rows }

@@ -12,6 +12,9 @@ pub type Time = Int where -latest_time <= it <= latest_time
 // A length of time in milliseconds.
 pub type Span = Int where 0 <= it <= longest_span
 
+// A fraction, in tenths of a percent.
+pub type Permille = Int where 0 <= it <= 1000
+
 pub type Thousandths = Decimal(3)
 pub type Millionths = Decimal(6)
 
