@@ -85,7 +85,7 @@ view HeatDetails(own: Size, interval: Size) {
 view HeatAdvice(own: Size) {
   live scale = cool_scale(draft.plan, own)
 
-  percent = tenths(F64(@scale) / 10.0)
+  percent = if @scale == 0 { "less than 0.1" } else { tenths(F64(@scale) / 10.0) }
 
   <h3>"Would stretching cure it?"</h3>
   <p class="answer">
