@@ -1,7 +1,7 @@
 import test_tabs { BrowserTab, css, open_tab }
 import ./formats { plan_file }
 import ./samples { single }
-import ./steps { cell, open_with, type_in }
+import ./steps { cell, column_of, open_with, type_in }
 
 with test_tabs
 
@@ -77,4 +77,14 @@ test "whatever an entry is left for, it's either in the plan or said to be dropp
     expect (tab.stored(:unsent, "plan") else "").contains("0.007") == is_good
     expect tab.has_text(css("body"), "That entry wasn't kept.") != is_good
   }
+}
+
+test "a negative current that's copied can be pasted into an open cell" {
+  tab = open_tab("/")
+  tab.click(cell(5, 1))
+  tab.press("ctrl+c")
+  tab.double_click(cell(4, 3))
+  tab.paste("Cell value", tab.copied() else "")
+  tab.press("enter")
+  expect column_of(tab, 3)[4] == "-5"
 }
