@@ -88,3 +88,19 @@ test "a negative current that's copied can be pasted into an open cell" {
   tab.press("enter")
   expect column_of(tab, 3)[4] == "-5"
 }
+
+test "whatever a cell holds, its copy goes into an open cell as the same text" {
+  set_time_limit(120s)
+  tab = open_tab("/")
+  tab.click("Coils")
+  for text in ["5", "-1.5", "+U", "=U", "@U", `12" coil`, `"U"`, "U, L; V", "Ω₁"] {
+    type_in(tab, 0, 0, text)
+    for key in ["enter", "up", "ctrl+c"] { tab.press(key) }
+    type_in(tab, 2, 0, "«»")
+    tab.press("left")
+    tab.paste("Cell value", tab.copied() else "")
+    tab.press("!")
+    expect tab.value("Cell value") == "«{text}!»"
+    tab.press("escape")
+  }
+}
