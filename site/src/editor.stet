@@ -79,11 +79,22 @@ pub fn leave() {
 // Several cells go to the table even if one is open, since a click before pasting may have opened
 // it.
 pub fn paste(event: TextEvent) {
+  if event.text.is_empty() { return }
   values = clipboard_text.read(event.text)
-  if event.text.is_empty() or (event.in_text_field and values is [[_]]) { return }
+  if event.in_text_field and values is [[text]] { return paste_in_field(event, text) }
   event.prevent_default()
   cancel()
   enter(spread(values, selection.block))
+}
+
+// A copied cell such as -5 is in quotes on the clipboard. The browser can paste any other itself.
+fn paste_in_field(event: TextEvent, text: Str) {
+  if text.trim() == event.text.trim() { return }
+  (from, to) = event.selection else panic("a text field has a selection")
+  event.prevent_default()
+  before_caret = "{@typed[..from]}{text}"
+  @typed = "{before_caret}{@typed[to..]}"
+  Window.place_caret("cell-value", before_caret)
 }
 
 action copy_block() {

@@ -82,6 +82,7 @@ view SheetCell(cell: Cell, text: Str, is_current: Bool, is_selected: Bool) {
     <Contents cell={cell} text={text}/>
     if editor.editing == cell {
       <input
+        id="cell-value"
         aria-label="Cell value"
         autocomplete="off"
         autofocus
