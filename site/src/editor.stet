@@ -117,6 +117,10 @@ pub fn press(event: KeyEvent) {
   if @editing is none { press_in_table(event) } else { press_in_field(event) }
 }
 
+fn is_shortcut(event: KeyEvent, letter: Str) -> Bool {
+  event.key == letter and (event.ctrl or event.meta)
+}
+
 fn press_in_table(event: KeyEvent) {
   is_command = event.ctrl or event.meta
   if move_for(event.key, is_command, false) is some(direction) and not event.alt {
@@ -125,9 +129,9 @@ fn press_in_table(event: KeyEvent) {
     begin()
   } else if event.key is "Delete" | "Backspace" {
     enter(spread([[""]], selection.block))
-  } else if event.key == "c" and is_command {
+  } else if is_shortcut(event, "c") {
     copy_block()
-  } else if event.key == "a" and is_command {
+  } else if is_shortcut(event, "a") {
     selection.go_to(selection.last)
     selection.go_to(Cell { line: 0, column: 0 }, extend: true)
   } else if event.key == "Escape" {

@@ -104,3 +104,10 @@ test "whatever a cell holds, its copy goes into an open cell as the same text" {
     tab.press("escape")
   }
 }
+
+// A test's tab has neither Caps Lock nor another layout, so these events are made by hand.
+test "Ctrl+C and Ctrl+A work with Caps Lock on, or on a Russian keyboard" {
+  (key, code, letter) = each(("C", "KeyC", "c"), ("A", "KeyA", "a"), ("ф", "KeyA", "a"))
+  expect is_shortcut(KeyEvent { key, code, ctrl: true }, letter)
+  expect not is_shortcut(KeyEvent { key, code }, letter)
+}
