@@ -1,6 +1,7 @@
 // The edit that's under way in the open table, and the keys that drive it.
 import extra/data_table/cells { Cell, Move, move_for }
 import extra/data_table/clipboard_text
+import widgets/shortcuts
 import widgets/toasts
 import ./draft
 import ./entries { Entry, Mistake, spread }
@@ -118,7 +119,7 @@ pub fn press(event: KeyEvent) {
 }
 
 fn is_shortcut(event: KeyEvent, letter: Str) -> Bool {
-  event.key == letter and (event.ctrl or event.meta)
+  (shortcuts.keys_of(event) else "") == "mod+{letter}"
 }
 
 fn press_in_table(event: KeyEvent) {
