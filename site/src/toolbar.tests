@@ -77,3 +77,13 @@ test "a blank shot keeps the machine, and its results can be saved" {
   tab.click("Undo")
   expect failures(tab).size == 3
 }
+
+test "a plan that another tab replaced isn't lost when that tab is closed" {
+  (first, second) = (open_tab("/"), open_tab("/"))
+  enter(first, 1, 1, "19")
+  for button in ["New", "Blank machine"] { second.click(button) }
+  second.close()
+  expect column_of(first, 0) == ["0", "100"] and first.is_disabled("Undo")
+  for button in ["Bring back", "1. 5 coils, 9 times, to 2200 ms"] { first.click(button) }
+  expect column_of(first, 1)[1] == "19"
+}
