@@ -1,4 +1,6 @@
-import test_tabs { css, open_tab }
+import test_tabs { BrowserTab, css, open_tab }
+import ./formats { plan_file }
+import ./samples { pair }
 import ./steps { cell, column_of, enter, failures, type_in }
 
 with test_tabs
@@ -86,4 +88,29 @@ test "a plan that another tab replaced isn't lost when that tab is closed" {
   expect column_of(first, 0) == ["0", "100"] and first.is_disabled("Undo")
   for button in ["Bring back", "1. 5 coils, 9 times, to 2200 ms"] { first.click(button) }
   expect column_of(first, 1)[1] == "19"
+}
+
+fn open_file(tab: BrowserTab, plan: Plan) {
+  tab.add_file("shot.json", "application/json", plan_file(plan))
+  tab.type(css("input[type=file]"), "shot.json")
+}
+
+test "however a plan is replaced, it can be brought back whole after a reload" {
+  set_time_limit(120s)
+  tab = open_tab("/")
+  ways = ["Blank shot on these coils", "Blank machine", "Example shot", "Open", "Bring back"]
+  for turn, way in ways {
+    enter(tab, 1, 1, "{turn}")
+    before = tab.stored(:unsent, "plan")
+    match way {
+      "Open" => open_file(tab, pair())
+      "Bring back" => for button in [way, "1. 2 coils, 4 times, to 600 ms"] { tab.click(button) }
+      else => for button in ["New", way] { tab.click(button) }
+    }
+
+    expect tab.stored(:unsent, "plan") != before
+    tab.reload()
+    for button in ["Bring back", "1. 5 coils, 9 times, to 2200 ms"] { tab.click(button) }
+    expect tab.stored(:unsent, "plan") == before
+  }
 }
