@@ -1,6 +1,7 @@
 // Says what the page assumes, so that an engineer can judge how far to trust it.
 import icons { Icon }
 import widgets/dialog
+import ./shelf
 
 pub view Help() {
   var is_open = false
@@ -49,6 +50,7 @@ view Controls() {
   <p>
     "A mark on a row is for the interval that leads up to it. Type over a cell, or press Enter to "
     "edit it, and Delete to blank it. Drag or hold Shift to select a block, and copy and paste as "
-    "in a spreadsheet. Your plan is kept in this browser, and is sent nowhere."
+    "in a spreadsheet. Your plan is kept in this browser, and is sent nowhere. Bring back has "
+    "the last {shelf.capacity} plans that were replaced, with the latest first."
   </p>
 }

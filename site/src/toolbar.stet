@@ -9,6 +9,7 @@ import ./examples
 import ./formats { plan_file, read_plan, results_file }
 import ./plan { Plan }
 import ./selection
+import ./shelf
 
 pub view Toolbar() {
   <button
@@ -45,6 +46,16 @@ pub view Toolbar() {
   >
     "Open"
   </uploads.FileButton>
+  if not shelf.plans.is_empty() {
+    <menus.Menu class="ghost">
+      view label() { "Bring back" }
+      for index, plan in shelf.plans key index {
+        <menus.MenuItem on.click={start_over(plan)}>
+          "Plan {index + 1}: {summary(plan)}"
+        </menus.MenuItem>
+      }
+    </menus.Menu>
+  }
   <menus.Menu class="ghost">
     view label() { "Save" }
     <menus.MenuItem on.click={download("ramp-table.json", plan_file(draft.plan))}>
@@ -56,10 +67,16 @@ pub view Toolbar() {
   </menus.Menu>
 }
 
+fn summary(plan: Plan) -> Text {
+  last = plan.rows[plan.rows.size - 1]
+  "{plan.coils.size.with_noun("coil", "coils")}, {plan.rows.size} times, to {last.time} ms"
+}
+
 fn download(name: Str, text: Str) { Files.download(File([text], name)) }
 
 fn start_over(plan: Plan) {
   if plan != draft.plan {
+    shelf.keep(draft.plan)
     toasts.show("The plan was replaced. Undo brings the last one back.")
   }
 

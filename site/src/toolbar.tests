@@ -1,6 +1,6 @@
-import test_tabs { BrowserTab, css, open_tab }
+import test_tabs { BrowserTab, css, open_tab, role }
 import ./formats { plan_file }
-import ./samples { pair }
+import ./samples { pair, single }
 import ./steps { cell, column_of, enter, failures, type_in }
 
 with test_tabs
@@ -86,7 +86,7 @@ test "a plan that another tab replaced isn't lost when that tab is closed" {
   for button in ["New", "Blank machine"] { second.click(button) }
   second.close()
   expect column_of(first, 0) == ["0", "100"] and first.is_disabled("Undo")
-  for button in ["Bring back", "1. 5 coils, 9 times, to 2200 ms"] { first.click(button) }
+  for button in ["Bring back", "Plan 1: 5 coils, 9 times, to 2200 ms"] { first.click(button) }
   expect column_of(first, 1)[1] == "19"
 }
 
@@ -104,13 +104,34 @@ test "however a plan is replaced, it can be brought back whole after a reload" {
     before = tab.stored(:unsent, "plan")
     match way {
       "Open" => open_file(tab, pair())
-      "Bring back" => for button in [way, "1. 2 coils, 4 times, to 600 ms"] { tab.click(button) }
+      "Bring back" => for button in [way, "Plan 1: 2 coils, 4 times, to 600 ms"] {
+        tab.click(button)
+      }
       else => for button in ["New", way] { tab.click(button) }
     }
 
     expect tab.stored(:unsent, "plan") != before
     tab.reload()
-    for button in ["Bring back", "1. 5 coils, 9 times, to 2200 ms"] { tab.click(button) }
+    for button in ["Bring back", "Plan 1: 5 coils, 9 times, to 2200 ms"] { tab.click(button) }
     expect tab.stored(:unsent, "plan") == before
   }
+}
+
+test "the last five replaced plans are offered once each, and New's own aren't" {
+  set_time_limit(120s)
+  tab = open_tab("/")
+  for time in [1, 2, 3, 4, 5, 6, 4] { open_file(tab, single([(0, 0), (time, 1)])) }
+  for button in [
+    "New", "Blank machine", "New", "Example shot", "New", "Blank machine", "Bring back",
+  ] {
+    tab.click(button)
+  }
+
+  expect tab.texts(role(:menuitem)) == [
+    "Plan 1: 1 coil, 2 times, to 4 ms",
+    "Plan 2: 1 coil, 2 times, to 6 ms",
+    "Plan 3: 1 coil, 2 times, to 5 ms",
+    "Plan 4: 1 coil, 2 times, to 3 ms",
+    "Plan 5: 1 coil, 2 times, to 2 ms",
+  ]
 }
