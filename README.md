@@ -9,10 +9,10 @@ It's written in Stet, whose pages are experimental, and has been tried only in C
 The page opens on a made-up shot with three failures. **New** starts your own.
 
 1. In **Coils**, give each coil's resistance and limits. In **Couplings**, type or paste the inductances.
-2. In **Currents**, type times and target currents, and leave the rest blank. The keys, copy and paste are like a spreadsheet's. A mark on a row is for the interval that leads up to it.
+2. In **Currents**, type times and target currents, and leave the rest blank. The keys, copy and paste are like a spreadsheet's, but there's no cut. A mark on a row is for the interval that leads up to it.
 3. Choose a failure, or any cell, to see what contributes and whether a stretch would cure it. The page says what else that stretch would cure or break before you press **Stretch**.
 
-The plan is kept in the browser, and edits can be undone. **Save** writes it as JSON, or its results as CSV.
+The plan is kept in the browser, and all its tabs share it. Edits can be undone until the page is reloaded, or another tab changes the plan. **Bring back** has the last five plans that were replaced, with the latest first. **Save** writes the plan as JSON, or its results as CSV.
 
 ## The rules
 
@@ -28,9 +28,17 @@ The brief leaves these open, and this is what was decided:
 - An inserted row is blank, and moves no current. Above the first row, it types a 0 in that row for each coil that ramped away from a blank there. A coil with a typed first current gains a ramp from zero up to it, which is checked like any other.
 - A voltage limit applies in both directions. A value that's exactly at a limit passes.
 - A heat limit is in kilojoules. Resistance is constant, nothing cools, and the plasma and the vessel are left out. A coil that overheats is one failure, in the interval where it happens.
-- A coupling is the same both ways. Typing one sets its mirror, and a pasted table that disagrees with itself is refused. One that's too tight for real coils gets a warning.
-- Entries are rounded to 1 A, 1 µΩ, 1 nH, 1 mV and 1 J. One that would round away to nothing is refused, and so is a comma.
+- A coupling is the same both ways. Typing one sets its mirror, and a pasted table that disagrees with itself is refused. A pair that's too tight for real coils gets a warning.
+- Entries are rounded to 1 A, 1 µΩ, 1 nH, 1 mV and 1 J. One that would round away to nothing is refused, and so is a comma. A file with finer numbers is refused.
 - A plan has up to 40 coils and 500 times, within an hour either side of zero. At that size an edit takes about a second.
+
+## Questions for the owner
+
+- **Should Stretch wait for a half-typed cell?** Pressing it keeps that cell first, so the forecast that was showing is for the plan before, and a suggested length can change: 18 ms showed, and 8 ms was added. A typed length stays. If the new entry moves the button, the press does no more than keep the entry. The alternative is to always need a second press.
+- **Should a forecast say that a failure gets worse?** It lists only what's cured or new. So 200 ms more of the example's flat top "causes no new failure", though it makes DIV hotter still.
+- **Should a row above the first hold a typed first current?** It ramps up from zero in 100 ms, so a coil that starts charged can gain a failure.
+- **Should the whole coupling table be checked?** Only pairs are, so three coils that are each coupled at −0.9 get no warning, though no real ones can be.
+- **Should the search for a cure go on for longer?** With two pulls that cancel to 0.1%, it stopped at 8,162 ms, and said so, where 10,000 ms would cure the failure. Going further would make such an edit slower.
 
 ## What's proved
 
@@ -53,9 +61,10 @@ These hold for every plan. The proofs stop at the values that the rules return, 
 **Explaining and curing a failure**
 
 - A coil is listed once among a voltage's contributions if it's coupled and its current is changing, and otherwise isn't. It has its own name and its own term of the voltage that was checked. Resistance is listed if R·I isn't zero, and a heat's contributions have each interval that heats the coil, once (`shares.stet`). Their amounts in volts and kilojoules, and the working beside them, are only tested.
-- A stretch that's found as a cure passes the voltage check in the stretched plan, and no shorter one does. When none is found up to some length, there is none (`cure.stet`).
+- A stretch that's found as a cure passes the voltage check in the stretched plan, and no shorter one does. When none is found up to some length, there is none that short (`cure.stet`).
 - A forecast lists as cured just the failures that the stretched plan doesn't have, and as caused just those that only it has. If it lists none as caused, every limit that was kept still is. A coil that only overheats sooner or later is on neither list (`trial.stet`).
 - No stretch lowers a coil's heat over the whole shot, so none cures overheating (`heating.stet`).
+- A hot coil whose currents are scaled down as advised, and rounded to the amp, is within its heat limit, and at 0.1% more it wouldn't be. That says nothing of voltages, or of what will do where the advice is "less than 0.1%" (`cooling.stet`).
 
 **Overflow**
 
@@ -65,9 +74,9 @@ These hold for every plan. The proofs stop at the values that the rules return, 
 
 - The voltages and heats as figures, which are floats, and that the contributions add up to them, largest first. Random plans of up to 40 coils and 500 times are compared with a separate textbook model (`model.tests`), which also looks between each interval's ends.
 - That the search for a cure gets far enough. Where pulls nearly cancel it can stop early, and the page then says how far it looked.
-- That listing the contributions and drawing the page don't overflow. The largest plan, with the largest numbers, is opened in the browser.
-- Reading entries and files, editing the tables of coils and couplings, saving and undo.
-- All that's drawn or worded, including the advice on how far to scale a hot coil's currents down, and that the page asks about the cell that was chosen. Page tests read back the tables, the contributions, the forecast and the charts.
+- That listing the contributions, advising on heat and drawing the page don't overflow. The largest plan, with the largest numbers, is opened in the browser.
+- Reading entries and files, editing the tables of coils and couplings, saving, undo and bringing a plan back.
+- All that's drawn or worded, and that the page asks about the cell that was chosen. Page tests read back the tables, the contributions, the forecast and the charts.
 
 ## What's checked as it runs
 
@@ -76,7 +85,7 @@ These hold for every plan. The proofs stop at the values that the rules return, 
 
 ## The code
 
-It's all in site/src. The rules are in the files named above, which have no vars or views, and their longer proofs are in site/src/proofs. The state is in `draft.stet`, `selection.stet` and `editor.stet`, and the views begin at `app.stet`.
+It's all in site/src. The rules are in the files named above, which have no vars or views, and their longer proofs are in site/src/proofs. The state is in `draft.stet`, `shelf.stet`, `selection.stet` and `editor.stet`, and the views begin at `app.stet`.
 
 It uses Stet's look, icons, tabs, menus, dialog, toasts, tooltips, shortcuts, uploads and undo, and extra/data_table for the contributions. These parts were left:
 
