@@ -1,5 +1,5 @@
-// The plans that were last replaced, which are kept in the browser. Undo isn't enough for them, since
-// it ends at a reload and is only in the tab that replaced one.
+// The plans that were last replaced, which are kept in the browser. Undo isn't enough for them,
+// since it ends at a reload and is only in the tab that replaced one.
 import json { Json }
 import storage
 import ./examples

@@ -119,6 +119,7 @@ pub proof fn load_predicts_stretch(plan: Plan, coil: Size, interval: Size, extra
     ramp_of(plan.stretched(interval, extra), other, interval)
       .is_stretch_of(ramp_of(plan, other, interval), extra)
   } by {
+    // Every coil's ramp crosses the interval, so each gets longer by the same amount.
     stretch_lengthens_ramp(plan, other, interval, extra)
   }
 
