@@ -82,6 +82,19 @@ test "no stretch is offered for a current that the supply can't even hold" {
   expect tab.is_disabled("Stretch")
 }
 
+test "a half-typed current isn't stretched on the forecast for the old one" {
+  tab = open_tab("/")
+  tab.click(cell(6, 1))
+  tab.type(field, "100")
+  type_in(tab, 6, 1, "-17.5")
+  expect tab.is_visible("Causes no new failure.")
+  tab.click("Stretch")
+  expect (column_of(tab, 1)[6], column_of(tab, 0)[8], tab.value(field)) == ("-17.5", "2200", "100")
+  expect tab.is_visible("Puts CS's heat over the limit.")
+  tab.click("Stretch")
+  expect column_of(tab, 0)[8] == "2300"
+}
+
 test "a cell that's left half typed is kept before the stretch is made" {
   tab = open_tab("/")
   type_in(tab, 3, 0, "70")
