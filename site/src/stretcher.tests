@@ -1,7 +1,12 @@
-import test_tabs { BrowserTab, css, open_tab }
-import ./formats { plan_file }
-import ./samples { balanced, largest }
-import ./steps { cell, choose_failure, column_of, enter, failures, type_in }
+import test_tabs { BrowserTab, css, open_tab, wait }
+import ./entries { Entry }
+import ./examples { tokamak }
+import ./formats { plan_file, read_plan }
+import ./plan { Plan }
+import ./samples { balanced, largest, single }
+import ./steps { cell, choose_failure, column_of, enter, failures, open_with, type_in }
+import ./tables { Table }
+import ./units { Kiloamps }
 
 with test_tabs
 
@@ -11,6 +16,26 @@ fn answer(tab: BrowserTab) -> Text { tab.texts(css(".answer")).join("") }
 
 fn typed_currents(tab: BrowserTab) -> List<Text> {
   tab.texts(css(".value:not(.implied) > .figure"))
+}
+
+fn saved_plan(tab: BrowserTab) -> Plan {
+  read_plan(tab.stored(:unsent, "plan") else return tokamak())
+}
+
+fn shown_length(tab: BrowserTab) -> Span { tab.value(field).to_int() else panic("none is shown") }
+
+type Press = click | tap
+
+// A kept entry can move the button from under the pointer, which `click` wouldn't allow.
+fn press_stretch(tab: BrowserTab, press: Press) {
+  match press {
+    :click => {
+      tab.hover("Stretch")
+      tab.pointer_down()
+      tab.pointer_up()
+    }
+    :tap => tab.tap("Stretch")
+  }
 }
 
 test "the offered stretch cures the failure, shifts later times and keeps typed currents" {
@@ -93,6 +118,67 @@ test "a half-typed current isn't stretched on the forecast for the old one" {
   expect tab.is_visible("Puts CS's heat over the limit.")
   tab.click("Stretch")
   expect column_of(tab, 0)[8] == "2300"
+}
+
+// Each of these leaves the example's first failure chosen.
+table HalfTyped | sheet: Table | line: Size | column: Size | text: Str {
+  time          | :currents    | 3          | 0            | "70"
+  current       | :currents    | 3          | 5            | "0.1"
+  new_limit     | :coils       | 4          | 2            | "200"
+  coupling      | :couplings   | 0          | 5            | "1.7"
+  moves_away    | :coils       | 0          | 2            | "100"
+  same_value    | :currents    | 3          | 0            | "60.0"
+  refused       | :coils       | 4          | 2            | "1,5"
+}
+
+test "a press makes the stretch that was forecast, unless it keeps an entry that changes the plan" {
+  set_time_limit(120s)
+  (entry, press) = (each(HalfTyped.all), each(Press.all))
+  tab = open_tab("/")
+  tab.click(entry.sheet.title)
+  if press is :tap { tab.type(field, "7") }
+  type_in(tab, entry.line, entry.column, entry.text)
+  (length, typed) =
+    (shown_length(tab), Entry { line: entry.line, column: entry.column, text: entry.text })
+  entered = entry.sheet.entered(tokamak(), [typed]) catch _ { tokamak() }
+
+  press_stretch(tab, press)
+  if entered != tokamak() {
+    expect saved_plan(tab) == entered
+    if press is :tap { expect shown_length(tab) == 7 }
+    next_length = shown_length(tab)
+    wait(1s)
+    press_stretch(tab, press)
+    expect saved_plan(tab) == entered.stretched(2, next_length)
+  } else {
+    expect saved_plan(tab) == entered.stretched(2, length)
+  }
+}
+
+test "a plan that changes while Stretch is held down isn't stretched" {
+  tab = open_tab("/")
+  enter(tab, 3, 0, "70")
+  tab.click(cell(3, 5))
+  tab.hover("Stretch")
+  tab.pointer_down()
+  if each(true, false) {
+    tab.press("ctrl+z")
+  } else {
+    tab.store(:unsent, "plan", plan_file(tokamak()))
+  }
+
+  tab.pointer_up()
+  expect saved_plan(tab) == tokamak() and shown_length(tab) == 18
+}
+
+test "a press that begins with no forecast stretches nothing, though its entry brings one" {
+  // The list of failures is full, so one more doesn't move the button.
+  currents: List<Kiloamps> = [0, 0.5, 1, 9, 0, 9, 0, 9, 0, 9]
+  tab = open_with(single(List.filled_by(10, line => (10 * line, some(currents[line])))))
+  type_in(tab, 2, 1, "2.5")
+  expect tab.is_disabled("Stretch")
+  press_stretch(tab, :click)
+  expect column_of(tab, 0).last() == "90" and tab.is_enabled("Stretch")
 }
 
 test "a cell that's left half typed is kept before the stretch is made" {
