@@ -1,6 +1,7 @@
 form { display: flex; flex-direction: row; align-items: center; gap: 0.5rem; max-width: none }
 form label { flex: 1; min-width: 0; padding-inline: 0.75rem }
 form input { text-align: right; font-weight: 600 }
+.kept { font-size: 0.8125rem; font-weight: 600; text-align: end }
 
 .forecast { margin: 0; padding-left: 1.1rem; font-size: 0.8125rem; color: var(--muted-foreground) }
 .forecast li { margin: 0 }

@@ -1,15 +1,40 @@
 // Says whether a stretch would cure a supply's failure, and lets one be tried before it's made.
+import extra/data_table/cells { Cell }
 import ./cure { Cure, shortest_cure }
 import ./draft
+import ./editor
 import ./figures { against }
+import ./plan { Plan }
+import ./report { Check }
+import ./selection
 import ./stretch_curve { StretchCurve }
+import ./tables { Table }
 import ./trial { Trial }
 import ./units { Span }
 import ./voltage { load_on }
 import ./wording { failure_names, gauge_for }
 
+// The stretch that's forecast, which has no `extra` while the button is disabled.
+data Offer { plan: Plan, interval: Size, extra: Span? }
+
+// What was showing when a press began, and whether a cell was half typed.
+data Press { offer: Offer, has_entry: Bool }
+
+data Situation { plan: Plan, sheet: Table, cursor: Cell, check: Check }
+
+live situation = Situation {
+  plan: draft.plan,
+  sheet: selection.open_table,
+  cursor: selection.cursor,
+  check: selection.inspected,
+}
+
 pub view Stretcher(own: Size, interval: Size) {
   var typed: Text? = none
+  var press: Press? = none
+
+  // Where a press left things when it kept an entry and didn't stretch.
+  var entry_kept_in: Situation? = none
 
   live cure = shortest_cure(draft.plan, [own], interval)
   live every_coil: List<Size> = List.filled_by(draft.plan.coils.size, coil => coil)
@@ -17,11 +42,36 @@ pub view Stretcher(own: Size, interval: Size) {
   live suggested: Span = if @cure is :stretch(found) { found } else { 0 }
   live text = @typed else (if @suggested > 0 { "{@suggested}" } else { "" })
   live extra = read_stretch(@text, draft.plan.room())
+  live offer = Offer { plan: draft.plan, interval, extra: @extra }
 
   task forget_typed_length {
     restart on own, interval
 
     @typed = none
+  }
+
+  task forget_kept_entry {
+    restart on @situation
+
+    if @entry_kept_in != @situation { @entry_kept_in = none }
+  }
+
+  fn press_now() -> Press {
+    Press { offer: @offer, has_entry: editor.editing is not none }
+  }
+
+  // A half-typed cell is kept as it loses the focus, which is after the pointer goes down and
+  // before the click. So a press only submits the form if the offer is still the one it began with.
+  fn finish_press(event: PointerEvent) {
+    // A key's press has no count of clicks, and begins here.
+    if event.click_count == 0 { @press = none }
+    began = @press.take() else press_now()
+
+    // Not every way of pressing a button moves the focus.
+    editor.leave()
+    if began.offer == @offer { return }
+    event.prevent_default()
+    if began.has_entry { @entry_kept_in = @situation }
   }
 
   fn stretch() {
@@ -64,8 +114,20 @@ pub view Stretcher(own: Size, interval: Size) {
       />
       "ms"
     </label>
-    <button class="primary" disabled={@extra is none}>"Stretch"</button>
+    <button
+      class="primary"
+      disabled={@extra is none}
+      on.pointerdown={@press = press_now()}
+      on.click={finish_press(event)}
+    >
+      "Stretch"
+    </button>
   </form>
+  if @entry_kept_in is not none {
+    <p class="kept warning" role="alert">
+      "Your entry was kept. Check the new forecast, and press Stretch again."
+    </p>
+  }
   if @extra is some(extra) {
     <Forecast own={own} interval={interval} extra={extra}/>
   } else if not @text.is_blank() {

@@ -11,6 +11,7 @@ import ./units { Kiloamps }
 with test_tabs
 
 const field = "Milliseconds to add"
+const press_again = "Your entry was kept. Check the new forecast, and press Stretch again."
 
 fn answer(tab: BrowserTab) -> Text { tab.texts(css(".answer")).join("") }
 
@@ -24,17 +25,20 @@ fn saved_plan(tab: BrowserTab) -> Plan {
 
 fn shown_length(tab: BrowserTab) -> Span { tab.value(field).to_int() else panic("none is shown") }
 
-type Press = click | tap
+type Gesture = click | tap
 
-// A kept entry can move the button from under the pointer, which `click` wouldn't allow.
-fn press_stretch(tab: BrowserTab, press: Press) {
+// A kept entry can move the button from under the pointer, which `click` and `tap` wouldn't allow.
+fn press_stretch(tab: BrowserTab, press: Gesture) {
   match press {
     :click => {
       tab.hover("Stretch")
       tab.pointer_down()
       tab.pointer_up()
     }
-    :tap => tab.tap("Stretch")
+    :tap => {
+      tab.finger_down("Stretch", 30.0, 15.0)
+      tab.finger_up()
+    }
   }
 }
 
@@ -115,9 +119,9 @@ test "a half-typed current isn't stretched on the forecast for the old one" {
   expect tab.is_visible("Causes no new failure.")
   tab.click("Stretch")
   expect (column_of(tab, 1)[6], column_of(tab, 0)[8], tab.value(field)) == ("-17.5", "2200", "100")
-  expect tab.is_visible("Puts CS's heat over the limit.")
+  expect tab.is_visible(press_again) and tab.is_visible("Puts CS's heat over the limit.")
   tab.click("Stretch")
-  expect column_of(tab, 0)[8] == "2300"
+  expect column_of(tab, 0)[8] == "2300" and not tab.is_visible(press_again)
 }
 
 // Each of these leaves the example's first failure chosen.
@@ -133,7 +137,7 @@ table HalfTyped | sheet: Table | line: Size | column: Size | text: Str {
 
 test "a press makes the stretch that was forecast, unless it keeps an entry that changes the plan" {
   set_time_limit(120s)
-  (entry, press) = (each(HalfTyped.all), each(Press.all))
+  (entry, press) = (each(HalfTyped.all), each(Gesture.all))
   tab = open_tab("/")
   tab.click(entry.sheet.title)
   if press is :tap { tab.type(field, "7") }
@@ -141,10 +145,13 @@ test "a press makes the stretch that was forecast, unless it keeps an entry that
   (length, typed) =
     (shown_length(tab), Entry { line: entry.line, column: entry.column, text: entry.text })
   entered = entry.sheet.entered(tokamak(), [typed]) catch _ { tokamak() }
+  tab.hover("Stretch")
+  place = tab.bounding_box("Stretch")
 
   press_stretch(tab, press)
   if entered != tokamak() {
     expect saved_plan(tab) == entered
+    expect tab.is_visible(press_again) or tab.bounding_box("Stretch") != place
     if press is :tap { expect shown_length(tab) == 7 }
     next_length = shown_length(tab)
     wait(1s)
@@ -152,7 +159,10 @@ test "a press makes the stretch that was forecast, unless it keeps an entry that
     expect saved_plan(tab) == entered.stretched(2, next_length)
   } else {
     expect saved_plan(tab) == entered.stretched(2, length)
+    expect tab.has_text(css("body"), "That entry wasn't kept.") == (entry is :refused)
   }
+
+  expect not tab.is_visible(press_again)
 }
 
 test "a plan that changes while Stretch is held down isn't stretched" {
@@ -169,6 +179,7 @@ test "a plan that changes while Stretch is held down isn't stretched" {
 
   tab.pointer_up()
   expect saved_plan(tab) == tokamak() and shown_length(tab) == 18
+  expect not tab.is_visible(press_again)
 }
 
 test "a press that begins with no forecast stretches nothing, though its entry brings one" {
@@ -178,14 +189,23 @@ test "a press that begins with no forecast stretches nothing, though its entry b
   type_in(tab, 2, 1, "2.5")
   expect tab.is_disabled("Stretch")
   press_stretch(tab, :click)
-  expect column_of(tab, 0).last() == "90" and tab.is_enabled("Stretch")
+  expect column_of(tab, 0).last() == "90" and tab.is_visible(press_again)
 }
 
-test "a cell that's left half typed is kept before the stretch is made" {
+test "a half-typed time is kept by one press, and its own cure is made by the next" {
   tab = open_tab("/")
   type_in(tab, 3, 0, "70")
   tab.click("Stretch")
-  expect column_of(tab, 0)[3..5] == ["78", "258"]
+  expect column_of(tab, 0)[2..5] == ["0", "70", "250"] and tab.value(field) == "8"
+  tab.click("Stretch")
+  expect column_of(tab, 0)[2..5] == ["0", "78", "258"]
+}
+
+test "one press stretches if the half-typed entry changes nothing, or is refused" {
+  tab = open_tab("/")
+  type_in(tab, 3, 0, each("60", "1,5"))
+  tab.click("Stretch")
+  expect column_of(tab, 0)[2..5] == ["0", "78", "268"]
 }
 
 test "a typed length is what's added, even if a cell was left half typed" {
@@ -193,7 +213,41 @@ test "a typed length is what's added, even if a cell was left half typed" {
   tab.type(field, "100")
   type_in(tab, 3, 0, "70")
   tab.click("Stretch")
+  expect column_of(tab, 0)[3..5] == ["70", "250"]
+  tab.click("Stretch")
   expect column_of(tab, 0)[3..5] == ["170", "350"]
+}
+
+test "a click that leaves the focus in the cell keeps its entry too" {
+  tab = open_tab("/")
+  type_in(tab, 3, 0, "70")
+  tab.fire_event("Stretch", "click")
+  expect column_of(tab, 0)[3] == "70" and tab.is_visible(press_again)
+}
+
+test "Enter stretches after a press that was given up, though the plan has changed since" {
+  tab = open_tab("/")
+  type_in(tab, 3, 0, "70")
+  tab.drag("Stretch", css(".answer"))
+  expect column_of(tab, 0)[3] == "70"
+  tab.press_in(each(field, "Stretch"), "enter")
+  expect column_of(tab, 0)[3] == "78"
+}
+
+test "the notice to press again lasts until the plan or the chosen cell changes, and no longer" {
+  tab = open_tab("/")
+  type_in(tab, 3, 0, "70")
+  tab.click("Stretch")
+  tab.type(field, "9")
+  wait(1m)
+  expect tab.is_visible(press_again)
+
+  // The time and DIV's current on its row are two cells, but they inspect the same ramp.
+  (away, back) = each((Text("Undo"), Text("Redo")), (cell(3, 5), cell(3, 0)))
+  for control in [away, back] {
+    tab.click(control)
+    expect not tab.is_visible(press_again)
+  }
 }
 
 test "a typed length outlasts each kind of change to the plan, until it's been added" {
