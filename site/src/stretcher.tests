@@ -250,6 +250,15 @@ test "the notice to press again lasts until the plan or the chosen cell changes,
   }
 }
 
+test "a double click adds the typed length, and not the next suggestion too" {
+  tab = open_tab("/")
+  tab.type(field, "5")
+  tab.double_click("Stretch")
+  expect column_of(tab, 0)[2..5] == ["0", "65", "255"] and tab.value(field) == "13"
+  tab.click("Undo")
+  expect saved_plan(tab) == tokamak() and tab.is_disabled("Undo")
+}
+
 test "a typed length outlasts each kind of change to the plan, until it's been added" {
   tab = open_tab("/")
   tab.type(field, "100")
