@@ -259,6 +259,39 @@ test "a double click adds the typed length, and not the next suggestion too" {
   expect saved_plan(tab) == tokamak() and tab.is_disabled("Undo")
 }
 
+// 50,000 ms and a current for DIV each move the button, which leaves the curve under the pointer.
+test "a double click leaves the page just as one click does" {
+  set_time_limit(120s)
+  (length, column, entry) = each(
+    ("5", 0, ""),
+    ("18", 0, ""),
+    ("50000", 0, ""),
+    ("5", 0, "70"),
+    ("5", 0, "1,5"),
+    ("5", 5, "0.1"),
+  )
+  (once, twice) = (open_tab("/", browser: "once"), open_tab("/", browser: "twice"))
+  for tab in [once, twice] {
+    tab.type(field, length)
+    if entry != "" { type_in(tab, 3, column, entry) }
+  }
+
+  press_stretch(once, :click)
+  twice.double_click("Stretch")
+  expect saved_plan(twice) == saved_plan(once) and twice.screen() == once.screen()
+}
+
+test "two separate presses make two stretches" {
+  tab = open_tab("/")
+  tab.type(field, "5")
+  is_by_key = each(true, false)
+  for _ in 0..2 {
+    if is_by_key { tab.press("enter") } else { tab.click("Stretch") }
+  }
+
+  expect column_of(tab, 0)[3] == "78"
+}
+
 test "a typed length outlasts each kind of change to the plan, until it's been added" {
   tab = open_tab("/")
   tab.type(field, "100")
