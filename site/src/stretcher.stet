@@ -67,6 +67,9 @@ pub view Stretcher(own: Size, interval: Size) {
     if event.click_count == 0 { @press = none }
     began = @press.take() else press_now()
 
+    // The rest of a double click belongs to the press that its first click made.
+    if event.click_count > 1 { return event.prevent_default() }
+
     // Not every way of pressing a button moves the focus.
     editor.leave()
     if began.offer == @offer { return }
