@@ -10,7 +10,7 @@ The page opens on a made-up shot with three failures. **New** starts your own.
 
 1. In **Coils**, give each coil's resistance and limits. In **Couplings**, type or paste the inductances.
 2. In **Currents**, type times and target currents, and leave the rest blank. The keys, copy and paste are like a spreadsheet's, but there's no cut. A mark on a row is for the interval that leads up to it.
-3. Choose a failure, or any cell, to see what contributes and whether a stretch would cure it. The page says what else that stretch would cure or break before you press **Stretch**.
+3. Choose a failure, or any cell, to see what contributes and whether a stretch would cure it. The page says what else that stretch would cure, break or make worse before you press **Stretch**.
 
 The plan is kept in the browser, and all its tabs share it. Edits can be undone until the page is reloaded, or another tab changes the plan. **Bring back** has the last five plans that were replaced, with the latest first. **Save** writes the plan as JSON, or its results as CSV.
 
@@ -21,24 +21,21 @@ The plan is kept in the browser, and all its tabs share it. Edits can be undone 
 - Times are whole milliseconds, and strictly increase.
 - A blank follows the straight ramp between the typed currents on either side.
 - A stretch moves every later time by the same whole number of milliseconds, and leaves typed currents alone. Blanks stay blank, so they follow their longer ramps.
+- A press of **Stretch** makes at most one stretch: the one whose forecast was showing, on the plan that it was forecast for. A double click is one press.
+- If a half-typed entry changes the plan, that press keeps the entry and stretches nothing, and a typed length stays. Unless the entry moved or disabled the button, a notice says to press again, until the plan or the chosen cell changes. An entry that changes nothing, or is refused, doesn't hold up the stretch.
+- A forecast names or counts every failure that the stretch makes worse, and no other. That's one that's there before and after, and whose size rises by enough to change its figure. A voltage's size is its peak in that interval, without its sign, and a heat's is the coil's heat at the end of the shot.
+- Of those, the largest rise as a share of its own limit comes first, and ties are in the order of the list of failures. Four are named at most.
 
 The brief leaves these open, and this is what was decided:
 
 - A coil starts at zero if its first row is blank, and holds its last typed current. Nothing before the first row is checked.
-- An inserted row is blank, and moves no current. Above the first row, it types a 0 in that row for each coil that ramped away from a blank there. A coil with a typed first current gains a ramp from zero up to it, which is checked like any other.
+- An inserted row is blank, and moves no current. Above the first row, it types a 0 in that row for each coil that ramped away from a blank there. A coil with a typed first current gains a ramp from zero up to it, which is checked like any other, so a coil that starts charged can gain a failure.
 - A voltage limit applies in both directions. A value that's exactly at a limit passes.
 - A heat limit is in kilojoules. Resistance is constant, nothing cools, and the plasma and the vessel are left out. A coil that overheats is one failure, in the interval where it happens.
-- A coupling is the same both ways. Typing one sets its mirror, and a pasted table that disagrees with itself is refused. A pair that's too tight for real coils gets a warning.
+- A coupling is the same both ways. Typing one sets its mirror, and a pasted table that disagrees with itself is refused. A pair that's too tight for real coils gets a warning. Couplings are doubted only by pairs, so three coils that are each coupled at −0.9 get none, though no real ones can be.
+- The search for a cure may stop early where pulls nearly cancel, and then says how far it looked. A longer stretch may still cure the failure.
 - Entries are rounded to 1 A, 1 µΩ, 1 nH, 1 mV and 1 J. One that would round away to nothing is refused, and so is a comma. A file with finer numbers is refused.
 - A plan has up to 40 coils and 500 times, within an hour either side of zero. At that size an edit takes about a second.
-
-## Questions for the owner
-
-- **Should Stretch wait for a half-typed cell?** Pressing it keeps that cell first, so the forecast that was showing is for the plan before, and a suggested length can change: 18 ms showed, and 8 ms was added. A typed length stays. If the new entry moves the button, the press does no more than keep the entry. The alternative is to always need a second press.
-- **Should a forecast say that a failure gets worse?** It lists only what's cured or new. So 200 ms more of the example's flat top "causes no new failure", though it makes DIV hotter still.
-- **Should a row above the first hold a typed first current?** It ramps up from zero in 100 ms, so a coil that starts charged can gain a failure.
-- **Should the whole coupling table be checked?** Only pairs are, so three coils that are each coupled at −0.9 get no warning, though no real ones can be.
-- **Should the search for a cure go on for longer?** With two pulls that cancel to 0.1%, it stopped at 8,162 ms, and said so, where 10,000 ms would cure the failure. Going further would make such an edit slower.
 
 ## What's proved
 
