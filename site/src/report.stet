@@ -1,6 +1,6 @@
 // Checks a whole plan: every coil in every interval.
 import ./heating {
-  Heat, heat_by, heat_during, heat_verdict_is_exact, is_overheated, is_too_hot, stays_overheated,
+  Heat, heat_by, heat_during, heat_verdict_is_exact, is_overheated, is_too_hot, kilojoules, stays_overheated,
 }
 import ./plan { Plan }
 import ./ramps { Ramp, ramp_of, ramps_in }
@@ -95,7 +95,7 @@ pub spec fn is_failure(plan: Plan, check: Check) -> Bool {
   }
 }
 
-spec fn Check.is_before(self, other: Check) -> Bool {
+pub spec fn Check.is_before(self, other: Check) -> Bool {
   if @interval != other.interval { return @interval < other.interval }
   if @coil != other.coil { return @coil < other.coil }
   @limit is :voltage and other.limit is :heat
@@ -160,6 +160,29 @@ pub fn Report.new(plan: Plan) -> Report {
 
   failures = all_checks(plan).filter(check => has_failed(readings, check))
   Report { plan, readings, failures }
+}
+
+// How large a failure is: a supply's peak volts in that interval, without their sign, or a coil's
+// kilojoules at the end of the shot, whichever interval it overheats in.
+pub fn Report.size_of(self, check: Check) -> F64 {
+  require check.interval < @plan.interval_count() and check.coil < @plan.coils.size
+  claim identical(result, match check.limit {
+    :voltage => load_on(@plan, check.coil, check.interval).peak().abs()
+    :heat => kilojoules(heat_by(@plan, check.coil, @plan.interval_count()))
+  })
+
+  match check.limit {
+    :voltage => @readings[check.interval][check.coil].peak().abs()
+    :heat => kilojoules(@readings[@readings.size - 1][check.coil].heat)
+  }
+}
+
+// The volts or kilojoules that the check allows.
+pub fn Report.limit_of(self, check: Check) -> F64 {
+  require check.coil < @plan.coils.size
+
+  coil = @plan.coils[check.coil]
+  if check.limit is :voltage { F64(coil.max_voltage) } else { F64(coil.max_heat) }
 }
 
 // No coil gets too hot without a failure by then, and one that's still cool enough has had none.

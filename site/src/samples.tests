@@ -103,6 +103,20 @@ pub fn balanced() -> Plan {
   )
 }
 
+// A's long ramp takes 50 V off the 120 V that B's own needs. A `sign` of -1 reverses both.
+pub fn opposed(sign: Int) -> Plan {
+  coils: List<Coil> = [
+    Coil { name: "A", resistance: 0, max_voltage: 1000, max_heat: 100, couplings: [1, 0.5] },
+    Coil { name: "B", resistance: 0, max_voltage: 50, max_heat: 100, couplings: [0.5, 1] },
+  ]
+
+  Plan(coils, [
+    Row { time: 0, currents: [0, 0] },
+    Row { time: 100, currents: [none, 0] },
+    Row { time: 200, currents: [Kiloamps(-20 * sign), Kiloamps(12 * sign)] },
+  ])
+}
+
 // As many coils and times as a plan can have, with the largest numbers that can be typed. Every
 // coil rises through blanks from the earliest time, and swings back in the last millisecond.
 pub fn largest(last_time: Time) -> Plan {

@@ -1,5 +1,6 @@
 // What a stretch would do to the whole plan. It moves the blanks in other intervals and adds heat,
-// so it can cause one failure as it cures another.
+// so it can cause one failure, or make it worse, as it cures another.
+import ./figures { against, trimmed }
 import ./heating { is_overheated }
 import ./plan { Plan }
 import ./report { Check, Report, is_failure, overheating_is_a_failure }
@@ -8,7 +9,14 @@ import ./voltage { load_on }
 
 part proofs/trial
 
-pub data Trial { report: Report, cured: List<Check>, caused: List<Check> }
+// Sizes are floats, so two that should be equal can differ in their last bits. Both of these are
+// far coarser than that. The first is in volts or kilojoules, and is finer than any figure.
+const least_rise = 1e-9
+
+// This is a power of two, so that no round share falls halfway between two steps.
+const steps_in_limit = 1_073_741_824.0
+
+pub data Trial { report: Report, cured: List<Check>, caused: List<Check>, worsened: List<Check> }
 
 // Whether the supply is over its limit in that interval, or the coil by the end of the shot.
 spec fn has_problem(plan: Plan, check: Check) -> Bool {
@@ -51,6 +59,36 @@ fn only_in(report: Report, other: Report) -> List<Check> {
   report.failures.filter(failure => not problems.has(problem_of(failure)))
 }
 
+// Whether a size has risen by enough to change its figure, in which 110 and 110.0 are the same.
+fn is_visible_rise(from: F64, to: F64, limit: F64) -> Bool {
+  to - from > least_rise and trimmed(against(from, limit)) != trimmed(against(to, limit))
+}
+
+fn is_comparable(before: Report, after: Report, check: Check) -> Bool {
+  check.interval < min(before.plan.interval_count(), after.plan.interval_count())
+    and check.coil < min(before.plan.coils.size, after.plan.coils.size)
+}
+
+fn has_grown(before: Report, after: Report, check: Check) -> Bool {
+  require is_comparable(before, after, check)
+
+  is_visible_rise(before.size_of(check), after.size_of(check), before.limit_of(check))
+}
+
+// The rise as a share of the check's own limit, in whole steps, so that equal shares tie.
+fn steps_risen(before: Report, after: Report, check: Check) -> F64 {
+  require is_comparable(before, after, check)
+
+  ((after.size_of(check) - before.size_of(check)) / before.limit_of(check) * steps_in_limit).round()
+}
+
+fn worse_in(after: Report, before: Report) -> List<Check> {
+  problems = Set.of(after.failures.map(problem_of))
+  before.failures
+    .filter(failure => problems.has(problem_of(failure)) and has_grown(before, after, failure))
+    .sorted_by(failure => -steps_risen(before, after, failure))
+}
+
 pub fn Trial.new(before: Report, interval: Size, extra: Span) -> Trial {
   require interval < before.plan.interval_count() and extra <= before.plan.room()
 
@@ -75,5 +113,10 @@ pub fn Trial.new(before: Report, interval: Size, extra: Span) -> Trial {
   claim never panics except ["deep recursion"]
 
   after = Report(before.plan.stretched(interval, extra))
-  Trial { cured: only_in(before, after), caused: only_in(after, before), report: after }
+  Trial {
+    cured: only_in(before, after),
+    caused: only_in(after, before),
+    worsened: worse_in(after, before),
+    report: after,
+  }
 }
