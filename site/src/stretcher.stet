@@ -12,7 +12,7 @@ import ./tables { Table }
 import ./trial { Trial }
 import ./units { Span }
 import ./voltage { load_on }
-import ./wording { failure_names, gauge_for }
+import ./wording { failure_names, gauge_for, worsened_names }
 
 // The stretch that's forecast, which has no `extra` while the button is disabled.
 data Offer { plan: Plan, interval: Size, extra: Span? }
@@ -187,6 +187,11 @@ view Forecast(own: Size, interval: Size, extra: Span) {
       <li>"Causes no new failure."</li>
     } else {
       <li class="danger">"Puts {failure_names(draft.plan, @trial.caused)} over the limit."</li>
+    }
+    if not @trial.worsened.is_empty() {
+      <li class="warning">
+        "Makes worse: {worsened_names(draft.report, @trial.report, @trial.worsened)}."
+      </li>
     }
   </ul>
 }

@@ -3,7 +3,7 @@ import ./entries { Entry }
 import ./examples { tokamak }
 import ./formats { plan_file, read_plan }
 import ./plan { Plan }
-import ./samples { balanced, largest, single }
+import ./samples { balanced, largest, opposed, single }
 import ./steps { cell, choose_failure, column_of, enter, failures, open_with, type_in }
 import ./tables { Table }
 import ./units { Kiloamps }
@@ -119,7 +119,9 @@ test "a half-typed current isn't stretched on the forecast for the old one" {
   expect tab.is_visible("Causes no new failure.")
   tab.click("Stretch")
   expect (column_of(tab, 1)[6], column_of(tab, 0)[8], tab.value(field)) == ("-17.5", "2200", "100")
-  expect tab.is_visible(press_again) and tab.is_visible("Puts CS's heat over the limit.")
+  expect tab.is_visible(press_again)
+  expect tab.texts(css(".forecast li"))[1..]
+    == ["Puts CS's heat over the limit.", "Makes worse: DIV's heat (1032.3 → 1110.7 kJ)."]
   tab.click("Stretch")
   expect column_of(tab, 0)[8] == "2300" and not tab.is_visible(press_again)
 }
@@ -328,9 +330,38 @@ test "a coil that would only overheat sooner is neither cured nor newly failed" 
   tab = open_tab("/")
   tab.click(cell(6, 5))
   tab.type(field, "200")
-  expect tab.texts(css(".forecast li"))[1..] == ["Causes no new failure."]
+  expect tab.texts(css(".forecast li"))[1..]
+    == ["Causes no new failure.", "Makes worse: DIV's heat (1032.3 → 1189.1 kJ)."]
   tab.click("Stretch")
   expect failures(tab).has("DIV, 500 → 1700 ms, 1006.1 / 950 kJ")
+}
+
+test "a cure that makes a hot coil hotter warns of it last, with the figure that it then has" {
+  tab = open_tab("/")
+  choose_failure(tab, "404.7")
+  worse = "Makes worse: DIV's heat (1032.3 → 1044.0 kJ)."
+  expect tab.texts(css(".forecast li"))[2..] == ["Causes no new failure.", worse]
+  expect tab.texts(css(".forecast .warning")) == [worse]
+  tab.click("Stretch")
+  tab.click("Heat")
+  tab.click("Follow DIV")
+  expect tab.texts(css(".reading"))[1] == "1044.0 kJ"
+}
+
+test "a voltage that gets worse is named by its old times, and one that eases isn't named" {
+  sign = each(1, -1)
+  tab = open_with(opposed(sign))
+  tab.click(cell(1, 2))
+  tab.type(field, "200")
+  expect tab.texts(css(".forecast li"))[1..]
+    == ["Causes no new failure.", "Makes worse: B's voltage in 100 → 200 ms (70.0 → 95.0 V)."]
+
+  tab.click(cell(2, 2))
+  tab.type(field, "20")
+  expect tab.texts(css(".forecast li")) == [
+    "B would peak at {F64(sign) * 54.5} V, and the shot would end at 220 ms.",
+    "Causes no new failure.",
+  ]
 }
 
 // The proofs and the other tests of this plan don't run the page's own JavaScript.
@@ -343,5 +374,9 @@ test "the largest plan is checked, searched and forecast in the browser" {
   expect answer(tab)
     == "No. However slow the ramp, resistance alone takes 2000000000.0 V. Lower the current."
   tab.type(field, "1000")
-  expect tab.texts(css(".forecast li"))[1..] == ["Causes no new failure."]
+
+  // 100 Ω × (20 MA)² ÷ 3, for 7199 s and then for 7200 s.
+  heats = List.filled_by(4, coil => "C{coil}'s heat (95986666666666672.0 → 96000000000000000.0 kJ)")
+  expect tab.texts(css(".forecast li"))[1..]
+    == ["Causes no new failure.", "Makes worse: {heats.join(", ")} and 36 more."]
 }

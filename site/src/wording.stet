@@ -3,25 +3,40 @@ import ./demand { Demand }
 import ./figures { against, exact, percent }
 import ./heating { kilojoules }
 import ./plan { Coil, Plan }
-import ./report { Check, Limit, Reading }
+import ./report { Check, Limit, Reading, Report }
 import ./units { Thousandths }
 
 pub fn interval_name(plan: Plan, interval: Size) -> Text {
   "{plan.rows[interval].time} → {plan.rows[interval + 1].time}"
 }
 
-// Names the first few failures, and counts the rest.
-pub fn failure_names(plan: Plan, failures: [Check]) -> Text {
-  names = failures[..min(failures.size, 4)].map(failure => {
-    name = plan.coils[failure.coil].name
-    match failure.limit {
-      :voltage => "{name}'s voltage in {interval_name(plan, failure.interval)} ms"
-      :heat => "{name}'s heat"
-    }
-  })
+fn failure_name(plan: Plan, failure: Check) -> Text {
+  name = plan.coils[failure.coil].name
+  match failure.limit {
+    :voltage => "{name}'s voltage in {interval_name(plan, failure.interval)} ms"
+    :heat => "{name}'s heat"
+  }
+}
 
+// Names the first few failures, and counts the rest.
+fn first_few(failures: [Check], name: fn(Check) -> Text) -> Text {
+  names = failures[..min(failures.size, 4)].map(name)
   rest = failures.size - names.size
   if rest == 0 { names.join(", ") } else { "{names.join(", ")} and {rest} more" }
+}
+
+pub fn failure_names(plan: Plan, failures: [Check]) -> Text {
+  first_few(failures, failure => failure_name(plan, failure))
+}
+
+// Gives each its size before a stretch and after it.
+pub fn worsened_names(before: Report, after: Report, failures: [Check]) -> Text {
+  first_few(failures, failure => {
+    limit = before.limit_of(failure)
+    (from, to) = (against(before.size_of(failure), limit), against(after.size_of(failure), limit))
+    unit = if failure.limit is :voltage { "V" } else { "kJ" }
+    "{failure_name(before.plan, failure)} ({from} → {to} {unit})"
+  })
 }
 
 // A value beside the most that's allowed.
