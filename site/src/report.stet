@@ -1,6 +1,7 @@
 // Checks a whole plan: every coil in every interval.
 import ./heating {
-  Heat, heat_by, heat_during, heat_verdict_is_exact, is_overheated, is_too_hot, kilojoules, stays_overheated,
+  Heat, heat_by, heat_during, heat_verdict_is_exact, is_overheated, is_too_hot, kilojoules,
+  stays_overheated,
 }
 import ./plan { Plan }
 import ./ramps { Ramp, ramp_of, ramps_in }
@@ -101,7 +102,7 @@ pub spec fn Check.is_before(self, other: Check) -> Bool {
   @limit is :voltage and other.limit is :heat
 }
 
-spec fn are_in_order(checks: [Check]) -> Bool {
+pub spec fn are_in_order(checks: [Check]) -> Bool {
   every later in 0..checks.size {
     every earlier in 0..later { checks[earlier].is_before(checks[later]) }
   }

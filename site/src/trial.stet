@@ -3,7 +3,7 @@
 import ./figures { against, trimmed }
 import ./heating { is_overheated }
 import ./plan { Plan }
-import ./report { Check, Report, is_failure, overheating_is_a_failure }
+import ./report { Check, Report, are_in_order, is_failure, overheating_is_a_failure }
 import ./units { Span }
 import ./voltage { load_on }
 
@@ -61,7 +61,9 @@ fn only_in(report: Report, other: Report) -> List<Check> {
 
 // Whether a size has risen by enough to change its figure, in which 110 and 110.0 are the same.
 fn is_visible_rise(from: F64, to: F64, limit: F64) -> Bool {
-  to - from > least_rise and trimmed(against(from, limit)) != trimmed(against(to, limit))
+  claim if result { to > from }
+
+  to > from + least_rise and trimmed(against(from, limit)) != trimmed(against(to, limit))
 }
 
 fn is_comparable(before: Report, after: Report, check: Check) -> Bool {
@@ -75,18 +77,58 @@ fn has_grown(before: Report, after: Report, check: Check) -> Bool {
   is_visible_rise(before.size_of(check), after.size_of(check), before.limit_of(check))
 }
 
-// The rise as a share of the check's own limit, in whole steps, so that equal shares tie.
-fn steps_risen(before: Report, after: Report, check: Check) -> F64 {
+// Orders checks by their rise as a share of their own limit. That's rounded to a whole number of
+// steps, so that equal shares tie.
+fn rank_of(before: Report, after: Report, check: Check) -> i128 {
   require is_comparable(before, after, check)
 
-  ((after.size_of(check) - before.size_of(check)) / before.limit_of(check) * steps_in_limit).round()
+  share = (after.size_of(check) - before.size_of(check)) / before.limit_of(check)
+  (share * steps_in_limit).round().ordered_bits()
+}
+
+spec fn is_worse(before: Report, after: Report, check: Check) -> Bool {
+  is_failure(before.plan, check)
+    and has_problem(after.plan, check)
+    and has_grown(before, after, check)
+}
+
+// The largest rise is first, and ties are in the order of the list of failures.
+spec fn are_ranked(before: Report, after: Report, checks: [Check]) -> Bool {
+  (every check in checks { is_comparable(before, after, check) })
+    and every later in 0..checks.size {
+      every earlier in 0..later {
+        (first, second) = (checks[earlier], checks[later])
+        (more, less) = (rank_of(before, after, first), rank_of(before, after, second))
+        more > less or (more == less and first.is_before(second))
+      }
+    }
 }
 
 fn worse_in(after: Report, before: Report) -> List<Check> {
+  require before.readings.size == after.readings.size
+  claim every check: Check { result.has(check) == is_worse(before, after, check) }
+  claim every check in result { is_comparable(before, after, check) }
+  claim are_in_order(result)
+
   problems = Set.of(after.failures.map(problem_of))
-  before.failures
-    .filter(failure => problems.has(problem_of(failure)) and has_grown(before, after, failure))
-    .sorted_by(failure => -steps_risen(before, after, failure))
+  prove every failure in before.failures {
+    problems.has(problem_of(failure)) == has_problem(after.plan, failure)
+  } by {
+    problems_are_listed(after, failure)
+  }
+
+  before.failures.filter(
+    failure => problems.has(problem_of(failure)) and has_grown(before, after, failure)
+  )
+}
+
+fn ranked(before: Report, after: Report, take checks: List<Check>) -> List<Check> {
+  proved require are_in_order(checks)
+    and every check in checks { is_comparable(before, after, check) }
+  claim is_permutation(result, old checks) and are_ranked(before, after, result)
+
+  checks.sort_by(check => -rank_of(before, after, check))
+  checks
 }
 
 pub fn Trial.new(before: Report, interval: Size, extra: Span) -> Trial {
@@ -110,13 +152,22 @@ pub fn Trial.new(before: Report, interval: Size, extra: Span) -> Trial {
     }
   }
 
+  claim every check: Check {
+    result.worsened.has(check) == is_worse(before, result.report, check)
+  }
+
+  claim are_ranked(before, result.report, result.worsened)
+
+  // Nobody is warned off a stretch by a failure that it eases, or leaves as it was.
+  claim every check in result.worsened { result.report.size_of(check) > before.size_of(check) }
+
   claim never panics except ["deep recursion"]
 
   after = Report(before.plan.stretched(interval, extra))
   Trial {
     cured: only_in(before, after),
     caused: only_in(after, before),
-    worsened: worse_in(after, before),
+    worsened: ranked(before, after, worse_in(after, before)),
     report: after,
   }
 }
