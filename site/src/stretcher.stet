@@ -20,6 +20,7 @@ data Offer { plan: Plan, interval: Size, extra: Span? }
 // What was showing when a press began, and whether a cell was half typed.
 data Press { offer: Offer, has_entry: Bool }
 
+// The plan and the chosen cell. The notice to press again lasts until either changes.
 data Situation { plan: Plan, sheet: Table, cursor: Cell, check: Check }
 
 live situation = Situation {
@@ -127,9 +128,7 @@ pub view Stretcher(own: Size, interval: Size) {
     </button>
   </form>
   if @entry_kept_in is not none {
-    <p class="kept warning" role="alert">
-      "Your entry was kept. Check the new forecast, and press Stretch again."
-    </p>
+    <p class="kept warning" role="alert">"Your entry was kept. Press Stretch again."</p>
   }
   if @extra is some(extra) {
     <Forecast own={own} interval={interval} extra={extra}/>

@@ -11,7 +11,7 @@ import ./units { Kiloamps }
 with test_tabs
 
 const field = "Milliseconds to add"
-const press_again = "Your entry was kept. Check the new forecast, and press Stretch again."
+const press_again = "Your entry was kept. Press Stretch again."
 
 fn answer(tab: BrowserTab) -> Text { tab.texts(css(".answer")).join("") }
 

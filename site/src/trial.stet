@@ -9,11 +9,12 @@ import ./voltage { load_on }
 
 part proofs/trial
 
-// Sizes are floats, so two that should be equal can differ in their last bits. Both of these are
-// far coarser than that. The first is in volts or kilojoules, and is finer than any figure.
+// Sizes are floats, so two that should be equal can differ in their last bits. This is more volts
+// or kilojoules than that, and less than any figure shows.
 const least_rise = 1e-9
 
-// This is a power of two, so that no round share falls halfway between two steps.
+// Rises are ranked in steps of a limit. It's a power of two, so that a round share is never halfway
+// between two steps.
 const steps_in_limit = 1_073_741_824.0
 
 pub data Trial { report: Report, cured: List<Check>, caused: List<Check>, worsened: List<Check> }
