@@ -34,6 +34,7 @@ The brief leaves these open, and this is what was decided:
 - A heat limit is in kilojoules. Resistance is constant, nothing cools, and the plasma and the vessel are left out. A coil that overheats is one failure, in the interval where it happens.
 - A coupling is the same both ways. Typing one sets its mirror, and a pasted table that disagrees with itself is refused. A pair that's too tight for real coils gets a warning. Couplings are doubted only by pairs, so three coils that are each coupled at −0.9 get none, though no real ones can be.
 - The search for a cure may stop early where pulls nearly cancel, and then says how far it looked. A longer stretch may still cure the failure.
+- Sizes are floats, so a rise of up to a nanovolt or a microjoule counts as none, and rises are ranked to about a billionth of their limits. A figure that only gains a zero, as from 110 to 110.0, hasn't changed.
 - Entries are rounded to 1 A, 1 µΩ, 1 nH, 1 mV and 1 J. One that would round away to nothing is refused, and so is a comma. A file with finer numbers is refused.
 - A plan has up to 40 coils and 500 times, within an hour either side of zero. At that size an edit takes about a second.
 
@@ -60,6 +61,7 @@ These hold for every plan. The proofs stop at the values that the rules return, 
 - A coil is listed once among a voltage's contributions if it's coupled and its current is changing, and otherwise isn't. It has its own name and its own term of the voltage that was checked. Resistance is listed if R·I isn't zero, and a heat's contributions have each interval that heats the coil, once (`shares.stet`). Their amounts in volts and kilojoules, and the working beside them, are only tested.
 - A stretch that's found as a cure passes the voltage check in the stretched plan, and no shorter one does. When none is found up to some length, there is none that short (`cure.stet`).
 - A forecast lists as cured just the failures that the stretched plan doesn't have, and as caused just those that only it has. If it lists none as caused, every limit that was kept still is. A coil that only overheats sooner or later is on neither list (`trial.stet`).
+- A forecast lists as worse, once each, just the failures that are there before and after and are judged to have grown. Each of those is larger afterward, as its interval's peak or the whole shot's heat. They're in order of rank, with ties in the order of the list of failures (`trial.stet`). Judging whether a rise changes a figure, and ranking it by its share of the limit, are only tested.
 - No stretch lowers a coil's heat over the whole shot, so none cures overheating (`heating.stet`).
 - A hot coil whose currents are scaled down as advised, and rounded to the amp, is within its heat limit, and at 0.1% more it wouldn't be. That says nothing of voltages, or of what will do where the advice is "less than 0.1%" (`cooling.stet`).
 
@@ -69,7 +71,8 @@ These hold for every plan. The proofs stop at the values that the rules return, 
 
 ## What's only tested
 
-- The voltages and heats as figures, which are floats, and that the contributions add up to them, largest first. Random plans of up to 40 coils and 500 times are compared with a separate textbook model (`model.tests`), which also looks between each interval's ends.
+- The voltages and heats as figures, which are floats, and that the contributions add up to them, largest first. Random plans of up to 40 coils and 500 times are compared with a separate textbook model (`model.tests`), which also looks between each interval's ends. Smaller ones are compared with it for what a stretch makes worse, and in what order.
+- That a press of Stretch makes just the stretch that was forecast. Page tests try it with half-typed entries, double clicks, taps, Enter, and a plan that changes while the button is down.
 - That the search for a cure gets far enough. Where pulls nearly cancel it can stop early, and the page then says how far it looked.
 - That listing the contributions, advising on heat and drawing the page don't overflow. The largest plan, with the largest numbers, is opened in the browser.
 - Reading entries and files, editing the tables of coils and couplings, saving, undo and bringing a plan back.
