@@ -16,21 +16,26 @@ The plan is kept in the browser, and all its tabs share it. Edits can be undone 
 
 ## The rules
 
-- A supply's voltage is R·I + Σ M·dI/dt, over every coil. It's checked at both ends of every interval.
+- A supply's voltage is R·I + Σ M·dI/dt, over every coil. It has to be within the supply's range at both ends of every interval.
+- A supply has a highest voltage, and may have a lowest voltage and a lowest and a highest current. A blank lowest voltage is minus the highest, and a blank current limit is no limit. Each range includes zero. A current range may be zero alone, but a voltage range may not. A paste is judged as a whole, and older plans open with those three ratings blank.
+- Each typed current outside its range is one failure, which no stretch adds, removes or makes worse. It's listed with the interval that leads up to its row, before that coil's voltage, and the first row's come first. A blank is never a failure, but the CSV's "current" is "over" if the exact current at either end of the interval is outside the range, typed or blank.
+- A voltage failure's figure and contributions are for the end that's furthest outside the range, in volts. A passing interval's are for the end that's furthest from zero. A percentage is of the limit on the value's own side, and there's none against a limit of 0.
+- A cure brings both ends within the range. Where there's none, resistance is blamed only if R·I alone is outside the range, or at a limit other than 0. If the supply can't reverse its voltage as the ramp needs, the page says so.
+- The charts and the stretch curve show the chosen coil's own limits, with its failures outside them.
 - A coil's heat is ∫ R·I² dt from the first row.
 - Times are whole milliseconds, and strictly increase.
 - A blank follows the straight ramp between the typed currents on either side.
 - A stretch moves every later time by the same whole number of milliseconds, and leaves typed currents alone. Blanks stay blank, so they follow their longer ramps.
 - A press of **Stretch** makes at most one stretch: the one whose forecast was showing, on the plan that it was forecast for. A double click is one press.
 - If a half-typed entry changes the plan, that press keeps the entry and stretches nothing, and a typed length stays. Unless the entry moved or disabled the button, a notice says to press again, until the plan or the chosen cell changes. An entry that changes nothing, or is refused, doesn't hold up the stretch.
-- A forecast names or counts every failure that the stretch makes worse, and no other. That's one that's there before and after, and whose size rises by enough to change its figure. A voltage's size is its peak in that interval, without its sign, and a heat's is the coil's heat at the end of the shot.
-- Of those, the largest rise as a share of its own limit comes first, and ties are in the order of the list of failures. Four are named at most.
+- A forecast names or counts every failure that the stretch makes worse, and no other. That's one that's there before and after, and whose size rises by enough to change its figure. A voltage's size is how far it's outside its range in that interval, on either side, and a heat's is how far the coil is over its limit at the end of the shot. A voltage's figures keep their signs if its limits are unequal.
+- Of those, the largest rise as a share of its own limit, or of the larger of two, comes first, and ties are in the order of the list of failures. Four are named at most.
 
 The brief leaves these open, and this is what was decided:
 
 - A coil starts at zero if its first row is blank, and holds its last typed current. Nothing before the first row is checked.
 - An inserted row is blank, and moves no current. Above the first row, it types a 0 in that row for each coil that ramped away from a blank there. A coil with a typed first current gains a ramp from zero up to it, which is checked like any other, so a coil that starts charged can gain a failure.
-- A voltage limit applies in both directions. A value that's exactly at a limit passes.
+- A value that's exactly at a limit passes.
 - A heat limit is in kilojoules. Resistance is constant, nothing cools, and the plasma and the vessel are left out. A coil that overheats is one failure, in the interval where it happens.
 - A coupling is the same both ways. Typing one sets its mirror, and a pasted table that disagrees with itself is refused. A pair that's too tight for real coils gets a warning. Couplings are doubted only by pairs, so three coils that are each coupled at −0.9 get none, though no real ones can be.
 - The search for a cure may stop early where pulls nearly cancel, and then says how far it looked. A longer stretch may still cure the failure.
