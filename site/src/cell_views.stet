@@ -46,6 +46,8 @@ pub view Contents(cell: Cell, text: Str) {
     <Coupling first={cell.line} second={cell.column - 1} text={text}/>
   } else if table is :coils | :couplings and cell.column == 0 {
     <div class="value figure"><CoilName coil={cell.line}/></div>
+  } else if table is :coils and text.is_empty() {
+    <div class="value implied">{exact(draft.plan.coils[cell.line].lowest_voltage())}</div>
   } else {
     <div class="value figure">{text}</div>
   }

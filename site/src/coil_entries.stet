@@ -1,9 +1,13 @@
 // Turns entries in the tables of coils and couplings into a new plan.
 import ./entries { Entry, Mistake, checked, read_decimal }
 import ./plan { Coil, Name, Plan }
-import ./units { Kilojoules, Millihenries, Milliohms, Millionths, Thousandths, Volts }
+import ./units { Kilojoules, Millihenries, Milliohms, Millionths, ReverseVolts, Thousandths, Volts }
 
 fn refuse(message: Str) -> never { fail Mistake { message } }
+
+fn refuse_end(rating: Str, bounds: Str) -> never {
+  refuse("A range has to include zero, and a {rating} is from {bounds}.")
+}
 
 fn check_lines(plan: Plan, entries: [Entry]) {
   if entries.any(entry => entry.line >= plan.coils.size) {
@@ -12,11 +16,18 @@ fn check_lines(plan: Plan, entries: [Entry]) {
 }
 
 fn set_rating(edit coil: Coil, column: Size, text: Str) {
+  if column == 4 and text.is_blank() {
+    coil.min_voltage = none
+    return
+  }
+
   number = read_decimal<Thousandths>(text) else refuse("That number is far too large.")
   match column {
     1 => coil.resistance = Milliohms.of(number) else refuse("A resistance is from 0 to 100000 mΩ.")
-    2 => coil.max_voltage = Volts.of(number) else refuse("A limit is above 0, up to 1000000 V.")
-    else => coil.max_heat = Kilojoules.of(number) else refuse("A limit is above 0, up to 1e9 kJ.")
+    2 => coil.max_voltage = Volts.of(number) else refuse_end("highest voltage", "0 to 1000000 V")
+    3 => coil.max_heat = Kilojoules.of(number) else refuse("A limit is above 0, up to 1e9 kJ.")
+    else => coil.min_voltage =
+      ReverseVolts.of(number) else refuse_end("lowest voltage", "-1000000 to 0 V")
   }
 }
 

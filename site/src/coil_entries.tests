@@ -64,3 +64,54 @@ test "a coupling that no real coils could have gets a warning" {
   enter(tab, 3, 2, "-6.1")
   expect tab.has_text(css(".doubt"), "PF1 and PF3")
 }
+
+test "a blank lowest voltage follows the highest, and a typed one doesn't" {
+  tab = open_tab("/")
+  tab.click("Coils")
+  enter(tab, 4, 2, "282")
+  expect tab.texts(css("#cell-4-4 .implied")) == ["-282"] and failures(tab).size == 2
+  enter(tab, 4, 4, "-281.9994")
+  enter(tab, 4, 2, "300")
+  expect tab.texts(css("#cell-4-4 .figure")) == ["-281.999"] and failures(tab).size == 3
+  enter(tab, 4, 4, "")
+  expect tab.texts(css("#cell-4-4 .implied")) == ["-300"] and failures(tab).size == 2
+}
+
+const no_voltage =
+  "CS's lowest and highest voltage can't both be 0. A blank lowest is minus the highest."
+
+test "a range without zero is refused, and so is a voltage range of zero alone" {
+  tab = open_tab("/")
+  tab.click("Coils")
+  for (column, text, why) in [
+    (4, "5", "A range has to include zero, and a lowest voltage is from -1000000 to 0 V."),
+    (4, "-1000001", "A range has to include zero, and a lowest voltage is from -1000000 to 0 V."),
+    (4, "-0.0004", "-0.0004 is too small to keep. Check its unit, or type 0."),
+    (2, "-5", "A range has to include zero, and a highest voltage is from 0 to 1000000 V."),
+    (2, "0", no_voltage),
+  ] {
+    enter(tab, 0, column, text)
+    expect problem(tab) == why
+    tab.press("escape")
+  }
+
+  expect tab.texts(css("[id^=cell-0-] .figure")) == ["CS", "9", "2000", "3200"]
+  expect tab.is_disabled("Undo")
+}
+
+test "a pasted range is judged as a whole, and is one step to undo" {
+  tab = open_tab("/")
+  tab.click("Coils")
+  tab.click(cell(0, 2))
+  tab.paste(css("#sheet"), "0\t3200\t-2000")
+  for text in ["", "0"] {
+    enter(tab, 0, 4, text)
+    expect problem(tab) == no_voltage
+    tab.press("escape")
+  }
+
+  expect tab.texts(css("[id^=cell-0-] .figure")) == ["CS", "9", "0", "3200", "-2000"]
+  tab.click("Undo")
+  expect tab.texts(css("[id^=cell-0-] .figure")) == ["CS", "9", "2000", "3200"]
+  expect tab.is_disabled("Undo")
+}

@@ -1,6 +1,6 @@
 import ./model
 import ./plan { Coil }
-import ./samples { balanced, large_plan, largest, pair, random_plan, single }
+import ./samples { balanced, large_plan, largest, pair, ramping, random_plan, rated, single }
 
 test "a cure allows for the resistance, and for a neighbor on a longer ramp" {
   // 100 + 20000 ÷ (100 + x) − 4000 ÷ (400 + x) is 250.6 at 25 ms, and 249.3 at 26 ms.
@@ -33,7 +33,12 @@ test "a search that's cut off says only how far it got" {
 }
 
 test "the model agrees that a cure works, and that a millisecond less doesn't" (seed: u32) {
-  plan = each(random_plan(seed), large_plan(seed, 40, 8), large_plan(seed, 4, 500))
+  plan = each(
+    random_plan(seed),
+    large_plan(seed, 40, 8),
+    large_plan(seed, 4, 500),
+    rated(random_plan(seed), seed),
+  )
   interval = Int(seed) % plan.interval_count()
   coils: List<Size> = List.filled_by(plan.coils.size, coil => coil)
   match shortest_cure(plan, coils, interval) {
@@ -70,4 +75,11 @@ test "a length that fails by less than a microvolt isn't taken for the cure" {
   tiny = single([(0, 0), (1, 3.001)], max_voltage: 0.001)
   plan = Plan([Coil { ..tiny.coils[0], resistance: 0, couplings: [0.000001] }], tiny.rows)
   expect shortest_cure(plan, [0], 0) == :stretch(3)
+}
+
+test "a cure brings both ends within unequal limits" {
+  // The ends need 300 − 10,000 ÷ T volts and −10,000 ÷ T, so only a T of 500 suits -20 to 280 V.
+  expect shortest_cure(ramping(30, 1, (-20, 280), 10, 0), [0], 0) == :stretch(300)
+  narrower = ramping(30, 1, (-20, 279), 10, 0)
+  expect shortest_cure(narrower, [0], 0) == :none_up_to(narrower.room())
 }

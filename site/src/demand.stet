@@ -1,4 +1,4 @@
-// The voltage that's asked of a supply at one moment, and whether that's over its limit.
+// The voltage that's asked of a supply at one moment, and whether that's outside its range.
 //
 // It's a sum of fractions, since each coil's ramp has a length of its own. Engineers design right
 // up to a limit, so the verdict is exact. Everything here takes an `extra`, and answers as if the
@@ -17,7 +17,7 @@ type Microvolts = Int where -most_microvolts <= it <= most_microvolts
 pub data Term { flux: i128, span: Span } where span >= 1 and -most_flux <= flux <= most_flux
 
 // The voltage is `steady` plus the terms.
-pub data Demand { steady: Microvolts, terms: List<Term>, limit: Microvolts }
+pub data Demand { steady: Microvolts, terms: List<Term>, lowest: Microvolts, highest: Microvolts }
   where 1 <= terms.size <= max_coils + 1
 
 // With its first `count` terms, the voltage is exactly `numerator` ÷ `denominator`.
@@ -37,12 +37,12 @@ spec fn Demand.numerator(self, count: Int, extra: Int) -> Int {
   @numerator(count - 1, extra) * (term.span + extra) + term.flux * @denominator(count - 1, extra)
 }
 
-// A limit applies in both directions, and a voltage that's exactly at it is allowed.
+// A voltage that's exactly at either limit is allowed.
 pub spec fn Demand.exceeds(self, extra: Int) -> Bool {
   require extra >= 0
 
-  allowed = @limit * @denominator(@terms.size, extra)
-  not (-allowed <= @numerator(@terms.size, extra) <= allowed)
+  denominator = @denominator(@terms.size, extra)
+  not (@lowest * denominator <= @numerator(@terms.size, extra) <= @highest * denominator)
 }
 
 spec fn Demand.is_between(self, count: Int, extra: Int, low: Int, high: Int) -> Bool {
@@ -96,14 +96,14 @@ pub fn Demand.is_surely_over(self, least: Span, most: Span) -> Bool {
   }
 
   (low, high) = @bounds(least, most)
-  low > @limit or high < -@limit
+  low > @highest or high < @lowest
 }
 
 pub fn Demand.is_over(self, extra: Span = 0) -> Bool {
   claim result == @exceeds(extra)
 
   (low, high) = @bounds(extra, extra)
-  if -@limit <= low and high <= @limit { return false }
+  if @lowest <= low and high <= @highest { return false }
   @is_surely_over(extra, extra) or @is_over_by_fractions(extra)
 }
 
@@ -123,7 +123,7 @@ fn Demand.is_over_by_fractions(self, extra: Span) -> Bool {
     bottom = bottom.mul_int(term.span + extra)
   }
 
-  top.abs().compare(bottom.mul_int(@limit)) > 0
+  top.compare(bottom.mul_int(@lowest)) < 0 or top.compare(bottom.mul_int(@highest)) > 0
 }
 
 // The floats below are for figures and drawings. They never decide a verdict.
@@ -135,7 +135,7 @@ pub fn Demand.volts(self, extra: Span = 0) -> F64 {
 
 // Whether this is `was` with each span made longer by `extra`.
 pub spec fn Demand.is_stretch_of(self, was: Demand, extra: Int) -> Bool {
-  (@steady, @limit, @terms.size) == (was.steady, was.limit, was.terms.size)
+  (@steady, @lowest, @highest, @terms.size) == (was.steady, was.lowest, was.highest, was.terms.size)
     and every at, term in was.terms {
       @terms[at].flux == term.flux and @terms[at].span == term.span + extra
     }

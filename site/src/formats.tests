@@ -1,7 +1,8 @@
-import ./samples { pair, random_plan }
+import ./samples { pair, random_plan, rated }
 
 test "a saved plan reads back the same, blanks and all" (seed: u32) {
-  expect read_plan(plan_file(random_plan(seed))) == random_plan(seed)
+  plan = each(random_plan(seed), rated(random_plan(seed), seed))
+  expect read_plan(plan_file(plan)) == plan
 }
 
 test "a file can't get round the rules" {
@@ -10,6 +11,8 @@ test "a file can't get round the rules" {
     (`"time":400`, `"time":100`),
     (`"time":400`, `"time":400.5`),
     ("250.000", "0"),
+    ("250.000", `250,"min_voltage":5`),
+    ("250.000", `0,"min_voltage":0`),
     (",null", ""),
     ("rows", "lines"),
     ("[2.000000", "[-2"),

@@ -29,9 +29,20 @@ pub fn volts(plan: Plan, coil: Size, interval: Size, along: F64) -> F64 {
   total
 }
 
+pub fn voltage_limits(plan: Plan, coil: Size) -> (F64, F64) {
+  highest = F64(plan.coils[coil].max_voltage)
+  (if plan.coils[coil].min_voltage is some(lowest) { F64(lowest) } else { -highest }, highest)
+}
+
+// It's negative for a voltage that's within the range.
+pub fn volts_outside(plan: Plan, coil: Size, interval: Size, along: F64) -> F64 {
+  (lowest, highest) = voltage_limits(plan, coil)
+  needed = volts(plan, coil, interval, along)
+  max(lowest - needed, needed - highest)
+}
+
 pub fn is_over(plan: Plan, coil: Size, interval: Size) -> Bool {
-  limit = F64(plan.coils[coil].max_voltage) + 1e-9
-  [0.0, 0.25, 0.5, 0.75, 1.0].any(along => volts(plan, coil, interval, along).abs() > limit)
+  [0.0, 0.25, 0.5, 0.75, 1.0].any(along => volts_outside(plan, coil, interval, along) > 1e-9)
 }
 
 // The heat of one interval, by Simpson's rule, which is exact for a parabola.

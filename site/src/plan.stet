@@ -1,7 +1,7 @@
 // A plan is all that the engineer types: the coils, their couplings, and the table of currents.
 // Only this file can change one, so the claims on Plan hold everywhere on the page.
 import ./units {
-  Kiloamps, Kilojoules, Millihenries, Milliohms, Permille, Span, Thousandths, Time, Volts,
+  Kiloamps, Kilojoules, Millihenries, Milliohms, Permille, ReverseVolts, Span, Thousandths, Time, Volts,
   latest_time,
 }
 
@@ -12,12 +12,20 @@ pub const max_rows = 500
 pub type Name = Text where not it.is_blank() and it.size <= 24
 
 // `couplings` is the coil's row of the coupling table, in which its own place has its inductance.
+// A rating that was left blank is none. By their types, the ratings' ranges include zero.
 pub data Coil {
   name: Name,
   resistance: Milliohms,
   max_voltage: Volts,
   max_heat: Kilojoules,
   couplings: List<Millihenries>,
+  min_voltage: ReverseVolts? = none,
+}
+
+pub fn Coil.lowest_voltage(self) -> ReverseVolts {
+  claim result.units == if @min_voltage is some(typed) { typed.units } else { -@max_voltage.units }
+
+  @min_voltage else -@max_voltage
 }
 
 // `currents` has a place for each coil, which is none where it was left blank.
@@ -28,6 +36,7 @@ pub type Refusal =
   | not_mirrored(first: Text, second: Text)
   | same_name(Text)
   | negative_inductance(Text)
+  | no_voltage(Text)
   | misshapen
 
 pub fn Refusal.message(self) -> Text {
@@ -38,6 +47,8 @@ pub fn Refusal.message(self) -> Text {
       "The coupling of {first} and {second} has to be the same both ways."
     :same_name(name) => "Two coils can't both be called {name}."
     :negative_inductance(name) => "{name}'s own inductance can't be negative."
+    :no_voltage(name) =>
+      "{name}'s lowest and highest voltage can't both be 0. A blank lowest is minus the highest."
     :misshapen =>
       "A plan has 1 to {max_coils} coils and 2 to {max_rows} times, with a cell for each."
   }
@@ -50,6 +61,7 @@ pub type Plan { pub readonly coils: List<Coil>, pub readonly rows: List<Row> }
   claim is_mirrored(@coils)
   claim names_differ(@coils)
   claim has_no_negative_inductance(@coils)
+  claim have_voltage(@coils)
 
 fn has_shape(coils: [Coil], rows: [Row]) -> Bool {
   1 <= coils.size <= max_coils
@@ -80,13 +92,18 @@ spec fn has_no_negative_inductance(coils: [Coil]) -> Bool {
   every own, coil in coils { own >= coil.couplings.size or coil.couplings[own] >= 0 }
 }
 
+spec fn have_voltage(coils: [Coil]) -> Bool {
+  every coil in coils { coil.lowest_voltage() < coil.max_voltage }
+}
+
 pub fn Plan.new(take coils: List<Coil>, take rows: List<Row>) -> Plan {
   claim succeeds
     == (has_shape(coils, rows)
       and times_increase(rows)
       and is_mirrored(coils)
       and names_differ(coils)
-      and has_no_negative_inductance(coils))
+      and has_no_negative_inductance(coils)
+      and have_voltage(coils))
   claim if succeeds { result.coils == coils and result.rows == rows }
 
   if not has_shape(coils, rows) { fail Refusal.misshapen }
@@ -97,6 +114,7 @@ pub fn Plan.new(take coils: List<Coil>, take rows: List<Row>) -> Plan {
 
   for a, coil in coils {
     if coil.couplings[a] < 0 { fail Refusal.negative_inductance(coil.name) }
+    if coil.lowest_voltage() == coil.max_voltage { fail Refusal.no_voltage(coil.name) }
     for b in 0..a {
       if coil.name == coils[b].name { fail Refusal.same_name(coil.name) }
       if coil.couplings[b] != coils[b].couplings[a] {

@@ -2,7 +2,7 @@
 import random
 import ./plan { Coil, Plan, Row, max_coils, max_rows }
 import ./units {
-  Kiloamps, Kilojoules, Millihenries, Milliohms, Millionths, Thousandths, Time, Volts,
+  Kiloamps, Kilojoules, Millihenries, Milliohms, Millionths, ReverseVolts, Thousandths, Time, Volts,
 }
 
 // Small enough to work out by hand. B's blank at 100 ms is a quarter of the way along its ramp.
@@ -88,6 +88,41 @@ pub fn large_plan(seed: u32, coil_count: Size, row_count: Size) -> Plan {
   }
 
   Plan(coils, rows)
+}
+
+// The same plan, on supplies of which most are weaker one way, or can't reverse their voltage.
+pub fn rated(plan: Plan, seed: u32) -> Plan {
+  var rng = random.new(seed), coils = plan.coils
+  for edit coil in coils {
+    match rng.below(5) {
+      0 => {}
+      1 => coil.min_voltage = 0
+      2 => (coil.min_voltage, coil.max_voltage) = (ReverseVolts(-coil.max_voltage), 0)
+      else => coil.min_voltage = ReverseVolts(-1 - rng.below(300))
+    }
+  }
+
+  Plan(coils, plan.rows)
+}
+
+// One coil, whose current goes from `from` to `to` in 200 ms.
+pub fn ramping(
+  resistance: Milliohms,
+  inductance: Millihenries,
+  volts: (ReverseVolts?, Volts),
+  from: Kiloamps,
+  to: Kiloamps,
+) -> Plan {
+  coil = Coil {
+    name: "A",
+    resistance,
+    max_voltage: volts.1,
+    max_heat: 1000,
+    couplings: [inductance],
+    min_voltage: volts.0,
+  }
+
+  Plan([coil], [Row { time: 0, currents: [from] }, Row { time: 200, currents: [to] }])
 }
 
 // A holds a current that takes all of its voltage, between two pulls that nearly cancel.

@@ -4,6 +4,7 @@ import ./entries { Entry, Mistake, with_currents }
 import ./figures { exact }
 import ./plan { Coil, Plan, Row }
 import ./report { Limit, Report }
+import ./units { Thousandths }
 import ./wording { gauge_for, interval_name }
 
 pub table Table | title: Str {
@@ -24,7 +25,7 @@ pub fn Table.hint(self) -> Str {
       "Type target currents in kA. A blank follows a straight ramp, and is shown in gray."
     :voltages => "Each supply's voltage at the start and the end of each interval, with every coupling included."
     :heating => "The heat that each coil has gathered by the end of each interval, with no cooling."
-    :coils => "Name each coil, and give its resistance and limits. A voltage limit applies in both directions."
+    :coils => "Name each coil, and give its resistance and limits. A blank lowest voltage is minus the highest."
     :couplings => "Type or paste inductances in mH, with each coil's own on the diagonal. An entry also sets its mirror."
   }
 }
@@ -34,7 +35,7 @@ pub fn Table.headings(self, plan: Plan) -> List<Text> {
   match self {
     :currents => ["Time (ms)"] + names
     :voltages | :heating => ["Interval (ms)"] + names
-    :coils => ["Coil", "Resistance (mΩ)", "Voltage limit (V)", "Heat limit (kJ)"]
+    :coils => ["Coil", "Resistance (mΩ)", "Highest voltage (V)", "Heat limit (kJ)", "Lowest voltage (V)"]
     :couplings => ["Coil"] + names
   }
 }
@@ -70,6 +71,7 @@ pub fn Table.texts(self, plan: Plan, report: Report) -> List<List<Text>> {
       exact(coil.resistance),
       exact(coil.max_voltage),
       exact(coil.max_heat),
+      cell_text(coil.min_voltage),
     ])
     :couplings =>
       plan.coils.map(coil => [Text(coil.name)] + coil.couplings.map(mutual => exact(mutual)))
@@ -88,8 +90,10 @@ fn result_texts(plan: Plan, report: Report, limit: Limit) -> List<List<Text>> {
 }
 
 fn row_texts(row: Row) -> List<Text> {
-  ["{row.time}"] + row.currents.map(cell => if cell is some(current) { exact(current) } else { "" })
+  ["{row.time}"] + row.currents.map(cell => cell_text(cell))
 }
+
+fn cell_text(cell: Thousandths?) -> Text { if cell is some(number) { exact(number) } else { "" } }
 
 pub fn Table.entered(self, plan: Plan, entries: [Entry]) -> Plan fails Mistake {
   width = @headings(plan).size

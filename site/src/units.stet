@@ -21,7 +21,8 @@ pub type Millionths = Decimal(6)
 pub type Kiloamps = Thousandths where -20_000 <= it <= 20_000
 pub type Milliohms = Thousandths where 0 <= it <= 100_000
 pub type Millihenries = Millionths where -1_000_000 <= it <= 1_000_000
-pub type Volts = Thousandths where 0 < it <= 1_000_000
+pub type Volts = Thousandths where 0 <= it <= 1_000_000
+pub type ReverseVolts = Thousandths where -1_000_000 <= it <= 0
 pub type Kilojoules = Thousandths where 0 < it <= 1_000_000_000
 
 // The largest Kiloamps and Milliohms, counted in their last places.

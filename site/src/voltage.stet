@@ -24,7 +24,8 @@ fn demand_at(coil: Coil, own: Ramp, ramps: [Ramp], end: End) -> Demand {
   claim result.terms[ramps.size].span == own.span()
   claim result.steady * own.span() + result.terms[ramps.size].flux
     == coil.resistance.units * own.amps_by_span(end)
-  claim result.limit == coil.max_voltage.units * 1000
+  claim result.lowest == coil.lowest_voltage().units * 1000
+  claim result.highest == coil.max_voltage.units * 1000
   claim never panics
 
   var terms = List.filled_by(ramps.size, other => Term {
@@ -37,7 +38,12 @@ fn demand_at(coil: Coil, own: Ramp, ramps: [Ramp], end: End) -> Demand {
   (anchor, offset) = if end is :start { (own.from, Int(own.before)) } else { (own.to, -own.after) }
   resistance = coil.resistance.units
   terms.push(Term { flux: i128(resistance) * own.rise() * offset, span: own.span() })
-  Demand { steady: resistance * anchor.units, terms, limit: coil.max_voltage.units * 1000 }
+  Demand {
+    steady: resistance * anchor.units,
+    terms,
+    lowest: coil.lowest_voltage().units * 1000,
+    highest: coil.max_voltage.units * 1000,
+  }
 }
 
 // `ramps` has every coil's ramp in the interval, and `own` is this coil's place among them.

@@ -1,5 +1,5 @@
 import ./model { is_near }
-import ./samples { pair, random_plan, single }
+import ./samples { pair, random_plan, rated, single }
 
 test "a supply covers its resistance, its own ramp and its neighbor's" {
   // A rises at 100 kA/s, and B falls at 20 kA/s.
@@ -27,7 +27,7 @@ test "a voltage that's exactly at the limit passes" {
 }
 
 test "voltages and verdicts agree with the model, which looks between the ends too" (seed: u32) {
-  plan = random_plan(seed)
+  plan = each(random_plan(seed), rated(random_plan(seed), seed))
   for coil in 0..plan.coils.size {
     for interval in 0..plan.interval_count() {
       load = load_on(plan, coil, interval)
