@@ -2,8 +2,9 @@
 import icons { Icon }
 import extra/data_table/cells { Cell }
 import ./draft
-import ./figures { against, exact }
+import ./figures { exact }
 import ./plan { Coil }
+import ./ranges { voltage_range }
 import ./report { Limit, Reading }
 import ./selection
 import ./wording { Gauge, gauge_for }
@@ -79,10 +80,10 @@ view Coupling(first: Size, second: Size, text: Str) {
 }
 
 view Voltages(coil: Coil, reading: Reading) {
-  most = F64(coil.max_voltage)
+  range = voltage_range(coil)
 
   <Metered gauge={gauge_for(coil, reading, :voltage)}>
-    "{against(reading.start_volts, most)} → {against(reading.finish_volts, most)}"
+    "{range.figure(reading.start_volts)} → {range.figure(reading.finish_volts)}"
   </Metered>
 }
 
@@ -93,6 +94,6 @@ view Metered(gauge: Gauge, children: view()) {
   <div class="value metered" class.over={gauge.is_over}>
     if gauge.is_over { <LimitIcon limit={gauge.limit}/> }
     <span class="figure">children()</span>
-    <span class="meter" style.width="{min(gauge.share().abs(), 1.0) * 100.0}%"></span>
+    <span class="meter" style.width="{gauge.fullness() * 100.0}%"></span>
   </div>
 }

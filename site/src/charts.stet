@@ -78,7 +78,7 @@ view Chart(quantity: Quantity) {
 // The list of failures does the same for the keyboard, so Tab passes over these.
 view Flag(quantity: Quantity, failure: Check, levels: Scale) {
   reading = draft.report.readings[failure.interval][failure.coil]
-  along = if quantity is :voltage and reading.peak() != reading.finish_volts { 0.0 } else { 1.0 }
+  along = if quantity is :voltage and reading.worse_end is :start { 0.0 } else { 1.0 }
 
   <button
     class="plain flag"

@@ -104,7 +104,7 @@ pub fn Demand.is_over(self, extra: Span = 0) -> Bool {
 
   (low, high) = @bounds(extra, extra)
   if @lowest <= low and high <= @highest { return false }
-  @is_surely_over(extra, extra) or @is_over_by_fractions(extra)
+  low > @highest or high < @lowest or @is_over_by_fractions(extra)
 }
 
 // This is slow, and is only needed within a few microvolts of the limit.

@@ -28,17 +28,18 @@ pub fn at_scale(value: F64, limit: F64) -> Text {
 }
 
 // A figure that's near its limit gets as many places as it takes to show which side it's on.
-pub fn against(value: F64, limit: F64) -> Text {
+// `scale` is the larger limit, where there are two.
+pub fn against(value: F64, limit: F64, scale: F64? = none) -> Text {
   excess = value.abs() - limit
   places = if 1e-7 < excess < 0.1 {
     (1.0 - excess.log10()).round().to_int_clamped(2, 8)
   } else if excess.abs() < 0.1 {
     3
   } else {
-    return at_scale(value, limit)
+    return at_scale(value, scale else limit)
   }
 
-  trimmed(value.to_fixed(max(places, places_for(limit))))
+  trimmed(value.to_fixed(max(places, places_for(scale else limit))))
 }
 
 // A failure never reads as 100%, and a pass never reads as more.

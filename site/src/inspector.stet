@@ -54,7 +54,7 @@ view VoltageDetails(own: Size, interval: Size) {
   <h3>"What contributes at {if end is :start { from } else { to }} ms"</h3>
   <Breakdown
     shares={voltage_shares(draft.plan, own, interval, end)}
-    limit={F64(coil.max_voltage)}
+    limit={@load.range.larger_limit()}
     source="Source"
     unit="Volts"
     empty="Nothing asks for any voltage here."
@@ -99,6 +99,6 @@ view Dial(label: Str, gauge: Gauge, unit: Str) {
   <div class="dial" class.over={gauge.is_over}>
     <dt>{label}</dt>
     <dd class="reading">"{gauge.figure()} {unit}"</dd>
-    <dd>"{gauge.percent()} of {gauge.rating()}"</dd>
+    <dd>{gauge.standing()}</dd>
   </div>
 }

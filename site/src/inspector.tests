@@ -1,7 +1,7 @@
 import test_tabs { BrowserTab, css, open_tab }
 import ./model
 import ./plan { Coil, Plan }
-import ./samples { single }
+import ./samples { ramping, single }
 import ./steps { cell, choose_failure, enter, failures, open_with }
 import ./units { Kiloamps, Millihenries, Milliohms, Time, Volts }
 
@@ -142,4 +142,51 @@ test "the figures on the page multiply and add up, whatever the coil's size" {
     expect (numbers(tab, ".amount").sum(amount => amount[0]) - total).abs() < tolerance
     expect (numbers(tab, ".reading")[1][0] - total).abs() < tolerance
   }
+}
+
+test "a supply that's weaker one way fails against that side's limit, and is cured to it" {
+  tab = open_tab("/")
+  tab.click("Coils")
+  enter(tab, 0, 4, "-1200")
+  expect failures(tab)[0] == "CS, 0 → 60 ms, -1797.0 / -1200 to 2000 V" and failures(tab).size == 4
+  expect tab.value("Milliseconds to add") == "18"
+  expect tab.is_visible("Try 28 ms, which suits every supply here")
+
+  choose_failure(tab, "-1797.0")
+  expect tab.texts(css(".dial dd"))[2..] == ["-1797.0 V", "150% of -1200 to 2000 V"]
+  expect tab.has_text(css(".answer"), "The shortest cure adds 28 ms")
+  expect tab.has_text(css(".forecast"), "CS would peak at -1198.5 V")
+  tab.click("Voltages")
+  expect tab.texts(css("#sheet th small"))[0] == "-1200 to 2000 V"
+
+  tab.click("Coils")
+  enter(tab, 0, 4, each("", "-2000"))
+  expect tab.texts(css(".dial dd"))[3] == "90% of ±2000 V" and failures(tab).size == 3
+}
+
+test "there's no percentage of a limit of 0" {
+  (plan, figure, range) = each(
+    (ramping(10, 5, (0, 300), 10, 5), "-75.0", "0 to 300 V"),
+    (ramping(10, 5, (-300, 0), -10, -5), "75.0", "-300 to 0 V"),
+  )
+  tab = open_with(plan)
+  expect failures(tab) == ["A, 0 → 200 ms, {figure} / {range}"]
+  expect tab.texts(css(".dial dd"))[2..] == ["{figure} V", "Allowed: {range}"]
+  expect tab.texts(css(".amount")).map(amount => amount.replace("-", "")) == ["125.0", "50.0"]
+  expect tab.has_text(css(".answer"), "The shortest cure adds 300 ms")
+  tab.click("Stretch")
+  expect failures(tab).is_empty() and tab.texts(css(".dial dd"))[1] == "17% of {range}"
+}
+
+test "a failure and its contributions are for the end that's outside, though the other is larger" {
+  tab = open_with(ramping(30, 1, (-20, 280), 10, 0))
+  expect failures(tab) == ["A, 0 → 200 ms, -50.0 / -20 to 280 V"]
+  expect tab.texts(css(".dial dd"))
+    == ["250.0 V", "89% of -20 to 280 V", "-50.0 V", "250% of -20 to 280 V"]
+  expect tab.is_visible("What contributes at 200 ms") and tab.texts(css(".amount")) == ["-50.0"]
+  expect tab.has_text(css(".answer"), "The shortest cure adds 300 ms")
+  tab.type("Milliseconds to add", "301")
+  expect tab.has_text(css(".forecast"), "A would peak at 280.04 V")
+  tab.click("Stretch")
+  expect failures(tab) == ["A, 0 → 501 ms, 280.04 / -20 to 280 V"]
 }

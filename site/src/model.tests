@@ -45,6 +45,15 @@ pub fn is_over(plan: Plan, coil: Size, interval: Size) -> Bool {
   [0.0, 0.25, 0.5, 0.75, 1.0].any(along => volts_outside(plan, coil, interval, along) > 1e-9)
 }
 
+// The voltage at the end that's furthest outside the range, or else furthest from zero.
+pub fn peak(plan: Plan, coil: Size, interval: Size) -> F64 {
+  ends = [0.0, 1.0].sorted_by(along => (
+    max(volts_outside(plan, coil, interval, along), 0.0).ordered_bits(),
+    volts(plan, coil, interval, along).abs().ordered_bits(),
+  ))
+  volts(plan, coil, interval, ends[1])
+}
+
 // The heat of one interval, by Simpson's rule, which is exact for a parabola.
 pub fn kilojoules_in(plan: Plan, coil: Size, interval: Size) -> F64 {
   (from, to) = (F64(plan.rows[interval].time), F64(plan.rows[interval + 1].time))

@@ -4,22 +4,23 @@ import ./heating {
   stays_overheated,
 }
 import ./plan { Plan }
-import ./ramps { Ramp, ramp_of, ramps_in }
-import ./voltage { Load, load_on }
+import ./ramps { End, Ramp, ramp_of, ramps_in }
+import ./voltage { Load, load_on, worse_of }
 
 // One coil in one interval. `heat` is all that it has gathered by the interval's end.
 pub data Reading {
   ramp: Ramp,
   start_volts: F64,
   finish_volts: F64,
+  worse_end: End,
   is_over_voltage: Bool,
   heat: Heat,
   is_too_hot: Bool,
 }
 
-// The voltage that's furthest from zero, with its sign.
+// The voltage at the worse end, with its sign.
 pub fn Reading.peak(self) -> F64 {
-  if @start_volts.abs() > @finish_volts.abs() { @start_volts } else { @finish_volts }
+  if @worse_end is :start { @start_volts } else { @finish_volts }
 }
 
 pub type Limit = voltage | heat
@@ -48,6 +49,7 @@ spec fn are_marked(plan: Plan, interval: Size, readings: [Reading]) -> Bool {
     reading.ramp == ramp_of(plan, coil, interval)
       and identical(reading.start_volts, load.start.volts())
       and identical(reading.finish_volts, load.finish.volts())
+      and reading.worse_end == load.worse_end()
       and reading.is_over_voltage == load.exceeds(0)
       and reading.heat == heat_by(plan, coil, interval + 1)
       and reading.is_too_hot == is_too_hot(plan.coils[coil], reading.heat)
@@ -70,6 +72,7 @@ fn read_interval(plan: Plan, interval: Size, heats: [Heat]) -> List<Reading> {
   List.filled_by(plan.coils.size, index => {
     coil = plan.coils[index]
     load = Load(coil, index, ramps)
+    (start, finish) = (load.level(:start), load.level(:finish))
     heat = heats[index] + heat_during(coil, ramps[index])
     proof heat_verdict_is_exact(plan, index, interval)
     prove identical(load, load_on(plan, index, interval))
@@ -77,9 +80,10 @@ fn read_interval(plan: Plan, interval: Size, heats: [Heat]) -> List<Reading> {
     prove identical(load.start.volts(), load_on(plan, index, interval).start.volts())
     Reading {
       ramp: ramps[index],
-      start_volts: load.start.volts(),
-      finish_volts: load.finish.volts(),
-      is_over_voltage: load.is_over(),
+      start_volts: start.volts,
+      finish_volts: finish.volts,
+      worse_end: worse_of(start, finish, load.range),
+      is_over_voltage: start.is_over or finish.is_over,
       heat,
       is_too_hot: is_too_hot(coil, heat),
     }

@@ -2,7 +2,7 @@ import ./examples
 import ./heating { kilojoules }
 import ./model { is_near }
 import ./plan { Coil, Row }
-import ./samples { large_plan, largest, pair, random_plan }
+import ./samples { large_plan, largest, pair, random_plan, rated }
 
 test "failures are listed in order of time, and overheating only where it begins" {
   report = Report(pair().stretched(1, 500))
@@ -52,13 +52,14 @@ fn expect_model_agrees(plan: Plan, report: Report, coil: Size, sampled: Size) {
   reading = report.readings[sampled][coil]
   expect is_near(reading.start_volts, model.volts(plan, coil, sampled, 0.0))
   expect is_near(reading.finish_volts, model.volts(plan, coil, sampled, 1.0))
+  expect is_near(reading.peak(), model.peak(plan, coil, sampled))
   expect report.failures.has(Check { interval: sampled, coil, limit: :voltage })
     == model.is_over(plan, coil, sampled)
 }
 
 test "a plan with many coils, or many times, agrees with the model" (seed: u32) {
   (coils, rows) = each((40, 5), (12, 30), (2, 500))
-  plan = large_plan(seed, coils, rows)
+  plan = each(large_plan(seed, coils, rows), rated(large_plan(seed, coils, rows), seed))
   expect_model_agrees(plan, Report(plan), Int(seed) % coils, Int(seed) % (rows - 1))
 }
 

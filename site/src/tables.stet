@@ -3,6 +3,7 @@ import ./coil_entries { with_coils, with_couplings }
 import ./entries { Entry, Mistake, with_currents }
 import ./figures { exact }
 import ./plan { Coil, Plan, Row }
+import ./ranges { voltage_range }
 import ./report { Limit, Report }
 import ./units { Thousandths }
 import ./wording { gauge_for, interval_name }
@@ -44,7 +45,7 @@ pub fn Table.headings(self, plan: Plan) -> List<Text> {
 pub fn Table.unit(self, coil: Coil) -> Text {
   match self {
     :currents => "kA"
-    :voltages => "±{exact(coil.max_voltage)} V"
+    :voltages => "{voltage_range(coil).text()} V"
     :heating => "≤ {exact(coil.max_heat)} kJ"
     :coils => ""
     :couplings => "mH"

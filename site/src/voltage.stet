@@ -3,11 +3,15 @@
 import ./demand { Demand, Term, extra_predicts_stretch }
 import ./plan { Coil, Plan, max_coils }
 import ./ramps { End, Ramp, ramp_of, ramps_in, stretch_lengthens_ramp }
+import ./ranges { Range, least_difference, voltage_range }
 import ./units { Span }
 
 // What one interval asks of one supply. In between, the slopes are constant and the current is a
 // straight line, so the voltage is a straight line too, and its extremes are at these two ends.
-pub data Load { start: Demand, finish: Demand }
+pub data Load { start: Demand, finish: Demand, range: Range }
+
+// The voltage at one end as a figure, and its exact verdict.
+pub data Level { volts: F64, is_over: Bool }
 
 // The terms are one for each coil, and then the part of R·I that isn't steady.
 fn demand_at(coil: Coil, own: Ramp, ramps: [Ramp], end: End) -> Demand {
@@ -53,6 +57,7 @@ pub fn Load.new(coil: Coil, own: Size, ramps: [Ramp]) -> Load {
   Load {
     start: demand_at(coil, ramps[own], ramps, :start),
     finish: demand_at(coil, ramps[own], ramps, :finish),
+    range: voltage_range(coil),
   }
 }
 
@@ -93,11 +98,33 @@ pub fn Load.at(self, end: End) -> read Demand {
   if end is :start { @start } else { @finish }
 }
 
-pub fn Load.worse_end(self, extra: Span = 0) -> End {
-  if @start.volts(extra).abs() > @finish.volts(extra).abs() { :start } else { :finish }
+pub fn Load.level(self, end: End, extra: Span = 0) -> Level {
+  Level { volts: @at(end).volts(extra), is_over: @at(end).is_over(extra) }
 }
 
-// The voltage that's furthest from zero, with its sign.
+// The end that's furthest outside the range. If that doesn't decide, it's the one that's furthest
+// from zero, and then the finish.
+pub fn worse_of(start: Level, finish: Level, range: Range) -> End {
+  if start.is_over != finish.is_over {
+    return if start.is_over { :start } else { :finish }
+  }
+
+  lead = range.excess(start.volts) - range.excess(finish.volts)
+  if start.is_over and lead.abs() > least_difference {
+    return if lead > 0.0 { :start } else { :finish }
+  }
+
+  if start.volts.abs() > finish.volts.abs() { :start } else { :finish }
+}
+
+pub fn Load.worse_end(self, extra: Span = 0) -> End {
+  // A failure is never explained by an end that passes.
+  claim @at(result).exceeds(extra) == @exceeds(extra)
+
+  worse_of(@level(:start, extra), @level(:finish, extra), @range)
+}
+
+// The voltage at the worse end, with its sign.
 pub fn Load.peak(self, extra: Span = 0) -> F64 { @at(@worse_end(extra)).volts(extra) }
 
 // The size that the peak tends to as the interval grows without end, which is all resistance.

@@ -1,5 +1,5 @@
 import ./model { is_near }
-import ./samples { pair, random_plan, rated, single }
+import ./samples { pair, ramping, random_plan, rated, single }
 
 test "a supply covers its resistance, its own ramp and its neighbor's" {
   // A rises at 100 kA/s, and B falls at 20 kA/s.
@@ -33,6 +33,7 @@ test "voltages and verdicts agree with the model, which looks between the ends t
       load = load_on(plan, coil, interval)
       expect is_near(load.start.volts(), model.volts(plan, coil, interval, 0.0))
       expect is_near(load.finish.volts(), model.volts(plan, coil, interval, 1.0))
+      expect is_near(load.peak(), model.peak(plan, coil, interval))
       expect load.is_over() == model.is_over(plan, coil, interval)
     }
   }
@@ -40,4 +41,17 @@ test "voltages and verdicts agree with the model, which looks between the ends t
 
 test "a stretch leaves R·I at a typed current as it was" {
   expect load_on(single([(0, 0), (100, 10)]), 0, 0).peak(100) == 60.0
+}
+
+test "the worse end is the one that's furthest outside, though the other is larger" {
+  // The ends are at 250 and -50 V.
+  expect load_on(ramping(30, 1, (-20, 280), 10, 0), 0, 0).worse_end() is :finish
+  expect load_on(ramping(30, 1, (-20, 221), 10, 0), 0, 0).worse_end() is :finish
+  expect load_on(ramping(30, 1, (-20, 219), 10, 0), 0, 0).worse_end() is :start
+}
+
+test "if both ends pass, or are equally far outside, it's the larger and then the finish" {
+  expect load_on(ramping(30, 1, (-50, 280), 10, 0), 0, 0).worse_end() is :start
+  expect load_on(ramping(30, 1, (-20.1, 220.1), 10, 0), 0, 0).worse_end() is :start
+  expect load_on(ramping(10, 1, (-20, 20), 10, 0), 0, 0).worse_end() is :finish
 }

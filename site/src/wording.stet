@@ -3,8 +3,8 @@ import ./demand { Demand }
 import ./figures { against, exact, percent }
 import ./heating { kilojoules }
 import ./plan { Coil, Plan }
+import ./ranges { Range, heat_range, voltage_range }
 import ./report { Check, Limit, Reading, Report }
-import ./units { Thousandths }
 
 pub fn interval_name(plan: Plan, interval: Size) -> Text {
   "{plan.rows[interval].time} → {plan.rows[interval + 1].time}"
@@ -39,20 +39,20 @@ pub fn worsened_names(before: Report, after: Report, failures: [Check]) -> Text 
   })
 }
 
-// A value beside the most that's allowed.
-pub data Gauge { value: F64, most: Thousandths, limit: Limit, is_over: Bool }
+// A value beside the range that's allowed.
+pub data Gauge { value: F64, range: Range, limit: Limit, is_over: Bool }
 
 pub fn gauge_for(coil: Coil, reading: Reading, limit: Limit) -> Gauge {
   match limit {
     :voltage => Gauge {
       value: reading.peak(),
-      most: coil.max_voltage,
+      range: voltage_range(coil),
       limit,
       is_over: reading.is_over_voltage,
     }
     :heat => Gauge {
       value: kilojoules(reading.heat),
-      most: coil.max_heat,
+      range: heat_range(coil),
       limit,
       is_over: reading.is_too_hot,
     }
@@ -62,20 +62,27 @@ pub fn gauge_for(coil: Coil, reading: Reading, limit: Limit) -> Gauge {
 pub fn gauge_at(coil: Coil, demand: Demand) -> Gauge {
   Gauge {
     value: demand.volts(),
-    most: coil.max_voltage,
+    range: voltage_range(coil),
     limit: :voltage,
     is_over: demand.is_over(),
   }
 }
 
-pub fn Gauge.figure(self) -> Text { against(@value, F64(@most)) }
+pub fn Gauge.figure(self) -> Text { @range.figure(@value) }
 
 pub fn Gauge.rating(self) -> Text {
-  most = exact(@most)
-  if @limit is :voltage { "±{most} V" } else { "{most} kJ" }
+  if @limit is :voltage { "{@range.text()} V" } else { "{exact(@range.highest)} kJ" }
 }
 
-pub fn Gauge.percent(self) -> Text { percent(@value, F64(@most), @is_over) }
+// There's no percentage of a limit of 0.
+pub fn Gauge.standing(self) -> Text {
+  most = @range.limit_for(@value)
+  if most == 0.0 { return "Allowed: {@rating()}" }
+  "{percent(@value, most, @is_over)} of {@rating()}"
+}
 
-// This is 1 at the limit.
-pub fn Gauge.share(self) -> F64 { @value / F64(@most) }
+// This is 0 at zero, and 1 at the limit on the value's own side or beyond it.
+pub fn Gauge.fullness(self) -> F64 {
+  most = @range.limit_for(@value)
+  if @value.abs() >= most { 1.0 } else { @value.abs() / most }
+}
