@@ -34,6 +34,11 @@ pub fn Range.figure(self, value: F64) -> Text {
   against(value, @limit_for(value), scale: @larger_limit())
 }
 
+// A sign only matters where the limits are unequal.
+pub fn Range.size_figure(self, value: F64) -> Text {
+  @figure(if @is_symmetric() { value.abs() } else { value })
+}
+
 pub fn Range.text(self) -> Text {
   if @is_symmetric() { "±{exact(@highest)}" } else { "{exact(@lowest)} to {exact(@highest)}" }
 }

@@ -3,7 +3,7 @@ import extra/data_table/cells { Cell }
 import ./cure { Cure, shortest_cure }
 import ./draft
 import ./editor
-import ./figures { against }
+import ./obstacles { needs_reversal, obstacle_to }
 import ./plan { Plan }
 import ./report { Check }
 import ./selection
@@ -157,15 +157,26 @@ view Answer(own: Size, interval: Size, cure: Cure) {
       " The search stopped there, since the pulls on this coil nearly cancel."
     }
     :none_up_to(_) => {
-      steady = load_on(draft.plan, own, interval).steady_peak()
-      limit = F64(draft.plan.coils[own].max_voltage)
       <b class="danger">"No."</b>
-      if steady >= limit {
-        " However slow the ramp, resistance alone takes {against(steady, limit)} V. Lower the current."
-      } else {
-        " Nothing cures it before the shot would run past one hour."
-      }
+      <Reasons own={own} interval={interval}/>
     }
+  }
+}
+
+view Reasons(own: Size, interval: Size) {
+  (load, room) = (load_on(draft.plan, own, interval), draft.plan.room())
+
+  if needs_reversal(load, room) { " The supply can't reverse its voltage as this ramp needs." }
+  match obstacle_to(load, room) {
+    :resistance(end) => {
+      steady = load.steady(end)
+      " However slow the ramp, resistance alone takes {load.range.size_figure(steady)} V."
+
+      // A smaller current would still be on the wrong side of a limit of 0.
+      if load.range.limit_for(steady) > 0.0 { " Lower the current." }
+    }
+    :one_way => {}
+    :hour => " Nothing cures it before the shot would run past one hour."
   }
 }
 

@@ -127,8 +127,8 @@ pub fn Load.worse_end(self, extra: Span = 0) -> End {
 // The voltage at the worse end, with its sign.
 pub fn Load.peak(self, extra: Span = 0) -> F64 { @at(@worse_end(extra)).volts(extra) }
 
-// The size that the peak tends to as the interval grows without end, which is all resistance.
-pub fn Load.steady_peak(self) -> F64 { F64(max(@start.steady.abs(), @finish.steady.abs())) / 1e6 }
+// The voltage that one end tends to as the interval grows without end, which is all resistance.
+pub fn Load.steady(self, end: End) -> F64 { F64(@at(end).steady) / 1e6 }
 
 // The volts that one coil's changing current induces, which are the same at both ends.
 pub fn Load.induced_by(self, coil: Size) -> F64 { @start.terms[coil].volts() }
