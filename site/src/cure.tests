@@ -1,5 +1,5 @@
 import ./model
-import ./plan { Coil }
+import ./plan { Coil, Row }
 import ./samples { balanced, large_plan, largest, pair, ramping, random_plan, rated, single }
 
 test "a cure allows for the resistance, and for a neighbor on a longer ramp" {
@@ -82,4 +82,14 @@ test "a cure brings both ends within unequal limits" {
   expect shortest_cure(ramping(30, 1, (-20, 280), 10, 0), [0], 0) == :stretch(300)
   narrower = ramping(30, 1, (-20, 279), 10, 0)
   expect shortest_cure(narrower, [0], 0) == :none_up_to(narrower.room())
+}
+
+test "the search rules out every stretch for the weakest pull against a limit of 0" {
+  // 1 nH × 1 A is under a microvolt from the start, but it never reaches zero.
+  idle = Coil { ..ramping(10, 1, (0, 300), 0, 0).coils[0], couplings: [1, 0.000001] }
+  plan = Plan(
+    [idle, Coil { ..idle, name: "B", couplings: [0.000001, 1] }],
+    [Row { time: 0, currents: [0, 0] }, Row { time: 200, currents: [0, each(-0.001, -1)] }],
+  )
+  expect shortest_cure(plan, [0], 0) == :none_up_to(plan.room())
 }

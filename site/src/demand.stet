@@ -13,6 +13,13 @@ const most_flux: i128 = i128(2) * most_microvolts * longest_span
 
 type Microvolts = Int where -most_microvolts <= it <= most_microvolts
 
+// How many parts a microvolt is cut into. With the most, even the weakest pull over the longest
+// span isn't rounded to zero.
+const most_parts = 1_000_000_000
+const most_flux_parts = most_flux * most_parts
+
+type Parts = Int where 1 <= it <= most_parts
+
 // A flux in microvolt-milliseconds, spread over the span of a ramp, which makes microvolts.
 pub data Term { flux: i128, span: Span } where span >= 1 and -most_flux <= flux <= most_flux
 
@@ -45,42 +52,45 @@ pub spec fn Demand.exceeds(self, extra: Int) -> Bool {
   not (@lowest * denominator <= @numerator(@terms.size, extra) <= @highest * denominator)
 }
 
-spec fn Demand.is_between(self, count: Int, extra: Int, low: Int, high: Int) -> Bool {
+spec fn Demand.is_between(self, count: Int, extra: Int, low: Int, high: Int, parts: Int) -> Bool {
   require 0 <= count <= @terms.size and extra >= 0
 
-  low * @denominator(count, extra) <= @numerator(count, extra) <= high * @denominator(count, extra)
+  denominator = @denominator(count, extra)
+  low * denominator <= @numerator(count, extra) * parts <= high * denominator
 }
 
 // A term only shrinks as the interval grows, so its extremes are at the two ends of the range.
-fn Term.bounds(self, least: Span, most: Span) -> (i128, i128) {
+fn Term.bounds(self, least: Span, most: Span, parts: Parts) -> (i128, i128) {
   require least <= most
   claim every extra in least..=most {
-    result.0 * (@span + extra) <= @flux <= result.1 * (@span + extra)
+    result.0 * (@span + extra) <= @flux * parts <= result.1 * (@span + extra)
   }
 
-  claim result.0.abs() <= most_flux + 1 and result.1.abs() <= most_flux + 1
+  claim result.0.abs() <= most_flux_parts + 1 and result.1.abs() <= most_flux_parts + 1
 
-  if @flux == 0 {
+  flux = @flux * parts
+  if flux == 0 {
     (0, 0)
-  } else if @flux > 0 {
-    (@flux / (@span + most), @flux / (@span + least) + 1)
+  } else if flux > 0 {
+    (flux / (@span + most), flux / (@span + least) + 1)
   } else {
-    (@flux / (@span + least) - 1, @flux / (@span + most))
+    (flux / (@span + least) - 1, flux / (@span + most))
   }
 }
 
-// Whole microvolts that the voltage stays between, for every stretch from `least` to `most`.
-fn Demand.bounds(self, least: Span, most: Span) -> (i128, i128) {
+// Whole parts that the voltage stays between, for every stretch from `least` to `most`.
+fn Demand.bounds(self, least: Span, most: Span, parts: Parts) -> (i128, i128) {
   require least <= most
-  claim every extra in least..=most { @is_between(@terms.size, extra, result.0, result.1) }
+  claim every extra in least..=most { @is_between(@terms.size, extra, result.0, result.1, parts) }
   claim never panics
 
-  var low = i128(@steady), high = i128(@steady)
+  var low = i128(@steady) * parts, high = i128(@steady) * parts
   for done, term in @terms {
-    invariant every extra in least..=most { @is_between(done, extra, low, high) }
-    invariant max(low.abs(), high.abs()) <= most_microvolts + done * (most_flux + 1)
+    invariant every extra in least..=most { @is_between(done, extra, low, high, parts) }
+    invariant max(low.abs(), high.abs())
+      <= most_microvolts * most_parts + done * (most_flux_parts + 1)
 
-    (term_low, term_high) = term.bounds(least, most)
+    (term_low, term_high) = term.bounds(least, most, parts)
     low += term_low
     high += term_high
   }
@@ -95,14 +105,17 @@ pub fn Demand.is_surely_over(self, least: Span, most: Span) -> Bool {
     every extra in least..=most { @exceeds(extra) }
   }
 
-  (low, high) = @bounds(least, most)
-  low > @highest or high < @lowest
+  // With no current against a limit of 0, any pull is over it however faint a stretch makes it.
+  // Elsewhere microvolts will do, and they're twice as quick.
+  parts = if @steady == 0 and (@lowest == 0 or @highest == 0) { most_parts } else { 1 }
+  (low, high) = @bounds(least, most, parts)
+  low > i128(@highest) * parts or high < i128(@lowest) * parts
 }
 
 pub fn Demand.is_over(self, extra: Span = 0) -> Bool {
   claim result == @exceeds(extra)
 
-  (low, high) = @bounds(extra, extra)
+  (low, high) = @bounds(extra, extra, 1)
   if @lowest <= low and high <= @highest { return false }
   low > @highest or high < @lowest or @is_over_by_fractions(extra)
 }
