@@ -5,6 +5,7 @@ import ./heating {
 }
 import ./plan { Plan }
 import ./ramps { End, Ramp, ramp_of, ramps_in }
+import ./ranges { Range, heat_range, voltage_range }
 import ./voltage { Load, load_on, worse_of }
 
 // One coil in one interval. `heat` is all that it has gathered by the interval's end.
@@ -167,27 +168,34 @@ pub fn Report.new(plan: Plan) -> Report {
   Report { plan, readings, failures }
 }
 
-// How large a failure is: a supply's peak volts in that interval, without their sign, or a coil's
-// kilojoules at the end of the shot, whichever interval it overheats in.
-pub fn Report.size_of(self, check: Check) -> F64 {
+// A supply's volts at the worse end of that interval, or a coil's kilojoules at the end of the shot,
+// whichever interval it overheats in.
+pub fn Report.value_of(self, check: Check) -> F64 {
   require check.interval < @plan.interval_count() and check.coil < @plan.coils.size
   claim identical(result, match check.limit {
-    :voltage => load_on(@plan, check.coil, check.interval).peak().abs()
+    :voltage => load_on(@plan, check.coil, check.interval).peak()
     :heat => kilojoules(heat_by(@plan, check.coil, @plan.interval_count()))
   })
 
   match check.limit {
-    :voltage => @readings[check.interval][check.coil].peak().abs()
+    :voltage => @readings[check.interval][check.coil].peak()
     :heat => kilojoules(@readings[@readings.size - 1][check.coil].heat)
   }
 }
 
 // The volts or kilojoules that the check allows.
-pub fn Report.limit_of(self, check: Check) -> F64 {
+pub fn Report.range_of(self, check: Check) -> Range {
   require check.coil < @plan.coils.size
 
   coil = @plan.coils[check.coil]
-  if check.limit is :voltage { F64(coil.max_voltage) } else { F64(coil.max_heat) }
+  if check.limit is :voltage { voltage_range(coil) } else { heat_range(coil) }
+}
+
+// How large a failure is, which is how far it's outside its range on either side.
+pub fn Report.size_of(self, check: Check) -> F64 {
+  require check.interval < @plan.interval_count() and check.coil < @plan.coils.size
+
+  @range_of(check).excess(@value_of(check))
 }
 
 // No coil gets too hot without a failure by then, and one that's still cool enough has had none.

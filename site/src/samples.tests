@@ -152,6 +152,17 @@ pub fn opposed(sign: Int) -> Plan {
   ])
 }
 
+// A's ramp pulls B's supply to -10 V in the second interval. If the first is 200 ms longer, B's own
+// ramp takes it to 15 V.
+pub fn swinging(min_voltage: ReverseVolts) -> Plan {
+  [first, second] = opposed(1).coils else panic("it has two coils")
+  Plan([first, Coil { ..second, min_voltage, max_voltage: 12 }], [
+    Row { time: 0, currents: [0, 0] },
+    Row { time: 100, currents: [none, 0] },
+    Row { time: 200, currents: [-20, 4] },
+  ])
+}
+
 // As many coils and times as a plan can have, with the largest numbers that can be typed. Every
 // coil rises through blanks from the earliest time, and swings back in the last millisecond.
 pub fn largest(last_time: Time) -> Plan {

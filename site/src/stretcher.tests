@@ -3,7 +3,7 @@ import ./entries { Entry }
 import ./examples { tokamak }
 import ./formats { plan_file, read_plan }
 import ./plan { Plan }
-import ./samples { balanced, largest, opposed, single }
+import ./samples { balanced, largest, opposed, single, swinging }
 import ./steps { cell, choose_failure, column_of, enter, failures, open_with, type_in }
 import ./tables { Table }
 import ./units { Kiloamps }
@@ -362,6 +362,18 @@ test "a voltage that gets worse is named by its old times, and one that eases is
     "B would peak at {F64(sign) * 54.5} V, and the shot would end at 220 ms.",
     "Causes no new failure.",
   ]
+}
+
+test "a voltage that gets worse between unequal limits keeps its signs" {
+  (plan, lines) = each(
+    (swinging(-8), "Makes worse: B's voltage in 100 → 200 ms (-10.0 → 15.0 V)."),
+    (swinging(-5), ""),
+  )
+  tab = open_with(plan)
+  tab.click(cell(1, 2))
+  tab.type(field, "200")
+  expect tab.is_visible("Causes no new failure.")
+  expect tab.texts(css(".forecast .warning")).join("") == lines
 }
 
 // The proofs and the other tests of this plan don't run the page's own JavaScript.

@@ -1,17 +1,14 @@
 // What a stretch would do to the whole plan. It moves the blanks in other intervals and adds heat,
 // so it can cause one failure, or make it worse, as it cures another.
-import ./figures { against, trimmed }
+import ./figures { trimmed }
 import ./heating { is_overheated }
 import ./plan { Plan }
+import ./ranges { Range, least_difference }
 import ./report { Check, Report, are_in_order, is_failure, overheating_is_a_failure }
 import ./units { Span }
 import ./voltage { load_on }
 
 part proofs/trial
-
-// Sizes are floats, so two that should be equal can differ in their last bits. This is more volts
-// or kilojoules than that, and less than any figure shows.
-const least_rise = 1e-9
 
 // Rises are ranked in steps of a limit. It's a power of two, so that a round share is never halfway
 // between two steps.
@@ -60,11 +57,13 @@ fn only_in(report: Report, other: Report) -> List<Check> {
   report.failures.filter(failure => not problems.has(problem_of(failure)))
 }
 
-// Whether a size has risen by enough to change its figure, in which 110 and 110.0 are the same.
-fn is_visible_rise(from: F64, to: F64, limit: F64) -> Bool {
-  claim if result { to > from }
+// Whether a value has gone further out, and changed its figure, in which 110 and 110.0 are the
+// same.
+fn is_visible_rise(from: F64, to: F64, range: Range) -> Bool {
+  claim if result { range.excess(to) > range.excess(from) }
 
-  to > from + least_rise and trimmed(against(from, limit)) != trimmed(against(to, limit))
+  range.excess(to) > range.excess(from) + least_difference
+    and trimmed(range.size_figure(from)) != trimmed(range.size_figure(to))
 }
 
 fn is_comparable(before: Report, after: Report, check: Check) -> Bool {
@@ -75,15 +74,15 @@ fn is_comparable(before: Report, after: Report, check: Check) -> Bool {
 fn has_grown(before: Report, after: Report, check: Check) -> Bool {
   require is_comparable(before, after, check)
 
-  is_visible_rise(before.size_of(check), after.size_of(check), before.limit_of(check))
+  is_visible_rise(before.value_of(check), after.value_of(check), before.range_of(check))
 }
 
-// Orders checks by their rise as a share of their own limit. That's rounded to a whole number of
+// Orders checks by their rise as a share of their larger limit. That's rounded to a whole number of
 // steps, so that equal shares tie.
 fn rank_of(before: Report, after: Report, check: Check) -> i128 {
   require is_comparable(before, after, check)
 
-  share = (after.size_of(check) - before.size_of(check)) / before.limit_of(check)
+  share = (after.size_of(check) - before.size_of(check)) / before.range_of(check).larger_limit()
   (share * steps_in_limit).round().ordered_bits()
 }
 

@@ -2,7 +2,7 @@ import random
 import ./figures { against }
 import ./model
 import ./plan { Coil, Row }
-import ./samples { large_plan, largest, opposed, pair, random_plan, single }
+import ./samples { large_plan, largest, opposed, pair, random_plan, rated, single, swinging }
 import ./units { Kiloamps, Thousandths }
 
 test "a stretch can cure a voltage and overheat the coil" {
@@ -35,6 +35,14 @@ test "a failure is worse if its size rises, and not if it falls or stays" {
   expect eased.report.failures == [failure] and eased.worsened.is_empty()
 }
 
+test "a voltage is worse if it's further outside, on whichever side and however large" {
+  failure = Check { interval: 1, coil: 1, limit: :voltage }
+
+  // It goes from -10 V to 15 V, which is 3 V outside.
+  expect Trial(Report(swinging(-8)), 0, 200).worsened == [failure]
+  expect Trial(Report(swinging(each(-7, -5, 0))), 0, 200).worsened.is_empty()
+}
+
 test "a rise counts once it changes the figure" {
   // Each millisecond at 5 kA adds 0.025 kJ to 200 kJ.
   hot = Report(single([(0, 5), (8000, 5)]))
@@ -47,9 +55,9 @@ test "a rise counts once it changes the figure" {
 
 test "neither a float's last bit nor a figure's last zero is a rise" {
   expect against(320.25.nextafter(0.0), 100.0) != against(320.25, 100.0)
-  expect not is_visible_rise(320.25.nextafter(0.0), 320.25, 100.0)
+  expect not is_visible_rise(320.25.nextafter(0.0), 320.25, Range { lowest: -100, highest: 100 })
   expect (against(110.001, 109.92), against(110.03, 109.92)) == ("110", "110.0")
-  expect not is_visible_rise(110.001, 110.03, 109.92)
+  expect not is_visible_rise(110.001, 110.03, Range { lowest: -109.92, highest: 109.92 })
 }
 
 test "the largest share of its own limit is first, whatever its size or unit" {
@@ -110,39 +118,40 @@ fn model_only_in(plan: Plan, other: Plan) -> List<Check> {
 }
 
 test "the model agrees with what a stretch is said to cure and to cause" (seed: u32, extra: u16) {
-  plan = each(random_plan(seed), large_plan(seed, 8, 16))
+  plan = each(random_plan(seed), large_plan(seed, 8, 16), rated(large_plan(seed, 8, 16), seed))
   interval = Int(seed) % plan.interval_count()
   trial = Trial(Report(plan), interval, extra)
   expect trial.cured == model_only_in(plan, plan.stretched(interval, extra))
   expect trial.caused == model_only_in(plan.stretched(interval, extra), plan)
 }
 
-fn model_size(plan: Plan, check: Check) -> F64 {
+// How far a check is outside its range, the figure that's shown for it, and its larger limit.
+fn model_size(plan: Plan, check: Check) -> (F64, F64?, F64) {
   if check.limit is :heat {
-    return model.kilojoules(plan, check.coil, plan.interval_count() - 1)
+    heat = model.kilojoules(plan, check.coil, plan.interval_count() - 1)
+    limit = F64(plan.coils[check.coil].max_heat)
+    return (heat - limit, against(heat, limit).to_float(), limit)
   }
 
-  max(
-    model.volts(plan, check.coil, check.interval, 0.0).abs(),
-    model.volts(plan, check.coil, check.interval, 1.0).abs(),
-  )
+  (lowest, highest) = model.voltage_limits(plan, check.coil)
+  (peak, larger) = (model.peak(plan, check.coil, check.interval), max(-lowest, highest))
+  limit = if peak < 0.0 { -lowest } else { highest }
+  shown = if lowest == -highest { peak.abs() } else { peak }
+  (peak.abs() - limit, against(shown, limit, scale: larger).to_float(), larger)
 }
 
 test "the model agrees with what a stretch is said to make worse, and in what order" (
   seed: u32,
   extra: u16,
 ) {
-  plan = each(random_plan(seed), large_plan(seed, 8, 16))
+  plan = each(random_plan(seed), large_plan(seed, 8, 16), rated(large_plan(seed, 8, 16), seed))
   interval = Int(seed) % plan.interval_count()
   (before, longer) = (Report(plan), plan.stretched(interval, extra))
   var expected = List<(Check, F64)>()
   for failure in before.failures {
-    coil = plan.coils[failure.coil]
-    limit = if failure.limit is :heat { F64(coil.max_heat) } else { F64(coil.max_voltage) }
-    (from, to) = (model_size(plan, failure), model_size(longer, failure))
-    if to > from and against(from, limit).to_float() != against(to, limit).to_float() {
-      expected.push((failure, (to - from) / limit))
-    }
+    (from, old_figure, limit) = model_size(plan, failure)
+    (to, new_figure, _) = model_size(longer, failure)
+    if to > from and old_figure != new_figure { expected.push((failure, (to - from) / limit)) }
   }
 
   expected.sort_with((a, b) => a.1 > b.1 + 1e-9)

@@ -1,6 +1,6 @@
 // Names and figures that several parts of the page show, and have to agree on.
 import ./demand { Demand }
-import ./figures { against, exact, percent }
+import ./figures { exact, percent }
 import ./heating { kilojoules }
 import ./plan { Coil, Plan }
 import ./ranges { Range, heat_range, voltage_range }
@@ -29,11 +29,12 @@ pub fn failure_names(plan: Plan, failures: [Check]) -> Text {
   first_few(failures, failure => failure_name(plan, failure))
 }
 
-// Gives each its size before a stretch and after it.
+// Gives each its figure before a stretch and after it.
 pub fn worsened_names(before: Report, after: Report, failures: [Check]) -> Text {
   first_few(failures, failure => {
-    limit = before.limit_of(failure)
-    (from, to) = (against(before.size_of(failure), limit), against(after.size_of(failure), limit))
+    range = before.range_of(failure)
+    from = range.size_figure(before.value_of(failure))
+    to = range.size_figure(after.value_of(failure))
     unit = if failure.limit is :voltage { "V" } else { "kJ" }
     "{failure_name(before.plan, failure)} ({from} → {to} {unit})"
   })
