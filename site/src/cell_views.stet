@@ -48,7 +48,9 @@ pub view Contents(cell: Cell, text: Str) {
   } else if table is :coils | :couplings and cell.column == 0 {
     <div class="value figure"><CoilName coil={cell.line}/></div>
   } else if table is :coils and text.is_empty() {
-    <div class="value implied">{exact(draft.plan.coils[cell.line].lowest_voltage())}</div>
+    <div class="value implied">
+      if cell.column == 4 { {exact(draft.plan.coils[cell.line].lowest_voltage())} } else { "no limit" }
+    </div>
   } else {
     <div class="value figure">{text}</div>
   }

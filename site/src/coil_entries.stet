@@ -1,7 +1,10 @@
 // Turns entries in the tables of coils and couplings into a new plan.
 import ./entries { Entry, Mistake, checked, read_decimal }
 import ./plan { Coil, Name, Plan }
-import ./units { Kilojoules, Millihenries, Milliohms, Millionths, ReverseVolts, Thousandths, Volts }
+import ./units {
+  ForwardKiloamps, Kilojoules, Millihenries, Milliohms, Millionths, ReverseKiloamps, ReverseVolts,
+  Thousandths, Volts,
+}
 
 fn refuse(message: Str) -> never { fail Mistake { message } }
 
@@ -15,19 +18,30 @@ fn check_lines(plan: Plan, entries: [Entry]) {
   }
 }
 
-fn set_rating(edit coil: Coil, column: Size, text: Str) {
-  if column == 4 and text.is_blank() {
-    coil.min_voltage = none
-    return
-  }
+fn read_rating(text: Str) -> Thousandths {
+  read_decimal<Thousandths>(text) else refuse("That number is far too large.")
+}
 
-  number = read_decimal<Thousandths>(text) else refuse("That number is far too large.")
+fn set_rating(edit coil: Coil, column: Size, text: Str) {
+  match column {
+    4 if text.is_blank() => coil.min_voltage = none
+    5 if text.is_blank() => coil.min_current = none
+    6 if text.is_blank() => coil.max_current = none
+    else => set_number(edit coil, column, read_rating(text))
+  }
+}
+
+fn set_number(edit coil: Coil, column: Size, number: Thousandths) {
   match column {
     1 => coil.resistance = Milliohms.of(number) else refuse("A resistance is from 0 to 100000 mΩ.")
     2 => coil.max_voltage = Volts.of(number) else refuse_end("highest voltage", "0 to 1000000 V")
     3 => coil.max_heat = Kilojoules.of(number) else refuse("A limit is above 0, up to 1e9 kJ.")
-    else => coil.min_voltage =
+    4 => coil.min_voltage =
       ReverseVolts.of(number) else refuse_end("lowest voltage", "-1000000 to 0 V")
+    5 => coil.min_current =
+      ReverseKiloamps.of(number) else refuse_end("lowest current", "-20000 to 0 kA")
+    else => coil.max_current =
+      ForwardKiloamps.of(number) else refuse_end("highest current", "0 to 20000 kA")
   }
 }
 

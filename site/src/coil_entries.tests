@@ -89,6 +89,9 @@ test "a range without zero is refused, and so is a voltage range of zero alone" 
     (4, "-0.0004", "-0.0004 is too small to keep. Check its unit, or type 0."),
     (2, "-5", "A range has to include zero, and a highest voltage is from 0 to 1000000 V."),
     (2, "0", no_voltage),
+    (5, "1", "A range has to include zero, and a lowest current is from -20000 to 0 kA."),
+    (6, "-1", "A range has to include zero, and a highest current is from 0 to 20000 kA."),
+    (6, "20001", "A range has to include zero, and a highest current is from 0 to 20000 kA."),
   ] {
     enter(tab, 0, column, text)
     expect problem(tab) == why
@@ -114,4 +117,23 @@ test "a pasted range is judged as a whole, and is one step to undo" {
   tab.click("Undo")
   expect tab.texts(css("[id^=cell-0-] .figure")) == ["CS", "9", "2000", "3200"]
   expect tab.is_disabled("Undo")
+}
+
+test "current limits are rounded to the amp, may both be 0, and can be blanked" {
+  tab = open_tab("/")
+  tab.click("Coils")
+  expect tab.texts(css("#sheet th"))[2..] == [
+    "Highest voltage (V)",
+    "Heat limit (kJ)",
+    "Lowest voltage (V)",
+    "Lowest current (kA)",
+    "Highest current (kA)",
+  ]
+
+  tab.click(cell(0, 5))
+  tab.paste(css("#sheet"), "-15.0004\t18.0006\n0\t0")
+  expect (column_of(tab, 5), column_of(tab, 6)) == (["-15", "0"], ["18.001", "0"])
+  tab.drag(cell(0, 4), cell(0, 6))
+  tab.press("delete")
+  expect tab.texts(css("[id^=cell-0-] .implied")) == ["-2000", "no limit", "no limit"]
 }

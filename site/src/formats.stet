@@ -1,10 +1,12 @@
 // A plan as it's saved, in the browser or in a file, and its results as a spreadsheet.
 import csv
 import json { Json }
+import ./currents { is_outside_at }
 import ./entries { Mistake, checked }
 import ./figures { exact, trimmed }
 import ./heating { kilojoules }
 import ./plan { Coil, Plan, Row }
+import ./ramps { End }
 import ./report { Reading, Report }
 
 // Unlike a Plan, this may hold anything, since it comes from outside.
@@ -25,7 +27,7 @@ pub fn read_plan(text: Str) -> Plan fails Mistake {
 
 const results_headings: List<Text> = [
   "coil", "start_ms", "end_ms", "start_kA", "end_kA", "start_V", "end_V", "heat_so_far_kJ",
-  "voltage", "heat",
+  "voltage", "heat", "current",
 ]
 
 // Has a line for each coil in each interval.
@@ -39,7 +41,7 @@ pub fn results_file(plan: Plan, report: Report) -> Text {
         "{plan.rows[interval].time}",
         "{plan.rows[interval + 1].time}",
       ]
-      writer.write_row(place + reading_cells(line[index]))
+      writer.write_row(place + reading_cells(coil, line[index]))
     }
   }
 
@@ -47,7 +49,7 @@ pub fn results_file(plan: Plan, report: Report) -> Text {
   "\u{feff}{writer.take_text()}"
 }
 
-fn reading_cells(reading: Reading) -> List<Text> {
+fn reading_cells(coil: Coil, reading: Reading) -> List<Text> {
   [
     exact(reading.ramp.current(:start)),
     exact(reading.ramp.current(:finish)),
@@ -56,5 +58,6 @@ fn reading_cells(reading: Reading) -> List<Text> {
     trimmed(kilojoules(reading.heat).to_fixed(3)),
     if reading.is_over_voltage { "over" } else { "ok" },
     if reading.is_too_hot { "over" } else { "ok" },
+    if End.all.any(end => is_outside_at(coil, reading.ramp, end)) { "over" } else { "ok" },
   ]
 }

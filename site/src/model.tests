@@ -16,6 +16,12 @@ pub fn amps(plan: Plan, coil: Size, time: F64) -> F64 {
   last.1
 }
 
+pub fn is_current_outside(plan: Plan, coil: Size, time: F64) -> Bool {
+  kiloamps = amps(plan, coil, time) / 1000.0
+  (plan.coils[coil].min_current is some(lowest) and kiloamps < F64(lowest) - 1e-9)
+    or (plan.coils[coil].max_current is some(highest) and kiloamps > F64(highest) + 1e-9)
+}
+
 // `along` is 0 at the start of the interval, and 1 at its end.
 pub fn volts(plan: Plan, coil: Size, interval: Size, along: F64) -> F64 {
   (from, to) = (F64(plan.rows[interval].time), F64(plan.rows[interval + 1].time))

@@ -1,7 +1,7 @@
 // A plan is all that the engineer types: the coils, their couplings, and the table of currents.
 // Only this file can change one, so the claims on Plan hold everywhere on the page.
 import ./units {
-  Kiloamps, Kilojoules, Millihenries, Milliohms, Permille, ReverseVolts, Span, Thousandths, Time, Volts,
+  ForwardKiloamps, Kiloamps, Kilojoules, Millihenries, Milliohms, Permille, ReverseKiloamps, ReverseVolts, Span, Thousandths, Time, Volts,
   latest_time,
 }
 
@@ -20,6 +20,8 @@ pub data Coil {
   max_heat: Kilojoules,
   couplings: List<Millihenries>,
   min_voltage: ReverseVolts? = none,
+  min_current: ReverseKiloamps? = none,
+  max_current: ForwardKiloamps? = none,
 }
 
 pub fn Coil.lowest_voltage(self) -> ReverseVolts {

@@ -2,7 +2,7 @@
 import random
 import ./plan { Coil, Plan, Row, max_coils, max_rows }
 import ./units {
-  Kiloamps, Kilojoules, Millihenries, Milliohms, Millionths, ReverseVolts, Thousandths, Time, Volts,
+  ForwardKiloamps, Kiloamps, Kilojoules, Millihenries, Milliohms, Millionths, ReverseKiloamps, ReverseVolts, Thousandths, Time, Volts,
 }
 
 // Small enough to work out by hand. B's blank at 100 ms is a quarter of the way along its ramp.
@@ -91,6 +91,7 @@ pub fn large_plan(seed: u32, coil_count: Size, row_count: Size) -> Plan {
 }
 
 // The same plan, on supplies of which most are weaker one way, or can't reverse their voltage.
+// Most have a limit on their current too.
 pub fn rated(plan: Plan, seed: u32) -> Plan {
   var rng = random.new(seed), coils = plan.coils
   for edit coil in coils {
@@ -100,6 +101,9 @@ pub fn rated(plan: Plan, seed: u32) -> Plan {
       2 => (coil.min_voltage, coil.max_voltage) = (ReverseVolts(-coil.max_voltage), 0)
       else => coil.min_voltage = ReverseVolts(-1 - rng.below(300))
     }
+
+    if rng.below(3) > 0 { coil.min_current = ReverseKiloamps(-3 * rng.below(4)) }
+    if rng.below(3) > 0 { coil.max_current = ForwardKiloamps(3 * rng.below(4)) }
   }
 
   Plan(coils, plan.rows)

@@ -26,7 +26,7 @@ pub fn Table.hint(self) -> Str {
       "Type target currents in kA. A blank follows a straight ramp, and is shown in gray."
     :voltages => "Each supply's voltage at the start and the end of each interval, with every coupling included."
     :heating => "The heat that each coil has gathered by the end of each interval, with no cooling."
-    :coils => "Name each coil, and give its resistance and limits. A blank lowest voltage is minus the highest."
+    :coils => "Name each coil, and give its resistance and limits. A blank lowest voltage is minus the highest, and a blank current limit is no limit."
     :couplings => "Type or paste inductances in mH, with each coil's own on the diagonal. An entry also sets its mirror."
   }
 }
@@ -36,7 +36,7 @@ pub fn Table.headings(self, plan: Plan) -> List<Text> {
   match self {
     :currents => ["Time (ms)"] + names
     :voltages | :heating => ["Interval (ms)"] + names
-    :coils => ["Coil", "Resistance (mΩ)", "Highest voltage (V)", "Heat limit (kJ)", "Lowest voltage (V)"]
+    :coils => ["Coil", "Resistance (mΩ)", "Highest voltage (V)", "Heat limit (kJ)", "Lowest voltage (V)", "Lowest current (kA)", "Highest current (kA)"]
     :couplings => ["Coil"] + names
   }
 }
@@ -73,6 +73,8 @@ pub fn Table.texts(self, plan: Plan, report: Report) -> List<List<Text>> {
       exact(coil.max_voltage),
       exact(coil.max_heat),
       cell_text(coil.min_voltage),
+      cell_text(coil.min_current),
+      cell_text(coil.max_current),
     ])
     :couplings =>
       plan.coils.map(coil => [Text(coil.name)] + coil.couplings.map(mutual => exact(mutual)))

@@ -75,7 +75,7 @@ test "a blank shot keeps the machine, and its results can be saved" {
     tab.click(button)
   }
 
-  expect tab.downloads()[0].text().lines()[5] == "DIV,0,100,0,0,0,0,0,ok,ok"
+  expect tab.downloads()[0].text().lines()[5] == "DIV,0,100,0,0,0,0,0,ok,ok,ok"
   tab.click("Undo")
   expect failures(tab).size == 3
 }
@@ -134,4 +134,33 @@ test "the last five replaced plans are offered once each, and New's own aren't" 
     "Plan 4: 1 coil, 2 times, to 3 ms",
     "Plan 5: 1 coil, 2 times, to 2 ms",
   ]
+}
+
+// This is how a plan was saved before supplies had a lowest voltage or a range of current.
+const older_plan = `{"coils":[{"name":"A","resistance":10.000,"max_voltage":70.000,`
+  + `"max_heat":1000.000,"couplings":[5.000000]}],`
+  + `"rows":[{"time":0,"currents":[10.000]},{"time":200,"currents":[5.000]}]}`
+
+test "an older plan opens with its new ratings blank, from a file, the browser or Bring back" {
+  tab = open_tab("/")
+  match each("file", "browser", "shelf") {
+    "file" => {
+      tab.add_file("older.json", "application/json", older_plan)
+      tab.type(css("input[type=file]"), "older.json")
+    }
+    "browser" => {
+      tab.store(:unsent, "plan", older_plan)
+      tab.reload()
+    }
+    else => {
+      tab.store(:unsent, "shelf", "\{\"plans\":[{older_plan}]}")
+      tab.reload()
+      for button in ["Bring back", "Plan 1: 1 coil, 2 times, to 200 ms"] { tab.click(button) }
+    }
+  }
+
+  expect failures(tab) == ["A, 0 → 200 ms, -75.0 / ±70 V"]
+  tab.click("Coils")
+  expect tab.texts(css("#sheet .figure")) == ["A", "10", "70", "1000"]
+  expect tab.texts(css("#sheet .implied")) == ["-70", "no limit", "no limit"]
 }

@@ -19,6 +19,8 @@ pub type Thousandths = Decimal(3)
 pub type Millionths = Decimal(6)
 
 pub type Kiloamps = Thousandths where -20_000 <= it <= 20_000
+pub type ForwardKiloamps = Thousandths where 0 <= it <= 20_000
+pub type ReverseKiloamps = Thousandths where -20_000 <= it <= 0
 pub type Milliohms = Thousandths where 0 <= it <= 100_000
 pub type Millihenries = Millionths where -1_000_000 <= it <= 1_000_000
 pub type Volts = Thousandths where 0 <= it <= 1_000_000
