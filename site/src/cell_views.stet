@@ -1,6 +1,7 @@
 // What's drawn inside each table's cells.
 import icons { Icon }
 import extra/data_table/cells { Cell }
+import ./currents { is_typed_outside }
 import ./draft
 import ./figures { exact }
 import ./plan { Coil }
@@ -14,8 +15,12 @@ pub view CoilName(coil: Size) {
 }
 
 pub view LimitIcon(limit: Limit) {
-  <span class="mark mark-{limit.name}" role="img" aria-label="Over its {limit.name} limit">
-    <Icon name={if limit is :voltage { icons.zap } else { icons.flame }}/>
+  <span class="mark mark-{limit.noun}" role="img" aria-label="Over its {limit.noun} limit">
+    match limit {
+      :first_current | :current => <Icon name={icons.gauge}/>
+      :voltage => <Icon name={icons.zap}/>
+      :heat => <Icon name={icons.flame}/>
+    }
   </span>
 }
 
@@ -41,7 +46,7 @@ pub view Contents(cell: Cell, text: Str) {
     match table {
       :voltages => <Voltages coil={coil} reading={reading}/>
       :heating => <Heating gauge={gauge_for(coil, reading, :heat)}/>
-      else => <Current reading={reading} is_first={cell.line == 0} is_blank={text.is_empty()}/>
+      else => <Current reading={reading} is_first={cell.line == 0} is_blank={text.is_empty()} is_outside={is_typed_outside(draft.plan, cell.column - 1, cell.line)}/>
     }
   } else if table is :couplings and cell.column > 0 {
     <Coupling first={cell.line} second={cell.column - 1} text={text}/>
@@ -56,12 +61,13 @@ pub view Contents(cell: Cell, text: Str) {
   }
 }
 
-// A row has the marks of the interval that leads up to it, so the first row has none.
-view Current(reading: Reading, is_first: Bool, is_blank: Bool) {
+// A row has the marks of the interval that leads up to it, so the first has only its current's.
+view Current(reading: Reading, is_first: Bool, is_blank: Bool, is_outside: Bool) {
   current = reading.ramp.current(if is_first { :start } else { :finish })
   is_over = not is_first and (reading.is_over_voltage or reading.is_too_hot)
 
-  <div class="value" class.implied={is_blank} class.over={is_over}>
+  <div class="value" class.implied={is_blank} class.over={is_over or is_outside}>
+    if is_outside { <LimitIcon limit={:current}/> }
     if is_over and reading.is_over_voltage { <LimitIcon limit={:voltage}/> }
     if is_over and reading.is_too_hot { <LimitIcon limit={:heat}/> }
     <span class="figure">{exact(current)}</span>

@@ -2,7 +2,7 @@
 import ./cell_views { CoilName }
 import ./draft
 import ./plot { Axis, Plot, Trace }
-import ./report { Check }
+import ./report { Check, Limit }
 import ./scale { Scale }
 import ./selection
 import ./traces { Quantity, time_at }
@@ -45,11 +45,8 @@ view Chart(quantity: Quantity) {
 
   fn pick(time: F64) {
     interval = draft.plan.rows[1..draft.plan.rows.size - 1].count(row => F64(row.time) < time)
-    selection.inspect(Check {
-      interval,
-      coil: @check.coil,
-      limit: quantity.limit else @check.limit,
-    })
+    kept: Limit = if @check.limit is :first_current { :current } else { @check.limit }
+    selection.inspect(Check { interval, coil: @check.coil, limit: quantity.limit else kept })
   }
 
   <h3>{quantity.title} <small>{quantity.unit}</small></h3>

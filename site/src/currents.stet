@@ -1,11 +1,23 @@
 // Whether a coil's current is within its range. Exactly at a limit passes, and a blank is no limit.
-import ./plan { Coil }
+import ./plan { Coil, Plan }
 import ./ramps { End, Ramp }
 
 // Whether the coil's supply can carry `amps` ÷ `divisor`.
 pub spec fn can_carry(coil: Coil, amps: Int, divisor: Int) -> Bool {
   (if coil.min_current is some(lowest) { lowest.units * divisor <= amps } else { true })
     and (if coil.max_current is some(highest) { amps <= highest.units * divisor } else { true })
+}
+
+// A blank is only outside its range if a typed current on its ramp is, so it's never a failure.
+pub fn is_typed_outside(plan: Plan, coil: Size, row: Size) -> Bool {
+  require coil < plan.coils.size and row < plan.rows.size
+  claim result
+    == (plan.rows[row].currents[coil] is some(typed)
+      and not can_carry(plan.coils[coil], typed.units, 1))
+
+  current = plan.rows[row].currents[coil] else return false
+  (plan.coils[coil].min_current is some(lowest) and current < lowest)
+    or (plan.coils[coil].max_current is some(highest) and current > highest)
 }
 
 // This goes by the exact current, and not by a blank's figure, which is rounded to the amp.

@@ -4,7 +4,7 @@ import ./cell_views { CoilName, LimitIcon }
 import ./draft
 import ./report { Check }
 import ./selection
-import ./wording { gauge_for, interval_name }
+import ./wording { current_figure, current_rating, gauge_for, when }
 
 pub view Failures() {
   live failures = draft.report.failures
@@ -40,8 +40,13 @@ fn choose(failure: Check) {
 }
 
 view FailureButton(failure: Check) {
-  reading = draft.report.readings[failure.interval][failure.coil]
-  gauge = gauge_for(draft.plan.coils[failure.coil], reading, failure.limit)
+  coil = draft.plan.coils[failure.coil]
+  (figure, rating) = if failure.limit.is_current() {
+    (current_figure(draft.report, failure), current_rating(coil))
+  } else {
+    gauge = gauge_for(coil, draft.report.readings[failure.interval][failure.coil], failure.limit)
+    (gauge.figure(), gauge.rating())
+  }
 
   <button
     class="plain failure"
@@ -50,7 +55,7 @@ view FailureButton(failure: Check) {
   >
     <LimitIcon limit={failure.limit}/>
     <CoilName coil={failure.coil}/>
-    <span class="when">"{interval_name(draft.plan, failure.interval)} ms"</span>
-    <span class="excess"><b class="danger">{gauge.figure()}</b> " / {gauge.rating()}"</span>
+    <span class="when">{when(draft.plan, failure)}</span>
+    <span class="excess"><b class="danger">{figure}</b> " / {rating}"</span>
   </button>
 }

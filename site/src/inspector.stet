@@ -2,6 +2,7 @@
 import ./breakdown { Breakdown }
 import ./cell_views { CoilName }
 import ./cooling { cool_scale }
+import ./currents { is_outside_at, is_typed_outside }
 import ./draft
 import ./figures { tenths }
 import ./report { Check }
@@ -9,15 +10,26 @@ import ./selection
 import ./shares { heat_shares, voltage_shares }
 import ./stretcher { Stretcher }
 import ./voltage { load_on }
-import ./wording { Gauge, gauge_at, gauge_for, interval_name }
+import ./wording { Gauge, current_figure, current_rating, gauge_at, gauge_for, when }
 
 pub view Inspector() {
   live check = selection.inspected
 
   <section id="inspector" class="panel" aria-label="Inspector">
     <header>
-      <h2><CoilName coil={@check.coil}/> ", {interval_name(draft.plan, @check.interval)} ms"</h2>
+      <h2><CoilName coil={@check.coil}/> ", {when(draft.plan, @check)}"</h2>
       <div class="segmented" role="group" aria-label="Limit">
+        <button
+          class="small"
+          aria-pressed={@check.limit.is_current()}
+          on.click={
+            if not @check.limit.is_current() {
+              selection.inspect(Check { ..@check, limit: :current })
+            }
+          }
+        >
+          "Current"
+        </button>
         <button
           class="small"
           aria-pressed={@check.limit is :voltage}
@@ -35,10 +47,43 @@ pub view Inspector() {
       </div>
     </header>
     match @check.limit {
+      :first_current | :current => <CurrentDetails check={@check}/>
       :voltage => <VoltageDetails own={@check.coil} interval={@check.interval}/>
       :heat => <HeatDetails own={@check.coil} interval={@check.interval}/>
     }
   </section>
+}
+
+view CurrentDetails(check: Check) {
+  (coil, row) = (draft.plan.coils[check.coil], draft.plan.rows[check.row()])
+  ramp = draft.report.readings[check.interval][check.coil].ramp
+  is_failure = is_typed_outside(draft.plan, check.coil, check.row())
+
+  <dl>
+    <div class="dial" class.over={is_failure}>
+      <dt>"At {row.time} ms"</dt>
+      <dd class="reading">"{current_figure(draft.report, check)} kA"</dd>
+    </div>
+    <div class="dial">
+      <dt>"Allowed"</dt>
+      <dd class="reading">{current_rating(coil)}</dd>
+    </div>
+  </dl>
+  if is_failure {
+    <h3>"Would stretching cure it?"</h3>
+    <p class="answer">
+      <b class="danger">"No."</b>
+      " No stretch cures it, since a stretch leaves typed currents alone. Type one that's within "
+      "{coil.name}'s range."
+    </p>
+  } else if check.limit is :current and is_outside_at(coil, ramp, :finish) {
+    <p class="answer">
+      "This blank follows a typed current that's outside {coil.name}'s range. That current is the "
+      "failure."
+    </p>
+  } else {
+    <p class="answer">"{coil.name}'s current is within its range here."</p>
+  }
 }
 
 view VoltageDetails(own: Size, interval: Size) {

@@ -1,4 +1,5 @@
 // Checks a whole plan: every coil in every interval.
+import ./currents { is_typed_outside }
 import ./heating {
   Heat, heat_by, heat_during, heat_verdict_is_exact, is_overheated, is_too_hot, kilojoules,
   stays_overheated,
@@ -24,10 +25,24 @@ pub fn Reading.peak(self) -> F64 {
   if @worse_end is :start { @start_volts } else { @finish_volts }
 }
 
-pub type Limit = voltage | heat
+// `current` is checked on the row that ends an interval. No interval leads up to the first row, so
+// that has a check of its own, which goes with interval 0.
+pub table Limit | noun: Literal {
+  first_current | "current"
+  current       | "current"
+  voltage       | "voltage"
+  heat          | "heat"
+}
+
+pub fn Limit.is_current(self) -> Bool { self is :first_current | :current }
 
 // One limit of one coil, in one interval.
 pub data Check { interval: Size, coil: Size, limit: Limit }
+
+// The row of currents that has the check's mark.
+pub fn Check.row(self) -> Int {
+  if @limit is :first_current { 0 } else { @interval + 1 }
+}
 
 // `readings` has a list for each interval, with a place for each coil. Only this file can make a
 // report, so it's always true of its plan.
@@ -95,6 +110,8 @@ fn read_interval(plan: Plan, interval: Size, heats: [Heat]) -> List<Reading> {
 pub spec fn is_failure(plan: Plan, check: Check) -> Bool {
   (interval, coil) = (check.interval, check.coil)
   interval < plan.interval_count() and coil < plan.coils.size and match check.limit {
+    :first_current => interval == 0 and is_typed_outside(plan, coil, 0)
+    :current => is_typed_outside(plan, coil, interval + 1)
     :voltage => load_on(plan, coil, interval).exceeds(0)
     :heat => is_overheated(plan, coil, interval)
       and (interval == 0 or not is_overheated(plan, coil, interval - 1))
@@ -102,9 +119,13 @@ pub spec fn is_failure(plan: Plan, check: Check) -> Bool {
 }
 
 pub spec fn Check.is_before(self, other: Check) -> Bool {
+  if (@limit is :first_current) != (other.limit is :first_current) {
+    return @limit is :first_current
+  }
+
   if @interval != other.interval { return @interval < other.interval }
   if @coil != other.coil { return @coil < other.coil }
-  @limit is :voltage and other.limit is :heat
+  (@limit, other.limit) is (:current, :voltage) | (:current, :heat) | (:voltage, :heat)
 }
 
 pub spec fn are_in_order(checks: [Check]) -> Bool {
@@ -113,11 +134,13 @@ pub spec fn are_in_order(checks: [Check]) -> Bool {
   }
 }
 
-fn has_failed(readings: [List<Reading>], check: Check) -> Bool {
+fn has_failed(plan: Plan, readings: [List<Reading>], check: Check) -> Bool {
   (interval, coil) = (check.interval, check.coil)
-  if interval >= readings.size or coil >= readings[interval].size { return false }
+  if interval >= plan.interval_count() or coil >= plan.coils.size { return false }
   reading = readings[interval][coil]
   match check.limit {
+    :first_current => interval == 0 and is_typed_outside(plan, coil, 0)
+    :current => is_typed_outside(plan, coil, interval + 1)
     :voltage => reading.is_over_voltage
     :heat => reading.is_too_hot and (interval == 0 or not readings[interval - 1][coil].is_too_hot)
   }
@@ -126,14 +149,17 @@ fn has_failed(readings: [List<Reading>], check: Check) -> Bool {
 // Every check that a plan has to pass, in order of time.
 fn all_checks(plan: Plan) -> List<Check> {
   claim every check: Check {
-    if check.interval < plan.interval_count() and check.coil < plan.coils.size { result.has(check) }
+    intervals = if check.limit is :first_current { 1 } else { plan.interval_count() }
+    if check.interval < intervals and check.coil < plan.coils.size { result.has(check) }
   }
 
   claim are_in_order(result)
 
-  var all = List<Check>()
+  var all =
+    List.filled_by(plan.coils.size, coil => Check { interval: 0, coil, limit: :first_current })
   for interval in 0..plan.interval_count() {
     for coil in 0..plan.coils.size {
+      all.push(Check { interval, coil, limit: :current })
       all.push(Check { interval, coil, limit: :voltage })
       all.push(Check { interval, coil, limit: :heat })
     }
@@ -164,28 +190,29 @@ pub fn Report.new(plan: Plan) -> Report {
     readings.push(line)
   }
 
-  failures = all_checks(plan).filter(check => has_failed(readings, check))
+  failures = all_checks(plan).filter(check => has_failed(plan, readings, check))
   Report { plan, readings, failures }
 }
 
-// A supply's volts at the worse end of that interval, or a coil's kilojoules at the end of the shot,
-// whichever interval it overheats in.
+// A supply's volts at the worse end of that interval, or a coil's kilojoules at the end of the
+// shot, whichever interval it overheats in.
 pub fn Report.value_of(self, check: Check) -> F64 {
   require check.interval < @plan.interval_count() and check.coil < @plan.coils.size
+  require not check.limit.is_current()
   claim identical(result, match check.limit {
     :voltage => load_on(@plan, check.coil, check.interval).peak()
-    :heat => kilojoules(heat_by(@plan, check.coil, @plan.interval_count()))
+    else => kilojoules(heat_by(@plan, check.coil, @plan.interval_count()))
   })
 
   match check.limit {
     :voltage => @readings[check.interval][check.coil].peak()
-    :heat => kilojoules(@readings[@readings.size - 1][check.coil].heat)
+    else => kilojoules(@readings[@readings.size - 1][check.coil].heat)
   }
 }
 
 // The volts or kilojoules that the check allows.
 pub fn Report.range_of(self, check: Check) -> Range {
-  require check.coil < @plan.coils.size
+  require check.coil < @plan.coils.size and not check.limit.is_current()
 
   coil = @plan.coils[check.coil]
   if check.limit is :voltage { voltage_range(coil) } else { heat_range(coil) }
@@ -194,6 +221,7 @@ pub fn Report.range_of(self, check: Check) -> Range {
 // How large a failure is, which is how far it's outside its range on either side.
 pub fn Report.size_of(self, check: Check) -> F64 {
   require check.interval < @plan.interval_count() and check.coil < @plan.coils.size
+  require not check.limit.is_current()
 
   @range_of(check).excess(@value_of(check))
 }

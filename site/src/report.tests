@@ -115,3 +115,24 @@ test "nor do they in the largest plan, where every supply fails and every coil o
   expect is_near(last.peak() / 1e9, -1_600_002.0)
   expect is_near(kilojoules(last.heat) / 1e12, 96_000.0)
 }
+
+test "each typed current that the model finds outside is listed, ahead of its coil's voltage" (
+  seed: u32,
+) {
+  plan = rated(random_plan(seed), seed)
+  var expected = List<Check>()
+  for line, row in plan.rows {
+    for coil, cell in row.currents {
+      check = Check { interval: max(line - 1, 0), coil, limit: :first_current }
+      if cell is not none and model.is_current_outside(plan, coil, F64(row.time)) {
+        expected.push(if line == 0 { check } else { Check { ..check, limit: :current } })
+      }
+
+      if line > 0 and model.is_over(plan, coil, line - 1) {
+        expected.push(Check { ..check, limit: :voltage })
+      }
+    }
+  }
+
+  expect Report(plan).failures.filter(check => check.limit is not :heat) == expected
+}

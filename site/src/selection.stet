@@ -1,6 +1,7 @@
 // Which table is open, where its cursor is, and which check is being inspected. The cursor and the
 // inspector follow each other.
 import extra/data_table/cells { Block, Cell }
+import ./currents { is_typed_outside }
 import ./draft
 import ./report { Check, Limit }
 import ./tables { Table }
@@ -37,13 +38,15 @@ pub fn go_to(cell: Cell, extend: Bool = false) {
 
   interval = min(@open_table.interval_at(cell.line) else return, draft.plan.interval_count() - 1)
   coil = if cell.column == 0 { @inspected.coil } else { cell.column - 1 }
-  @wanted_check = Check { interval, coil, limit: limit_of_interest(interval, coil) }
+  @wanted_check = Check { interval, coil, limit: limit_of_interest(cell.line, interval, coil) }
 }
 
-fn limit_of_interest(interval: Size, coil: Size) -> Limit {
+fn limit_of_interest(line: Size, interval: Size, coil: Size) -> Limit {
   reading = draft.report.readings[interval][coil]
   match @open_table {
     :heating => :heat
+    :currents if line < draft.plan.rows.size and is_typed_outside(draft.plan, coil, line) =>
+      if line == 0 { :first_current } else { :current }
     :currents if reading.is_too_hot and not reading.is_over_voltage => :heat
     else => :voltage
   }
@@ -52,7 +55,7 @@ fn limit_of_interest(interval: Size, coil: Size) -> Limit {
 pub fn inspect(check: Check) {
   @wanted_check = check
   if @open_table.interval_at(0) is none { return }
-  line = if @open_table is :currents { check.interval + 1 } else { check.interval }
+  line = if @open_table is :currents { check.row() } else { check.interval }
   (@wanted, @anchor) = (Cell { line, column: check.coil + 1 }, none)
 }
 

@@ -16,9 +16,10 @@ const steps_in_limit = 1_073_741_824.0
 
 pub data Trial { report: Report, cured: List<Check>, caused: List<Check>, worsened: List<Check> }
 
-// Whether the supply is over its limit in that interval, or the coil by the end of the shot.
+// Whether the check fails in that interval, or for heat by the end of the shot.
 spec fn has_problem(plan: Plan, check: Check) -> Bool {
   check.interval < plan.interval_count() and check.coil < plan.coils.size and match check.limit {
+    :first_current | :current => is_failure(plan, check)
     :voltage => load_on(plan, check.coil, check.interval).exceeds(0)
     :heat => is_overheated(plan, check.coil, plan.interval_count() - 1)
   }
@@ -66,8 +67,10 @@ fn is_visible_rise(from: F64, to: F64, range: Range) -> Bool {
     and trimmed(range.size_figure(from)) != trimmed(range.size_figure(to))
 }
 
+// A typed current has no size to compare, since no stretch changes it.
 fn is_comparable(before: Report, after: Report, check: Check) -> Bool {
-  check.interval < min(before.plan.interval_count(), after.plan.interval_count())
+  not check.limit.is_current()
+    and check.interval < min(before.plan.interval_count(), after.plan.interval_count())
     and check.coil < min(before.plan.coils.size, after.plan.coils.size)
 }
 
@@ -87,7 +90,8 @@ fn rank_of(before: Report, after: Report, check: Check) -> i128 {
 }
 
 spec fn is_worse(before: Report, after: Report, check: Check) -> Bool {
-  is_failure(before.plan, check)
+  not check.limit.is_current()
+    and is_failure(before.plan, check)
     and has_problem(after.plan, check)
     and has_grown(before, after, check)
 }
@@ -118,7 +122,9 @@ fn worse_in(after: Report, before: Report) -> List<Check> {
   }
 
   before.failures.filter(
-    failure => problems.has(problem_of(failure)) and has_grown(before, after, failure)
+    failure => not failure.limit.is_current()
+      and problems.has(problem_of(failure))
+      and has_grown(before, after, failure)
   )
 }
 

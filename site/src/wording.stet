@@ -10,10 +10,33 @@ pub fn interval_name(plan: Plan, interval: Size) -> Text {
   "{plan.rows[interval].time} → {plan.rows[interval + 1].time}"
 }
 
+// A current goes by its row's time, and the other checks by their interval.
+pub fn when(plan: Plan, check: Check) -> Text {
+  if check.limit.is_current() { return "at {plan.rows[check.row()].time} ms" }
+  "{interval_name(plan, check.interval)} ms"
+}
+
+// The current on a check's row, which for a blank is rounded to the amp.
+pub fn current_figure(report: Report, check: Check) -> Text {
+  ramp = report.readings[check.interval][check.coil].ramp
+  exact(ramp.current(if check.limit is :first_current { :start } else { :finish }))
+}
+
+pub fn current_rating(coil: Coil) -> Text {
+  match (coil.min_current, coil.max_current) {
+    (none, none) => "no limit"
+    (some(lowest), none) => "≥ {exact(lowest)} kA"
+    (none, some(highest)) => "≤ {exact(highest)} kA"
+    (some(lowest), some(highest)) if lowest == highest => "0 kA"
+    (some(lowest), some(highest)) => "{Range { lowest, highest }.text()} kA"
+  }
+}
+
 fn failure_name(plan: Plan, failure: Check) -> Text {
   name = plan.coils[failure.coil].name
   match failure.limit {
-    :voltage => "{name}'s voltage in {interval_name(plan, failure.interval)} ms"
+    :first_current | :current => "{name}'s current {when(plan, failure)}"
+    :voltage => "{name}'s voltage in {when(plan, failure)}"
     :heat => "{name}'s heat"
   }
 }
@@ -44,6 +67,8 @@ pub fn worsened_names(before: Report, after: Report, failures: [Check]) -> Text 
 pub data Gauge { value: F64, range: Range, limit: Limit, is_over: Bool }
 
 pub fn gauge_for(coil: Coil, reading: Reading, limit: Limit) -> Gauge {
+  require not limit.is_current()
+
   match limit {
     :voltage => Gauge {
       value: reading.peak(),
@@ -51,7 +76,7 @@ pub fn gauge_for(coil: Coil, reading: Reading, limit: Limit) -> Gauge {
       limit,
       is_over: reading.is_over_voltage,
     }
-    :heat => Gauge {
+    else => Gauge {
       value: kilojoules(reading.heat),
       range: heat_range(coil),
       limit,
