@@ -17,3 +17,4 @@ section :global(.plot) { clear: both }
   border-radius: 50%;
   background: var(--destructive);
 }
+.hollow { width: 10px; height: 10px; border-color: var(--destructive); background: var(--card) }

@@ -38,10 +38,13 @@ view Chart(quantity: Quantity) {
     points: quantity.points(draft.plan, draft.report, coil),
   })
 
-  live levels = Scale.around(
-    @traces.flat_map(trace => trace.points.map(point => point.1)) + quantity.limit_lines()
-  )
   live check = selection.inspected
+  live limits = quantity.limit_lines(draft.plan.coils[@check.coil])
+  live levels =
+    Scale.around(@traces.flat_map(trace => trace.points.map(point => point.1)) + @limits)
+  live has_other_limits = draft.plan.coils.map(coil => quantity.limit_lines(coil) != @limits)
+  live has_one_way_supply =
+    draft.plan.coils.any(coil => coil.lowest_voltage() == 0 or coil.max_voltage == 0)
 
   fn pick(time: F64) {
     interval = draft.plan.rows[1..draft.plan.rows.size - 1].count(row => F64(row.time) < time)
@@ -49,14 +52,20 @@ view Chart(quantity: Quantity) {
     selection.inspect(Check { interval, coil: @check.coil, limit: quantity.limit else kept })
   }
 
-  <h3>{quantity.title} <small>{quantity.unit}</small></h3>
+  <h3>
+    {quantity.title}
+    <small>
+      {quantity.unit}
+      if quantity is :voltage and @has_one_way_supply { ", or of the other where one is 0" }
+    </small>
+  </h3>
   <Plot
     label={quantity.title}
     across={@times}
     up={@levels}
     traces={@traces}
     chosen={@check.coil}
-    limits={quantity.limit_lines()}
+    limits={@limits}
     on.pick={pick(value)}
   >
     <span
@@ -65,20 +74,29 @@ view Chart(quantity: Quantity) {
       style.right="{100.0 - @times.percent(time_at(draft.plan, @check.interval, 1.0))}%"
     ></span>
     for index, failure in draft.report.failures key index {
-      if failure.limit == quantity.limit {
-        <Flag quantity={quantity} failure={failure} levels={@levels}/>
+      if quantity.has_flag_for(failure.limit) {
+        <Flag
+          quantity={quantity}
+          failure={failure}
+          levels={@levels}
+          is_hollow={@has_other_limits[failure.coil]}
+        />
       }
     }
   </Plot>
 }
 
-// The list of failures does the same for the keyboard, so Tab passes over these.
-view Flag(quantity: Quantity, failure: Check, levels: Scale) {
+// The list of failures does the same for the keyboard, so Tab passes over these. One is hollow if
+// the dashed lines aren't its own coil's limits, since it may then be between them.
+view Flag(quantity: Quantity, failure: Check, levels: Scale, is_hollow: Bool) {
   reading = draft.report.readings[failure.interval][failure.coil]
-  along = if quantity is :voltage and reading.worse_end is :start { 0.0 } else { 1.0 }
+  is_at_start =
+    failure.limit is :first_current or (failure.limit is :voltage and reading.worse_end is :start)
+  along = if is_at_start { 0.0 } else { 1.0 }
 
   <button
     class="plain flag"
+    class.hollow={is_hollow}
     tabindex="-1"
     aria-label="Inspect {failure_names(draft.plan, [failure])}"
     style.left="{@times.percent(time_at(draft.plan, failure.interval, along))}%"

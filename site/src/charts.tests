@@ -1,5 +1,6 @@
 import test_tabs { BrowserTab, css, open_tab }
-import ./steps { enter }
+import ./samples { ramping }
+import ./steps { cell, enter, open_with }
 
 with test_tabs
 
@@ -80,4 +81,59 @@ test "a failure at the start of an interval is flagged there, at the edge of its
   expect (band.x - frame.x - frame.width * 0.75).abs() < 1.0
   expect (band.width - frame.width / 14.0).abs() < 1.0
   expect (dot.x + dot.width / 2.0 - band.x).abs() < 1.0
+}
+
+// The dashed lines, lowest first, in percent from the top.
+fn limits_drawn(tab: BrowserTab, chart: Str) -> List<F64> {
+  List.filled_by(tab.count(part(chart, "line")), index => {
+    number(tab.attribute(part(chart, "line:nth-of-type({index + 1})"), "y1"))
+  })
+}
+
+// Where a flag's middle is, in percent from the left and from the top.
+fn flagged(tab: BrowserTab, chart: Str, failure: Str) -> (F64, F64) {
+  (dot, frame) = (tab.bounding_box("Inspect {failure}"), tab.bounding_box(part(chart)))
+  (
+    (100.0 * (dot.x + dot.width / 2.0 - frame.x) / frame.width).round(),
+    (100.0 * (dot.y + dot.height / 2.0 - frame.y) / frame.height).round(),
+  )
+}
+
+test "the current chart has the chosen coil's own limits, with its failures outside them" {
+  tab = open_tab("/")
+  tab.click("Coils")
+  tab.click(cell(0, 5))
+  tab.paste(css("#sheet"), "-15\t18\n0\t")
+  expect limits_drawn(tab, "Current").is_empty() and tab.count(css(".hollow")) == 4
+
+  // The axis runs from -18.88 to 22.88 kA.
+  tab.click("Follow CS")
+  expect limits_drawn(tab, "Current").map(y => y.round()) == [91.0, 12.0]
+  expect flagged(tab, "Current", "CS's current at -100 ms") == (18.0, 7.0)
+  expect flagged(tab, "Current", "CS's current at 1500 ms") == (75.0, 93.0)
+  expect tab.count(css(".hollow")) == 1
+
+  tab.click("Inspect PF1's current at 1500 ms")
+  expect tab.texts(css("#inspector h2")) == ["PF1, at 1500 ms"]
+  expect limits_drawn(tab, "Current").map(y => y.round()) == [55.0]
+  expect flagged(tab, "Current", "PF1's current at 1500 ms") == (75.0, 60.0)
+}
+
+test "the first row's current is flagged at the first time" {
+  tab = open_with(ramping(10, 5, (none, 300), 10, 5))
+  tab.click("Coils")
+  enter(tab, 0, 6, "8")
+  expect flagged(tab, "Current", "A's current at 0 ms") == (0.0, 7.0)
+}
+
+test "the voltage chart has a limit of 0, with the failure beyond it" {
+  (plan, limits, flag) = each(
+    (ramping(10, 5, (0, 300), 10, 5), [76.0, 7.0], 93.0),
+    (ramping(10, 5, (-300, 0), -10, -5), [93.0, 24.0], 7.0),
+  )
+
+  // The axis has 300 V on one side of zero, and 75 V on the other.
+  tab = open_with(plan)
+  expect limits_drawn(tab, "Supply").map(y => y.round()) == limits
+  expect flagged(tab, "Supply", "A's voltage in 0 → 200 ms") == (100.0, flag)
 }

@@ -1,5 +1,5 @@
 import ./model
-import ./samples { pair, single }
+import ./samples { pair, ramping, single }
 
 fn rounded(quantity: Quantity, plan: Plan, coil: Size) -> Text {
   quantity.points(plan, Report(plan), coil)
@@ -17,4 +17,9 @@ test "heat grows as the cube of the time on a ramp from zero" {
   for (time, percent) in Quantity.heat.points(plan, Report(plan), 0) {
     expect model.is_near(percent, 100.0 * (time / 3000.0).pow(3.0))
   }
+}
+
+test "a voltage is a share of its own side's limit, so its line bends at zero" {
+  expect rounded(:voltage, ramping(30, 1, (-20, 200), 10, 0), 0) == "0:125.0 167:0.0 200:-250.0"
+  expect rounded(:voltage, ramping(30, 1, (0, 200), 10, 0), 0) == "0:125.0 167:0.0 200:-25.0"
 }
