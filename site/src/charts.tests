@@ -9,8 +9,8 @@ fn part(chart: Str, selector: Str = "") -> Text { css("svg[aria-label^='{chart}'
 fn number(text: Str?) -> F64 { text?.to_float() else panic("that should be a number") }
 
 // The bold line's points, in percent from the left and from the top.
-fn drawn(tab: BrowserTab, chart: Str) -> List<(F64, F64)> {
-  points = tab.attribute(part(chart, ".chosen"), "points") else panic("a line has points")
+fn drawn(tab: BrowserTab, chart: Str, line: Str = ".chosen") -> List<(F64, F64)> {
+  points = tab.attribute(part(chart, line), "points") else panic("a line has points")
   points.split(' ').list().map(point => (number(point.cut(',').0), number(point.cut(',').1)))
 }
 
@@ -83,10 +83,10 @@ test "a failure at the start of an interval is flagged there, at the edge of its
   expect (dot.x + dot.width / 2.0 - band.x).abs() < 1.0
 }
 
-// The dashed lines, lowest first, in percent from the top.
+// The dashed lines, lowest first, in percent from the top. They're rounded as a line's points are.
 fn limits_drawn(tab: BrowserTab, chart: Str) -> List<F64> {
   List.filled_by(tab.count(part(chart, "line")), index => {
-    number(tab.attribute(part(chart, "line:nth-of-type({index + 1})"), "y1"))
+    number(number(tab.attribute(part(chart, "line:nth-of-type({index + 1})"), "y1")).to_fixed(2))
   })
 }
 
@@ -136,4 +136,23 @@ test "the voltage chart has a limit of 0, with the failure beyond it" {
   tab = open_with(plan)
   expect limits_drawn(tab, "Supply").map(y => y.round()) == limits
   expect flagged(tab, "Supply", "A's voltage in 0 → 200 ms") == (100.0, flag)
+}
+
+test "between unequal limits the stretch curve has both ends, which are within them at the cure" {
+  tab = open_with(ramping(30, 1, (-20, 280), 10, 0))
+  [lowest, highest] = limits_drawn(tab, "Volts") else panic("there are two limits")
+  start = drawn(tab, "Volts", line: ".chosen:nth-last-of-type(2)")
+  finish = drawn(tab, "Volts", line: ".chosen:last-of-type")
+
+  // The cure is halfway along, and heights are from the top.
+  expect finish[29].1 > lowest and start[29].1 > highest
+  expect (finish[30].1, start[30].1) == (lowest, highest)
+  expect finish[31].1 < lowest and start[31].1 < highest
+}
+
+test "the stretch curve has a limit of 0, and a stretch that fails is beyond it" {
+  tab = open_with(ramping(10, 5, (0, 300), 10, 0))
+  expect limits_drawn(tab, "Volts").map(y => y.round()) == [54.0, 7.0]
+  (dot, frame) = (tab.bounding_box(css(".tried")), tab.bounding_box(part("Volts")))
+  expect (100.0 * (dot.y + dot.height / 2.0 - frame.y) / frame.height).round() == 93.0
 }

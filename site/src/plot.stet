@@ -2,7 +2,7 @@
 import ./figures { trimmed }
 import ./scale { Scale }
 
-pub data Trace { key coil: Size, points: List<(F64, F64)> }
+pub data Trace { coil: Size, points: List<(F64, F64)> }
 
 // `limits` are drawn as dashed lines. `on.pick` has the place along `across` that was clicked.
 pub view Plot(
@@ -31,13 +31,13 @@ pub view Plot(
         aria-label={label}
         class.crowded={traces.size > 8}
       >
-        for trace in traces { <Line trace={trace} across={across} up={up}/> }
+        for index, trace in traces key index { <Line trace={trace} across={across} up={up}/> }
         for index, limit in limits key index {
           height = 100.0 - up.percent(limit)
           <line class="limit" x1="0" x2="100" y1={height} y2={height}/>
         }
-        // The chosen line is drawn again, so that it's on top.
-        if traces.first_where(trace => trace.coil == chosen) is some(trace) {
+        // The chosen coil's lines are drawn again, so that they're on top.
+        for index, trace in traces.filter(trace => trace.coil == chosen) key index {
           <Line class="chosen" trace={trace} across={across} up={up}/>
         }
       </svg>

@@ -1,6 +1,8 @@
-// How a supply's peak voltage would change as its interval is stretched.
+// How a supply's voltage would change as its interval is stretched. One line without a sign does
+// for equal limits. Otherwise each end has its own, since either may leave the range on either side.
 import ./draft
 import ./plot { Axis, Plot, Trace }
+import ./ramps { End }
 import ./scale { Scale }
 import ./units { Span }
 import ./voltage { load_on }
@@ -12,30 +14,36 @@ pub view StretchCurve(own: Size, interval: Size, extra: Span, suggested: Span, o
   live load = load_on(draft.plan, own, interval)
   live reach =
     max(max(draft.plan.length(interval), 2 * suggested), extra).clamp(1, max(draft.plan.room(), 1))
-  live points = List.filled_by(pieces + 1, piece => {
-    sample = @reach * piece / pieces
-    (F64(sample), @load.peak(sample).abs())
-  })
+  live samples: List<Span> = List.filled_by(pieces + 1, piece => @reach * piece / pieces)
+  live is_symmetric = @load.range.is_symmetric()
+  live lines: List<List<(F64, F64)>> = if @is_symmetric {
+    [@samples.map(sample => (F64(sample), @load.peak(sample).abs()))]
+  } else {
+    End.all.map(end => @samples.map(sample => (F64(sample), @load.at(end).volts(sample))))
+  }
 
-  limit = F64(draft.plan.coils[own].max_voltage)
+  (lowest, highest) = (F64(@load.range.lowest), F64(@load.range.highest))
+  limits: List<F64> = if @is_symmetric { [highest] } else { [lowest, highest] }
+  tried = if @is_symmetric { @load.peak(extra).abs() } else { @load.peak(extra) }
+  subject = if @is_symmetric { "Peak volts" } else { "Volts at both ends" }
   across = Scale { low: 0.0, high: F64(@reach) }
-  up = Scale.around(@points.map(point => point.1) + [limit])
+  up = Scale.around(@lines.flat_map(points => points.map(point => point.1)) + limits)
 
   <div class="curve">
     <Plot
-      label="Peak volts for each stretch"
+      label="{subject} for each stretch"
       across={across}
       up={up}
-      traces={[Trace { coil: own, points: @points }]}
+      traces={@lines.map(points => Trace { coil: own, points })}
       chosen={own}
-      limits={[limit]}
+      limits={limits}
       on.pick={on.pick(value.round().to_int_clamped(1, @reach))}
     >
-      <span class="caption">"Peak volts, by the time that's added"</span>
+      <span class="caption">"{subject}, by the time that's added"</span>
       <span
         class="tried"
         style.left="{across.percent(F64(extra))}%"
-        style.bottom="{up.percent(@load.peak(extra).abs())}%"
+        style.bottom="{up.percent(tried)}%"
       ></span>
     </Plot>
     <Axis scale={across} parts={6} unit="+ms"/>
