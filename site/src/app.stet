@@ -48,7 +48,7 @@ view Page() {
       <aside><Failures/><Inspector/></aside>
       <Charts/>
     </main>
-    <toasts.ToastList/>
+    <toasts.ToastList class="notices"/>
     <tooltips.Tooltips/>
   </div>
 }

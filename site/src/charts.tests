@@ -156,3 +156,11 @@ test "the stretch curve has a limit of 0, and a stretch that fails is beyond it"
   (dot, frame) = (tab.bounding_box(css(".tried")), tab.bounding_box(part("Volts")))
   expect (100.0 * (dot.y + dot.height / 2.0 - frame.y) / frame.height).round() == 93.0
 }
+
+test "the stretch curve's caption is clear of the curve, however low the voltage" {
+  tab = open_tab("/")
+  tab.resize(each(1440, 390), 900)
+  tab.click(cell(6, 1))
+  caption = tab.bounding_box(css(".caption"))
+  expect caption.y + caption.height <= tab.bounding_box(part("Peak")).y
+}

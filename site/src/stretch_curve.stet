@@ -30,6 +30,7 @@ pub view StretchCurve(own: Size, interval: Size, extra: Span, suggested: Span, o
   up = Scale.around(@lines.flat_map(points => points.map(point => point.1)) + limits)
 
   <div class="curve">
+    <div class="caption">"{subject}, by the time that's added"</div>
     <Plot
       label="{subject} for each stretch"
       across={across}
@@ -39,7 +40,6 @@ pub view StretchCurve(own: Size, interval: Size, extra: Span, suggested: Span, o
       limits={limits}
       on.pick={on.pick(value.round().to_int_clamped(1, @reach))}
     >
-      <span class="caption">"{subject}, by the time that's added"</span>
       <span
         class="tried"
         style.left="{across.percent(F64(extra))}%"

@@ -210,6 +210,19 @@ test "one press stretches if the half-typed entry changes nothing, or is refused
   expect column_of(tab, 0)[2..5] == ["0", "78", "268"]
 }
 
+test "a refused entry's toast doesn't take the press, though it lands on the button" {
+  tab = open_tab("/")
+  tab.resize(1280, 780)
+  type_in(tab, 3, 0, "1,5")
+  tab.hover("Stretch")
+  tab.pointer_down()
+  wait(1s)
+  (button, toast) = (tab.bounding_box("Stretch"), tab.bounding_box(css(".toast")))
+  expect toast.y < button.y + button.height / 2.0 < toast.y + toast.height
+  tab.pointer_up()
+  expect column_of(tab, 0)[3] == "78"
+}
+
 test "a typed length is what's added, even if a cell was left half typed" {
   tab = open_tab("/")
   tab.type(field, "100")
