@@ -1,6 +1,7 @@
 // A table of shares, each with a bar that grows from a common zero.
 import extra/data_table { column }
 import ./figures { at_scale }
+import ./more_below { MoreBelow }
 import ./shares { Share }
 
 // `limit` is the coil's, and sets how many places the amounts have.
@@ -15,21 +16,23 @@ pub view Breakdown(shares: List<Share>, limit: F64, source: Str, unit: Str, empt
   live low = min(shares.map(share => share.amount).min() else 0.0, 0.0)
   live high = max(shares.map(share => share.amount).max() else 0.0, 0.0)
 
-  <data_table.Table
-    table={@table}
-    label="Contributions"
-    empty={empty}
-    cards={false}
-    class="breakdown"
-  >
-    view cell(share, field) {
-      match field {
-        "source" => <b class="source">{share.source}</b>
-        "working" => <span class="working muted">{share.working}</span>
-        else => <Bar share={share} limit={limit} low={@low} high={@high}/>
+  <MoreBelow>
+    <data_table.Table
+      table={@table}
+      label="Contributions"
+      empty={empty}
+      cards={false}
+      class="breakdown"
+    >
+      view cell(share, field) {
+        match field {
+          "source" => <b class="source">{share.source}</b>
+          "working" => <span class="working muted">{share.working}</span>
+          else => <Bar share={share} limit={limit} low={@low} high={@high}/>
+        }
       }
-    }
-  </data_table.Table>
+    </data_table.Table>
+  </MoreBelow>
 }
 
 view Bar(share: Share, limit: F64, low: F64, high: F64) {

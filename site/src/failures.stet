@@ -2,6 +2,7 @@
 import icons { Icon }
 import ./cell_views { CoilName, LimitIcon }
 import ./draft
+import ./more_below { MoreBelow }
 import ./report { Check }
 import ./selection
 import ./wording { current_figure, current_rating, gauge_for, when }
@@ -24,11 +25,13 @@ pub view Failures() {
         "Check the couplings: {first} and {second} are coupled more tightly than real coils can be."
       </p>
     }
-    <ul>
-      for index, failure in @failures key index row_height 32 {
-        <li><FailureButton failure={failure}/></li>
-      }
-    </ul>
+    <MoreBelow>
+      <ul>
+        for index, failure in @failures key index row_height 32 {
+          <li><FailureButton failure={failure}/></li>
+        }
+      </ul>
+    </MoreBelow>
   </section>
 }
 
