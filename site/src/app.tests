@@ -137,6 +137,7 @@ test "the help opens and closes" {
   tab = open_tab("/")
   tab.click("How it works")
   expect tab.is_visible("Stretching")
+  expect tab.has_text(css(".help"), "A blank lowest voltage is minus the highest")
   tab.press("escape")
   expect not tab.is_visible("Stretching")
 }

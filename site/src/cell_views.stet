@@ -46,7 +46,12 @@ pub view Contents(cell: Cell, text: Str) {
     match table {
       :voltages => <Voltages coil={coil} reading={reading}/>
       :heating => <Heating gauge={gauge_for(coil, reading, :heat)}/>
-      else => <Current reading={reading} is_first={cell.line == 0} is_blank={text.is_empty()} is_outside={is_typed_outside(draft.plan, cell.column - 1, cell.line)}/>
+      else => <Current
+        reading={reading}
+        is_first={cell.line == 0}
+        is_blank={text.is_empty()}
+        is_outside={is_typed_outside(draft.plan, cell.column - 1, cell.line)}
+      />
     }
   } else if table is :couplings and cell.column > 0 {
     <Coupling first={cell.line} second={cell.column - 1} text={text}/>
@@ -54,7 +59,11 @@ pub view Contents(cell: Cell, text: Str) {
     <div class="value figure"><CoilName coil={cell.line}/></div>
   } else if table is :coils and text.is_empty() {
     <div class="value implied">
-      if cell.column == 4 { {exact(draft.plan.coils[cell.line].lowest_voltage())} } else { "no limit" }
+      if cell.column == 4 {
+        {exact(draft.plan.coils[cell.line].lowest_voltage())}
+      } else {
+        "no limit"
+      }
     </div>
   } else {
     <div class="value figure">{text}</div>

@@ -18,6 +18,7 @@ pub view Help() {
     <dialog.Dialog class="help" aria-label="How the page works" on.close={@is_open = false}>
       <h2 tabindex="-1" autofocus>"How the page works"</h2>
       <Physics/>
+      <Ratings/>
       <Controls/>
       <button on.click={@is_open = false}>"Close"</button>
     </dialog.Dialog>
@@ -34,7 +35,7 @@ view Physics() {
   <h3>"Voltage" <var>"V = R·I + Σ M·dI/dt"</var></h3>
   <p>
     "The sum has every coil, including the supply's own. It's checked at both ends of every "
-    "interval, and passes if it's exactly at the limit. The plasma and the vessel are left out."
+    "interval, and passes if it's exactly at a limit. The plasma and the vessel are left out."
   </p>
   <h3>"Heat" <var>"Q = ∫ R·I² dt"</var></h3>
   <p>"Heat gathers from the first row. Resistance is constant, and nothing cools."</p>
@@ -45,12 +46,28 @@ view Physics() {
   </p>
 }
 
+view Ratings() {
+  <h3>"A supply's ratings"</h3>
+  <p>
+    "In Coils, each supply has a range of voltage and a range of current, which both include zero. "
+    "A blank lowest voltage is minus the highest, and a blank lowest or highest current is no "
+    "limit. Type 0 for a supply that works one way only. A current range may be zero alone, but a "
+    "voltage range may not."
+  </p>
+  <p>
+    "Each typed current outside its range is a failure, which no stretch cures. A blank never is. "
+    "A voltage failure is shown at the end that's furthest outside its range, and a percentage is "
+    "of the limit on the value's own side. The charts' dashed lines are the chosen coil's limits, "
+    "and a hollow dot is a failure of a coil that has other limits."
+  </p>
+}
+
 view Controls() {
   <h3>"The tables"</h3>
   <p>
-    "A mark on a row is for the interval that leads up to it. Type over a cell, or press Enter to "
-    "edit it, and Delete to blank it. Drag or hold Shift to select a block, and copy and paste as "
-    "in a spreadsheet. Your plan is kept in this browser, and is sent nowhere. Bring back has "
-    "the last {shelf.capacity} plans that were replaced, with the latest first."
+    "A mark for voltage or heat is for the interval that leads up to its row. Type over a cell, or "
+    "press Enter to edit it, and Delete to blank it. Drag or hold Shift to select a block, and "
+    "copy and paste as in a spreadsheet. Your plan is kept in this browser, and is sent nowhere. "
+    "Bring back has the last {shelf.capacity} plans that were replaced, with the latest first."
   </p>
 }

@@ -53,10 +53,12 @@ pub fn is_over(plan: Plan, coil: Size, interval: Size) -> Bool {
 
 // The voltage at the end that's furthest outside the range, or else furthest from zero.
 pub fn peak(plan: Plan, coil: Size, interval: Size) -> F64 {
-  ends = [0.0, 1.0].sorted_by(along => (
-    max(volts_outside(plan, coil, interval, along), 0.0).ordered_bits(),
-    volts(plan, coil, interval, along).abs().ordered_bits(),
-  ))
+  ends = [0.0, 1.0].sorted_by(
+    along => (
+      max(volts_outside(plan, coil, interval, along), 0.0).ordered_bits(),
+      volts(plan, coil, interval, along).abs().ordered_bits(),
+    )
+  )
   volts(plan, coil, interval, ends[1])
 }
 

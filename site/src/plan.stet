@@ -1,8 +1,8 @@
 // A plan is all that the engineer types: the coils, their couplings, and the table of currents.
 // Only this file can change one, so the claims on Plan hold everywhere on the page.
 import ./units {
-  ForwardKiloamps, Kiloamps, Kilojoules, Millihenries, Milliohms, Permille, ReverseKiloamps, ReverseVolts, Span, Thousandths, Time, Volts,
-  latest_time,
+  ForwardKiloamps, Kiloamps, Kilojoules, Millihenries, Milliohms, Permille, ReverseKiloamps,
+  ReverseVolts, Span, Thousandths, Time, Volts, latest_time,
 }
 
 // The whole plan is checked again at every edit, so its size has a limit.

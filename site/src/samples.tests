@@ -2,7 +2,8 @@
 import random
 import ./plan { Coil, Plan, Row, max_coils, max_rows }
 import ./units {
-  ForwardKiloamps, Kiloamps, Kilojoules, Millihenries, Milliohms, Millionths, ReverseKiloamps, ReverseVolts, Thousandths, Time, Volts,
+  ForwardKiloamps, Kiloamps, Kilojoules, Millihenries, Milliohms, Millionths, ReverseKiloamps,
+  ReverseVolts, Thousandths, Time, Volts,
 }
 
 // Small enough to work out by hand. B's blank at 100 ms is a quarter of the way along its ramp.
@@ -160,11 +161,14 @@ pub fn opposed(sign: Int) -> Plan {
 // ramp takes it to 15 V.
 pub fn swinging(min_voltage: ReverseVolts) -> Plan {
   [first, second] = opposed(1).coils else panic("it has two coils")
-  Plan([first, Coil { ..second, min_voltage, max_voltage: 12 }], [
-    Row { time: 0, currents: [0, 0] },
-    Row { time: 100, currents: [none, 0] },
-    Row { time: 200, currents: [-20, 4] },
-  ])
+  Plan(
+    [first, Coil { ..second, min_voltage, max_voltage: 12 }],
+    [
+      Row { time: 0, currents: [0, 0] },
+      Row { time: 100, currents: [none, 0] },
+      Row { time: 200, currents: [-20, 4] },
+    ],
+  )
 }
 
 // As many coils and times as a plan can have, with the largest numbers that can be typed. Every

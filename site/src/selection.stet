@@ -45,8 +45,12 @@ fn limit_of_interest(line: Size, interval: Size, coil: Size) -> Limit {
   reading = draft.report.readings[interval][coil]
   match @open_table {
     :heating => :heat
-    :currents if line < draft.plan.rows.size and is_typed_outside(draft.plan, coil, line) =>
-      if line == 0 { :first_current } else { :current }
+    :currents if line < draft.plan.rows.size and is_typed_outside(draft.plan, coil, line) => if line
+        == 0 {
+      :first_current
+    } else {
+      :current
+    }
     :currents if reading.is_too_hot and not reading.is_over_voltage => :heat
     else => :voltage
   }

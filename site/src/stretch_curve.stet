@@ -1,5 +1,6 @@
 // How a supply's voltage would change as its interval is stretched. One line without a sign does
-// for equal limits. Otherwise each end has its own, since either may leave the range on either side.
+// for equal limits. Otherwise each end has its own, since either may leave the range on either
+// side.
 import ./draft
 import ./plot { Axis, Plot, Trace }
 import ./ramps { End }

@@ -36,7 +36,15 @@ pub fn Table.headings(self, plan: Plan) -> List<Text> {
   match self {
     :currents => ["Time (ms)"] + names
     :voltages | :heating => ["Interval (ms)"] + names
-    :coils => ["Coil", "Resistance (mΩ)", "Highest voltage (V)", "Heat limit (kJ)", "Lowest voltage (V)", "Lowest current (kA)", "Highest current (kA)"]
+    :coils => [
+      "Coil",
+      "Resistance (mΩ)",
+      "Highest voltage (V)",
+      "Heat limit (kJ)",
+      "Lowest voltage (V)",
+      "Lowest current (kA)",
+      "Highest current (kA)",
+    ]
     :couplings => ["Coil"] + names
   }
 }
@@ -92,11 +100,11 @@ fn result_texts(plan: Plan, report: Report, limit: Limit) -> List<List<Text>> {
   })
 }
 
-fn row_texts(row: Row) -> List<Text> {
-  ["{row.time}"] + row.currents.map(cell => cell_text(cell))
-}
+fn row_texts(row: Row) -> List<Text> { ["{row.time}"] + row.currents.map(cell => cell_text(cell)) }
 
-fn cell_text(cell: Thousandths?) -> Text { if cell is some(number) { exact(number) } else { "" } }
+fn cell_text(cell: Thousandths?) -> Text {
+  if cell is some(number) { exact(number) } else { "" }
+}
 
 pub fn Table.entered(self, plan: Plan, entries: [Entry]) -> Plan fails Mistake {
   width = @headings(plan).size
