@@ -9,6 +9,9 @@
   background: var(--coil);
 }
 
+/* Two lines fit in the header's row, so that all of a coil's ratings fit across a laptop. */
+.rating { display: block; padding-block: 0.15rem; white-space: normal; line-height: 1.15 }
+
 small { margin-left: 0.35em; font-weight: 400; color: var(--muted-foreground) }
 
 .value { display: flex; align-items: center; justify-content: end; gap: 0.35rem; height: 2rem; padding: 0 0.75rem; font-weight: 600 }

@@ -26,7 +26,7 @@ pub view LimitIcon(limit: Limit) {
 
 pub view Heading(column: Size, text: Str) {
   if column == 0 or selection.open_table is :coils {
-    {text}
+    <span class.rating={column > 0}>{text}</span>
   } else {
     <CoilName coil={column - 1}/>
     <small>{selection.open_table.unit(draft.plan.coils[column - 1])}</small>

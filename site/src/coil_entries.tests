@@ -137,3 +137,10 @@ test "current limits are rounded to the amp, may both be 0, and can be blanked" 
   tab.press("delete")
   expect tab.texts(css("[id^=cell-0-] .implied")) == ["-2000", "no limit", "no limit"]
 }
+
+test "all of a coil's ratings are in sight on a laptop" {
+  tab = open_tab("/")
+  tab.resize(1280, 800)
+  tab.click("Coils")
+  expect not tab.overflows_horizontally(css("#scroller"))
+}

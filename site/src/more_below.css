@@ -9,7 +9,7 @@
   align-items: center;
   gap: 0.2rem;
   padding: 0 0.6rem 0 0.4rem;
-  translate: -50% 50%;
+  translate: -50% 65%;
   font-size: 0.75rem;
   font-weight: 600;
   color: var(--primary-text);
