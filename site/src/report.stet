@@ -57,19 +57,51 @@ pub type Report {
   claim every check: Check { @failures.has(check) == is_failure(@plan, check) }
   claim are_in_order(@failures)
 
+spec fn is_marked(plan: Plan, coil: Size, interval: Size, reading: Reading) -> Bool {
+  require coil < plan.coils.size and interval < plan.interval_count()
+
+  load = load_on(plan, coil, interval)
+  reading.ramp == ramp_of(plan, coil, interval)
+    and identical(reading.start_volts, load.start.volts())
+    and identical(reading.finish_volts, load.finish.volts())
+    and reading.worse_end == load.worse_end()
+    and reading.is_over_voltage == load.exceeds(0)
+    and reading.heat == heat_by(plan, coil, interval + 1)
+    and reading.is_too_hot == is_too_hot(plan.coils[coil], reading.heat)
+    and reading.is_too_hot == is_overheated(plan, coil, interval)
+}
+
 spec fn are_marked(plan: Plan, interval: Size, readings: [Reading]) -> Bool {
   require interval < plan.interval_count()
 
-  readings.size == plan.coils.size and every coil, reading in readings {
-    load = load_on(plan, coil, interval)
-    reading.ramp == ramp_of(plan, coil, interval)
-      and identical(reading.start_volts, load.start.volts())
-      and identical(reading.finish_volts, load.finish.volts())
-      and reading.worse_end == load.worse_end()
-      and reading.is_over_voltage == load.exceeds(0)
-      and reading.heat == heat_by(plan, coil, interval + 1)
-      and reading.is_too_hot == is_too_hot(plan.coils[coil], reading.heat)
-      and reading.is_too_hot == is_overheated(plan, coil, interval)
+  readings.size == plan.coils.size
+    and every coil, reading in readings { is_marked(plan, coil, interval, reading) }
+}
+
+fn read_coil(plan: Plan, index: Size, interval: Size, ramps: [Ramp], gathered: Heat) -> Reading {
+  require index < plan.coils.size and interval < plan.interval_count()
+  proved require ramps == ramps_in(plan, interval) and gathered == heat_by(plan, index, interval)
+  claim is_marked(plan, index, interval, result)
+  claim result.heat == gathered + heat_during(plan.coils[index], ramp_of(plan, index, interval))
+  claim never panics except ["deep recursion"]
+
+  coil = plan.coils[index]
+  load = Load(coil, index, ramps)
+  (start, finish) = (load.level(:start), load.level(:finish))
+  heat = gathered + heat_during(coil, ramps[index])
+  proof heat_verdict_is_exact(plan, index, interval)
+  prove identical(load, load_on(plan, index, interval))
+  prove heat == heat_by(plan, index, interval + 1)
+  prove identical(start, load_on(plan, index, interval).level(:start))
+  prove identical(finish, load_on(plan, index, interval).level(:finish))
+  Reading {
+    ramp: ramps[index],
+    start_volts: start.volts,
+    finish_volts: finish.volts,
+    worse_end: worse_of(start, finish, load.range),
+    is_over_voltage: start.is_over or finish.is_over,
+    heat,
+    is_too_hot: is_too_hot(coil, heat),
   }
 }
 
@@ -85,25 +117,7 @@ fn read_interval(plan: Plan, interval: Size, heats: [Heat]) -> List<Reading> {
   claim never panics except ["deep recursion"]
 
   ramps = ramps_in(plan, interval)
-  List.filled_by(plan.coils.size, index => {
-    coil = plan.coils[index]
-    load = Load(coil, index, ramps)
-    (start, finish) = (load.level(:start), load.level(:finish))
-    heat = heats[index] + heat_during(coil, ramps[index])
-    proof heat_verdict_is_exact(plan, index, interval)
-    prove identical(load, load_on(plan, index, interval))
-    prove heat == heat_by(plan, index, interval + 1)
-    prove identical(load.start.volts(), load_on(plan, index, interval).start.volts())
-    Reading {
-      ramp: ramps[index],
-      start_volts: start.volts,
-      finish_volts: finish.volts,
-      worse_end: worse_of(start, finish, load.range),
-      is_over_voltage: start.is_over or finish.is_over,
-      heat,
-      is_too_hot: is_too_hot(coil, heat),
-    }
-  })
+  List.filled_by(plan.coils.size, coil => read_coil(plan, coil, interval, ramps, heats[coil]))
 }
 
 // A coil stays too hot once it is, so that counts as one failure, in the interval where it happens.
@@ -146,6 +160,19 @@ fn has_failed(plan: Plan, readings: [List<Reading>], check: Check) -> Bool {
   }
 }
 
+// Whether these are the checks that come before this coil's in this interval, in order.
+spec fn are_checks_before(checks: [Check], plan: Plan, interval: Int, coil: Int) -> Bool {
+  are_in_order(checks) and every check: Check {
+    is_earlier = if check.limit is :first_current {
+      check.interval == 0
+    } else {
+      check.interval < interval or (check.interval == interval and check.coil < coil)
+    }
+
+    checks.has(check) == (is_earlier and check.coil < plan.coils.size)
+  }
+}
+
 // Every check that a plan has to pass, in order of time.
 fn all_checks(plan: Plan) -> List<Check> {
   claim every check: Check {
@@ -158,7 +185,11 @@ fn all_checks(plan: Plan) -> List<Check> {
   var all =
     List.filled_by(plan.coils.size, coil => Check { interval: 0, coil, limit: :first_current })
   for interval in 0..plan.interval_count() {
+    invariant are_checks_before(all, plan, interval, 0)
+
     for coil in 0..plan.coils.size {
+      invariant are_checks_before(all, plan, interval, coil)
+
       all.push(Check { interval, coil, limit: :current })
       all.push(Check { interval, coil, limit: :voltage })
       all.push(Check { interval, coil, limit: :heat })

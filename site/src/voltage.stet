@@ -99,6 +99,9 @@ pub fn Load.at(self, end: End) -> read Demand {
 }
 
 pub fn Load.level(self, end: End, extra: Span = 0) -> Level {
+  claim identical(result.volts, @at(end).volts(extra))
+  claim result.is_over == @at(end).exceeds(extra)
+
   Level { volts: @at(end).volts(extra), is_over: @at(end).is_over(extra) }
 }
 
