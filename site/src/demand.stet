@@ -169,3 +169,48 @@ proof fn same_fraction(was: Demand, now: Demand, extra: Int, count: Int) {
 
   if count > 0 { same_fraction(was, now, extra, count - 1) }
 }
+
+// Whether the voltage that's `done` ÷ `whole` of the way along the straight line from `start` to
+// `finish` is from `lowest` to `highest` microvolts.
+pub spec fn is_within_along(
+  start: Demand,
+  finish: Demand,
+  done: Int,
+  whole: Int,
+  lowest: Int,
+  highest: Int,
+) -> Bool {
+  (from, from_under) =
+    (start.numerator(start.terms.size, 0), start.denominator(start.terms.size, 0))
+  (to, to_under) =
+    (finish.numerator(finish.terms.size, 0), finish.denominator(finish.terms.size, 0))
+  under = from_under * to_under * whole
+  lowest * under <= from * to_under * (whole - done) + to * from_under * done <= highest * under
+}
+
+pub proof fn ends_bound_the_line(start: Demand, finish: Demand, done: Int, whole: Int) {
+  require 0 <= done <= whole and (start.lowest, start.highest) == (finish.lowest, finish.highest)
+  require not start.exceeds(0) and not finish.exceeds(0)
+  claim is_within_along(start, finish, done, whole, start.lowest, start.highest)
+
+  (from, from_under) =
+    (start.numerator(start.terms.size, 0), start.denominator(start.terms.size, 0))
+  (to, to_under) =
+    (finish.numerator(finish.terms.size, 0), finish.denominator(finish.terms.size, 0))
+  under = from_under * to_under
+  prove start.lowest * under <= from * to_under <= start.highest * under
+  prove start.lowest * under <= to * from_under <= start.highest * under
+  mean_is_between(
+    from * to_under,
+    to * from_under,
+    done,
+    whole,
+    start.lowest * under,
+    start.highest * under,
+  )
+}
+
+proof fn mean_is_between(from: Int, to: Int, done: Int, whole: Int, low: Int, high: Int) {
+  require 0 <= done <= whole and low <= from <= high and low <= to <= high
+  claim low * whole <= from * (whole - done) + to * done <= high * whole
+}

@@ -1,5 +1,6 @@
 // Checks a whole plan: every coil in every interval.
-import ./currents { is_typed_outside }
+import ./currents { can_carry_along, is_typed_outside, typed_currents_bound_the_ramp }
+import ./demand { ends_bound_the_line, is_within_along }
 import ./heating {
   Heat, heat_by, heat_during, heat_verdict_is_exact, is_overheated, is_too_hot, kilojoules,
   stays_overheated,
@@ -267,4 +268,32 @@ pub proof fn overheating_is_a_failure(plan: Plan, coil: Size, until: Size) {
     overheating_is_a_failure(plan, coil, until - 1)
     stays_overheated(plan, coil, until - 1, until)
   }
+}
+
+// Nobody who's shown no failure finds a current or a voltage outside its range at any moment, here
+// `done` ÷ `whole` of the way through an interval, blanks included.
+pub proof fn no_failure_is_safe(report: Report, coil: Size, interval: Size, done: Int, whole: Int) {
+  require report.failures.is_empty() and 0 <= done <= whole and whole >= 1
+  require coil < report.plan.coils.size and interval < report.plan.interval_count()
+
+  spec rated = report.plan.coils[coil]
+  spec load = load_on(report.plan, coil, interval)
+  claim can_carry_along(rated, ramp_of(report.plan, coil, interval), done, whole)
+  claim is_within_along(
+    load.start,
+    load.finish,
+    done,
+    whole,
+    rated.lowest_voltage().units * 1000,
+    rated.max_voltage.units * 1000,
+  )
+
+  prove every row in 0..report.plan.rows.size { not is_typed_outside(report.plan, coil, row) } by {
+    prove not report.failures.has(Check { interval: 0, coil, limit: :first_current })
+    prove not report.failures.has(Check { interval: max(row - 1, 0), coil, limit: :current })
+  }
+
+  typed_currents_bound_the_ramp(report.plan, coil, interval, done, whole)
+  prove not report.failures.has(Check { interval, coil, limit: :voltage })
+  ends_bound_the_line(load.start, load.finish, done, whole)
 }

@@ -164,6 +164,14 @@ pub fn Trial.new(before: Report, interval: Size, extra: Span) -> Trial {
 
   claim are_ranked(before, result.report, result.worsened)
 
+  // No stretch adds or removes a current failure, and no forecast speaks of one.
+  claim every check: Check {
+    if check.limit.is_current() {
+      result.report.failures.has(check) == before.failures.has(check)
+        and not (result.cured.has(check) or result.caused.has(check) or result.worsened.has(check))
+    }
+  }
+
   // Nobody is warned off a stretch by a failure that it eases, or leaves as it was.
   claim every check in result.worsened { result.report.size_of(check) > before.size_of(check) }
 

@@ -123,6 +123,8 @@ pub fn worse_of(start: Level, finish: Level, range: Range) -> End {
 pub fn Load.worse_end(self, extra: Span = 0) -> End {
   // A failure is never explained by an end that passes.
   claim @at(result).exceeds(extra) == @exceeds(extra)
+  claim never panics except ["deep recursion"]
+  claim terminates
 
   worse_of(@level(:start, extra), @level(:finish, extra), @range)
 }
