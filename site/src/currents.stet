@@ -50,6 +50,8 @@ pub proof fn typed_currents_bound_the_ramp(
 
   (rated, ramp) = (plan.coils[coil], ramp_of(plan, coil, interval))
   prove can_carry(rated, ramp.from.units, 1) and can_carry(rated, ramp.to.units, 1)
+
+  // So both ends of the interval are within the range, even if they're blank.
   prove can_carry(rated, ramp.amps_by_span(:start), ramp.span())
-  prove can_carry(rated, ramp.amps_by_span(:finish), ramp.span())
+    and can_carry(rated, ramp.amps_by_span(:finish), ramp.span())
 }

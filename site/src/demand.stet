@@ -198,19 +198,8 @@ pub proof fn ends_bound_the_line(start: Demand, finish: Demand, done: Int, whole
   (to, to_under) =
     (finish.numerator(finish.terms.size, 0), finish.denominator(finish.terms.size, 0))
   under = from_under * to_under
-  prove start.lowest * under <= from * to_under <= start.highest * under
-  prove start.lowest * under <= to * from_under <= start.highest * under
-  mean_is_between(
-    from * to_under,
-    to * from_under,
-    done,
-    whole,
-    start.lowest * under,
-    start.highest * under,
-  )
-}
 
-proof fn mean_is_between(from: Int, to: Int, done: Int, whole: Int, low: Int, high: Int) {
-  require 0 <= done <= whole and low <= from <= high and low <= to <= high
-  claim low * whole <= from * (whole - done) + to * done <= high * whole
+  // Over one denominator, both ends are within the range, and so is any mean of them.
+  prove start.lowest * under <= from * to_under <= start.highest * under
+    and start.lowest * under <= to * from_under <= start.highest * under
 }

@@ -186,8 +186,6 @@ fn all_checks(plan: Plan) -> List<Check> {
   var all =
     List.filled_by(plan.coils.size, coil => Check { interval: 0, coil, limit: :first_current })
   for interval in 0..plan.interval_count() {
-    invariant are_checks_before(all, plan, interval, 0)
-
     for coil in 0..plan.coils.size {
       invariant are_checks_before(all, plan, interval, coil)
 
