@@ -65,7 +65,9 @@ spec fn is_marked(plan: Plan, coil: Size, interval: Size, reading: Reading) -> B
   reading.ramp == ramp_of(plan, coil, interval)
     and identical(reading.start_volts, load.start.volts())
     and identical(reading.finish_volts, load.finish.volts())
-    and reading.worse_end == load.worse_end()
+    and reading.worse_end
+      == worse_of(load.exact_level(:start), load.exact_level(:finish), load.range)
+    and load.at(reading.worse_end).exceeds(0) == load.exceeds(0)
     and reading.is_over_voltage == load.exceeds(0)
     and reading.heat == heat_by(plan, coil, interval + 1)
     and reading.is_too_hot == is_too_hot(plan.coils[coil], reading.heat)
@@ -93,8 +95,8 @@ fn read_coil(plan: Plan, index: Size, interval: Size, ramps: [Ramp], gathered: H
   proof heat_verdict_is_exact(plan, index, interval)
   prove identical(load, load_on(plan, index, interval))
   prove heat == heat_by(plan, index, interval + 1)
-  prove identical(start, load_on(plan, index, interval).level(:start))
-  prove identical(finish, load_on(plan, index, interval).level(:finish))
+  prove identical(start, load_on(plan, index, interval).exact_level(:start))
+  prove identical(finish, load_on(plan, index, interval).exact_level(:finish))
   Reading {
     ramp: ramps[index],
     start_volts: start.volts,
@@ -230,7 +232,9 @@ pub fn Report.value_of(self, check: Check) -> F64 {
   require check.interval < @plan.interval_count() and check.coil < @plan.coils.size
   require not check.limit.is_current()
   claim identical(result, match check.limit {
-    :voltage => load_on(@plan, check.coil, check.interval).peak()
+    :voltage => load_on(@plan, check.coil, check.interval)
+      .at(@readings[check.interval][check.coil].worse_end)
+      .volts()
     else => kilojoules(heat_by(@plan, check.coil, @plan.interval_count()))
   })
 

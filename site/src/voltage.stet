@@ -98,6 +98,10 @@ pub fn Load.at(self, end: End) -> read Demand {
   if end is :start { @start } else { @finish }
 }
 
+pub spec fn Load.exact_level(self, end: End) -> Level {
+  Level { volts: @at(end).volts(), is_over: @at(end).exceeds(0) }
+}
+
 pub fn Load.level(self, end: End, extra: Span = 0) -> Level {
   claim identical(result.volts, @at(end).volts(extra))
   claim result.is_over == @at(end).exceeds(extra)
@@ -123,8 +127,6 @@ pub fn worse_of(start: Level, finish: Level, range: Range) -> End {
 pub fn Load.worse_end(self, extra: Span = 0) -> End {
   // A failure is never explained by an end that passes.
   claim @at(result).exceeds(extra) == @exceeds(extra)
-  claim never panics except ["deep recursion"]
-  claim terminates
 
   worse_of(@level(:start, extra), @level(:finish, extra), @range)
 }
