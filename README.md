@@ -8,8 +8,8 @@ It's written in Stet, whose pages are experimental, and has been tried only in C
 
 The page opens on a made-up shot with three failures. **New** starts your own.
 
-1. In **Coils**, give each coil's resistance and limits. In **Couplings**, type or paste the inductances.
-2. In **Currents**, type times and target currents, and leave the rest blank. The keys, copy and paste are like a spreadsheet's, but there's no cut. A mark on a row is for the interval that leads up to it.
+1. In **Coils**, give each coil's resistance, its heat limit, and its supply's ranges of voltage and current. In **Couplings**, type or paste the inductances.
+2. In **Currents**, type times and target currents, and leave the rest blank. The keys, copy and paste are like a spreadsheet's, but there's no cut. A mark for voltage or heat is for the interval that leads up to its row, and a mark for current is for its own cell.
 3. Choose a failure, or any cell, to see what contributes and whether a stretch would cure it. The page says what else that stretch would cure, break or make worse before you press **Stretch**.
 
 The plan is kept in the browser, and all its tabs share it. Edits can be undone until the page is reloaded, or another tab changes the plan. **Bring back** has the last five plans that were replaced, with the latest first. **Save** writes the plan as JSON, or its results as CSV.
@@ -36,12 +36,18 @@ The brief leaves these open, and this is what was decided:
 - A coil starts at zero if its first row is blank, and holds its last typed current. Nothing before the first row is checked.
 - An inserted row is blank, and moves no current. Above the first row, it types a 0 in that row for each coil that ramped away from a blank there. A coil with a typed first current gains a ramp from zero up to it, which is checked like any other, so a coil that starts charged can gain a failure.
 - A value that's exactly at a limit passes.
+- If both ends of an interval are equally far outside the range, to within a nanovolt, the one that's further from zero is shown, and then the later.
+- A voltage of exactly 0 is on neither side, and reads as 0%. A voltage's figure has the places that its larger limit calls for.
+- A "No" can give two reasons, as when a supply can't reverse its voltage and R·I is outside its range too. It doesn't advise lowering a current that's on the wrong side of a limit of 0.
+- Between unequal limits, a failure that changes sides is worse if it ends up any further outside, since its figure changes.
+- Choosing a cell whose typed current fails shows that failure, even if its voltage fails too.
+- The voltage chart is in percent of each side's own limit, and beyond a limit of 0 it uses the other's scale. Every coil's failures are flagged, with a hollow dot if the dashed lines aren't that coil's limits too. Between unequal limits, the stretch curve has a line for each end, with its sign.
 - A heat limit is in kilojoules. Resistance is constant, nothing cools, and the plasma and the vessel are left out. A coil that overheats is one failure, in the interval where it happens.
 - A coupling is the same both ways. Typing one sets its mirror, and a pasted table that disagrees with itself is refused. A pair that's too tight for real coils gets a warning. Couplings are doubted only by pairs, so three coils that are each coupled at −0.9 get none, though no real ones can be.
 - The search for a cure may stop early where pulls nearly cancel, and then says how far it looked. A longer stretch may still cure the failure.
 - Sizes are floats, so a rise of up to a nanovolt or a microjoule counts as none, and rises are ranked to about a billionth of their limits. A figure that only gains a zero, as from 110 to 110.0, hasn't changed.
 - Entries are rounded to 1 A, 1 µΩ, 1 nH, 1 mV and 1 J. One that would round away to nothing is refused, and so is a comma. A file with finer numbers is refused.
-- A plan has up to 40 coils and 500 times, within an hour either side of zero. At that size an edit takes about a second.
+- A plan has up to 40 coils and 500 times, within an hour either side of zero. At that size an edit takes about a second, and a little more with tens of thousands of failures.
 
 ## What's proved
 
@@ -49,7 +55,7 @@ These hold for every plan. The proofs stop at the values that the rules return, 
 
 **Editing**
 
-- Times strictly increase, couplings are the same both ways, names differ and no self-inductance is negative, however the plan was typed, pasted, opened or stretched (`plan.stet`).
+- Times strictly increase, couplings are the same both ways, names differ, no self-inductance is negative and no voltage range is zero alone, however the plan was typed, pasted, opened or stretched (`plan.stet`).
 - A stretch moves just the later times, all by the same amount, and changes no typed current, blank or coil (`plan.stet`).
 - An entry in the table of currents changes no other cell that was there, and no coil (`entries.stet`). Which entries are accepted, and what they put in their own cells, is only tested.
 - An inserted row moves no coil's current, at any moment from the plan's old first time to its old last. It's refused only if the table is full or there's no room: a free millisecond between two rows, or 100 ms within the hour at either end. Deleting rows, or adding or removing a coil, keeps all else that was typed (`reshape.stet`).
@@ -57,16 +63,21 @@ These hold for every plan. The proofs stop at the values that the rules return, 
 **Ramps, voltage and heat**
 
 - A ramp runs between the nearest typed currents, at their times. A blank first row is zero, and the last typed current is held. A current never jumps between intervals, and a blank's value is its ramp's, to the nearest amp (`ramps.stet`).
-- The voltage at each end has R·I and a term for every coil (`voltage.stet`). It's compared with the limit exactly, with no rounding (`demand.stet`).
+- The voltage at each end has R·I and a term for every coil (`voltage.stet`). It's compared with both limits exactly, with no rounding (`demand.stet`).
+- A current is judged to be outside its range if, and only if, its exact value is below a lowest or above a highest that was given, whether it's typed or blank (`currents.stet`). Writing that in the CSV is only tested.
+- If a report has no failure, every current and every voltage is within its range at every moment from the first row to the last, blanks included. Within an interval, each is taken to be on the straight line between its exact values at the two ends (`report.stet`).
 - A coil is too hot at a row if, and only if, the exact ∫ R·I² dt since the first row is over its limit, even among blanks. The heat that's gathered is that integral, rounded up by less than a nanojoule, and never falls (`heating.stet`, `report.stet`).
-- A supply is among the failures if, and only if, it's over its limit at either end of the interval. A coil that overheats is listed in the interval where that first happens. Each failure is listed once, in order of time, and nothing else is (`report.stet`).
+- A voltage is among the failures if, and only if, it's outside its range at either end of the interval, and a current if it's typed and outside its range. A coil that overheats is listed in the interval where that first happens. Each failure is listed once, in the order that the rules give, and nothing else is (`report.stet`).
+- The end that's picked for a voltage failure is one that fails (`voltage.stet`, `report.stet`). Picking between two that both fail, or both pass, is only tested.
 
 **Explaining and curing a failure**
 
 - A coil is listed once among a voltage's contributions if it's coupled and its current is changing, and otherwise isn't. It has its own name and its own term of the voltage that was checked. Resistance is listed if R·I isn't zero, and a heat's contributions have each interval that heats the coil, once (`shares.stet`). Their amounts in volts and kilojoules, and the working beside them, are only tested.
-- A stretch that's found as a cure passes the voltage check in the stretched plan, and no shorter one does. When none is found up to some length, there is none that short (`cure.stet`).
+- A stretch that's found as a cure puts both ends within the range in the stretched plan, and no shorter one does. When none is found up to some length, there is none that short (`cure.stet`).
+- Resistance is blamed for a "No" only if the R·I that an end tends to is outside the range, or at a limit other than 0. Only a supply with a limit of 0 is said not to reverse (`obstacles.stet`). That each reason is given when it should be is only tested.
+- No stretch adds or removes a current failure, and no forecast lists one as cured, caused or worse (`trial.stet`).
 - A forecast lists as cured just the failures that the stretched plan doesn't have, and as caused just those that only it has. If it lists none as caused, every limit that was kept still is. A coil that only overheats sooner or later is on neither list (`trial.stet`).
-- A forecast lists as worse, once each, just the failures that are there before and after and are judged to have grown. Each of those is larger afterward, as its interval's peak or the whole shot's heat. They're in order of rank, with ties in the order of the list of failures (`trial.stet`). Judging whether a rise changes a figure, and ranking it by its share of the limit, are only tested.
+- A forecast lists as worse, once each, just the failures that are there before and after and are judged to have grown. Each of those is larger afterward, as a float for how far its worse end or the whole shot's heat is outside the range. They're in order of rank, with ties in the order of the list of failures (`trial.stet`). Judging whether a rise changes a figure, and ranking it by its share of the limit, are only tested.
 - No stretch lowers a coil's heat over the whole shot, so none cures overheating (`heating.stet`).
 - A hot coil whose currents are scaled down as advised, and rounded to the amp, is within its heat limit, and at 0.1% more it wouldn't be. That says nothing of voltages, or of what will do where the advice is "less than 0.1%" (`cooling.stet`).
 
@@ -76,21 +87,21 @@ These hold for every plan. The proofs stop at the values that the rules return, 
 
 ## What's only tested
 
-- The voltages and heats as figures, which are floats, and that the contributions add up to them, largest first. Random plans of up to 40 coils and 500 times are compared with a separate textbook model (`model.tests`), which also looks between each interval's ends. Smaller ones are compared with it for what a stretch makes worse, and in what order.
+- The voltages and heats as figures, which are floats, and that the contributions add up to them, largest first. Random plans of up to 40 coils and 500 times, with equal, unequal and one-way ratings, are compared with a separate textbook model (`model.tests`), which also looks between each interval's ends. Smaller ones are compared with it for what a stretch makes worse, and in what order.
 - That a press of Stretch makes just the stretch that was forecast. Page tests try it with half-typed entries, double clicks, taps, Enter, and a plan that changes while the button is down.
 - That the search for a cure gets far enough. Where pulls nearly cancel it can stop early, and the page then says how far it looked.
 - That listing the contributions, advising on heat and drawing the page don't overflow. The largest plan, with the largest numbers, is opened in the browser.
-- Reading entries and files, editing the tables of coils and couplings, saving, undo and bringing a plan back.
+- Reading entries and files, including older ones, editing the tables of coils and couplings, saving, undo and bringing a plan back.
 - All that's drawn or worded, and that the page asks about the cell that was chosen. Page tests read back the tables, the contributions, the forecast and the charts.
 
 ## What's checked as it runs
 
-- That each number that's typed or opened is within its range (`units.stet`).
+- That each number that's typed or opened is within its bounds, and so that each range includes zero (`units.stet`).
 - That a coil, a row or an interval that the page asks about is in the plan, and that a stretch fits within the hour.
 
 ## The code
 
-It's all in site/src. The rules are in the files named above, which have no vars or views, and their longer proofs are in site/src/proofs. The state is in `draft.stet`, `shelf.stet`, `selection.stet` and `editor.stet`, and the views begin at `app.stet`.
+It's all in site/src. The rules are in the files named above and `ranges.stet`, which have no vars or views, and their longer proofs are in site/src/proofs. The state is in `draft.stet`, `shelf.stet`, `selection.stet` and `editor.stet`, and the views begin at `app.stet`.
 
 It uses Stet's look, icons, tabs, menus, dialog, toasts, tooltips, shortcuts, uploads and undo, and extra/data_table for the contributions. These parts were left:
 
