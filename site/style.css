@@ -21,7 +21,7 @@ h3 { font-size: 0.875rem; margin: 0 }
 }
 
 /* A refused entry's toast appears as Stretch goes down, and mustn't take the rest of that press. */
-body:has(form button:active) :is(.notices, .toast) { pointer-events: none }
+main:active ~ div :is(.notices, .toast) { pointer-events: none }
 
 /* Each coil has a color. None of them is red, which is kept for failures. */
 .coil-0 { --coil: light-dark(#1f6fd0, #6aaeff) }
