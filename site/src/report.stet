@@ -8,6 +8,7 @@ import ./heating {
 import ./plan { Plan }
 import ./ramps { End, Ramp, ramp_of, ramps_in }
 import ./ranges { Range, heat_range, voltage_range }
+import ./units { Thousandths }
 import ./voltage { Load, load_on, worse_of }
 
 // One coil in one interval. `heat` is all that it has gathered by the interval's end.
@@ -256,6 +257,13 @@ pub fn Report.range_of(self, check: Check) -> Range {
 pub fn Report.size_of(self, check: Check) -> F64 {
   require check.interval < @plan.interval_count() and check.coil < @plan.coils.size
   require not check.limit.is_current()
+
+  spec coil = @plan.coils[check.coil]
+  spec value = @value_of(check)
+  claim identical(result, match check.limit {
+    :voltage => max(F64(coil.lowest_voltage()) - value, value - F64(coil.max_voltage))
+    else => max(F64(Thousandths(0)) - value, value - F64(coil.max_heat))
+  })
 
   @range_of(check).excess(@value_of(check))
 }
