@@ -10,7 +10,7 @@ The page opens on a made-up shot with three failures. **New** starts your own.
 
 1. In **Coils**, give each coil's resistance, its heat limit, and its supply's ranges of voltage and current. In **Couplings**, type or paste the inductances.
 2. In **Currents**, type times and target currents, and leave the rest blank. The keys, copy and paste are like a spreadsheet's, but there's no cut. A mark for voltage or heat is for the interval that leads up to its row, and a mark for current is for its own cell.
-3. Choose a failure, or any cell, to see what contributes and whether a stretch would cure it. The page says what else that stretch would cure, break or make worse before you press **Stretch**.
+3. Choose a failure, or any cell, to see what contributes and whether a stretch would cure it. The page says what else that stretch would cure, break or make worse before you press **Stretch**. Set **Tick (ms)** to your control system's clock, and cures come in whole ticks.
 
 The plan is kept in the browser, and all its tabs share it. Edits can be undone until the page is reloaded, or another tab changes the plan. **Bring back** has the last five plans that were replaced, with the latest first. **Save** writes the plan as JSON, or its results as CSV.
 
@@ -21,6 +21,9 @@ The plan is kept in the browser, and all its tabs share it. Edits can be undone 
 - Each typed current outside its range is one failure, which no stretch adds, removes or makes worse. It's listed with the interval that leads up to its row, before that coil's voltage, and the first row's come first. A blank is never a failure, but the CSV's "current" is "over" if the exact current at either end of the interval is outside the range, typed or blank.
 - A voltage failure's figure and contributions are for the end that's furthest outside the range, in volts. A passing interval's are for the end that's furthest from zero. A percentage is of the limit on the value's own side, and there's none against a limit of 0.
 - A cure brings both ends within the range. Where there's none, resistance is blamed only if R·I alone is outside the range, or at a limit other than 0. If the supply can't reverse its voltage as the ramp needs, the page says so.
+- The tick is a whole number of milliseconds from 1 to 1000, and starts at 1. Anything else is refused, and the tick stays. It's one setting for every failure and plan, which the browser remembers. It isn't in files, Undo leaves it alone, and changing it changes no time, current or failure.
+- Every length that the page suggests is a whole number of ticks. The time that a cure adds is rounded up, even if the interval's own times are off the tick. So is the length that suits every supply, whose link is left out if it then equals the coil's own cure. With a tick of 1, nothing is rounded.
+- A length that's typed, or picked on the curve, is used as it is, and stays when the tick changes.
 - The charts and the stretch curve show the chosen coil's own limits, with its failures outside them.
 - A coil's heat is ∫ R·I² dt from the first row.
 - Times are whole milliseconds, and strictly increase.
@@ -44,6 +47,9 @@ The brief leaves these open, and this is what was decided:
 - The voltage chart is in percent of each side's own limit, and beyond a limit of 0 it uses the other's scale. Every coil's failures are flagged, with a hollow dot if the dashed lines aren't that coil's limits too. Between unequal limits, the stretch curve has a line for each end, with its sign.
 - A heat limit is in kilojoules. Resistance is constant, nothing cools, and the plasma and the vessel are left out. A coil that overheats is one failure, in the interval where it happens.
 - A coupling is the same both ways. Typing one sets its mirror, and a pasted table that disagrees with itself is refused. A pair that's too tight for real coils gets a warning. Couplings are doubted only by pairs, so three coils that are each coupled at −0.9 get none, though no real ones can be.
+- Rounding up can overshoot, since a longer stretch isn't always a cure, or can run past the hour. A length that's offered always cures, so the page then offers the next whole number of ticks that does. If there's none, it says so, and that a tick of 1 would do, but names no length.
+- A tick takes effect at Enter or on leaving its box, and in all the browser's tabs. Escape drops a half-typed one. If a press of Stretch keeps a half-typed tick that changes the length in the box, it stretches nothing, as for an entry that changes the plan.
+- A length that's taken from the link is the page's suggestion, so it follows a change of tick. If no length then suits every supply, the box goes back to the coil's own cure.
 - The search for a cure may stop early where pulls nearly cancel, and then says how far it looked. A longer stretch may still cure the failure.
 - Sizes are floats, so a rise of up to a nanovolt or a microjoule counts as none, and rises are ranked to about a billionth of their limits. A figure that only gains a zero, as from 110 to 110.0, hasn't changed.
 - Entries are rounded to 1 A, 1 µΩ, 1 nH, 1 mV and 1 J. One that would round away to nothing is refused, and so is a comma. A file with finer numbers is refused.
