@@ -48,6 +48,7 @@ test "the model agrees that a cure works, and that a millisecond less doesn't" (
         or coils.any(coil => model.is_over(plan.stretched(interval, extra - 1), coil, interval))
     }
     :none_up_to(longest) => expect longest == plan.room()
+    :off_tick(_, _) => panic("a tick of 1 misses no cure")
   }
 }
 
@@ -92,4 +93,65 @@ test "the search rules out every stretch for the weakest pull against a limit of
     [Row { time: 0, currents: [0, 0] }, Row { time: 200, currents: [0, each(-0.001, -1)] }],
   )
   expect shortest_cure(plan, [0], 0) == :none_up_to(plan.room())
+}
+
+test "a cure is rounded up to whole ticks, unless it's whole already" {
+  (tick, extra) = each((10, 30), (13, 26), (25, 50), (26, 26), (1000, 1000))
+  expect shortest_cure(pair(), [0], 0, tick: tick) == :stretch(extra)
+}
+
+test "an interval that passes needs no stretch, whatever the tick" {
+  expect shortest_cure(pair(), [0], 1, tick: each(7, 1000)) == :stretch(0)
+}
+
+test "a cure isn't rounded up to a length that fails" {
+  // Only 1,900 ms will do.
+  plan = single([(0, 200), (100, 0)])
+  expect shortest_cure(plan, [0], 0, tick: 100) == :stretch(1900)
+  expect shortest_cure(plan, [0], 0, tick: 1000) == :off_tick(1900, 3_599_000)
+}
+
+test "a cure isn't rounded up past the latest time" {
+  plan = single([(0, 0), (100, 10), (3_599_895, none)], max_voltage: 60)
+  expect shortest_cure(plan, [0], 0, tick: 15) == :stretch(105)
+  expect shortest_cure(plan, [0], 0, tick: 53) == :off_tick(100, 53)
+  expect shortest_cure(plan, [0], 0, tick: 1000) == :off_tick(100, 0)
+}
+
+// B's short ramp and C's long one pull on A in opposite ways, and B's pull fades first.
+fn two_windows() -> Plan {
+  coil = Coil { name: "A", resistance: 0, max_voltage: 10, max_heat: 1, couplings: [1, 1, 1] }
+  Plan(
+    [coil, Coil { ..coil, name: "B" }, Coil { ..coil, name: "C" }],
+    [
+      Row { time: 0, currents: [0, 0, 0] },
+      Row { time: 10, currents: [0, 10, none] },
+      Row { time: 1000, currents: [0, 10, -100] },
+    ],
+  )
+}
+
+test "if the ticks miss the first cures, a later one is found" {
+  // 10,000 ÷ (10 + x) − 100,000 ÷ (1000 + x) is within ±10 from 89 to 114 ms, and from 7,877 ms.
+  expect shortest_cure(two_windows(), [0], 0) == :stretch(89)
+  expect shortest_cure(two_windows(), [0], 0, tick: 10) == :stretch(90)
+  expect shortest_cure(two_windows(), [0], 0, tick: 60) == :stretch(7920)
+}
+
+test "the model agrees that a cure in ticks works, and that fewer ticks don't" (seed: u32) {
+  plan = each(random_plan(seed), rated(random_plan(seed), seed))
+  (interval, tick) = (Int(seed) % plan.interval_count(), each(7, 50, 1000))
+  coils: List<Size> = List.filled_by(plan.coils.size, coil => coil)
+  first_that_works = List
+    .filled_by(41, ticks => ticks * tick)
+    .first_where(
+      extra => not coils.any(coil => model.is_over(plan.stretched(interval, extra), coil, interval))
+    )
+
+  cure = shortest_cure(plan, coils, interval, tick: tick)
+  if first_that_works is some(extra) {
+    expect cure == :stretch(extra)
+  } else if cure is :stretch(extra) {
+    expect extra > 40 * tick and extra % tick == 0
+  }
 }

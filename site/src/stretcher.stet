@@ -152,6 +152,7 @@ view Answer(own: Size, interval: Size, cure: Cure) {
       <b class="success">"Yes."</b>
       " The shortest cure adds {extra} ms, making it {length + extra} ms long."
     }
+    :off_tick(_, _) => "{panic("a tick of 1 misses no cure")}"
     :none_up_to(longest) if longest < draft.plan.room() => {
       <b class="warning">"Not by up to {longest} ms."</b>
       " The search stopped there, since the pulls on this coil nearly cancel."

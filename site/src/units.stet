@@ -12,6 +12,10 @@ pub type Time = Int where -latest_time <= it <= latest_time
 // A length of time in milliseconds.
 pub type Span = Int where 0 <= it <= longest_span
 
+// The milliseconds between the ticks of a control system's clock.
+pub const longest_tick = 1000
+pub type Tick = Int where 1 <= it <= longest_tick
+
 // A fraction, in tenths of a percent.
 pub type Permille = Int where 0 <= it <= 1000
 
