@@ -9,6 +9,7 @@ import ./report { Check }
 import ./selection
 import ./stretch_curve { StretchCurve }
 import ./tables { Table }
+import ./tick
 import ./trial { Trial }
 import ./units { Span }
 import ./voltage { load_on }
@@ -37,9 +38,9 @@ pub view Stretcher(own: Size, interval: Size) {
   // Where a press left things when it kept an entry and didn't stretch.
   var entry_kept_in: Situation? = none
 
-  live cure = shortest_cure(draft.plan, [own], interval)
+  live cure = shortest_cure(draft.plan, [own], interval, tick: tick.in_force)
   live every_coil: List<Size> = List.filled_by(draft.plan.coils.size, coil => coil)
-  live cure_for_all = shortest_cure(draft.plan, @every_coil, interval)
+  live cure_for_all = shortest_cure(draft.plan, @every_coil, interval, tick: tick.in_force)
   live suggested: Span = if @cure is :stretch(found) { found } else { 0 }
   live text = @typed else (if @suggested > 0 { "{@suggested}" } else { "" })
   live extra = read_stretch(@text, draft.plan.room())
@@ -106,27 +107,31 @@ pub view Stretcher(own: Size, interval: Size) {
     suggested={@suggested}
     on.pick={@typed = "{value}"}
   />
-  <form on.submit={stretch()}>
-    <label class="input">
-      "Add"
-      <input
-        aria-label="Milliseconds to add"
-        inputmode="numeric"
-        autocomplete="off"
-        value={@text}
-        on.input={@typed = value}
-      />
-      "ms"
-    </label>
-    <button
-      class="primary"
-      disabled={@extra is none}
-      on.pointerdown={@press = press_now()}
-      on.click={finish_press(event)}
-    >
-      "Stretch"
-    </button>
-  </form>
+  <div class="controls">
+    <TickBox/>
+    <form on.submit={stretch()}>
+      <label class="input">
+        "Add"
+        <input
+          aria-label="Milliseconds to add"
+          inputmode="numeric"
+          autocomplete="off"
+          value={@text}
+          on.input={@typed = value}
+        />
+        "ms"
+      </label>
+      <button
+        class="primary"
+        disabled={@extra is none}
+        on.pointerdown={@press = press_now()}
+        on.click={finish_press(event)}
+      >
+        "Stretch"
+      </button>
+    </form>
+  </div>
+  if tick.problem is some(why) { <p class="danger" role="alert">{why}</p> }
   if @entry_kept_in is not none {
     <p class="kept warning" role="alert">"Your entry was kept. Press Stretch again."</p>
   }
@@ -144,15 +149,46 @@ fn read_stretch(text: Str, room: Span) -> Span? {
   if 1 <= extra <= room { extra } else { none }
 }
 
+// It's outside the form, so that Enter in it doesn't stretch.
+view TickBox() {
+  <label class="input tick">
+    "Tick (ms)"
+    <input
+      inputmode="numeric"
+      autocomplete="off"
+      value={tick.typed else "{tick.in_force}"}
+      on.input={tick.set_typed(value)}
+      on.keydown.enter={tick.keep()}
+      on.keydown.escape={tick.cancel()}
+      on.blur={tick.leave()}
+    />
+  </label>
+}
+
 view Answer(own: Size, interval: Size, cure: Cure) {
   length = draft.plan.length(interval)
+  in_ticks = "In ticks of {tick.in_force} ms,"
 
   match cure {
     :stretch(extra) => {
       <b class="success">"Yes."</b>
-      " The shortest cure adds {extra} ms, making it {length + extra} ms long."
+      if tick.in_force == 1 { " The" } else { " {in_ticks} the" }
+      " shortest cure adds {extra} ms, making it {length + extra} ms long."
     }
-    :off_tick(_, _) => "{panic("a tick of 1 misses no cure")}"
+    :off_tick(_, longest) if longest + tick.in_force <= draft.plan.room() => {
+      <b class="warning">"Not by up to {longest} ms."</b>
+      " {in_ticks} the search stopped there, since the pulls on this coil nearly cancel."
+      " There's a cure with a tick of 1 ms."
+    }
+    :off_tick(shortest, longest) => {
+      <b class="danger">"No."</b>
+      if shortest > longest {
+        " {in_ticks} nothing cures it before the shot would run past one hour."
+      } else {
+        " {in_ticks} every stretch is too short or too long."
+      }
+      " There's a cure with a tick of 1 ms."
+    }
     :none_up_to(longest) if longest < draft.plan.room() => {
       <b class="warning">"Not by up to {longest} ms."</b>
       " The search stopped there, since the pulls on this coil nearly cancel."

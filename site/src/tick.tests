@@ -1,0 +1,217 @@
+import test_tabs { BrowserTab, css, open_tab }
+import ./plan { Plan, Row }
+import ./samples { ramping, single }
+import ./steps { cell, choose_failure, column_of, enter, failures, open_with }
+
+with test_tabs
+
+const box = "Tick (ms)"
+const field = "Milliseconds to add"
+
+fn set_tick(tab: BrowserTab, text: Str) {
+  tab.type(box, text)
+  tab.press("enter")
+}
+
+fn answer(tab: BrowserTab) -> Text { tab.texts(css(".answer")).join("") }
+
+fn forecast(tab: BrowserTab) -> List<Text> { tab.texts(css(".forecast li")) }
+
+fn links(tab: BrowserTab) -> List<Text> { tab.texts(css("#inspector p > .link")) }
+
+// CS then fails in DIV's interval, and needs a longer stretch than DIV does.
+fn open_with_weaker_cs() -> BrowserTab {
+  tab = open_tab("/")
+  tab.click("Coils")
+  enter(tab, 0, 4, "-1200")
+  tab.click("Currents")
+  choose_failure(tab, "-282.0")
+  tab
+}
+
+test "a cure is rounded up to the tick, which Undo leaves alone" {
+  tab = open_tab("/")
+  expect tab.value(box) == "1"
+  set_tick(tab, "10")
+  expect tab.is_disabled("Undo")
+  expect answer(tab)
+    == "Yes. In ticks of 10 ms, the shortest cure adds 20 ms, making it 80 ms long."
+  expect tab.value(field) == "20"
+  expect forecast(tab)[0] == "DIV would peak at -213.4 V, and the shot would end at 2220 ms."
+  tab.click("Stretch")
+  expect column_of(tab, 0) == ["-600", "-100", "0", "80", "270", "520", "1520", "1720", "2220"]
+  tab.click("Undo")
+  expect column_of(tab, 0) == ["-600", "-100", "0", "60", "250", "500", "1500", "1700", "2200"]
+  expect (tab.value(box), tab.value(field)) == ("10", "20")
+}
+
+test "the tick is the same for every failure, and a cure that's on it stays as it is" {
+  tab = open_tab("/")
+  set_tick(tab, "10")
+  choose_failure(tab, "404.7")
+  expect tab.value(field) == "50"
+  expect forecast(tab)[0] == "PF3 would peak at 323.2 V, and the shot would end at 2250 ms."
+  expect forecast(tab).has("Makes worse: DIV's heat (1032.3 → 1045.3 kJ).")
+  set_tick(tab, "15")
+  expect tab.value(field) == "45"
+  set_tick(tab, "1")
+  expect answer(tab) == "Yes. The shortest cure adds 45 ms, making it 245 ms long."
+}
+
+test "the length for every supply is rounded too, and left out if it's then the coil's own" {
+  tab = open_with_weaker_cs()
+  set_tick(tab, "10")
+  expect tab.value(field) == "20" and links(tab) == ["Try 30 ms, which suits every supply here"]
+  set_tick(tab, "50")
+  expect tab.value(field) == "50" and links(tab).is_empty()
+}
+
+test "it's the added time that's rounded, though the interval is off the tick" {
+  coils = ramping(0, 1, (none, 100), 0, 10).coils
+  tab = open_with(Plan(coils, [Row { time: 0, currents: [0] }, Row { time: 63, currents: [10] }]))
+  expect tab.value(field) == "37"
+  set_tick(tab, "10")
+  expect answer(tab)
+    == "Yes. In ticks of 10 ms, the shortest cure adds 40 ms, making it 103 ms long."
+  expect forecast(tab)[0] == "A would peak at 97.1 V, and the shot would end at 103 ms."
+}
+
+test "a typed length is used as it is, and stays when the tick changes" {
+  tab = open_tab("/")
+  set_tick(tab, "10")
+  tab.type(field, "18")
+  set_tick(tab, "50")
+  expect tab.value(field) == "18"
+  tab.click("Stretch")
+  expect column_of(tab, 0).last() == "2218"
+}
+
+test "the curve's dot follows the rounded cure, and a length that's picked there isn't rounded" {
+  tab = open_tab("/")
+  set_tick(tab, "10")
+
+  // The curve runs to 60 ms.
+  (curve, dot) = (tab.bounding_box(css(".curve .drawing")), tab.bounding_box(css(".tried")))
+  expect ((dot.x + dot.width / 2.0 - curve.x) / curve.width * 60.0 - 20.0).abs() < 0.5
+  tab.point_at(css(".curve .drawing"), curve.width * 33.0 / 60.0, 20.0)
+  tab.pointer_down()
+  tab.pointer_up()
+  expect tab.value(field) == "33"
+  set_tick(tab, "50")
+  expect tab.value(field) == "33"
+}
+
+test "anything but a whole number from 1 to 1000 is refused, and the tick stays" {
+  why = "A tick is a whole number of milliseconds, from 1 to 1000. It's still 10 ms."
+  tab = open_tab("/")
+  set_tick(tab, "10")
+  for text in ["0", "-10", "2.5", "1001", "ten", "", "99999999999999999999"] {
+    set_tick(tab, text)
+    expect tab.is_visible(why) and (tab.value(box), tab.value(field)) == ("10", "20")
+  }
+
+  set_tick(tab, " 1000 ")
+  expect not tab.is_visible(why) and (tab.value(box), tab.value(field)) == ("1000", "1000")
+}
+
+test "a half-typed tick is kept or refused on leaving its box, and dropped by Escape" {
+  tab = open_tab("/")
+  tab.type(box, "10")
+  expect tab.value(field) == "18"
+  tab.press("tab")
+  expect tab.value(field) == "20"
+
+  tab.focus(box)
+  for key in ["end", "0", "1"] { tab.press(key) }
+  expect tab.value(box) == "1001"
+  tab.click("Heat")
+  expect tab.has_text(css(".toast"), "That entry wasn't kept. A tick is a whole number")
+  tab.click("Voltage")
+  tab.type(box, "50")
+  for key in ["escape", "tab"] { tab.press(key) }
+  expect (tab.value(box), tab.value(field)) == ("10", "20")
+}
+
+test "the tick outlasts a reload and New, and is in no file" {
+  tab = open_tab("/")
+  for text in ["1", "10"] {
+    set_tick(tab, text)
+    for button in ["Save", "Plan, to open again (JSON)"] { tab.click(button) }
+  }
+
+  expect tab.downloads()[0].text() == tab.downloads()[1].text()
+  tab.reload()
+  expect (tab.value(box), tab.value(field)) == ("10", "20")
+  for button in ["New", "Blank machine"] { tab.click(button) }
+  expect tab.value(box) == "10"
+}
+
+test "changing the tick changes no time, current or failure, and leaves Redo" {
+  tab = open_tab("/")
+  enter(tab, 3, 0, "63")
+  enter(tab, 3, 0, "61")
+  tab.click("Undo")
+  tab.click(cell(3, 5))
+  before = (tab.stored(:unsent, "plan"), tab.texts(css("#sheet .figure")), failures(tab))
+  for text in ["10", "7", "1000", "1"] {
+    set_tick(tab, text)
+    expect (tab.stored(:unsent, "plan"), tab.texts(css("#sheet .figure")), failures(tab)) == before
+  }
+
+  tab.click("Redo")
+  expect column_of(tab, 0)[3] == "61"
+}
+
+test "tabs share the tick, and one that's half typed outlasts another tab's" {
+  (first, second) = (open_tab("/"), open_tab("/"))
+  first.type(box, "50")
+  set_tick(second, "10")
+  expect (first.value(box), first.value(field)) == ("50", "20")
+  first.press_in(box, "enter")
+  expect (second.value(box), second.value(field)) == ("50", "50")
+}
+
+test "a saved tick that can't be read counts as 1" {
+  tab = open_tab("/")
+  tab.store(:local, "tick", each("0", "1001", "ten"))
+  tab.reload()
+  expect (tab.value(box), tab.value(field)) == ("1", "18")
+}
+
+test "nothing is offered if every cure falls between two ticks" {
+  // Only 1,900 ms will do.
+  tab = open_with(single([(0, 200), (100, 0)]))
+  set_tick(tab, "30")
+  expect answer(tab)
+    == "No. In ticks of 30 ms, every stretch is too short or too long. There's a cure with a tick of 1 ms."
+  expect tab.value(field) == "" and tab.is_disabled("Stretch") and links(tab).is_empty()
+}
+
+test "a cure isn't offered if rounding it up would run past the hour" {
+  tab = open_tab("/")
+  enter(tab, 8, 0, "3599981")
+  tab.click(cell(3, 5))
+  set_tick(tab, "19")
+  expect tab.value(field) == "19"
+  set_tick(tab, "10")
+  expect answer(tab)
+    == "No. In ticks of 10 ms, nothing cures it before the shot would run past one hour. There's a cure with a tick of 1 ms."
+  expect tab.value(field) == "" and tab.is_disabled("Stretch")
+}
+
+test "a failure that no stretch cures has the same reason, whatever the tick" {
+  tab = open_with(single([(0, 0), (100, 100)]))
+  set_tick(tab, "7")
+  expect answer(tab)
+    == "No. However slow the ramp, resistance alone takes 100 V. Lower the current."
+}
+
+test "the tick's box is in line with Stretch on a laptop, and both fit a phone" {
+  tab = open_tab("/")
+  set_tick(tab, "1000")
+  tab.resize(1280, 800)
+  expect (tab.bounding_box(css("label.tick")).y - tab.bounding_box("Stretch").y).abs() < 2.0
+  tab.resize(360, 800)
+  (button, row) = (tab.bounding_box("Stretch"), tab.bounding_box(css(".answer")))
+  expect button.x + button.width <= row.x + row.width + 0.5
+}
