@@ -11,9 +11,13 @@ import ./stretch_curve { StretchCurve }
 import ./tables { Table }
 import ./tick
 import ./trial { Trial }
-import ./units { Span }
+import ./units { Span, Tick }
 import ./voltage { load_on }
 import ./wording { failure_names, gauge_for, worsened_names }
+
+// Where the length in the box comes from. `typed` may have been picked on the curve, and `for_all`
+// has the link's length and the tick that it was rounded to.
+type Length = own_cure | typed(Text) | for_all(Span, Tick)
 
 // The stretch that's forecast, which has no `extra` while the button is disabled.
 data Offer { plan: Plan, interval: Size, extra: Span? }
@@ -32,7 +36,7 @@ live situation = Situation {
 }
 
 pub view Stretcher(own: Size, interval: Size) {
-  var typed: Text? = none
+  var length = Length.own_cure
   var press: Press? = none
 
   // Where a press left things when it kept an entry and didn't stretch.
@@ -42,14 +46,20 @@ pub view Stretcher(own: Size, interval: Size) {
   live every_coil: List<Size> = List.filled_by(draft.plan.coils.size, coil => coil)
   live cure_for_all = shortest_cure(draft.plan, @every_coil, interval, tick: tick.in_force)
   live suggested: Span = if @cure is :stretch(found) { found } else { 0 }
-  live text = @typed else (if @suggested > 0 { "{@suggested}" } else { "" })
+  live text: Text = match @length {
+    :typed(typed) => typed
+    :for_all(taken, rounded_to) if rounded_to == tick.in_force => "{taken}"
+    :for_all(_, _) if @cure_for_all is :stretch(for_all) and for_all > 0 => "{for_all}"
+    else => if @suggested > 0 { "{@suggested}" } else { "" }
+  }
+
   live extra = read_stretch(@text, draft.plan.room())
   live offer = Offer { plan: draft.plan, interval, extra: @extra }
 
   task forget_typed_length {
     restart on own, interval
 
-    @typed = none
+    @length = :own_cure
   }
 
   task forget_kept_entry {
@@ -81,7 +91,7 @@ pub view Stretcher(own: Size, interval: Size) {
 
   fn stretch() {
     draft.change_to(draft.plan.stretched(interval, @extra else return))
-    @typed = none
+    @length = :own_cure
   }
 
   if @cure == :stretch(0) {
@@ -95,7 +105,7 @@ pub view Stretcher(own: Size, interval: Size) {
   }
   if @cure_for_all is :stretch(for_all) and @cure_for_all != @cure {
     <p>
-      <button class="link" on.click={@typed = "{for_all}"}>
+      <button class="link" on.click={@length = :for_all(for_all, tick.in_force)}>
         "Try {for_all} ms, which suits every supply here"
       </button>
     </p>
@@ -105,7 +115,7 @@ pub view Stretcher(own: Size, interval: Size) {
     interval={interval}
     extra={@extra else 0}
     suggested={@suggested}
-    on.pick={@typed = "{value}"}
+    on.pick={@length = :typed("{value}")}
   />
   <div class="controls">
     <TickBox/>
@@ -117,7 +127,7 @@ pub view Stretcher(own: Size, interval: Size) {
           inputmode="numeric"
           autocomplete="off"
           value={@text}
-          on.input={@typed = value}
+          on.input={@length = :typed(value)}
         />
         "ms"
       </label>

@@ -19,7 +19,8 @@ fn forecast(tab: BrowserTab) -> List<Text> { tab.texts(css(".forecast li")) }
 
 fn links(tab: BrowserTab) -> List<Text> { tab.texts(css("#inspector p > .link")) }
 
-// CS then fails in DIV's interval, and needs a longer stretch than DIV does.
+// CS then fails in DIV's interval. It needs -1797 V at 60 ms, of which 99 V is R·I, so it takes 28
+// ms more to come within -1200 V.
 fn open_with_weaker_cs() -> BrowserTab {
   tab = open_tab("/")
   tab.click("Coils")
@@ -64,6 +65,29 @@ test "the length for every supply is rounded too, and left out if it's then the 
   expect tab.value(field) == "20" and links(tab) == ["Try 30 ms, which suits every supply here"]
   set_tick(tab, "50")
   expect tab.value(field) == "50" and links(tab).is_empty()
+}
+
+test "a length that's taken from the link follows the tick" {
+  tab = open_with_weaker_cs()
+  set_tick(tab, "10")
+  tab.click("Try 30 ms, which suits every supply here")
+  for (text, length) in [("9", "36"), ("50", "50"), ("1", "28"), ("8", "32")] {
+    set_tick(tab, text)
+    expect tab.value(field) == length
+  }
+
+  tab.click("Stretch")
+  expect column_of(tab, 0)[3] == "92"
+}
+
+test "the link's length gives way to the coil's own cure, if no ticks suit every supply" {
+  // DIV needs 18 ms and every supply 28 ms, and there's room for 30 ms.
+  tab = open_with_weaker_cs()
+  enter(tab, 8, 0, "3599970")
+  tab.click(cell(3, 5))
+  tab.click("Try 28 ms, which suits every supply here")
+  set_tick(tab, "20")
+  expect tab.value(field) == "20" and links(tab).is_empty()
 }
 
 test "it's the added time that's rounded, though the interval is off the tick" {
