@@ -22,7 +22,7 @@ type Length = own_cure | typed(Text) | for_all(Span, Tick)
 // The stretch that's forecast, which has no `extra` while the button is disabled.
 data Offer { plan: Plan, interval: Size, extra: Span? }
 
-// What was showing when a press began, and whether a cell was half typed.
+// What was showing when a press began, and whether a cell or the tick was half typed.
 data Press { offer: Offer, has_entry: Bool }
 
 // The plan and the chosen cell. The notice to press again lasts until either changes.
@@ -69,7 +69,7 @@ pub view Stretcher(own: Size, interval: Size) {
   }
 
   fn press_now() -> Press {
-    Press { offer: @offer, has_entry: editor.editing is not none }
+    Press { offer: @offer, has_entry: editor.editing is not none or tick.typed is not none }
   }
 
   // A half-typed cell is kept as it loses the focus, which is after the pointer goes down and
@@ -84,9 +84,16 @@ pub view Stretcher(own: Size, interval: Size) {
 
     // Not every way of pressing a button moves the focus.
     editor.leave()
+    tick.leave()
     if began.offer == @offer { return }
     event.prevent_default()
     if began.has_entry { @entry_kept_in = @situation }
+  }
+
+  // A new tick can rewrap the answer and move the button from under the pointer. So a half-typed
+  // one holds on to the focus, and is kept as the press finishes.
+  fn hold_focus(event: PointerEvent) {
+    if tick.typed is not none { event.prevent_default() }
   }
 
   fn stretch() {
@@ -135,6 +142,7 @@ pub view Stretcher(own: Size, interval: Size) {
         class="primary"
         disabled={@extra is none}
         on.pointerdown={@press = press_now()}
+        on.mousedown={hold_focus(event)}
         on.click={finish_press(event)}
       >
         "Stretch"

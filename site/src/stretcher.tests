@@ -233,6 +233,39 @@ test "a typed length is what's added, even if a cell was left half typed" {
   expect column_of(tab, 0)[3..5] == ["170", "350"]
 }
 
+test "a half-typed tick that changes the length is kept by one press, and used by the next" {
+  press = each(Gesture.all)
+  tab = open_tab("/")
+  tab.type("Tick (ms)", "10")
+  press_stretch(tab, press)
+  expect saved_plan(tab) == tokamak() and shown_length(tab) == 20 and tab.is_visible(press_again)
+  wait(1s)
+  press_stretch(tab, press)
+  expect saved_plan(tab) == tokamak().stretched(2, 20) and not tab.is_visible(press_again)
+}
+
+test "one press stretches if a half-typed tick leaves the length as it was, or is refused" {
+  set_time_limit(120s)
+  (text, length) = each(("9", 18), ("ten", 18), ("50", 7))
+  tab = open_tab("/")
+  if length != 18 { tab.type(field, "{length}") }
+  tab.type("Tick (ms)", text)
+  press_stretch(tab, each(Gesture.all))
+  expect saved_plan(tab) == tokamak().stretched(2, length)
+  expect tab.value("Tick (ms)") == (if text == "ten" { "1" } else { text })
+  expect tab.has_text(css("body"), "That entry wasn't kept.") == (text == "ten")
+}
+
+test "nothing is stretched if another tab's tick changes the length while Stretch is held down" {
+  tab = open_tab("/")
+  tab.hover("Stretch")
+  tab.pointer_down()
+  tab.store(:local, "tick", "10")
+  tab.hover("Stretch")
+  tab.pointer_up()
+  expect saved_plan(tab) == tokamak() and shown_length(tab) == 20
+}
+
 test "a click that leaves the focus in the cell keeps its entry too" {
   tab = open_tab("/")
   type_in(tab, 3, 0, "70")
