@@ -1,5 +1,6 @@
 // Says whether a stretch would cure a supply's failure, and lets one be tried before it's made.
 import extra/data_table/cells { Cell }
+import widgets/shortcuts
 import ./cure { Cure, shortest_cure }
 import ./draft
 import ./editor
@@ -169,6 +170,20 @@ fn read_stretch(text: Str, room: Span) -> Span? {
 
 // It's outside the form, so that Enter in it doesn't stretch.
 view TickBox() {
+  fn press(event: KeyEvent) {
+    match shortcuts.keys_of(event) else "" {
+      "enter" => tick.keep()
+      "escape" => tick.cancel()
+
+      // The field's own undo would take back a tick that's been kept.
+      "mod+z" if tick.typed is none => {
+        event.prevent_default()
+        draft.undo()
+      }
+      else => {}
+    }
+  }
+
   <label class="input tick">
     "Tick (ms)"
     <input
@@ -176,8 +191,7 @@ view TickBox() {
       autocomplete="off"
       value={tick.typed else "{tick.in_force}"}
       on.input={tick.set_typed(value)}
-      on.keydown.enter={tick.keep()}
-      on.keydown.escape={tick.cancel()}
+      on.keydown={press(event)}
       on.blur={tick.leave()}
     />
   </label>

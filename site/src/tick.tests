@@ -46,6 +46,14 @@ test "a cure is rounded up to the tick, which Undo leaves alone" {
   expect (tab.value(box), tab.value(field)) == ("10", "20")
 }
 
+test "Undo's key leaves the tick alone, even from its box" {
+  tab = open_tab("/")
+  tab.click("Stretch")
+  tab.focus(box)
+  for key in ["end", "0", "enter", "ctrl+z", "tab"] { tab.press(key) }
+  expect (tab.value(box), tab.value(field), column_of(tab, 0)[3]) == ("10", "20", "60")
+}
+
 test "the tick is the same for every failure, and a cure that's on it stays as it is" {
   tab = open_tab("/")
   set_tick(tab, "10")
