@@ -138,6 +138,7 @@ test "the help opens and closes" {
   tab.click("How it works")
   expect tab.is_visible("Stretching")
   expect tab.has_text(css(".help"), "A blank lowest voltage is minus the highest")
+  expect tab.has_text(css(".help"), "rounded up to a whole number of ticks")
   tab.press("escape")
   expect not tab.is_visible("Stretching")
 }

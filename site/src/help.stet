@@ -2,6 +2,7 @@
 import icons { Icon }
 import widgets/dialog
 import ./shelf
+import ./units { longest_tick }
 
 pub view Help() {
   var is_open = false
@@ -18,6 +19,7 @@ pub view Help() {
     <dialog.Dialog class="help" aria-label="How the page works" on.close={@is_open = false}>
       <h2 tabindex="-1" autofocus>"How the page works"</h2>
       <Physics/>
+      <Ticks/>
       <Ratings/>
       <Controls/>
       <button on.click={@is_open = false}>"Close"</button>
@@ -43,6 +45,20 @@ view Physics() {
   <p>
     "Every later time moves by the same whole number of milliseconds. Typed currents stay as they "
     "are, and blanks follow their longer ramps."
+  </p>
+}
+
+view Ticks() {
+  <h3>"The tick"</h3>
+  <p>
+    "Set Tick (ms) to your control system's clock, from 1 to {longest_tick} ms. The time that a cure "
+    "adds is then rounded up to a whole number of ticks, and so is the length that suits every "
+    "supply. If that would overshoot the cure, you get the next number of ticks that works, or are "
+    "told that there's none. A length that you type, or pick on the curve, is used as it is."
+  </p>
+  <p>
+    "The tick changes no time, current or failure. It's the same for every plan, and this browser "
+    "remembers it. It isn't saved in files, and Undo leaves it alone."
   </p>
 }
 
