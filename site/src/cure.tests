@@ -69,6 +69,7 @@ test "the search finds a cure for forty coils that's over an hour long" {
   )
   coils: List<Size> = List.filled_by(40, coil => coil)
   expect shortest_cure(plan, coils, 498) == :stretch(6_399_999)
+  expect shortest_cure(plan, coils, 498, tick: 1000) == :stretch(6_400_000)
 }
 
 test "a length that fails by less than a microvolt isn't taken for the cure" {

@@ -1,7 +1,8 @@
 import test_tabs { BrowserTab, css, open_tab }
-import ./plan { Plan, Row }
+import ./plan { Coil, Plan, Row }
 import ./samples { ramping, single }
 import ./steps { cell, choose_failure, column_of, enter, failures, open_with }
+import ./units { Millihenries }
 
 with test_tabs
 
@@ -229,6 +230,26 @@ test "a cure isn't offered if rounding it up would run past the hour" {
   expect answer(tab)
     == "No. In ticks of 10 ms, nothing cures it before the shot would run past one hour. There's a cure with a tick of 1 ms."
   expect tab.value(field) == "" and tab.is_disabled("Stretch")
+}
+
+test "a search in ticks that was cut off doesn't answer no" {
+  // R·I takes all of A's voltage, and B's and C's pulls nearly cancel. With D's, they bring A
+  // within its range until 400 ms is added, and leave it just over from then on.
+  couplings: List<Millihenries> = [1000, 1000, 1000, 1000]
+  coil = Coil { name: "A", resistance: 10, max_voltage: 100, max_heat: 1000, couplings }
+  coils = ["A", "B", "C", "D"].map(name => Coil { ..coil, name })
+  tab = open_with(Plan(coils, [
+    Row { time: 0, currents: [10, 0, 0, 0] },
+    Row { time: 100, currents: [10, -1000, 990, none] },
+    Row { time: 101, currents: [10, -1000, 990, 10.02] },
+  ]))
+
+  expect answer(tab).starts_with("Yes.")
+  set_tick(tab, "500")
+  expect answer(tab).starts_with("Not by up to ")
+  expect answer(tab).ends_with(
+    "00 ms. In ticks of 500 ms, the search stopped there, since the pulls on this coil nearly cancel. There's a cure with a tick of 1 ms."
+  )
 }
 
 test "a failure that no stretch cures has the same reason, whatever the tick" {
