@@ -47,7 +47,7 @@ The brief leaves these open, and this is what was decided:
 - The voltage chart is in percent of each side's own limit, and beyond a limit of 0 it uses the other's scale. Every coil's failures are flagged, with a hollow dot if the dashed lines aren't that coil's limits too. Between unequal limits, the stretch curve has a line for each end, with its sign.
 - A heat limit is in kilojoules. Resistance is constant, nothing cools, and the plasma and the vessel are left out. A coil that overheats is one failure, in the interval where it happens.
 - A coupling is the same both ways. Typing one sets its mirror, and a pasted table that disagrees with itself is refused. A pair that's too tight for real coils gets a warning. Couplings are doubted only by pairs, so three coils that are each coupled at −0.9 get none, though no real ones can be.
-- Rounding up can overshoot, since a longer stretch isn't always a cure, or can run past the hour. A length that's offered always cures, so the page then offers the next whole number of ticks that does. If there's none, it says so, and that a tick of 1 would do, but names no length.
+- Rounding up can overshoot, since a longer stretch isn't always a cure, or can run past the hour. A length that's offered always cures, so the page then offers the next whole number of ticks that does. If there's none, it says so, and that there's a cure with a tick of 1, but offers no length.
 - A tick takes effect at Enter or on leaving its box, and in all the browser's tabs. Escape drops a half-typed one. If a press of Stretch keeps a half-typed tick that changes the length in the box, it stretches nothing, as for an entry that changes the plan.
 - A length that's taken from the link is the page's suggestion, so it follows a change of tick. If no length then suits every supply, the box goes back to the coil's own cure.
 - The search for a cure may stop early where pulls nearly cancel, and then says how far it looked. A longer stretch may still cure the failure.
@@ -79,7 +79,8 @@ These hold for every plan. The proofs stop at the values that the rules return, 
 **Explaining and curing a failure**
 
 - A coil is listed once among a voltage's contributions if it's coupled and its current is changing, and otherwise isn't. It has its own name and its own term of the voltage that was checked. Resistance is listed if R·I isn't zero, and a heat's contributions have each interval that heats the coil, once (`shares.stet`). Their amounts in volts and kilojoules, and the working beside them, are only tested.
-- A stretch that's found as a cure puts both ends within the range in the stretched plan, and no shorter one does. When none is found up to some length, there is none that short (`cure.stet`).
+- A stretch that's found as a cure, for one supply or for all, is a whole number of ticks and puts both ends within the range in the stretched plan. No smaller number of ticks does, so with a tick of 1 no shorter stretch does. When none is found up to some length, there is none that short (`cure.stet`).
+- The tick is blamed for a missing cure only if the shortest cure is off the tick, and rounding it up fails or doesn't fit in the hour. No whole number of ticks cures it, as far as the search went (`cure.stet`).
 - Resistance is blamed for a "No" only if the R·I that an end tends to is outside the range, or at a limit other than 0. Only a supply with a limit of 0 is said not to reverse (`obstacles.stet`). That each reason is given when it should be is only tested.
 - No stretch adds or removes a current failure, and no forecast lists one as cured, caused or worse (`trial.stet`).
 - A forecast lists as cured just the failures that the stretched plan doesn't have, and as caused just those that only it has. If it lists none as caused, every limit that was kept still is. A coil that only overheats sooner or later is on neither list (`trial.stet`).
@@ -94,7 +95,8 @@ These hold for every plan. The proofs stop at the values that the rules return, 
 ## What's only tested
 
 - The voltages and heats as figures, which are floats, and that the contributions add up to them, largest first. Random plans of up to 40 coils and 500 times, with equal, unequal and one-way ratings, are compared with a separate textbook model (`model.tests`), which also looks between each interval's ends. Smaller ones are compared with it for what a stretch makes worse, and in what order.
-- That a press of Stretch makes just the stretch that was forecast. Page tests try it with half-typed entries, double clicks, taps, Enter, and a plan that changes while the button is down.
+- That a press of Stretch makes just the stretch that was forecast. Page tests try it with half-typed entries and ticks, double clicks, taps, Enter, and a plan that changes while the button is down.
+- That the page searches with the tick that's in force, and which length is in the box when the tick changes. So are refusing and remembering a tick, and that changing it leaves the plan, its file and Undo alone.
 - That the search for a cure gets far enough. Where pulls nearly cancel it can stop early, and the page then says how far it looked.
 - That listing the contributions, advising on heat and drawing the page don't overflow. The largest plan, with the largest numbers, is opened in the browser.
 - Reading entries and files, including older ones, editing the tables of coils and couplings, saving, undo and bringing a plan back.
@@ -107,7 +109,7 @@ These hold for every plan. The proofs stop at the values that the rules return, 
 
 ## The code
 
-It's all in site/src. The rules are in the files named above and `ranges.stet`, which have no vars or views, and their longer proofs are in site/src/proofs. The state is in `draft.stet`, `shelf.stet`, `selection.stet` and `editor.stet`, and the views begin at `app.stet`.
+It's all in site/src. The rules are in the files named above and `ranges.stet`, which have no vars or views, and their longer proofs are in site/src/proofs. The state is in `draft.stet`, `shelf.stet`, `selection.stet`, `editor.stet` and `tick.stet`, and the views begin at `app.stet`.
 
 It uses Stet's look, icons, tabs, menus, dialog, toasts, tooltips, shortcuts, uploads and undo, and extra/data_table for the contributions. These parts were left:
 
