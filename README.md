@@ -57,50 +57,55 @@ The brief leaves these open, and this is what was decided:
 
 ## What's proved
 
-These hold for every plan. The proofs stop at the values that the rules return, and say nothing of what's drawn.
+These hold for every plan. They're about what the page works out, and not about how it reads your entries or shows its answers, which is only tested. Whether a limit is exceeded is decided exactly. The volts and kilojoules that you read are floats, and their accuracy is only tested.
 
 **Editing**
 
-- Times strictly increase, couplings are the same both ways, names differ, no self-inductance is negative and no voltage range is zero alone, however the plan was typed, pasted, opened or stretched (`plan.stet`).
-- A stretch moves just the later times, all by the same amount, and changes no typed current, blank or coil (`plan.stet`).
-- An entry in the table of currents changes no other cell that was there, and no coil (`entries.stet`). Which entries are accepted, and what they put in their own cells, is only tested.
-- An inserted row moves no coil's current, at any moment from the plan's old first time to its old last. It's refused only if the table is full or there's no room: a free millisecond between two rows, or 100 ms within the hour at either end. Deleting rows, or adding or removing a coil, keeps all else that was typed (`reshape.stet`).
+- However a plan was typed, pasted, opened or stretched, its times strictly increase, its couplings are the same both ways and its coils' names differ. No self-inductance is negative, and no supply has 0 as both of its voltage limits (`plan.stet`).
+- A stretch moves just the later times, all by the same amount, and changes no typed current or coil. Blanks stay blank (`plan.stet`).
+- An entry in the table of currents changes nothing else that was typed (`entries.stet`). That it's accepted, and puts the right number in its own cell, is only tested.
+- An inserted row changes no coil's current between the plan's old first and last times. It's refused only if the table is full or there's no room, which takes a free millisecond between two rows, or 100 ms within the hour at either end (`reshape.stet`).
+- Deleting rows, or adding or removing a coil, keeps all else that was typed (`reshape.stet`).
 
 **Ramps, voltage and heat**
 
-- A ramp runs between the nearest typed currents, at their times. A blank first row is zero, and the last typed current is held. A current never jumps between intervals, and a blank's value is its ramp's, to the nearest amp (`ramps.stet`).
-- The voltage at each end has R·I and a term for every coil (`voltage.stet`). It's compared with both limits exactly, with no rounding (`demand.stet`).
-- A current is judged to be outside its range if, and only if, its exact value is below a lowest or above a highest that was given, whether it's typed or blank (`currents.stet`). Writing that in the CSV is only tested.
-- If a report has no failure, every current and every voltage is within its range at every moment from the first row to the last, blanks included. Within an interval, each is taken to be on the straight line between its exact values at the two ends (`report.stet`).
-- A coil is too hot at a row if, and only if, the exact ∫ R·I² dt since the first row is over its limit, even among blanks. The heat that's gathered is that integral, rounded up by less than a nanojoule, and never falls (`heating.stet`, `report.stet`).
-- A voltage is among the failures if, and only if, it's outside its range at either end of the interval, and a current if it's typed and outside its range. A coil that overheats is listed in the interval where that first happens. Each failure is listed once, in the order that the rules give, and nothing else is (`report.stet`).
-- The end that's picked for a voltage failure is one that fails (`voltage.stet`, `report.stet`). Picking between two that both fail, or both pass, is only tested.
+- A blank is on the straight ramp between the nearest typed currents, and its figure is that to the nearest amp. A blank first row is zero, the last typed current is held, and no current jumps (`ramps.stet`).
+- The voltage at each end of an interval has R·I and the pull of every coil. It's compared with both limits, with no rounding (`voltage.stet`, `demand.stet`).
+- A current, typed or blank, is outside its range just when its exact value is beyond a limit that you gave (`currents.stet`).
+- A coil is too hot at a row just when the exact ∫ R·I² dt since the first row is over its limit. Its heat never falls (`heating.stet`).
+- The list of failures has each voltage that's outside its range at either end of an interval, each typed current that's outside its range, and the interval in which each hot coil first overheats. Each is there once, in order of time, and nothing else is (`report.stet`).
+- If there's no failure, every current and voltage is within its range at every moment from the first row to the last, blanks included. That takes each to follow a straight line between an interval's ends (`report.stet`).
+- A voltage failure is explained at an end that fails (`voltage.stet`, `report.stet`). Choosing between two ends that both fail, or both pass, is only tested.
 
 **Explaining and curing a failure**
 
-- A coil is listed once among a voltage's contributions if it's coupled and its current is changing, and otherwise isn't. It has its own name and its own term of the voltage that was checked. Resistance is listed if R·I isn't zero, and a heat's contributions have each interval that heats the coil, once (`shares.stet`). Their amounts in volts and kilojoules, and the working beside them, are only tested.
-- A stretch that's found as a cure, for one supply or for all, is a whole number of ticks and puts both ends within the range in the stretched plan. No smaller number of ticks does, so with a tick of 1 no shorter stretch does. When none is found up to some length, there is none that short (`cure.stet`).
-- The tick is blamed for a missing cure only if the shortest cure is off the tick, and rounding it up fails or doesn't fit in the hour. No whole number of ticks cures it, as far as the search went (`cure.stet`).
-- Resistance is blamed for a "No" only if the R·I that an end tends to is outside the range, or at a limit other than 0. Only a supply with a limit of 0 is said not to reverse (`obstacles.stet`). That each reason is given when it should be is only tested.
-- No stretch adds or removes a current failure, and no forecast lists one as cured, caused or worse (`trial.stet`).
-- A forecast lists as cured just the failures that the stretched plan doesn't have, and as caused just those that only it has. If it lists none as caused, every limit that was kept still is. A coil that only overheats sooner or later is on neither list (`trial.stet`).
-- A forecast lists as worse, once each, just the failures that are there before and after and are judged to have grown. Each of those is larger afterward, as a float for how far its worse end or the whole shot's heat is outside the range. They're in order of rank, with ties in the order of the list of failures (`trial.stet`). Judging whether a rise changes a figure, and ranking it by its share of the limit, are only tested.
+- A voltage's contributions list, once each, just the coils that are coupled and whose currents are changing, and resistance if R·I isn't zero. Each coil has its own name and its own part of the voltage. A heat's contributions list each interval that heats the coil, once (`shares.stet`).
+- A cure that's found, for one supply or for all, is a whole number of ticks, and no fewer ticks would do. It brings those supplies within their ranges at both ends of that interval, but may cause other failures (`cure.stet`).
+- If no cure is found, none is as short as the longest stretch that the search reached (`cure.stet`). That it reaches far enough is only tested, so it isn't proved that a cure is found whenever there is one.
+- The tick is blamed for a missing cure only if there's a cure with a tick of 1, and rounding that up fails or runs past the hour. No whole number of ticks cures it, as far as the search reached (`cure.stet`).
+- Resistance is blamed for a "No" only if, in an endlessly slow ramp, R·I alone would be outside the range, or at a limit other than 0. Only a supply with a limit of 0 is said not to reverse (`obstacles.stet`). That the reason given is the one that's really in the way is only tested.
 - No stretch lowers a coil's heat over the whole shot, so none cures overheating (`heating.stet`).
-- A hot coil whose currents are scaled down as advised, and rounded to the amp, is within its heat limit, and at 0.1% more it wouldn't be. That says nothing of voltages, or of what will do where the advice is "less than 0.1%" (`cooling.stet`).
+- If you scale a hot coil's currents down as advised, to the nearest amp, it's within its heat limit, and at 0.1% more it wouldn't be. That leaves out voltages, and advice of "less than 0.1%" (`cooling.stet`).
+
+**The forecast of a stretch** (`trial.stet`)
+
+- It calls cured just the failures that the stretch removes, and new just those that it adds. A coil that overheats both before and after is neither, even if it does so in another interval.
+- Each failure that it calls worse is there before and after, is listed once, and has a larger size afterward. That it misses none, and puts the largest rise first, is only tested.
+- No stretch adds or removes a current failure, and no forecast names one.
 
 **Overflow**
 
-- The report, the search for a cure and the forecast never overflow or panic, and the search always ends. That leaves out running out of memory, or of stack in Stet's big integers.
+- Checking a plan, searching for a cure and working out a forecast never overflow or crash, short of running out of memory or stack. The search always ends.
 
 ## What's only tested
 
 - The voltages and heats as figures, which are floats, and that the contributions add up to them, largest first. Random plans of up to 40 coils and 500 times, with equal, unequal and one-way ratings, are compared with a separate textbook model (`model.tests`), which also looks between each interval's ends. Smaller ones are compared with it for what a stretch makes worse, and in what order.
 - That a press of Stretch makes just the stretch that was forecast. Page tests try it with half-typed entries and ticks, double clicks, taps, Enter, and a plan that changes while the button is down.
-- That the page searches with the tick that's in force, and which length is in the box when the tick changes. So are refusing and remembering a tick, and that changing it leaves the plan, its file and Undo alone.
-- That the search for a cure gets far enough. Where pulls nearly cancel it can stop early, and the page then says how far it looked.
+- That the page searches with the tick that's in force, that its link covers every supply, and which length is in the box when the tick changes. So are refusing and remembering a tick, and that changing it leaves the plan, its file and Undo alone.
+- That the search for a cure gets far enough. It can stop early where pulls nearly cancel, or where R·I is at its limit and a pull is faint. The page then says how far it looked.
 - That listing the contributions, advising on heat and drawing the page don't overflow. The largest plan, with the largest numbers, is opened in the browser.
 - Reading entries and files, including older ones, editing the tables of coils and couplings, saving, undo and bringing a plan back.
-- All that's drawn or worded, and that the page asks about the cell that was chosen. Page tests read back the tables, the contributions, the forecast and the charts.
+- All that's drawn, worded or written to the CSV, and that the page asks about the cell that was chosen. Page tests read back the tables, the contributions, the forecast and the charts.
 
 ## What's checked as it runs
 
