@@ -56,3 +56,38 @@ Each of these was seen, and may be as intended.
 - **Resistance can be blamed when the hour is what's in the way.** A lone coil has 10 mΩ, 1 mH and ±100 V, and falls from 10 kA to 0 in 1 ms, in a shot that ends at 3600000 ms. The page says that resistance takes 100 V however slow the ramp, and to lower the current. With room, 99 ms more would cure it.
 - **Two gaps that README.md names are still there.** Three coils that are each coupled at -0.9 get no warning, and "Every ramp is within its limits". A row above a coil that holds 9 kA from its first row adds a failure of 180 V against 100 V.
 - **The largest plan was slower than README.md says.** With 40 coils, 500 times and 20,320 failures, an edit took 5 to 6 s in a headless Chromium, and not a little over one.
+
+## 2027-01-08, a second look, of 6a8d1ed
+
+The code is the same as above, so those five bugs stand. One more was found, in the table's keys. No figure, verdict or advice was wrong, and nothing crashed.
+
+### What was tried
+
+All of it was in Chromium, in places that the first review left.
+
+- Typing whole rows by keyboard, typing fast, and editing or pasting in a row that's scrolled out of sight. Copy and paste of blanks, ragged blocks, a million lines, whole tables, and names such as `=A` and `a"b,c`.
+- 110 random plans against a separate model in exact fractions. The contributions to 220 voltages and 220 heats agreed, as did the end that's explained, 100 pieces of advice on heat, 110 inserted rows, and 99 coils that were removed and put back by Undo.
+- About 6,000 random clicks, keys, pastes, undos and opened files. There was no error, and Currents always matched the plan that was stored.
+- A killed browser, full storage, a damaged stored plan, and Back to a page after another tab's edit. Files with deep nesting, a repeated key or the plan twice, and the same file opened twice.
+- Taps at a phone's width, long names, picking on the curve and the charts, and the largest plan with every voltage exactly at its limit, where an edit took 3 s.
+
+### The bug
+
+**6. Tab past a blank leaves the table, so the rest of the row is lost, or sets the tick and stretches the shot.**
+
+- Input: in the example, click CS at 500 ms, and press 5, Tab, Tab, 6, Enter.
+- Right answer: CS has 5 kA, PF1 is left alone, and PF2 has 6 kA. README.md says to type target currents and leave the rest blank, with keys like a spreadsheet's. There Tab moves one cell whether or not anything was typed, as the first Tab does here.
+- What it did: the second Tab left the table. The 6 was dropped with no notice, PF2 still has -6 kA, and Enter chose DIV's failure.
+- A longer row does more harm. Choose New, "Blank shot on these coils", and add two coils. In Currents, click "Add a time…", and type 200, Tab, Tab, 2, Tab, 3, Tab, 4, Tab, 5, Tab, 6, Tab, 7, Enter. That should be a row at 200 ms, with CS blank and 2 to 7 kA in the others. All six currents were lost. The 6 became the tick, which is still 6 after a reload, and the 7 stretched the row's time to 207 ms.
+
+### For the owner to decide
+
+Each of these was seen, and may be as intended.
+
+- **A blank in a pasted row of couplings erases its mirror.** In the example, paste the last row of the upper triangle, which is four blanks and 2.2, at DIV's coupling to CS. All of DIV's couplings become 0 both ways, and its voltage failure goes, with no warning. So a triangle is safe to paste whole, but not in pieces.
+- **Neither Tab nor Enter goes on to the start of the next row.** On DIV at 500 ms, 6, Tab, 1500, Tab overwrites the 6 with 1500 kA. On CS at 250 ms, 1, Tab, 2, Enter, 3, Tab, 4, Enter puts the 3 and 4 in PF1 and PF2, where a spreadsheet goes back to CS.
+- **Looking at another tab ends a half-typed entry.** Type 1 in a cell, go to another of the browser's tabs, come back, and type 2.5, Enter. The cell has 2.5 kA, and not 12.5.
+- **A paste joins a number too, after one click on the current cell.** Click CS at -100 ms, click it again, paste a spreadsheet's 5 and press Enter. The 20 becomes 205 kA. The first review saw this with typing.
+- **A crash can lose the tick, though it keeps the plan.** Set the tick to 10, change a current, and kill the browser 2 s later. The current is kept, but the tick is 1 again with no notice, and PF3's cure is 45 ms.
+- **Resistance can be blamed for more than it's shown to take.** A lone coil has 10 mΩ, 2 mH and ±100 V, with 0, a blank and 15 kA at 0, 100 and 300 ms. In the first interval its contribution is 50.0 V, above "However slow the ramp, resistance alone takes 150.0 V." The 150 is what it nears as a stretch moves the blank, which the page doesn't say.
+- **A small failure's only cause can read as 0.0 V.** A has 0 mΩ and 0 to 300 V, and is idle. It's coupled by 0.001 mH to B, which goes from 0 to -3 kA in 100 ms. A fails at -0.03 V, and B's contribution is "0.0".
