@@ -1,7 +1,7 @@
 import test_tabs { BrowserTab, css, open_tab }
 import ./formats { plan_file }
 import ./samples { single }
-import ./steps { cell, column_of, open_with, type_in }
+import ./steps { cell, chosen_cell, column_of, is_in_table, open_with, press_keys, row_of, type_in }
 
 with test_tabs
 
@@ -110,4 +110,32 @@ test "Ctrl+C and Ctrl+A work with Caps Lock on, or on a Russian keyboard" {
   (key, code, letter) = each(("C", "KeyC", "c"), ("A", "KeyA", "a"), ("ф", "KeyA", "a"))
   expect is_shortcut(KeyEvent { key, code, ctrl: true }, letter)
   expect not is_shortcut(KeyEvent { key, code }, letter)
+}
+
+test "Tab passes a cell that's left alone, and goes on to the next row" {
+  tab = open_tab("/")
+  tab.click(cell(5, 1))
+  press_keys(tab, "5 tab tab 6 enter")
+  expect row_of(tab, 5) == ["5", "1", "6", "-7", "7"]
+  tab.click(cell(5, 5))
+  press_keys(tab, "6 tab tab - 1 5 enter")
+  expect (row_of(tab, 5)[4], column_of(tab, 0)[6], row_of(tab, 6)[0]) == ("6", "1500", "-15")
+  tab.click(cell(6, 0))
+  tab.press("shift+tab")
+  expect chosen_cell(tab) == cell(5, 5) and is_in_table(tab)
+  press_keys(tab, "escape tab")
+  expect not is_in_table(tab)
+}
+
+test "a new row with a blank is typed whole, and none of it reaches the tick" {
+  tab = open_tab("/")
+  for button in ["New", "Blank shot on these coils", "Coils", "Add coil", "Add coil", "Currents"] {
+    tab.click(button)
+  }
+
+  tab.click(cell(2, 0))
+  press_keys(tab, "2 0 0 tab tab 2 tab 3 tab 4 tab 5 tab 6 tab 7 enter")
+  expect column_of(tab, 0) == ["0", "100", "200"]
+  expect row_of(tab, 2) == ["0", "2", "3", "4", "5", "6", "7"]
+  expect tab.count(css("#cell-2-1 .implied")) == 1 and tab.value("Tick (ms)") == "1"
 }

@@ -41,3 +41,19 @@ pub fn failures(tab: BrowserTab) -> List<Text> {
 pub fn choose_failure(tab: BrowserTab, showing: Str) {
   tab.click(css(".failure", showing: showing))
 }
+
+// Presses each of these keys, which have spaces between them.
+pub fn press_keys(tab: BrowserTab, keys: Str) {
+  for key in keys.split(' ') { tab.press(key) }
+}
+
+// What one line of the open table shows, after its first column.
+pub fn row_of(tab: BrowserTab, line: Int) -> List<Text> {
+  tab.texts(css("[id^=cell-{line}-]:not(:first-child) .figure"))
+}
+
+pub fn chosen_cell(tab: BrowserTab) -> Text {
+  css("#{tab.attribute(css("td.current"), "id") else panic("a cell has an id")}")
+}
+
+pub fn is_in_table(tab: BrowserTab) -> Bool { tab.count(css("#sheet:focus-within")) == 1 }
