@@ -1,0 +1,126 @@
+// Compares the table's keys with a plain spreadsheet, so that whatever is typed is seen to go where
+// it was meant to. What an entry does to a plan is tested elsewhere, and is taken as given here.
+import random
+import test_tabs { BrowserTab, css }
+import ./entries { Entry }
+import ./formats { read_plan }
+import ./plan { Plan }
+import ./report { Report }
+import ./samples { pair }
+import ./steps { cell, chosen_cell, is_in_table, open_with }
+import ./tables { Table }
+
+with test_tabs
+
+type Step = digit | tab | shift_tab | escape | enter | up | down
+
+// `place` counts the cells in the order that they're read. `entry` is what an open cell has.
+data Spreadsheet {
+  sheet: Table,
+  plan: Plan,
+  place: Int = 0,
+  entry: Text? = none,
+  is_after_idle_escape: Bool = false,
+  has_left: Bool = false,
+}
+
+fn Spreadsheet.texts(self) -> List<Text> {
+  @sheet.texts(@plan, Report(@plan)).flat_map(line => line)
+}
+
+fn Spreadsheet.width(self) -> Int { @sheet.headings(@plan).size }
+
+fn Spreadsheet.cell(self, place: Int) -> Text { cell(place / @width(), place % @width()) }
+
+// Returns false if an entry is refused, and so is still open.
+fn Spreadsheet.end_entry(edit self) -> Bool {
+  text = @entry else return true
+  entry = Entry { line: @place / @width(), column: @place % @width(), text }
+  @plan = @sheet.entered(@plan, [entry]) catch _ { return false }
+  @entry = none
+  true
+}
+
+fn Spreadsheet.move_by(edit self, cells: Int) {
+  if @end_entry() and 0 <= @place + cells < @texts().size { @place += cells }
+}
+
+fn Spreadsheet.tab_by(edit self, cells: Int) {
+  if not @end_entry() { return }
+  @has_left = @is_after_idle_escape or not (0 <= @place + cells < @texts().size)
+  if not @has_left { @place += cells }
+}
+
+fn Spreadsheet.open(edit self) {
+  if @entry is none and not @sheet.is_calculated() { @entry = @texts()[@place] }
+}
+
+fn Spreadsheet.follow(edit self, step: Step, digit: Int) {
+  had_entry = @entry is not none
+  @has_left = false
+  match step {
+    :digit => if not @sheet.is_calculated() { @entry = "{@entry else ""}{digit}" }
+    :tab => @tab_by(1)
+    :shift_tab => @tab_by(-1)
+    :escape => @entry = none
+    :enter => if had_entry { @move_by(@width()) } else { @open() }
+    :up => @move_by(-@width())
+    :down => @move_by(@width())
+  }
+
+  @is_after_idle_escape = step is :escape and not had_entry
+}
+
+fn perform(tab: BrowserTab, step: Step, digit: Int) {
+  match step {
+    :digit => tab.press("{digit}")
+    :shift_tab => tab.press("shift+tab")
+    else => tab.press(step.name)
+  }
+}
+
+// Takes a step on the page and in the model, and comes back to the table if that left it.
+fn compare(tab: BrowserTab, edit model: Spreadsheet, step: Step, digit: Int = 1) {
+  model.follow(step, digit)
+  perform(tab, step, digit)
+  entry: Text? = if tab.is_visible("Cell value") { tab.value("Cell value") } else { none }
+  expect (step, chosen_cell(tab), entry, is_in_table(tab))
+    == (step, model.cell(model.place), model.entry, not model.has_left)
+  expect read_plan(tab.stored(:unsent, "plan") else "") == model.plan
+  if model.has_left { tab.focus(css("#sheet")) }
+}
+
+fn open_at_first_cell(model: Spreadsheet) -> BrowserTab {
+  tab = open_with(model.plan)
+  tab.click(model.sheet.title)
+  tab.press_in(css("#sheet"), "ctrl+home")
+  tab
+}
+
+test "Tab and Shift+Tab visit every cell of every table, and leave it only at its ends" {
+  set_time_limit(120s)
+  var model = Spreadsheet { sheet: each(Table.all), plan: pair() }
+  tab = open_at_first_cell(model)
+  is_opened = each(false, true)
+  for step in [Step.tab, :shift_tab] {
+    for _ in model.texts() {
+      if is_opened { compare(tab, edit model, :enter) }
+      compare(tab, edit model, step)
+    }
+
+    expect model.has_left
+  }
+}
+
+test "any run of keys does what it does in a plain spreadsheet" (seed: u32) {
+  set_time_limit(120s)
+  var rng = random.new(seed)
+  var model = Spreadsheet { sheet: Table.all[rng.below(Table.all.size)], plan: pair() }
+  tab = open_at_first_cell(model)
+
+  // Most mistakes need an entry, so a third of the steps type.
+  for _ in 0..60 {
+    step: Step = if rng.below(3) == 0 { :digit } else { Step.all[rng.below(Step.all.size)] }
+    compare(tab, edit model, step, digit: rng.below(10))
+  }
+}
