@@ -139,6 +139,7 @@ test "the help opens and closes" {
   expect tab.is_visible("Stretching")
   expect tab.has_text(css(".help"), "A blank lowest voltage is minus the highest")
   expect tab.has_text(css(".help"), "rounded up to a whole number of ticks")
+  expect tab.has_text(css(".help"), "Tab leaves the table only from its very last cell")
   tab.press("escape")
   expect not tab.is_visible("Stretching")
 }

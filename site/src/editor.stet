@@ -7,7 +7,7 @@ import ./draft
 import ./entries { Entry, Mistake, spread }
 import ./plan { Plan }
 import ./selection
-import ./tables { not_editable }
+import ./tables { after_tab, not_editable }
 
 const lines_per_page = 10
 
@@ -16,6 +16,11 @@ pub var typed = ""
 
 // Why the latest entry was refused.
 pub var problem: Text? = none
+
+// Tab moves among the cells, so an Escape that has no entry to drop lets the next one leave.
+var can_tab_out = false
+
+pub fn forget_escape() { @can_tab_out = false }
 
 pub fn set_typed(text: Str) { @typed = text }
 
@@ -115,7 +120,30 @@ fn move(direction: Move, extend: Bool = false) {
 }
 
 pub fn press(event: KeyEvent) {
-  if @editing is none { press_in_table(event) } else { press_in_field(event) }
+  // Shift goes down by itself on the way to Shift+Tab.
+  if event.key == "Shift" { return }
+  is_idle_escape = event.key == "Escape" and @editing is none and not event.repeat
+
+  if (shortcuts.keys_of(event) else "") is "tab" | "shift+tab" {
+    press_tab(event)
+  } else if @editing is none {
+    press_in_table(event)
+  } else {
+    press_in_field(event)
+  }
+
+  @can_tab_out = is_idle_escape
+}
+
+// A Tab that isn't prevented takes the focus out of the table.
+fn press_tab(event: KeyEvent) {
+  if @can_tab_out { return }
+  keep()
+  if @editing is not none { return event.prevent_default() }
+  next = after_tab(selection.cursor, selection.last, event.shift) else return
+  event.prevent_default()
+  selection.go_to(next)
+  selection.scroll_to_cursor()
 }
 
 fn is_shortcut(event: KeyEvent, letter: Str) -> Bool {
@@ -149,7 +177,6 @@ fn press_in_table(event: KeyEvent) {
 fn press_in_field(event: KeyEvent) {
   direction: Move = match event.key {
     "Enter" => if event.shift { :up } else { :down }
-    "Tab" => if event.shift { :back } else { :forward }
     "ArrowUp" => :up
     "ArrowDown" => :down
     "Escape" => return cancel()

@@ -139,3 +139,32 @@ test "a new row with a blank is typed whole, and none of it reaches the tick" {
   expect row_of(tab, 2) == ["0", "2", "3", "4", "5", "6", "7"]
   expect tab.count(css("#cell-2-1 .implied")) == 1 and tab.value("Tick (ms)") == "1"
 }
+
+test "Escape lets Tab leave only if nothing comes between them, and it dropped no entry" {
+  set_time_limit(120s)
+  tab = open_tab("/")
+  tab.click(cell(5, 1))
+  match each("click", "focus", "held") {
+    "click" => {
+      tab.press("escape")
+      tab.click(cell(5, 1))
+    }
+    "focus" => {
+      tab.press("escape")
+      for target in ["Tick (ms)", css("#sheet")] { tab.focus(target) }
+    }
+    else => {
+      tab.press("5")
+      tab.key_down("escape")
+      tab.key_repeat("escape")
+      tab.key_up("escape")
+    }
+  }
+
+  tab.press("tab")
+  expect chosen_cell(tab) == cell(5, 2) and is_in_table(tab)
+  tab.press("escape")
+  tab.key_down("shift")
+  tab.press("tab")
+  expect chosen_cell(tab) == cell(5, 2) and not is_in_table(tab)
+}

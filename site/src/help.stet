@@ -86,4 +86,11 @@ view Controls() {
     "copy and paste as in a spreadsheet. Your plan is kept in this browser, and is sent nowhere. "
     "Bring back has the last {shelf.capacity} plans that were replaced, with the latest first."
   </p>
+  <h3>"The keys"</h3>
+  <p>
+    "Tab moves one cell right, and from the last column to the start of the next row. Shift+Tab "
+    "is the reverse, and Enter after an entry goes straight down. A refused entry stays open. Tab "
+    "leaves the table only from its very last cell, and Shift+Tab from its first, or either "
+    "straight after an Escape that had no entry to drop."
+  </p>
 }

@@ -25,6 +25,8 @@ pub view Sheet() {
       aria-activedescendant="cell-{@cursor.line}-{@cursor.column}"
       on.paste={editor.paste(event)}
       on.keydown={editor.press(event)}
+      on.pointerdown={editor.forget_escape()}
+      on.blur={editor.forget_escape()}
     >
       <thead>
         <tr>

@@ -12,6 +12,10 @@ import ./tables { Table }
 
 with test_tabs
 
+// A run takes several seconds in Chromium, which is too slow for the 200 that a parameter would
+// get.
+const runs = 12
+
 type Step = digit | tab | shift_tab | escape | enter | up | down
 
 // `place` counts the cells in the order that they're read. `entry` is what an open cell has.
@@ -112,9 +116,9 @@ test "Tab and Shift+Tab visit every cell of every table, and leave it only at it
   }
 }
 
-test "any run of keys does what it does in a plain spreadsheet" (seed: u32) {
+test "any run of keys does what it does in a plain spreadsheet" {
   set_time_limit(120s)
-  var rng = random.new(seed)
+  var rng = random.new(u64(each(0..runs)))
   var model = Spreadsheet { sheet: Table.all[rng.below(Table.all.size)], plan: pair() }
   tab = open_at_first_cell(model)
 

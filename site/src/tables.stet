@@ -1,4 +1,5 @@
 // The tables that the page can show, each as the plain text that's edited in it or copied from it.
+import extra/data_table/cells { Cell }
 import ./coil_entries { with_coils, with_couplings }
 import ./entries { Entry, Mistake, with_currents }
 import ./figures { exact }
@@ -118,4 +119,30 @@ pub fn Table.entered(self, plan: Plan, entries: [Entry]) -> Plan fails Mistake {
     :coils => with_coils(plan, entries)
     :couplings => with_couplings(plan, entries)
   }
+}
+
+// How many cells are read before this one, in a table that ends at `last`.
+spec fn reading_place(cell: Cell, last: Cell) -> Int {
+  cell.line * (last.column + 1) + cell.column
+}
+
+// Where Tab or Shift+Tab goes, which is none if it leaves the table.
+pub fn after_tab(cell: Cell, last: Cell, is_backward: Bool) -> Cell? {
+  require cell.line <= last.line and cell.column <= last.column
+  claim (result is none) == (cell == if is_backward { Cell { line: 0, column: 0 } } else { last })
+  claim if result is some(next) {
+    next.line <= last.line
+      and next.column <= last.column
+      and reading_place(next, last) - reading_place(cell, last) == if is_backward { -1 } else { 1 }
+  }
+
+  if is_backward {
+    if cell.column > 0 { return Cell { ..cell, column: cell.column - 1 } }
+    if cell.line > 0 { return Cell { line: cell.line - 1, column: last.column } }
+  } else {
+    if cell.column < last.column { return Cell { ..cell, column: cell.column + 1 } }
+    if cell.line < last.line { return Cell { line: cell.line + 1, column: 0 } }
+  }
+
+  none
 }
