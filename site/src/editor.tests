@@ -168,3 +168,13 @@ test "Escape lets Tab leave only if nothing comes between them, and it dropped n
   tab.press("tab")
   expect chosen_cell(tab) == cell(5, 2) and not is_in_table(tab)
 }
+
+test "a side arrow ends an entry that was typed over, and moves the caret in one that was opened" {
+  tab = open_tab("/")
+  tab.click(cell(5, 1))
+  press_keys(tab, "5 right 6 right 7 left 8 enter")
+  expect row_of(tab, 5) == ["5", "8", "7", "-7", "7"]
+  tab.click(cell(6, 1))
+  press_keys(tab, "f2 left 0 enter")
+  expect row_of(tab, 6)[0] == "-106"
+}
