@@ -16,14 +16,17 @@ with test_tabs
 // get.
 const runs = 12
 
-type Step = digit | tab | shift_tab | escape | enter | up | down
+type Step = digit | tab | shift_tab | escape | enter | f2 | up | down | left | right
 
-// `place` counts the cells in the order that they're read. `entry` is what an open cell has.
+// `place` counts the cells in the order that they're read. `entry` is what an open cell has, and
+// `is_opened` says that it was opened for editing, and not just typed over.
 data Spreadsheet {
   sheet: Table,
   plan: Plan,
   place: Int = 0,
   entry: Text? = none,
+  caret: Int = 0,
+  is_opened: Bool = false,
   is_after_idle_escape: Bool = false,
   has_left: Bool = false,
 }
@@ -56,18 +59,39 @@ fn Spreadsheet.tab_by(edit self, cells: Int) {
 }
 
 fn Spreadsheet.open(edit self) {
-  if @entry is none and not @sheet.is_calculated() { @entry = @texts()[@place] }
+  if @sheet.is_calculated() { return }
+  @is_opened = true
+  if @entry is none { (@entry, @caret) = (@texts()[@place], @texts()[@place].size) }
+}
+
+fn Spreadsheet.write(edit self, added: Str) {
+  if @sheet.is_calculated() { return }
+  if @entry is none { (@caret, @is_opened) = (0, false) }
+  text = @entry else ""
+  @entry = "{text[..@caret]}{added}{text[@caret..]}"
+  @caret += added.size
+}
+
+fn Spreadsheet.move_sideways(edit self, step: Int) {
+  if @entry is some(text) and @is_opened {
+    @caret = (@caret + step).clamp(0, text.size)
+  } else {
+    @move_by(if 0 <= @place % @width() + step < @width() { step } else { 0 })
+  }
 }
 
 fn Spreadsheet.follow(edit self, step: Step, digit: Int) {
   had_entry = @entry is not none
   @has_left = false
   match step {
-    :digit => if not @sheet.is_calculated() { @entry = "{@entry else ""}{digit}" }
+    :digit => @write("{digit}")
     :tab => @tab_by(1)
     :shift_tab => @tab_by(-1)
     :escape => @entry = none
     :enter => if had_entry { @move_by(@width()) } else { @open() }
+    :f2 => @open()
+    :left => @move_sideways(-1)
+    :right => @move_sideways(1)
     :up => @move_by(-@width())
     :down => @move_by(@width())
   }
