@@ -26,6 +26,7 @@ The plan is kept in the browser, and all its tabs share it. Edits can be undone 
 - A length that's typed, or picked on the curve, is used as it is, and stays when the tick changes.
 - The charts and the stretch curve show the chosen coil's own limits, with its failures outside them.
 - In every table, Tab moves one cell right, whether or not anything was typed, and from the last column to the start of the next row. Shift+Tab is the reverse, and Enter after an entry goes straight down. A refused entry stays open. Tab leaves the table only from its very last cell, and Shift+Tab from its first, or either straight after an Escape that had no entry to drop.
+- An arrow key ends an entry that was begun by typing over a cell, and moves. In a cell that was opened for editing, Left and Right move the caret instead.
 - A coil's heat is ∫ R·I² dt from the first row.
 - Times are whole milliseconds, and strictly increase.
 - A blank follows the straight ramp between the typed currents on either side.

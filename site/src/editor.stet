@@ -14,6 +14,9 @@ const lines_per_page = 10
 pub var editing: Cell? = none
 pub var typed = ""
 
+// Whether the cell was opened for editing, and not just typed over.
+var is_opened = false
+
 // Why the latest entry was refused.
 pub var problem: Text? = none
 
@@ -24,8 +27,9 @@ pub fn forget_escape() { @can_tab_out = false }
 
 pub fn set_typed(text: Str) { @typed = text }
 
-// With no `first_key`, the edit starts from what the cell has now.
+// With no `first_key`, this opens the cell for editing, with what it has now.
 pub fn begin(first_key: Str? = none) {
+  @is_opened = first_key is none
   if @editing is not none { return }
   if selection.open_table.is_calculated() {
     @problem = not_editable
@@ -179,6 +183,9 @@ fn press_in_field(event: KeyEvent) {
     "Enter" => if event.shift { :up } else { :down }
     "ArrowUp" => :up
     "ArrowDown" => :down
+    "ArrowLeft" if not @is_opened => :back
+    "ArrowRight" if not @is_opened => :forward
+    "F2" => return begin()
     "Escape" => return cancel()
     else => return
   }

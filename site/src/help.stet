@@ -93,4 +93,8 @@ view Controls() {
     "leaves the table only from its very last cell, and Shift+Tab from its first, or either "
     "straight after an Escape that had no entry to drop."
   </p>
+  <p>
+    "An arrow key ends an entry and moves. In a cell that you opened for editing, Left and Right "
+    "move the caret instead."
+  </p>
 }
