@@ -1,7 +1,7 @@
 import test_tabs { BrowserTab, css, open_tab }
 import ./plan { Coil, Plan, Row }
 import ./samples { ramping, single }
-import ./steps { cell, choose_failure, column_of, enter, failures, open_with }
+import ./steps { cell, choose_failure, column_of, enter, failures, open_with, press_keys, row_of }
 import ./units { Millihenries }
 
 with test_tabs
@@ -53,6 +53,28 @@ test "Undo's key leaves the tick alone, even from its box" {
   tab.focus(box)
   for key in ["end", "0", "enter", "ctrl+z", "tab"] { tab.press(key) }
   expect (tab.value(box), tab.value(field), column_of(tab, 0)[3]) == ("10", "20", "60")
+}
+
+test "Ctrl+Z in the box for a length undoes the stretch, and not the tick" {
+  tab = open_tab("/")
+  tab.type(box, "10")
+  press_keys(tab, "enter tab enter")
+  expect column_of(tab, 0)[2..5] == ["0", "80", "270"]
+  tab.press("ctrl+z")
+  expect column_of(tab, 0)[2..5] == ["0", "60", "250"] and tab.value(box) == "10"
+  choose_failure(tab, "404.7")
+  expect tab.value(field) == "50"
+  tab.reload()
+  expect tab.value(box) == "10"
+}
+
+test "Ctrl+Z in a half-typed cell takes back that typing, and not the tick" {
+  tab = open_tab("/")
+  set_tick(tab, "10")
+  tab.click(cell(3, 1))
+  press_keys(tab, "9 ctrl+z")
+  expect (row_of(tab, 3)[0], tab.value(box)) == ("11", "10")
+  expect tab.is_disabled("Undo") and not tab.is_visible("Cell value")
 }
 
 test "the tick is the same for every failure, and a cure that's on it stays as it is" {
