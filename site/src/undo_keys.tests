@@ -1,0 +1,110 @@
+// The browser has an undo of its own, with one list for all the page's fields. These tests fill
+// that list first, so that they fail if a key ever gets through to it.
+import test_tabs { BrowserTab, css, open_tab }
+import ./steps { cell, choose_failure, column_of, enter, press_keys, row_of }
+
+with test_tabs
+
+const box = "Tick (ms)"
+const field = "Milliseconds to add"
+
+// Leaves a stretch of 5 ms to undo, one of 2 ms to redo, and a link to 30 ms for every supply.
+fn open_with_history() -> BrowserTab {
+  tab = open_tab("/")
+  tab.click("Coils")
+  enter(tab, 0, 4, "-1200")
+  tab.click("Currents")
+  choose_failure(tab, "-282.0")
+  for (target, text) in [(field, "5"), (field, "2"), (box, "10")] {
+    tab.type(target, text)
+    tab.press("enter")
+  }
+
+  tab.click("Undo")
+  tab
+}
+
+fn expect_keys_to_act_as_buttons(tab: BrowserTab) {
+  for (keys, time) in [
+    ("ctrl+z", "60"),
+    ("ctrl+y ctrl+shift+z", "67"),
+    ("ctrl+y ctrl+shift+z ctrl+z", "65"),
+  ] {
+    press_keys(tab, keys)
+    expect (column_of(tab, 0)[3], tab.value(box), tab.stored(:local, "tick")) == (time, "10", "10")
+  }
+}
+
+test "the keys for Undo and Redo act as the buttons do, from everything that Tab stops at" {
+  set_time_limit(120s)
+  tab = open_with_history()
+  tab.focus("New")
+  var stops = 0
+  while not tab.is_focused("Inspect DIV's heat") {
+    expect_keys_to_act_as_buttons(tab)
+    press_keys(tab, "escape tab")
+    stops += 1
+    expect stops < 40
+  }
+
+  expect stops > 20
+}
+
+type Place = nowhere | help | menu | opened_cell | left_length | disabled_button
+
+test "the keys for Undo and Redo act as the buttons do, from where Tab doesn't go" {
+  set_time_limit(120s)
+  tab = open_with_history()
+  match each(Place.all) {
+    :nowhere => tab.click(css("h1"))
+    :help => tab.click("How it works")
+    :menu => tab.click("New")
+    :opened_cell => tab.press_in(css("#sheet"), "f2")
+    :left_length => {
+      tab.type(field, "7")
+      press_keys(tab, "tab shift+tab")
+    }
+    :disabled_button => {
+      tab.click("Redo")
+      tab.press("ctrl+z")
+    }
+  }
+
+  expect_keys_to_act_as_buttons(tab)
+}
+
+type HalfTyped = cell | opened_cell | refused_cell | tick | own_cure | link | earlier_length
+
+test "while something is half typed, Ctrl+Z takes back just that, and Redo's keys do nothing" {
+  set_time_limit(120s)
+  tab = open_with_history()
+  half_typed = each(HalfTyped.all)
+  match half_typed {
+    :cell | :refused_cell => tab.focus(css("#sheet"))
+    :opened_cell => tab.press_in(css("#sheet"), "f2")
+    :tick => tab.focus(box)
+    :own_cure => tab.focus(field)
+    :link => for target in ["Try 30 ms, which suits every supply here", field] { tab.click(target) }
+    :earlier_length => {
+      tab.type(field, "7")
+      press_keys(tab, "tab shift+tab")
+    }
+  }
+
+  before = tab.screen()
+  press_keys(tab, if half_typed is :refused_cell { "x enter" } else { "4 2" })
+  typed = tab.screen()
+  expect typed != before
+  press_keys(tab, "ctrl+y ctrl+shift+z")
+  expect tab.screen() == typed
+  tab.press("ctrl+z")
+  expect tab.screen() == before
+  expect_keys_to_act_as_buttons(tab)
+}
+
+test "a number that's typed straight after Ctrl+Z has closed a cell isn't lost" {
+  tab = open_with_history()
+  tab.click(cell(5, 1))
+  press_keys(tab, "{each("9", "f2")} ctrl+z 1 2 enter")
+  expect row_of(tab, 5)[0] == "12"
+}
