@@ -27,6 +27,7 @@ The plan is kept in the browser, and all its tabs share it. Edits can be undone 
 - The charts and the stretch curve show the chosen coil's own limits, with its failures outside them.
 - In every table, Tab moves one cell right, whether or not anything was typed, and from the last column to the start of the next row. Shift+Tab is the reverse, and Enter after an entry goes straight down. A refused entry stays open. Tab leaves the table only from its very last cell, and Shift+Tab from its first, or either straight after an Escape that had no entry to drop.
 - An arrow key ends an entry that was begun by typing over a cell, and moves. In a cell that was opened for editing, Left and Right move the caret instead.
+- While something is half typed in a cell or a box, Ctrl+Z takes back only that typing. Otherwise it does what Undo does, wherever the focus is. No Undo or Redo, by key or button, changes the tick.
 - A coil's heat is ∫ R·I² dt from the first row.
 - Times are whole milliseconds, and strictly increase.
 - A blank follows the straight ramp between the typed currents on either side.
@@ -52,6 +53,7 @@ The brief leaves these open, and this is what was decided:
 - Rounding up can overshoot, since a longer stretch isn't always a cure, or can run past the hour. A length that's offered always cures, so the page then offers the next whole number of ticks that does. If there's none, it says so, and that there's a cure with a tick of 1, but offers no length.
 - A tick takes effect at Enter or on leaving its box, and in all the browser's tabs. Escape drops a half-typed one. If a press of Stretch keeps a half-typed tick that changes the length in the box, it stretches nothing, as for an entry that changes the plan.
 - A length that's taken from the link is the page's suggestion, so it follows a change of tick. If no length then suits every supply, the box goes back to the coil's own cure.
+- Typing is half typed until it's kept, dropped or left, so a typed length is no longer once the focus leaves its box. Ctrl+Z takes it all back at once, and a cell that was opened for editing stays open. The keys for Redo do nothing while something is half typed, and the browser's own Undo and Redo, in its menus, never do anything. Clicking Undo or Redo leaves a box, so it first keeps a half-typed tick, as any click does.
 - The search for a cure may stop early where pulls nearly cancel, and then says how far it looked. A longer stretch may still cure the failure.
 - Sizes are floats, so a rise of up to a nanovolt or a microjoule counts as none, and rises are ranked to about a billionth of their limits. A figure that only gains a zero, as from 110 to 110.0, hasn't changed.
 - Entries are rounded to 1 A, 1 µΩ, 1 nH, 1 mV and 1 J. One that would round away to nothing is refused, and so is a comma. A file with finer numbers is refused.

@@ -1,5 +1,4 @@
 import icons { Icon }
-import widgets/shortcuts { Command }
 import widgets/tabs
 import widgets/toasts
 import widgets/tooltips
@@ -13,27 +12,10 @@ import ./sheet { Sheet }
 import ./table_tools { TableTools }
 import ./tables { Table }
 import ./toolbar { Toolbar }
-
-type Shortcut = undo | redo
-
-const commands: List<Command<Shortcut>> = [
-  Command { id: Shortcut.undo, label: "Undo", keys: "mod+z" },
-  Command { id: Shortcut.redo, label: "Redo", keys: "mod+shift+z" },
-  Command { id: Shortcut.redo, label: "Redo", keys: "mod+y" },
-]
+import ./undo_keys
 
 view Page() {
-  var listener = shortcuts.Listener()
-
-  fn press(event: KeyEvent) {
-    shortcut = @listener.press(event, commands) else return
-    match shortcut {
-      :undo => draft.undo()
-      :redo => draft.redo()
-    }
-  }
-
-  <div class="app" on.keydown={press(event)}>
+  <div class="app" on.keydown={undo_keys.press(event)} on.beforeinput={undo_keys.refuse_browser_undo(event)}>
     <header>
       <h1><Icon name={icons.magnet}/> "Magnet Current Ramp Table"</h1>
       <div class="commands"><Toolbar/><Help/></div>

@@ -8,11 +8,14 @@ import ./entries { Entry, Mistake, spread }
 import ./plan { Plan }
 import ./selection
 import ./tables { after_tab, not_editable }
+import ./undo_keys
 
 const lines_per_page = 10
 
 pub var editing: Cell? = none
-pub var typed = ""
+
+// What's in the open cell, which is none until something is typed there.
+pub var typed: Text? = none
 
 // Whether the cell was opened for editing, and not just typed over.
 var is_opened = false
@@ -36,16 +39,17 @@ pub fn begin(first_key: Str? = none) {
     return
   }
 
-  cell = selection.cursor
-  @typed = first_key else selection.texts[cell.line][cell.column]
-  @editing = cell
-  @problem = none
+  (@editing, @typed, @problem) = (selection.cursor, first_key, none)
 
   // A row that's far out of sight isn't drawn, so it would have no field to take the next keys.
   selection.scroll_to_cursor()
 }
 
-pub fn cancel() { (@editing, @problem) = (none, none) }
+pub fn cancel() { (@editing, @typed, @problem) = (none, none, none) }
+
+fn take_back_typing() {
+  if @is_opened { (@typed, @problem) = (none, none) } else { cancel() }
+}
 
 // An edit or a complaint is about one table of one plan, and mustn't outlast either.
 task drop_stale_edit {
@@ -73,7 +77,8 @@ fn enter(entries: [Entry]) {
 // An entry that's refused stays open, so that it can be corrected.
 fn keep() {
   cell = @editing else return
-  enter([Entry { line: cell.line, column: cell.column, text: @typed }])
+  text = @typed else return cancel()
+  enter([Entry { line: cell.line, column: cell.column, text }])
 }
 
 // A refused entry can't stay once the person has moved on, or it would pass for part of the plan.
@@ -102,8 +107,10 @@ fn paste_in_field(event: TextEvent, text: Str) {
   if text.trim() == event.text.trim() { return }
   (from, to) = event.selection else panic("a text field has a selection")
   event.prevent_default()
-  before_caret = "{@typed[..from]}{text}"
-  @typed = "{before_caret}{@typed[to..]}"
+  cell = @editing else panic("only an open cell has a field")
+  shown = @typed else selection.texts[cell.line][cell.column]
+  before_caret = "{shown[..from]}{text}"
+  @typed = "{before_caret}{shown[to..]}"
   Window.place_caret("cell-value", before_caret)
 }
 
@@ -179,6 +186,7 @@ fn press_in_table(event: KeyEvent) {
 }
 
 fn press_in_field(event: KeyEvent) {
+  if @typed is not none and undo_keys.takes_back_typing(event) { return take_back_typing() }
   direction: Move = match event.key {
     "Enter" => if event.shift { :up } else { :down }
     "ArrowUp" => :up

@@ -2,6 +2,7 @@
 import icons { Icon }
 import widgets/dialog
 import ./shelf
+import ./undo_keys
 import ./units { longest_tick }
 
 pub view Help() {
@@ -16,7 +17,8 @@ pub view Help() {
     <Icon name={icons.info}/>
   </button>
   if @is_open {
-    <dialog.Dialog class="help" aria-label="How the page works" on.close={@is_open = false}>
+    // The page doesn't hear a key that's pressed in a dialog.
+    <dialog.Dialog class="help" aria-label="How the page works" on.close={@is_open = false} on.keydown={undo_keys.press(event)}>
       <h2 tabindex="-1" autofocus>"How the page works"</h2>
       <Physics/>
       <Ticks/>
@@ -95,6 +97,7 @@ view Controls() {
   </p>
   <p>
     "An arrow key ends an entry and moves. In a cell that you opened for editing, Left and Right "
-    "move the caret instead."
+    "move the caret instead. While something is half typed, Ctrl+Z takes back only that typing. "
+    "Otherwise it does what Undo does."
   </p>
 }

@@ -89,7 +89,7 @@ view SheetCell(cell: Cell, text: Str, is_current: Bool, is_selected: Bool) {
         autocomplete="off"
         autofocus
         aria-invalid={editor.problem is not none}
-        value={editor.typed}
+        value={editor.typed else text}
         on.input={editor.set_typed(value)}
         on.blur={editor.leave()}
       />

@@ -12,6 +12,7 @@ import ./stretch_curve { StretchCurve }
 import ./tables { Table }
 import ./tick
 import ./trial { Trial }
+import ./undo_keys
 import ./units { Span, Tick }
 import ./voltage { load_on }
 import ./wording { failure_names, gauge_for, worsened_names }
@@ -40,6 +41,9 @@ pub view Stretcher(own: Size, interval: Size) {
   var length = Length.own_cure
   var press: Press? = none
 
+  // What Ctrl+Z goes back to, while a length is half typed.
+  var before_typing: Length? = none
+
   // Where a press left things when it kept an entry and didn't stretch.
   var entry_kept_in: Situation? = none
 
@@ -60,13 +64,24 @@ pub view Stretcher(own: Size, interval: Size) {
   task forget_typed_length {
     restart on own, interval
 
-    @length = :own_cure
+    choose(:own_cure)
   }
 
   task forget_kept_entry {
     restart on @situation
 
     if @entry_kept_in != @situation { @entry_kept_in = none }
+  }
+
+  fn choose(chosen: Length) { (@length, @before_typing) = (chosen, none) }
+
+  fn type_length(typed: Str) {
+    @before_typing = @before_typing else @length
+    @length = :typed(typed)
+  }
+
+  fn press_in_box(event: KeyEvent) {
+    if @before_typing is some(earlier) and undo_keys.takes_back_typing(event) { choose(earlier) }
   }
 
   fn press_now() -> Press {
@@ -99,7 +114,7 @@ pub view Stretcher(own: Size, interval: Size) {
 
   fn stretch() {
     draft.change_to(draft.plan.stretched(interval, @extra else return))
-    @length = :own_cure
+    choose(:own_cure)
   }
 
   if @cure == :stretch(0) {
@@ -113,7 +128,7 @@ pub view Stretcher(own: Size, interval: Size) {
   }
   if @cure_for_all is :stretch(for_all) and @cure_for_all != @cure {
     <p>
-      <button class="link" on.click={@length = :for_all(for_all, tick.in_force)}>
+      <button class="link" on.click={choose(:for_all(for_all, tick.in_force))}>
         "Try {for_all} ms, which suits every supply here"
       </button>
     </p>
@@ -123,7 +138,7 @@ pub view Stretcher(own: Size, interval: Size) {
     interval={interval}
     extra={@extra else 0}
     suggested={@suggested}
-    on.pick={@length = :typed("{value}")}
+    on.pick={choose(:typed("{value}"))}
   />
   <div class="controls">
     <TickBox/>
@@ -135,7 +150,9 @@ pub view Stretcher(own: Size, interval: Size) {
           inputmode="numeric"
           autocomplete="off"
           value={@text}
-          on.input={@length = :typed(value)}
+          on.input={type_length(value)}
+          on.keydown={press_in_box(event)}
+          on.blur={@before_typing = none}
         />
         "ms"
       </label>
@@ -174,13 +191,7 @@ view TickBox() {
     match shortcuts.keys_of(event) else "" {
       "enter" => tick.keep()
       "escape" => tick.cancel()
-
-      // The field's own undo would take back a tick that's been kept.
-      "mod+z" if tick.typed is none => {
-        event.prevent_default()
-        draft.undo()
-      }
-      else => {}
+      else => if tick.typed is not none and undo_keys.takes_back_typing(event) { tick.cancel() }
     }
   }
 

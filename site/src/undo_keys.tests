@@ -40,7 +40,7 @@ test "the keys for Undo and Redo act as the buttons do, from everything that Tab
   tab = open_with_history()
   tab.focus("New")
   var stops = 0
-  while not tab.is_focused("Inspect DIV's heat") {
+  while not tab.is_focused("Follow DIV") {
     expect_keys_to_act_as_buttons(tab)
     press_keys(tab, "escape tab")
     stops += 1
