@@ -1,7 +1,9 @@
-import test_tabs { BrowserTab, css, open_tab }
+import test_tabs { BrowserTab, css, open_tab, wait }
 import ./formats { plan_file }
 import ./samples { single }
-import ./steps { cell, chosen_cell, column_of, is_in_table, open_with, press_keys, row_of, type_in }
+import ./steps {
+  cell, choose_failure, chosen_cell, column_of, is_in_table, open_with, press_keys, row_of, type_in,
+}
 
 with test_tabs
 
@@ -177,4 +179,23 @@ test "a side arrow ends an entry that was typed over, and moves the caret in one
   tab.click(cell(6, 1))
   press_keys(tab, "f2 left 0 enter")
   expect row_of(tab, 6)[0] == "-106"
+}
+
+test "after one click on the chosen cell, typing or pasting replaces its number" {
+  tab = open_tab("/")
+  choose_failure(tab, "404.7")
+  tab.click(cell(7, 4))
+  press_keys(tab, "2 enter")
+  expect row_of(tab, 7)[3] == "2"
+
+  tab.click(cell(1, 1))
+  wait(1s)
+  tab.click(cell(1, 1))
+  tab.set_clipboard("5\r\n")
+  tab.press("ctrl+v")
+  expect row_of(tab, 1)[0] == "5"
+
+  tab.double_click(cell(2, 1))
+  press_keys(tab, "end 1 enter")
+  expect row_of(tab, 2)[0] == "201"
 }
