@@ -1,7 +1,8 @@
-// Compares the table's keys with a plain spreadsheet, so that whatever is typed is seen to go where
-// it was meant to. What an entry does to a plan is tested elsewhere, and is taken as given here.
+// Compares the table's keys and clicks with a plain spreadsheet, so that whatever is typed is seen
+// to go where it was meant to. What an entry does to a plan is tested elsewhere, and is taken as
+// given here.
 import random
-import test_tabs { BrowserTab, css }
+import test_tabs { BrowserTab, css, wait }
 import ./entries { Entry }
 import ./formats { read_plan }
 import ./plan { Plan }
@@ -16,7 +17,21 @@ with test_tabs
 // get.
 const runs = 12
 
-type Step = digit | tab | shift_tab | escape | enter | f2 | up | down | left | right
+type Step =
+  | digit
+  | tab
+  | shift_tab
+  | escape
+  | enter
+  | f2
+  | up
+  | down
+  | left
+  | right
+  | paste
+  | click
+  | double_click
+  | tap
 
 // `place` counts the cells in the order that they're read. `entry` is what an open cell has, and
 // `is_opened` says that it was opened for editing, and not just typed over.
@@ -80,7 +95,22 @@ fn Spreadsheet.move_sideways(edit self, step: Int) {
   }
 }
 
-fn Spreadsheet.follow(edit self, step: Step, digit: Int) {
+fn Spreadsheet.paste(edit self, text: Str) {
+  had_entry = @entry is not none
+  @write(text)
+  if not had_entry and not @end_entry() { @entry = none }
+}
+
+// A refused entry is dropped when another cell is chosen.
+fn Spreadsheet.point_at(edit self, place: Int, step: Step) {
+  was_chosen = place == @place
+  if not was_chosen and not @end_entry() { @entry = none }
+  @place = place
+  if step is :double_click or (step is :tap and was_chosen) { @open() }
+  @caret = (@entry else "").size
+}
+
+fn Spreadsheet.follow(edit self, step: Step, digit: Int, place: Int) {
   had_entry = @entry is not none
   @has_left = false
   match step {
@@ -90,6 +120,8 @@ fn Spreadsheet.follow(edit self, step: Step, digit: Int) {
     :escape => @entry = none
     :enter => if had_entry { @move_by(@width()) } else { @open() }
     :f2 => @open()
+    :paste => @paste("{digit}")
+    :click | :double_click | :tap => @point_at(place, step)
     :left => @move_sideways(-1)
     :right => @move_sideways(1)
     :up => @move_by(-@width())
@@ -99,18 +131,32 @@ fn Spreadsheet.follow(edit self, step: Step, digit: Int) {
   @is_after_idle_escape = step is :escape and not had_entry
 }
 
-fn perform(tab: BrowserTab, step: Step, digit: Int) {
+fn perform(tab: BrowserTab, step: Step, digit: Int, target: Str) {
   match step {
     :digit => tab.press("{digit}")
     :shift_tab => tab.press("shift+tab")
+    :paste => tab.paste(css(":focus"), "{digit}")
+    :click | :double_click | :tap => {
+      // Any sooner, and it could be the rest of a double click.
+      wait(600ms)
+      match step {
+        :click => tab.click(target)
+        :tap => tab.tap(target)
+        else => tab.double_click(target)
+      }
+
+      // The model doesn't know where in its text a field was clicked.
+      if tab.is_visible("Cell value") { tab.press("end") }
+    }
     else => tab.press(step.name)
   }
 }
 
-// Takes a step on the page and in the model, and comes back to the table if that left it.
-fn compare(tab: BrowserTab, edit model: Spreadsheet, step: Step, digit: Int = 1) {
-  model.follow(step, digit)
-  perform(tab, step, digit)
+// Takes a step on the page and in the model, and comes back to the table if that left it. `place`
+// is the cell that a pointer goes to.
+fn compare(tab: BrowserTab, edit model: Spreadsheet, step: Step, digit: Int = 1, place: Int = 0) {
+  model.follow(step, digit, place)
+  perform(tab, step, digit, model.cell(place))
   entry: Text? = if tab.is_visible("Cell value") { tab.value("Cell value") } else { none }
   expect (step, chosen_cell(tab), entry, is_in_table(tab))
     == (step, model.cell(model.place), model.entry, not model.has_left)
@@ -140,7 +186,21 @@ test "Tab and Shift+Tab visit every cell of every table, and leave it only at it
   }
 }
 
-test "any run of keys does what it does in a plain spreadsheet" {
+test "a click, a double click or a tap does the same to any cell, but a tap opens a chosen one" {
+  set_time_limit(120s)
+  var model = Spreadsheet { sheet: each(Table.currents, :coils, :couplings), plan: pair() }
+  tab = open_at_first_cell(model)
+  for pointing in [Step.click, :double_click, :tap] {
+    for is_chosen in [false, true] {
+      for writing in [Step.digit, :paste] {
+        compare(tab, edit model, :click, place: if is_chosen { 4 } else { 0 })
+        for step in [pointing, writing, :escape] { compare(tab, edit model, step, place: 4) }
+      }
+    }
+  }
+}
+
+test "any run of keys and clicks does what it does in a plain spreadsheet" {
   set_time_limit(120s)
   var rng = random.new(u64(each(0..runs)))
   var model = Spreadsheet { sheet: Table.all[rng.below(Table.all.size)], plan: pair() }
@@ -149,6 +209,7 @@ test "any run of keys does what it does in a plain spreadsheet" {
   // Most mistakes need an entry, so a third of the steps type.
   for _ in 0..60 {
     step: Step = if rng.below(3) == 0 { :digit } else { Step.all[rng.below(Step.all.size)] }
-    compare(tab, edit model, step, digit: rng.below(10))
+    place = if rng.below(2) == 0 { model.place } else { rng.below(model.texts().size) }
+    compare(tab, edit model, step, digit: rng.below(10), place: place)
   }
 }
