@@ -25,6 +25,7 @@ The plan is kept in the browser, and all its tabs share it. Edits can be undone 
 - Every length that the page suggests is a whole number of ticks. The time that a cure adds is rounded up, even if the interval's own times are off the tick. So is the length that suits every supply, whose link is left out if it then equals the coil's own cure. With a tick of 1, nothing is rounded.
 - A length that's typed, or picked on the curve, is used as it is, and stays when the tick changes.
 - The charts and the stretch curve show the chosen coil's own limits, with its failures outside them.
+- What's typed goes only into the cell that the keys and clicks led to, and joins its old text only if that cell was opened for editing. Enter, F2, a double click, or a finger's tap on the chosen cell opens it. A single click never does, so typing or pasting then replaces its text.
 - In every table, Tab moves one cell right, whether or not anything was typed, and from the last column to the start of the next row. Shift+Tab is the reverse, and Enter after an entry goes straight down. A refused entry stays open. Tab leaves the table only from its very last cell, and Shift+Tab from its first, or either straight after an Escape that had no entry to drop.
 - An arrow key ends an entry that was begun by typing over a cell, and moves. In a cell that was opened for editing, Left and Right move the caret instead.
 - While something is half typed in a cell or a box, Ctrl+Z takes back only that typing. Otherwise it does what Undo does, wherever the focus is. No Undo or Redo, by key or button, changes the tick.

@@ -15,7 +15,11 @@ import ./toolbar { Toolbar }
 import ./undo_keys
 
 view Page() {
-  <div class="app" on.keydown={undo_keys.press(event)} on.beforeinput={undo_keys.refuse_browser_undo(event)}>
+  <div
+    class="app"
+    on.keydown={undo_keys.press(event)}
+    on.beforeinput={undo_keys.refuse_browser_undo(event)}
+  >
     <header>
       <h1><Icon name={icons.magnet}/> "Magnet Current Ramp Table"</h1>
       <div class="commands"><Toolbar/><Help/></div>

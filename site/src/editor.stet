@@ -91,8 +91,7 @@ pub fn leave() {
   }
 }
 
-// Several cells go to the table even if one is open, since a click before pasting may have opened
-// it.
+// Several cells go to the table even if one is open, since a tap before pasting may have opened it.
 pub fn paste(event: TextEvent) {
   if event.text.is_empty() { return }
   values = clipboard_text.read(event.text)

@@ -191,8 +191,7 @@ test "after one click on the chosen cell, typing or pasting replaces its number"
   tab.click(cell(1, 1))
   wait(1s)
   tab.click(cell(1, 1))
-  tab.set_clipboard("5\r\n")
-  tab.press("ctrl+v")
+  tab.paste(css(":focus"), "5\r\n")
   expect row_of(tab, 1)[0] == "5"
 
   tab.double_click(cell(2, 1))

@@ -83,9 +83,10 @@ view Ratings() {
 view Controls() {
   <h3>"The tables"</h3>
   <p>
-    "A mark for voltage or heat is for the interval that leads up to its row. Type over a cell, or "
-    "press Enter to edit it, and Delete to blank it. Drag or hold Shift to select a block, and "
-    "copy and paste as in a spreadsheet. Your plan is kept in this browser, and is sent nowhere. "
+    "A mark for voltage or heat is for the interval that leads up to its row. Typing or pasting "
+    "replaces a cell's text, and Delete blanks it. To edit it, press Enter or F2, double-click it, "
+    "or tap it once it's chosen. Drag or hold Shift to select a block, and copy and paste as in a "
+    "spreadsheet. Your plan is kept in this browser, and is sent nowhere. "
     "Bring back has the last {shelf.capacity} plans that were replaced, with the latest first."
   </p>
   <h3>"The keys"</h3>

@@ -60,14 +60,20 @@ pub view Sheet() {
 }
 
 view SheetCell(cell: Cell, text: Str, is_current: Bool, is_selected: Bool) {
-  // A click on the cell that's already current opens it, which suits a finger as well as a mouse.
   var was_current = false
+  var is_by_finger = false
 
-  fn point(extend: Bool) {
-    @was_current = is_current and not extend
+  fn point(event: PointerEvent) {
+    (@was_current, @is_by_finger) = (is_current and not event.shift, event.touch)
     drag()
     if editor.editing != cell { editor.leave() }
-    selection.go_to(cell, extend: extend)
+    selection.go_to(cell, extend: event.shift)
+  }
+
+  // A finger has no Enter or F2 to press, so one tap opens the current cell. A mouse takes two
+  // clicks.
+  fn finish_click(event: PointerEvent) {
+    if @was_current and (@is_by_finger or event.click_count > 1) { editor.begin() }
   }
 
   <td
@@ -75,11 +81,11 @@ view SheetCell(cell: Cell, text: Str, is_current: Bool, is_selected: Bool) {
     role="gridcell"
     class.current={is_current}
     aria-selected={is_selected}
-    on.pointerdown={point(event.shift)}
+    on.pointerdown={point(event)}
     on.pointerenter={
       if drag.running and editor.editing is none { selection.go_to(cell, extend: true) }
     }
-    on.click={if @was_current { editor.begin() }}
+    on.click={finish_click(event)}
   >
     <Contents cell={cell} text={text}/>
     if editor.editing == cell {
