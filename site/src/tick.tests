@@ -121,6 +121,33 @@ test "the link's length gives way to the coil's own cure, if no ticks suit every
   expect tab.value(field) == "20" and links(tab).is_empty()
 }
 
+test "a length that's taken from the link follows a change of rating" {
+  tab = open_with_weaker_cs()
+  for button in ["Try 28 ms, which suits every supply here", "Coils"] { tab.click(button) }
+  enter(tab, 0, 4, "-1000")
+  expect tab.value(field) == "45"
+  for (text, length) in [("2", "46"), ("1", "45")] {
+    set_tick(tab, text)
+    expect tab.value(field) == length
+  }
+
+  for button in ["Stretch", "Currents"] { tab.click(button) }
+  expect column_of(tab, 0)[2..5] == ["0", "105", "295"]
+  expect tab.count(css("[id^=cell-][id$='-1'] .mark-voltage, [id^=cell-][id$='-5'] .mark-voltage"))
+    == 0
+}
+
+test "the link's length gives way if a new rating leaves none, but a typed length stays" {
+  tab = open_with_weaker_cs()
+  for button in ["Try 28 ms, which suits every supply here", "Coils"] { tab.click(button) }
+  enter(tab, 0, 4, "-10")
+  enter(tab, 0, 2, "10")
+  expect tab.value(field) == "18" and links(tab).is_empty()
+  tab.type(field, "30")
+  enter(tab, 0, 2, "2000")
+  expect tab.value(field) == "30"
+}
+
 test "it's the added time that's rounded, though the interval is off the tick" {
   coils = ramping(0, 1, (none, 100), 0, 10).coils
   tab = open_with(Plan(coils, [Row { time: 0, currents: [0] }, Row { time: 63, currents: [10] }]))
