@@ -1,7 +1,9 @@
+import random
 import test_tabs { BrowserTab, css, open_tab, wait }
 import ./entries { Entry }
 import ./examples { tokamak }
 import ./formats { plan_file, read_plan }
+import ./model
 import ./plan { Plan }
 import ./samples { balanced, largest, opposed, single, swinging }
 import ./steps { cell, choose_failure, column_of, enter, failures, open_with, type_in }
@@ -356,6 +358,69 @@ test "a typed length outlasts each kind of change to the plan, until it's been a
   expect tab.has_text(css(".forecast"), "the shot would end at 2400 ms.")
   tab.click("Stretch")
   expect column_of(tab, 0).last() == "2400" and tab.value(field) == ""
+}
+
+// The fewest ticks that bring these supplies within their ranges in the third interval, by trying
+// each on the textbook model. None of the plans below needs as much as 300 ms, if it has a cure.
+fn slow_cure(plan: Plan, coils: [Size], tick: Int) -> Int? {
+  for extra in 0..300 by tick {
+    if not coils.any(coil => model.is_over(plan.stretched(2, extra), coil, 2)) { return extra }
+  }
+
+  none
+}
+
+type Change = rating | coupling | time | current | tick | undo | redo | other_tab
+
+// A paste doesn't move the cursor, as Enter would.
+fn paste_in(tab: BrowserTab, sheet: Table, line: Int, column: Int, text: Str) {
+  tab.click(sheet.title)
+  tab.click(cell(line, column))
+  tab.paste(css("#sheet"), "{text}\n")
+}
+
+// Each of these leaves DIV's voltage in the third interval chosen.
+fn make(tab: BrowserTab, change: Change, pick: Size) {
+  match change {
+    :rating => {
+      (lowest, highest) = [(-1000, 2000), (-1400, 2000), (-10, 10)][pick]
+      paste_in(tab, :coils, 0, 2, "{highest}\t3200\t{lowest}")
+    }
+    :coupling => paste_in(tab, :couplings, 0, 5, ["0.1", "1.7", "2"][pick])
+    :time => paste_in(tab, :currents, 3, 0, ["45", "70", "200"][pick])
+    :current => paste_in(tab, :currents, 3, 5, ["-1", "0.5", ""][pick])
+    :tick => {
+      tab.type("Tick (ms)", ["1", "7", "10"][pick])
+      tab.press("enter")
+    }
+    :undo => tab.press("ctrl+z")
+    :redo => for key in ["ctrl+z", "ctrl+z", "ctrl+y"] { tab.press(key) }
+    :other_tab => tab.store(:unsent, "plan", plan_file(saved_plan(tab).stretched(2, pick + 1)))
+  }
+}
+
+test "a length that the page suggests is right after any run of changes" {
+  set_time_limit(120s)
+  (is_from_link, seed) = (each(false, true), each(0..2))
+  var rng = random.new(u64(seed))
+  tab = open_tab("/")
+  paste_in(tab, :coils, 0, 4, "-1200")
+  if is_from_link { tab.click("Try 28 ms, which suits every supply here") }
+  var changes = Change.all[..] + Change.all
+  rng.shuffle(edit changes)
+  for change in changes {
+    make(tab, change, rng.below(3))
+    (plan, tick) = (saved_plan(tab), tab.value("Tick (ms)").to_int() else panic("it's a number"))
+    (own, for_all) = (slow_cure(plan, [4], tick), slow_cure(plan, [0, 1, 2, 3, 4], tick))
+    length = (if is_from_link { for_all else own } else { own }) else 0
+    expect (change, tab.value(field)) == (change, if length == 0 { "" } else { "{length}" })
+    expect tab.texts(css("#inspector p > .link")).join("")
+      == if for_all is some(found) and for_all != own {
+        "Try {found} ms, which suits every supply here"
+      } else {
+        ""
+      }
+  }
 }
 
 test "a cure that wouldn't fit in the hour isn't offered" {
