@@ -23,7 +23,8 @@ The plan is kept in the browser, and all its tabs share it. Edits can be undone 
 - A cure brings both ends within the range. Where there's none, resistance is blamed only if R·I alone is outside the range, or at a limit other than 0. If the supply can't reverse its voltage as the ramp needs, the page says so.
 - The tick is a whole number of milliseconds from 1 to 1000, and starts at 1. Anything else is refused, and the tick stays. It's one setting for every failure and plan, which the browser remembers. It isn't in files, Undo leaves it alone, and changing it changes no time, current or failure.
 - Every length that the page suggests is a whole number of ticks. The time that a cure adds is rounded up, even if the interval's own times are off the tick. So is the length that suits every supply, whose link is left out if it then equals the coil's own cure. With a tick of 1, nothing is rounded.
-- A length that's typed, or picked on the curve, is used as it is, and stays when the tick changes.
+- A length that the page suggests is right for the plan and the tick as they are now. So one that's taken from the link follows every change of either. If none then suits every supply, the box has the coil's own cure.
+- A length that's typed, or picked on the curve, is used as it is, and stays when the plan or the tick changes.
 - The charts and the stretch curve show the chosen coil's own limits, with its failures outside them.
 - What's typed goes only into the cell that the keys and clicks led to, and joins its old text only if that cell was opened for editing. Enter, F2, a double click, or a finger's tap on the chosen cell opens it. A single click never does, so typing or pasting then replaces its text.
 - In every table, Tab moves one cell right, whether or not anything was typed, and from the last column to the start of the next row. Shift+Tab is the reverse, and Enter after an entry goes straight down. A refused entry stays open. Tab leaves the table only from its very last cell, and Shift+Tab from its first, or either straight after an Escape that had no entry to drop.
@@ -53,7 +54,7 @@ The brief leaves these open, and this is what was decided:
 - A coupling is the same both ways. Typing one sets its mirror, and a pasted table that disagrees with itself is refused. A pair that's too tight for real coils gets a warning. Couplings are doubted only by pairs, so three coils that are each coupled at −0.9 get none, though no real ones can be.
 - Rounding up can overshoot, since a longer stretch isn't always a cure, or can run past the hour. A length that's offered always cures, so the page then offers the next whole number of ticks that does. If there's none, it says so, and that there's a cure with a tick of 1, but offers no length.
 - A tick takes effect at Enter or on leaving its box, and in all the browser's tabs. Escape drops a half-typed one. If a press of Stretch keeps a half-typed tick that changes the length in the box, it stretches nothing, as for an entry that changes the plan.
-- A length that's taken from the link is the page's suggestion, so it follows a change of tick. If no length then suits every supply, the box goes back to the coil's own cure.
+- A length that's taken from the link lasts until a stretch is made or another check is chosen. So if no length suits every supply and later one does, the box goes back to following the link.
 - Typing is half typed until it's kept, dropped or left, so a typed length is no longer once the focus leaves its box. Ctrl+Z takes it all back at once, and a cell that was opened for editing stays open. The keys for Redo do nothing while something is half typed, and the browser's own Undo and Redo, in its menus, never do anything. Clicking Undo or Redo leaves a box, so it first keeps a half-typed tick, as any click does.
 - The search for a cure may stop early where pulls nearly cancel, and then says how far it looked. A longer stretch may still cure the failure.
 - Sizes are floats, so a rise of up to a nanovolt or a microjoule counts as none, and rises are ranked to about a billionth of their limits. A figure that only gains a zero, as from 110 to 110.0, hasn't changed.

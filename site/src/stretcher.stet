@@ -13,13 +13,13 @@ import ./tables { Table }
 import ./tick
 import ./trial { Trial }
 import ./undo_keys
-import ./units { Span, Tick }
+import ./units { Span }
 import ./voltage { load_on }
 import ./wording { failure_names, gauge_for, worsened_names }
 
-// Where the length in the box comes from. `typed` may have been picked on the curve, and `for_all`
-// has the link's length and the tick that it was rounded to.
-type Length = own_cure | typed(Text) | for_all(Span, Tick)
+// Where the length in the box comes from. `typed` may have been picked on the curve. The page's
+// own suggestions hold no number, so that they can't go stale.
+type Length = own_cure | for_all | typed(Text)
 
 // The stretch that's forecast, which has no `extra` while the button is disabled.
 data Offer { plan: Plan, interval: Size, extra: Span? }
@@ -53,8 +53,7 @@ pub view Stretcher(own: Size, interval: Size) {
   live suggested: Span = if @cure is :stretch(found) { found } else { 0 }
   live text: Text = match @length {
     :typed(typed) => typed
-    :for_all(taken, rounded_to) if rounded_to == tick.in_force => "{taken}"
-    :for_all(_, _) if @cure_for_all is :stretch(for_all) and for_all > 0 => "{for_all}"
+    :for_all if @cure_for_all is :stretch(for_all) and for_all > 0 => "{for_all}"
     else => if @suggested > 0 { "{@suggested}" } else { "" }
   }
 
@@ -128,7 +127,7 @@ pub view Stretcher(own: Size, interval: Size) {
   }
   if @cure_for_all is :stretch(for_all) and @cure_for_all != @cure {
     <p>
-      <button class="link" on.click={choose(:for_all(for_all, tick.in_force))}>
+      <button class="link" on.click={choose(:for_all)}>
         "Try {for_all} ms, which suits every supply here"
       </button>
     </p>
