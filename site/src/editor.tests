@@ -198,3 +198,12 @@ test "after one click on the chosen cell, typing or pasting replaces its number"
   press_keys(tab, "end 1 enter")
   expect row_of(tab, 2)[0] == "201"
 }
+
+test "a row that's typed again after Undo took it away gets its own currents" {
+  tab = open_tab("/")
+  tab.click(cell(9, 0))
+  press_keys(tab, "2 3 0 0 enter ctrl+z")
+  expect chosen_cell(tab) == cell(9, 0)
+  press_keys(tab, "2 4 0 0 tab 5 enter")
+  expect (column_of(tab, 0)[9], row_of(tab, 9)[0]) == ("2400", "5")
+}
