@@ -7,7 +7,7 @@ import ./entries { Entry }
 import ./formats { read_plan }
 import ./plan { Plan }
 import ./report { Report }
-import ./samples { pair }
+import ./samples { pair, single }
 import ./steps { cell, chosen_cell, is_in_table, open_with }
 import ./tables { Table }
 
@@ -28,6 +28,7 @@ type Step =
   | down
   | left
   | right
+  | undo
   | paste
   | click
   | double_click
@@ -38,10 +39,12 @@ type Step =
 data Spreadsheet {
   sheet: Table,
   plan: Plan,
+  earlier_plans: List<Plan> = [],
   place: Int = 0,
   entry: Text? = none,
   caret: Int = 0,
   is_opened: Bool = false,
+  is_half_typed: Bool = false,
   is_after_idle_escape: Bool = false,
   has_left: Bool = false,
 }
@@ -58,7 +61,9 @@ fn Spreadsheet.cell(self, place: Int) -> Text { cell(place / @width(), place % @
 fn Spreadsheet.end_entry(edit self) -> Bool {
   text = @entry else return true
   entry = Entry { line: @place / @width(), column: @place % @width(), text }
-  @plan = @sheet.entered(@plan, [entry]) catch _ { return false }
+  next = @sheet.entered(@plan, [entry]) catch _ { return false }
+  if next != @plan { @earlier_plans.push(@plan) }
+  @plan = next
   @entry = none
   true
 }
@@ -76,7 +81,20 @@ fn Spreadsheet.tab_by(edit self, cells: Int) {
 fn Spreadsheet.open(edit self) {
   if @sheet.is_calculated() { return }
   @is_opened = true
-  if @entry is none { (@entry, @caret) = (@texts()[@place], @texts()[@place].size) }
+  if @entry is none { @show_own_text() }
+}
+
+fn Spreadsheet.show_own_text(edit self) {
+  (@entry, @caret, @is_half_typed) = (@texts()[@place], @texts()[@place].size, false)
+}
+
+fn Spreadsheet.undo(edit self) {
+  if @entry is not none and @is_half_typed {
+    if @is_opened { @show_own_text() } else { @entry = none }
+  } else if @earlier_plans.pop() is some(earlier) {
+    (@plan, @entry) = (earlier, none)
+    while @place >= @texts().size { @place -= @width() }
+  }
 }
 
 fn Spreadsheet.write(edit self, added: Str) {
@@ -85,6 +103,7 @@ fn Spreadsheet.write(edit self, added: Str) {
   text = @entry else ""
   @entry = "{text[..@caret]}{added}{text[@caret..]}"
   @caret += added.size
+  @is_half_typed = true
 }
 
 fn Spreadsheet.move_sideways(edit self, step: Int) {
@@ -120,6 +139,7 @@ fn Spreadsheet.follow(edit self, step: Step, digit: Int, place: Int) {
     :escape => @entry = none
     :enter => if had_entry { @move_by(@width()) } else { @open() }
     :f2 => @open()
+    :undo => @undo()
     :paste => @paste("{digit}")
     :click | :double_click | :tap => @point_at(place, step)
     :left => @move_sideways(-1)
@@ -135,6 +155,7 @@ fn perform(tab: BrowserTab, step: Step, digit: Int, target: Str) {
   match step {
     :digit => tab.press("{digit}")
     :shift_tab => tab.press("shift+tab")
+    :undo => tab.press("ctrl+z")
     :paste => tab.paste(css(":focus"), "{digit}")
     :click | :double_click | :tap => {
       // Any sooner, and it could be the rest of a double click.
@@ -197,6 +218,21 @@ test "a click, a double click or a tap does the same to any cell, but a tap open
         for step in [pointing, writing, :escape] { compare(tab, edit model, step, place: 4) }
       }
     }
+  }
+}
+
+test "however an entry ends, the cursor goes on from its cell, though the table shrank and grows" {
+  set_time_limit(120s)
+  var model = Spreadsheet { sheet: :currents, plan: single([(0, 0), (1, 0)]) }
+  tab = open_at_first_cell(model)
+  for ending in [Step.tab, :shift_tab, :enter, :up, :down, :left, :right, :paste] {
+    // This adds a row and goes below it, and then takes that row away.
+    for step in [Step.click, :digit, :enter, :undo] {
+      compare(tab, edit model, step, digit: 5, place: 4)
+    }
+
+    if ending is not :paste { compare(tab, edit model, :digit, digit: 6) }
+    for step in [ending, :undo] { compare(tab, edit model, step, digit: 6) }
   }
 }
 
