@@ -65,6 +65,7 @@ pub fn attempt(change: fn(Plan) -> Plan fails Mistake) -> Bool {
     return false
   }
 
+  selection.settle()
   draft.change_to(next)
   cancel()
   true

@@ -32,6 +32,9 @@ fn within(cell: Cell, corner: Cell) -> Cell {
   Cell { line: min(cell.line, corner.line), column: min(cell.column, corner.column) }
 }
 
+// Forgets any cells that the table has lost, so that the cursor stays put if it grows again.
+pub fn settle() { (@wanted, @anchor) = (@cursor, @anchor.map(corner => within(corner, @last))) }
+
 pub fn go_to(cell: Cell, extend: Bool = false) {
   @anchor = if extend { @anchor else @cursor } else { none }
   @wanted = cell
