@@ -9,10 +9,10 @@ It's written in Stet, whose pages are experimental, and has been tried only in C
 The page opens on a made-up shot with three failures. **New** starts your own.
 
 1. In **Coils**, give each coil's resistance, its heat limit, and its supply's ranges of voltage and current. In **Couplings**, type or paste the inductances.
-2. In **Currents**, type times and target currents, and leave the rest blank. The keys, copy and paste are like a spreadsheet's, but there's no cut. A mark for voltage or heat is for the interval that leads up to its row, and a mark for current is for its own cell.
+2. In **Currents**, type times and target currents, and leave the rest blank. The keys, copy and paste are like a spreadsheet's, but there's no cut, and Enter always goes straight down. A mark for voltage or heat is for the interval that leads up to its row, and a mark for current is for its own cell.
 3. Choose a failure, or any cell, to see what contributes and whether a stretch would cure it. The page says what else that stretch would cure, break or make worse before you press **Stretch**. Set **Tick (ms)** to your control system's clock, and cures come in whole ticks.
 
-The plan is kept in the browser, and all its tabs share it. Edits can be undone until the page is reloaded, or another tab changes the plan. **Bring back** has the last five plans that were replaced, with the latest first. **Save** writes the plan as JSON, or its results as CSV.
+The plan is kept in the browser, and all its tabs share it. Edits can be undone until the page is reloaded, or another tab changes the plan. **Bring back** has the last five plans that were replaced, with the latest first. **Save** writes the plan as JSON, or its results as CSV. Read [Limits](#limits) for the ways that a failure can be hidden, or work lost.
 
 ## The rules
 
@@ -26,10 +26,6 @@ The plan is kept in the browser, and all its tabs share it. Edits can be undone 
 - A length that the page suggests is right for the plan and the tick as they are now. So one that's taken from the link follows every change of either. If none then suits every supply, the box has the coil's own cure.
 - A length that's typed, or picked on the curve, is used as it is, and stays when the plan or the tick changes.
 - The charts and the stretch curve show the chosen coil's own limits, with its failures outside them.
-- What's typed goes only into the cell that the keys and clicks led to, and joins its old text only if that cell was opened for editing. Enter, F2, a double click, or a finger's tap on the chosen cell opens it. A single click never does, so typing or pasting then replaces its text.
-- In every table, Tab moves one cell right, whether or not anything was typed, and from the last column to the start of the next row. Shift+Tab is the reverse, and Enter after an entry goes straight down. A refused entry stays open. Tab leaves the table only from its very last cell, and Shift+Tab from its first, or either straight after an Escape that had no entry to drop.
-- An arrow key ends an entry that was begun by typing over a cell, and moves. In a cell that was opened for editing, Left and Right move the caret instead.
-- While something is half typed in a cell or a box, Ctrl+Z takes back only that typing. Otherwise it does what Undo does, wherever the focus is. No Undo or Redo, by key or button, changes the tick.
 - A coil's heat is ∫ R·I² dt from the first row.
 - Times are whole milliseconds, and strictly increase.
 - A blank follows the straight ramp between the typed currents on either side.
@@ -38,6 +34,10 @@ The plan is kept in the browser, and all its tabs share it. Edits can be undone 
 - If a half-typed entry changes the plan, that press keeps the entry and stretches nothing, and a typed length stays. Unless the entry moved or disabled the button, a notice says to press again, until the plan or the chosen cell changes. An entry that changes nothing, or is refused, doesn't hold up the stretch.
 - A forecast names or counts every failure that the stretch makes worse, and no other. That's one that's there before and after, and whose size rises by enough to change its figure. A voltage's size is how far it's outside its range in that interval, on either side, and a heat's is how far the coil is over its limit at the end of the shot. A voltage's figures keep their signs if its limits are unequal.
 - Of those, the largest rise as a share of its own limit, or of the larger of two, comes first, and ties are in the order of the list of failures. Four are named at most.
+- What's typed goes only into the cell that the keys and clicks led to, and joins its old text only if that cell was opened for editing. Enter, F2, a double click, or a finger's tap on the chosen cell opens it. A single click doesn't, even on the chosen cell, so typing or pasting then replaces its text.
+- In every table, Tab moves one cell right, whether or not anything was typed, and from the last column to the start of the next row. Shift+Tab is the reverse, and Enter after an entry goes straight down. A refused entry stays open. Tab leaves the table only from its very last cell, and Shift+Tab from its first, or either straight after an Escape that had no entry to drop.
+- An arrow key ends an entry that was begun by typing over a cell, and moves. In a cell that was opened for editing, Left and Right move the caret instead.
+- While something is half typed in a cell or a box, Ctrl+Z takes back only that typing. Otherwise it does what Undo does, wherever the focus is. No Undo or Redo, by key or button, changes the tick.
 
 The brief leaves these open, and this is what was decided:
 
@@ -45,7 +45,7 @@ The brief leaves these open, and this is what was decided:
 - An inserted row is blank, and moves no current. Above the first row, it types a 0 in that row for each coil that ramped away from a blank there. A coil with a typed first current gains a ramp from zero up to it, which is checked like any other, so a coil that starts charged can gain a failure.
 - A value that's exactly at a limit passes.
 - If both ends of an interval are equally far outside the range, to within a nanovolt, the one that's further from zero is shown, and then the later.
-- A voltage of exactly 0 is on neither side, and reads as 0%. A voltage's figure has the places that its larger limit calls for.
+- A voltage of exactly 0 is on neither side, and reads as 0%, with one exception under Limits. A voltage's figure has the places that its larger limit calls for.
 - A "No" can give two reasons, as when a supply can't reverse its voltage and R·I is outside its range too. It doesn't advise lowering a current that's on the wrong side of a limit of 0.
 - Between unequal limits, a failure that changes sides is worse if it ends up any further outside, since its figure changes.
 - Choosing a cell whose typed current fails shows that failure, even if its voltage fails too.
@@ -54,12 +54,43 @@ The brief leaves these open, and this is what was decided:
 - A coupling is the same both ways. Typing one sets its mirror, and a pasted table that disagrees with itself is refused. A pair that's too tight for real coils gets a warning. Couplings are doubted only by pairs, so three coils that are each coupled at −0.9 get none, though no real ones can be.
 - Rounding up can overshoot, since a longer stretch isn't always a cure, or can run past the hour. A length that's offered always cures, so the page then offers the next whole number of ticks that does. If there's none, it says so, and that there's a cure with a tick of 1, but offers no length.
 - A tick takes effect at Enter or on leaving its box, and in all the browser's tabs. Escape drops a half-typed one. If a press of Stretch keeps a half-typed tick that changes the length in the box, it stretches nothing, as for an entry that changes the plan.
-- A length that's taken from the link lasts until a stretch is made or another check is chosen. So if no length suits every supply and later one does, the box goes back to following the link.
-- Typing is half typed until it's kept, dropped or left, so a typed length is no longer once the focus leaves its box. Ctrl+Z takes it all back at once, and a cell that was opened for editing stays open. The keys for Redo do nothing while something is half typed, and the browser's own Undo and Redo, in its menus, never do anything. Clicking Undo or Redo leaves a box, so it first keeps a half-typed tick, as any click does.
-- The search for a cure may stop early where pulls nearly cancel, and then says how far it looked. A longer stretch may still cure the failure.
+- The box follows the link until a length is typed or picked, a stretch is made, or another check is chosen. So if no length suits every supply, and later one does, the box has that one.
+- F2, a double click or a tap also opens an entry that was begun by typing over a cell. One click in an entry only places the caret.
+- Something is half typed from its first key until it's kept or dropped, or the focus leaves it. Ctrl+Z takes it all back at once, and a cell that was opened for editing stays open. The keys for Redo do nothing meanwhile.
+- Clicking Undo or Redo leaves the tick's box, as any click does, and that keeps a half-typed tick. The Undo and Redo in the browser's own menus do nothing.
+- The search for a cure may stop early, as where pulls nearly cancel, and then says how far it looked. A longer stretch may still cure the failure.
 - Sizes are floats, so a rise of up to a nanovolt or a microjoule counts as none, and rises are ranked to about a billionth of their limits. A figure that only gains a zero, as from 110 to 110.0, hasn't changed.
 - Entries are rounded to 1 A, 1 µΩ, 1 nH, 1 mV and 1 J. One that would round away to nothing is refused, and so is a comma. A file with finer numbers is refused.
-- A plan has up to 40 coils and 500 times, within an hour either side of zero. At that size an edit takes about a second, and a little more with tens of thousands of failures.
+- A plan has up to 40 coils and 500 times, within an hour either side of zero.
+
+## Limits
+
+These are known, and stay as they are. REVIEWS.md has an input for each.
+
+**A failure can be hidden**
+
+- A misspelled name of an optional rating in a file, such as `max_curent`, is dropped without a word, so that limit isn't checked.
+- A blank in a pasted row of couplings sets its mirror to 0 too, unless the same paste gives that a number. So a triangle is safe to paste whole, but not in pieces.
+- Couplings are doubted only by pairs, so a table that no real coils could have can still get "Every ramp is within its limits".
+- Nothing before the first row is checked, so a coil that starts charged may need a ramp that its supply can't make. The failure only shows once a row is inserted above.
+
+**Work can be lost**
+
+- Bring back holds five plans, and bringing one back shelves the open one, which can push out the oldest for good. Plans with the same numbers of coils and times, and the same end, are described alike.
+- A double click on Delete row deletes two rows. Undo brings them back.
+- Enter after a run of Tabs goes straight down, and not back to the column where they began. So typing the next row then overwrites other cells.
+- Going to another of the browser's tabs ends a half-typed entry, so the rest of the number replaces it: 1 and then 2.5 gives 2.5, and not 12.5.
+- If the browser crashes within seconds of a change of tick, the tick can go back to what it was with no notice, though the plan is kept.
+
+**An explanation can mislead,** though the verdict is right
+
+- Where R·I is at its limit and one faint pull takes it over, the search stops early and says that the pulls nearly cancel. There's only one, and no stretch cures it.
+- Resistance can be blamed when it's the end of the hour that's in the way.
+- The voltage that resistance is blamed for is what it nears as a stretch moves a blank, so it can be more than the contribution that's shown, as with 150 V and 50 V.
+- Where several pulls cancel exactly on a supply with a limit of 0, its 0 V can have no percentage and a full bar. It still passes.
+- A small failure's only cause can read as 0.0 V, as for one of -0.03 V.
+
+**The largest plan is slow.** With 40 coils and 500 times, in a headless Chromium on four cores, an edit was measured at about 1 s with no failures, and 2 s with 20,000. It took up to 4.6 s with 40,000 failures or the largest numbers, and a review measured 5 to 6 s with 20,320. Moving to another coil's cell took from 0.3 to 2 s.
 
 ## What's proved
 
@@ -70,6 +101,7 @@ These hold for every plan. They're about what the page works out, and not about 
 - However a plan was typed, pasted, opened or stretched, its times strictly increase, its couplings are the same both ways and its coils' names differ. No self-inductance is negative, and no supply has 0 as both of its voltage limits (`plan.stet`).
 - A stretch moves just the later times, all by the same amount, and changes no typed current or coil. Blanks stay blank (`plan.stet`).
 - An entry in the table of currents changes nothing else that was typed (`entries.stet`). That it's accepted, and puts the right number in its own cell, is only tested.
+- The cell that's worked out for Tab is the next in reading order, and for Shift+Tab the one before. There's none just at the table's last cell, or its first (`tables.stet`). That the keys go there is only tested.
 - An inserted row changes no coil's current between the plan's old first and last times. It's refused only if the table is full or there's no room, which takes a free millisecond between two rows, or 100 ms within the hour at either end (`reshape.stet`).
 - Deleting rows, or adding or removing a coil, keeps all else that was typed (`reshape.stet`).
 
@@ -107,7 +139,9 @@ These hold for every plan. They're about what the page works out, and not about 
 
 - The voltages and heats as figures, which are floats, and that the contributions add up to them, largest first. Random plans of up to 40 coils and 500 times, with equal, unequal and one-way ratings, are compared with a separate textbook model (`model.tests`), which also looks between each interval's ends. Smaller ones are compared with it for what a stretch makes worse, and in what order.
 - That a press of Stretch makes just the stretch that was forecast. Page tests try it with half-typed entries and ticks, double clicks, taps, Enter, and a plan that changes while the button is down.
-- That the page searches with the tick that's in force, that its link covers every supply, and which length is in the box when the tick changes. So are refusing and remembering a tick, and that changing it leaves the plan, its file and Undo alone.
+- That what's typed or pasted goes where the keys and clicks led. Drawn runs of keys, clicks, taps and pastes in every table are compared with a plain spreadsheet (`sheet.tests`).
+- That the keys for Undo and Redo act as the buttons do wherever the focus is, take back only what's half typed, and leave the tick alone (`undo_keys.tests`). That the browser's menus can't change it was only tried by hand.
+- That the page searches with the plan and the tick that are in force, and that its link covers every supply. After drawn runs of changes, the box and the link are compared with the textbook model. Also tested are refusing and remembering a tick, and that changing it leaves the plan, its file and Undo alone.
 - That the search for a cure gets far enough. It can stop early where pulls nearly cancel, or where R·I is at its limit and a pull is faint. The page then says how far it looked.
 - That listing the contributions, advising on heat and drawing the page don't overflow. The largest plan, with the largest numbers, is opened in the browser.
 - Reading entries and files, including older ones, editing the tables of coils and couplings, saving, undo and bringing a plan back.

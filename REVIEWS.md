@@ -1,5 +1,7 @@
 # Reviews
 
+Bugs 1, 2, 3 and 6 have since been fixed, as have one click on the current cell and Tab at the end of a row. The other findings stay as built, and README.md gives them as limits.
+
 ## 2027-01-08, of bd8d258
 
 Five bugs were found, all in the page's controls or wording. No voltage, heat or current verdict was wrong.

@@ -18,7 +18,12 @@ pub view Help() {
   </button>
   if @is_open {
     // The page doesn't hear a key that's pressed in a dialog.
-    <dialog.Dialog class="help" aria-label="How the page works" on.close={@is_open = false} on.keydown={undo_keys.press(event)}>
+    <dialog.Dialog
+      class="help"
+      aria-label="How the page works"
+      on.close={@is_open = false}
+      on.keydown={undo_keys.press(event)}
+    >
       <h2 tabindex="-1" autofocus>"How the page works"</h2>
       <Physics/>
       <Ticks/>

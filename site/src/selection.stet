@@ -33,7 +33,9 @@ fn within(cell: Cell, corner: Cell) -> Cell {
 }
 
 // Forgets any cells that the table has lost, so that the cursor stays put if it grows again.
-pub fn settle() { (@wanted, @anchor) = (@cursor, @anchor.map(corner => within(corner, @last))) }
+pub fn settle() {
+  (@wanted, @anchor) = (@cursor, @anchor.map(corner => within(corner, @last)))
+}
 
 pub fn go_to(cell: Cell, extend: Bool = false) {
   @anchor = if extend { @anchor else @cursor } else { none }

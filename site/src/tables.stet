@@ -122,9 +122,7 @@ pub fn Table.entered(self, plan: Plan, entries: [Entry]) -> Plan fails Mistake {
 }
 
 // How many cells are read before this one, in a table that ends at `last`.
-spec fn reading_place(cell: Cell, last: Cell) -> Int {
-  cell.line * (last.column + 1) + cell.column
-}
+spec fn reading_place(cell: Cell, last: Cell) -> Int { cell.line * (last.column + 1) + cell.column }
 
 // Where Tab or Shift+Tab goes, which is none if it leaves the table.
 pub fn after_tab(cell: Cell, last: Cell, is_backward: Bool) -> Cell? {
