@@ -90,7 +90,7 @@ These are known, and stay as they are. REVIEWS.md has an input for each.
 - Where several pulls cancel exactly on a supply with a limit of 0, its 0 V can have no percentage and a full bar. It still passes.
 - A small failure's only cause can read as 0.0 V, as for one of -0.03 V.
 
-**The largest plan is slow.** With 40 coils and 500 times, in a headless Chromium on four cores, an edit was measured at about 1 s with no failures, and 2 s with 20,000. It took up to 4.6 s with 40,000 failures or the largest numbers, and a review measured 5 to 6 s with 20,320. Moving to another coil's cell took from 0.3 to 2 s.
+**The largest plan is slow.** With 40 coils and 500 times, in a headless Chromium on four cores, an edit was measured at about 1 s with no failures, and 2 s with 20,000. It took up to 4.6 s with 40,000 failures or the largest numbers, and a review measured 5 to 6 s with 20,320. Moving to another coil's cell took up to about 2 s.
 
 ## What's proved
 
