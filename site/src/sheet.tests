@@ -95,6 +95,8 @@ fn Spreadsheet.undo(edit self) {
     (@plan, @entry) = (earlier, none)
     while @place >= @texts().size { @place -= @width() }
   }
+
+  @caret = (@entry else "").size
 }
 
 fn Spreadsheet.write(edit self, added: Str) {
@@ -165,11 +167,13 @@ fn perform(tab: BrowserTab, step: Step, digit: Int, target: Str) {
         :tap => tab.tap(target)
         else => tab.double_click(target)
       }
-
-      // The model doesn't know where in its text a field was clicked.
-      if tab.is_visible("Cell value") { tab.press("end") }
     }
     else => tab.press(step.name)
+  }
+
+  // It's left to the browser where these put the caret.
+  if step is :click | :double_click | :tap | :undo and tab.is_visible("Cell value") {
+    tab.press("end")
   }
 }
 
