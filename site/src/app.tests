@@ -1,5 +1,5 @@
 import test_tabs { css, open_tab }
-import ./steps { cell, choose_failure, column_of, enter, failures, problem, type_in }
+import ./steps { cell, choose_failure, column_of, enter, failures, press_keys, problem, type_in }
 
 with test_tabs
 
@@ -14,7 +14,7 @@ test "typing a current moves the blanks on either side of it" {
 test "the keys are a spreadsheet's" {
   tab = open_tab("/")
   tab.click(cell(1, 1))
-  for key in ["1", "8", "enter", "1", "9", "tab", "7", "escape", "up", "delete"] { tab.press(key) }
+  press_keys(tab, "1 8 enter 1 9 tab 7 escape up delete")
   expect column_of(tab, 1)[..3] == ["0", "18", "19"]
   expect column_of(tab, 2)[..3] == ["0", "5", "6"]
   expect tab.is_focused(css("#sheet"))
@@ -51,7 +51,7 @@ test "a time that's typed on the last line adds a row" {
 test "a block is copied with its blanks still blank" {
   tab = open_tab("/")
   tab.click(cell(3, 0))
-  for key in ["shift+right", "shift+right", "shift+down", "ctrl+c"] { tab.press(key) }
+  press_keys(tab, "shift+right shift+right shift+down ctrl+c")
   expect tab.copied() == "60\t11\t4\r\n250\t2\t\r\n"
 }
 
@@ -169,7 +169,7 @@ test "the cursor reaches the end of a long table, and an edit outlasts being scr
   tab = open_tab("/")
   tab.click(cell(9, 0))
   tab.paste(css("#sheet"), List.filled_by(491, index => "{3000 + index}").join("\n"))
-  for key in ["ctrl+end", "up", "2"] { tab.press(key) }
+  press_keys(tab, "ctrl+end up 2")
   tab.scroll_by(css("#scroller"), 0.0, -20_000.0)
   tab.press("enter")
   expect tab.texts(css("#cell-499-5 .figure")) == ["2"]

@@ -1,6 +1,6 @@
 import test_tabs { BrowserTab, css, open_tab }
 import ./samples { ramping }
-import ./steps { cell, enter, open_with }
+import ./steps { cell, enter, length_box, open_with }
 
 with test_tabs
 
@@ -67,7 +67,7 @@ test "the stretch curve crosses the limit at the cure, and a click tries another
   limit = number(tab.attribute(part("Peak", "line"), "y1"))
   expect drawn(tab, "Peak")[17].1 < limit < drawn(tab, "Peak")[18].1
   click_along(tab, "Peak", 0.5)
-  expect tab.value("Milliseconds to add") == "30"
+  expect tab.value(length_box) == "30"
 }
 
 test "a failure at the start of an interval is flagged there, at the edge of its band" {

@@ -2,7 +2,9 @@ import csv
 import test_tabs { BrowserTab, css, open_tab }
 import ./plan { Coil }
 import ./samples { ramping }
-import ./steps { cell, choose_failure, enter, failures, open_with }
+import ./steps {
+  answer, cell, choose_failure, enter, failures, forecast, length_box, open_file, open_with,
+}
 import ./units { Kiloamps }
 
 with test_tabs
@@ -46,13 +48,13 @@ test "a current failure has its limit and no cure, and a blank beside it isn't a
   expect failures(tab).size == 4 and failures(tab)[1] == "PF1, at 1500 ms, -2 / ≥ 0 kA"
   choose_failure(tab, "≥ 0 kA")
   expect tab.texts(css("#inspector h2, .reading")) == ["PF1, at 1500 ms", "-2 kA", "≥ 0 kA"]
-  expect tab.texts(css(".answer"))[0].starts_with("No. No stretch cures it,")
+  expect answer(tab).starts_with("No. No stretch cures it,")
   expect tab.attribute(css(".current"), "id") == "cell-6-2" and not tab.is_visible("Stretch")
 
   tab.click(cell(7, 2))
   tab.click(css("button", text: "Current"))
   expect tab.texts(css(".reading"))[0] == "-1.429 kA" and tab.count(css("#cell-7-2 .over")) == 0
-  expect tab.has_text(css(".answer"), "This blank follows a typed current that's outside")
+  expect answer(tab).contains("This blank follows a typed current that's outside")
   tab.click("Follow CS")
   expect tab.texts(css(".reading, .answer"))
     == ["-11.429 kA", "no limit", "CS's current is within its range here."]
@@ -65,8 +67,8 @@ test "a current failure has its limit and no cure, and a blank beside it isn't a
 test "a stretch's forecast says nothing of a current failure, which is still there afterward" {
   (plain, limited) = (open_tab("/", browser: "other"), open_example(1, "0"))
   for tab in [plain, limited] { choose_failure(tab, "404.7") }
-  expect limited.value("Milliseconds to add") == "45"
-  expect limited.texts(css(".forecast li")) == plain.texts(css(".forecast li"))
+  expect limited.value(length_box) == "45"
+  expect forecast(limited) == forecast(plain)
   limited.click("Stretch")
   expect failures(limited).size == 3 and failures(limited).has("PF1, at 1500 ms, -2 / ≥ 0 kA")
 }
@@ -74,8 +76,7 @@ test "a stretch's forecast says nothing of a current failure, which is still the
 test "the first row's current can fail, and does again once it's been saved and opened" {
   tab = open_with(starting_high(5))
   for button in ["Save", "Plan, to open again (JSON)", "New", "Blank machine"] { tab.click(button) }
-  tab.add_file("shot.json", "application/json", tab.downloads()[0].body)
-  tab.type(css("input[type=file]"), "shot.json")
+  open_file(tab, tab.downloads()[0].body)
   expect failures(tab) == ["A, at 0 ms, 10 / ≤ 8 kA"]
   expect tab.count(css("td .mark")) == 1 and tab.count(css("#cell-0-1.current .mark-current")) == 1
   expect tab.texts(css(".reading")) == ["10 kA", "≤ 8 kA"]

@@ -2,7 +2,8 @@ import test_tabs { BrowserTab, css, open_tab, wait }
 import ./formats { plan_file }
 import ./samples { single }
 import ./steps {
-  cell, choose_failure, chosen_cell, column_of, is_in_table, open_with, press_keys, row_of, type_in,
+  cell, choose_failure, chosen_cell, column_of, is_in_table, open_file, open_with, press_keys,
+  row_of, tick_box, type_in,
 }
 
 with test_tabs
@@ -16,7 +17,7 @@ test "a number that's typed while its cell is scrolled away is kept whole" {
   tab = open_with(long_plan(1))
   tab.click(cell(2, 1))
   tab.scroll_by(css("#scroller"), 0.0, 3000.0)
-  for key in ["1", "2", ".", "5", "enter"] { tab.press(key) }
+  press_keys(tab, "1 2 . 5 enter")
   expect tab.texts(cell(2, 1)) == ["12.5"]
 }
 
@@ -31,10 +32,7 @@ fn open_with_cursor_out_of_sight(way: Way) -> BrowserTab {
       tab.click(css(".failure[aria-pressed=true]"))
       tab.scroll_by(css("#scroller"), 0.0, -9000.0)
     }
-    :file => {
-      tab.add_file("shot.json", "application/json", plan_file(long_plan(150)))
-      tab.type(css("input[type=file]"), "shot.json")
-    }
+    :file => open_file(tab, plan_file(long_plan(150)))
     :chart => {
       tab.click(cell(0, 1))
       tab.click("Inspect A's voltage in 14900 → 15000 ms")
@@ -48,7 +46,7 @@ test "an edit shows and takes every key, however the cursor got out of sight" {
   set_time_limit(120s)
   tab = open_with_cursor_out_of_sight(each(Way.wheel, :load, :file, :chart))
   tab.press_in(css("#sheet"), each("7", "enter"))
-  for key in ["backspace", "backspace", "-", "2", ".", "5"] { tab.press(key) }
+  press_keys(tab, "backspace backspace - 2 . 5")
   expect tab.bounding_box("Cell value").overlaps(tab.bounding_box(css("#scroller")))
   tab.press("enter")
   expect tab.texts(cell(150, 1)) == ["-2.5"]
@@ -97,7 +95,7 @@ test "whatever a cell holds, its copy goes into an open cell as the same text" {
   tab.click("Coils")
   for text in ["5", "-1.5", "+U", "=U", "@U", `12" coil`, `"U"`, "U, L; V", "Ω₁"] {
     type_in(tab, 0, 0, text)
-    for key in ["enter", "up", "ctrl+c"] { tab.press(key) }
+    press_keys(tab, "enter up ctrl+c")
     type_in(tab, 2, 0, "«»")
     tab.press("left")
     tab.paste("Cell value", tab.copied() else "")
@@ -139,7 +137,7 @@ test "a new row with a blank is typed whole, and none of it reaches the tick" {
   press_keys(tab, "2 0 0 tab tab 2 tab 3 tab 4 tab 5 tab 6 tab 7 enter")
   expect column_of(tab, 0) == ["0", "100", "200"]
   expect row_of(tab, 2) == ["0", "2", "3", "4", "5", "6", "7"]
-  expect tab.count(css("#cell-2-1 .implied")) == 1 and tab.value("Tick (ms)") == "1"
+  expect tab.count(css("#cell-2-1 .implied")) == 1 and tab.value(tick_box) == "1"
 }
 
 test "Escape lets Tab leave only if nothing comes between them, and it dropped no entry" {
@@ -153,7 +151,7 @@ test "Escape lets Tab leave only if nothing comes between them, and it dropped n
     }
     "focus" => {
       tab.press("escape")
-      for target in ["Tick (ms)", css("#sheet")] { tab.focus(target) }
+      for target in [tick_box, css("#sheet")] { tab.focus(target) }
     }
     else => {
       tab.press("5")

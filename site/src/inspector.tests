@@ -2,7 +2,7 @@ import test_tabs { BrowserTab, css, open_tab }
 import ./model
 import ./plan { Coil, Plan }
 import ./samples { ramping, single }
-import ./steps { cell, choose_failure, enter, failures, open_with }
+import ./steps { answer, cell, choose_failure, enter, failures, length_box, open_with, weaken_cs }
 import ./units { Kiloamps, Millihenries, Milliohms, Time, Volts }
 
 with test_tabs
@@ -48,7 +48,7 @@ test "overheating is broken down by interval, and its advice works" {
   expect tab.texts(css(".reading")) == ["965.6 kJ", "1032.3 kJ"]
   expect tab.texts(css(".amount")) == ["784.0", "116.3", "66.7", "65.3"]
   expect tab.texts(css(".source"))[0] == "500 → 1500 ms"
-  expect tab.texts(css(".answer b")) == ["No."] and tab.has_text(css(".answer"), "down to 95.9%.")
+  expect tab.texts(css(".answer b")) == ["No."] and answer(tab).contains("down to 95.9%.")
   for line in [5, 6] { enter(tab, line, 5, "6.713") }
   expect failures(tab).size == 2
 }
@@ -60,7 +60,7 @@ test "the advice still works once the scaled currents are rounded to the amp" {
   enter(tab, 4, 3, "940")
   tab.click("Currents")
   choose_failure(tab, "940 kJ")
-  advice = tab.texts(css(".answer"))[0]
+  advice = answer(tab)
 
   // 91.5% is 6.6795 kA, which would be cool enough, but it's kept as 6.68 kA, which isn't.
   for (scaled, failing) in [("6.6795", 1), ("6.6722", 0)] {
@@ -74,7 +74,7 @@ test "the advice still works once the scaled currents are rounded to the amp" {
 test "a coil that's far too hot isn't told to scale its currents to nothing" {
   tab = open_with(single([(0, 20_000), (1000, 20_000)]))
   tab.click("Heat")
-  expect tab.has_text(css(".answer"), "down to less than 0.1%.")
+  expect answer(tab).contains("down to less than 0.1%.")
 }
 
 test "no bar or figure is cut off, on a desktop or a phone" {
@@ -95,7 +95,7 @@ test "a small coil's failure isn't explained by zeros" {
   coil = Coil { name: "T", resistance: 2, max_voltage: 0.03, max_heat: 1, couplings: [0.05] }
   tab = open_with(Plan([coil], single([(0, 0), (100, 0.02)]).rows))
   expect tab.texts(css(".amount")) == ["0.04", "0.01"]
-  expect tab.has_text(css(".answer"), "resistance alone takes 0.04 V.")
+  expect answer(tab).contains("resistance alone takes 0.04 V.")
 }
 
 // The numbers in each match's text.
@@ -146,15 +146,14 @@ test "the figures on the page multiply and add up, whatever the coil's size" {
 
 test "a supply that's weaker one way fails against that side's limit, and is cured to it" {
   tab = open_tab("/")
-  tab.click("Coils")
-  enter(tab, 0, 4, "-1200")
+  weaken_cs(tab)
   expect failures(tab)[0] == "CS, 0 → 60 ms, -1797.0 / -1200 to 2000 V" and failures(tab).size == 4
-  expect tab.value("Milliseconds to add") == "18"
+  expect tab.value(length_box) == "18"
   expect tab.is_visible("Try 28 ms, which suits every supply here")
 
   choose_failure(tab, "-1797.0")
   expect tab.texts(css(".dial dd"))[2..] == ["-1797.0 V", "150% of -1200 to 2000 V"]
-  expect tab.has_text(css(".answer"), "The shortest cure adds 28 ms")
+  expect answer(tab).contains("The shortest cure adds 28 ms")
   expect tab.has_text(css(".forecast"), "CS would peak at -1198.5 V")
   tab.click("Voltages")
   expect tab.texts(css("#sheet th small"))[0] == "-1200 to 2000 V"
@@ -173,7 +172,7 @@ test "there's no percentage of a limit of 0" {
   expect failures(tab) == ["A, 0 → 200 ms, {figure} / {range}"]
   expect tab.texts(css(".dial dd"))[2..] == ["{figure} V", "Allowed: {range}"]
   expect tab.texts(css(".amount")).map(amount => amount.replace("-", "")) == ["125.0", "50.0"]
-  expect tab.has_text(css(".answer"), "The shortest cure adds 300 ms")
+  expect answer(tab).contains("The shortest cure adds 300 ms")
   tab.click("Stretch")
   expect failures(tab).is_empty() and tab.texts(css(".dial dd"))[1] == "17% of {range}"
 }
@@ -184,8 +183,8 @@ test "a failure and its contributions are for the end that's outside, though the
   expect tab.texts(css(".dial dd"))
     == ["250.0 V", "89% of -20 to 280 V", "-50.0 V", "250% of -20 to 280 V"]
   expect tab.is_visible("What contributes at 200 ms") and tab.texts(css(".amount")) == ["-50.0"]
-  expect tab.has_text(css(".answer"), "The shortest cure adds 300 ms")
-  tab.type("Milliseconds to add", "301")
+  expect answer(tab).contains("The shortest cure adds 300 ms")
+  tab.type(length_box, "301")
   expect tab.has_text(css(".forecast"), "A would peak at 280.04 V")
   tab.click("Stretch")
   expect failures(tab) == ["A, 0 → 501 ms, 280.04 / -20 to 280 V"]

@@ -3,12 +3,22 @@ import test_tabs { BrowserTab, css, open_tab }
 import ./formats { plan_file }
 import ./plan { Plan }
 
+// The labels of the two boxes beside Stretch.
+pub const tick_box = "Tick (ms)"
+pub const length_box = "Milliseconds to add"
+
 // Opens the page in a browser that has this plan saved.
 pub fn open_with(plan: Plan) -> BrowserTab {
   tab = open_tab("/")
   tab.store(:unsent, "plan", plan_file(plan))
   tab.reload()
   tab
+}
+
+// Chooses a file with these contents for the Open button.
+pub fn open_file(tab: BrowserTab, contents: [u8]) {
+  tab.add_file("shot.json", "application/json", contents)
+  tab.type(css("input[type=file]"), "shot.json")
 }
 
 pub fn cell(line: Int, column: Int) -> Text { css("#cell-{line}-{column}") }
@@ -57,3 +67,32 @@ pub fn chosen_cell(tab: BrowserTab) -> Text {
 }
 
 pub fn is_in_table(tab: BrowserTab) -> Bool { tab.count(css("#sheet:focus-within")) == 1 }
+
+pub fn set_tick(tab: BrowserTab, text: Str) {
+  tab.type(tick_box, text)
+  tab.press("enter")
+}
+
+// What the inspector says of whether a stretch would cure the chosen check.
+pub fn answer(tab: BrowserTab) -> Text { tab.texts(css(".answer")).join("") }
+
+pub fn forecast(tab: BrowserTab) -> List<Text> { tab.texts(css(".forecast li")) }
+
+// The link to the length that suits every supply, if there is one.
+pub fn links(tab: BrowserTab) -> List<Text> { tab.texts(css("#inspector p > .link")) }
+
+// The example's CS then fails in DIV's interval. It needs -1797 V at 60 ms, of which 99 V is R·I,
+// so it takes 28 ms more to come within -1200 V. This leaves Coils open.
+pub fn weaken_cs(tab: BrowserTab) {
+  tab.click("Coils")
+  enter(tab, 0, 4, "-1200")
+}
+
+// DIV's voltage failure is chosen, in Currents.
+pub fn open_with_weaker_cs() -> BrowserTab {
+  tab = open_tab("/")
+  weaken_cs(tab)
+  tab.click("Currents")
+  choose_failure(tab, "-282.0")
+  tab
+}

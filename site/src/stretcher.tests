@@ -6,16 +6,16 @@ import ./formats { plan_file, read_plan }
 import ./model
 import ./plan { Plan }
 import ./samples { balanced, largest, opposed, single, swinging }
-import ./steps { cell, choose_failure, column_of, enter, failures, open_with, type_in }
+import ./steps {
+  answer, cell, choose_failure, column_of, enter, failures, forecast, length_box, links, open_with,
+  press_keys, set_tick, tick_box, type_in, weaken_cs,
+}
 import ./tables { Table }
 import ./units { Kiloamps }
 
 with test_tabs
 
-const field = "Milliseconds to add"
 const press_again = "Your entry was kept. Press Stretch again."
-
-fn answer(tab: BrowserTab) -> Text { tab.texts(css(".answer")).join("") }
 
 fn typed_currents(tab: BrowserTab) -> List<Text> {
   tab.texts(css(".value:not(.implied) > .figure"))
@@ -25,7 +25,9 @@ fn saved_plan(tab: BrowserTab) -> Plan {
   read_plan(tab.stored(:unsent, "plan") else return tokamak())
 }
 
-fn shown_length(tab: BrowserTab) -> Span { tab.value(field).to_int() else panic("none is shown") }
+fn shown_length(tab: BrowserTab) -> Span {
+  tab.value(length_box).to_int() else panic("none is shown")
+}
 
 type Gesture = click | tap
 
@@ -50,7 +52,7 @@ test "the offered stretch cures the failure, shifts later times and keeps typed 
 
   // 16380 ÷ 78 + 4500 ÷ 518 is 218.7, and a millisecond less gives 221.4.
   expect answer(tab) == "Yes. The shortest cure adds 18 ms, making it 78 ms long."
-  expect tab.texts(css(".forecast li")) == [
+  expect forecast(tab) == [
     "DIV would peak at -218.7 V, and the shot would end at 2218 ms.",
     "Cures DIV's voltage in 0 → 60 ms.",
     "Causes no new failure.",
@@ -65,23 +67,23 @@ test "the offered stretch cures the failure, shifts later times and keeps typed 
 
 test "a millisecond less isn't called a cure, and leaves one more to add" {
   tab = open_tab("/")
-  tab.type(field, "17")
-  expect tab.texts(css(".forecast li"))
+  tab.type(length_box, "17")
+  expect forecast(tab)
     == ["DIV would peak at -221.4 V, and the shot would end at 2217 ms.", "Causes no new failure."]
   tab.press("enter")
-  expect column_of(tab, 0)[3] == "77" and tab.value(field) == "1"
+  expect column_of(tab, 0)[3] == "77" and tab.value(length_box) == "1"
 }
 
 test "a stretch that would overheat another coil says so first" {
   tab = open_tab("/")
-  tab.type(field, "500")
+  tab.type(length_box, "500")
   expect tab.texts(css(".forecast .danger")) == ["Puts PF1's heat, CS's heat over the limit."]
 }
 
 test "only a whole, positive number that fits can be applied" {
   tab = open_tab("/")
   for text in ["1.5", "-5", "0", "soon", "3597801"] {
-    tab.type(field, text)
+    tab.type(length_box, text)
     expect tab.is_disabled("Stretch")
     expect tab.is_visible("Type a whole number of milliseconds, from 1 to 3597800.")
   }
@@ -89,16 +91,16 @@ test "only a whole, positive number that fits can be applied" {
 
 test "a length that was typed for one failure isn't carried to the next" {
   tab = open_tab("/")
-  tab.type(field, "5")
+  tab.type(length_box, "5")
   choose_failure(tab, "404.7")
-  expect tab.value(field) == "45"
+  expect tab.value(length_box) == "45"
 }
 
 test "a stretch that suits every supply is offered when one supply's isn't enough" {
   tab = open_tab("/")
   enter(tab, 3, 4, "-4")
   tab.click(cell(3, 5))
-  expect tab.value(field) == "23" and tab.count(css("[id^=cell-3-] .mark")) == 3
+  expect tab.value(length_box) == "23" and tab.count(css("[id^=cell-3-] .mark")) == 3
   tab.click("Try 121 ms, which suits every supply here")
   tab.click("Stretch")
   expect tab.count(css("[id^=cell-3-] .mark")) == 0
@@ -116,13 +118,14 @@ test "no stretch is offered for a current that the supply can't even hold" {
 test "a half-typed current isn't stretched on the forecast for the old one" {
   tab = open_tab("/")
   tab.click(cell(6, 1))
-  tab.type(field, "100")
+  tab.type(length_box, "100")
   type_in(tab, 6, 1, "-17.5")
   expect tab.is_visible("Causes no new failure.")
   tab.click("Stretch")
-  expect (column_of(tab, 1)[6], column_of(tab, 0)[8], tab.value(field)) == ("-17.5", "2200", "100")
+  expect (column_of(tab, 1)[6], column_of(tab, 0)[8], tab.value(length_box))
+    == ("-17.5", "2200", "100")
   expect tab.is_visible(press_again)
-  expect tab.texts(css(".forecast li"))[1..]
+  expect forecast(tab)[1..]
     == ["Puts CS's heat over the limit.", "Makes worse: DIV's heat (1032.3 → 1110.7 kJ)."]
   tab.click("Stretch")
   expect column_of(tab, 0)[8] == "2300" and not tab.is_visible(press_again)
@@ -144,7 +147,7 @@ test "a press makes the stretch that was forecast, unless it keeps an entry that
   (entry, press) = (each(HalfTyped.all), each(Gesture.all))
   tab = open_tab("/")
   tab.click(entry.sheet.title)
-  if press is :tap { tab.type(field, "7") }
+  if press is :tap { tab.type(length_box, "7") }
   type_in(tab, entry.line, entry.column, entry.text)
   (length, typed) =
     (shown_length(tab), Entry { line: entry.line, column: entry.column, text: entry.text })
@@ -200,7 +203,7 @@ test "a half-typed time is kept by one press, and its own cure is made by the ne
   tab = open_tab("/")
   type_in(tab, 3, 0, "70")
   tab.click("Stretch")
-  expect column_of(tab, 0)[2..5] == ["0", "70", "250"] and tab.value(field) == "8"
+  expect column_of(tab, 0)[2..5] == ["0", "70", "250"] and tab.value(length_box) == "8"
   tab.click("Stretch")
   expect column_of(tab, 0)[2..5] == ["0", "78", "258"]
 }
@@ -227,7 +230,7 @@ test "a refused entry's toast doesn't take the press, though it lands on the but
 
 test "a typed length is what's added, even if a cell was left half typed" {
   tab = open_tab("/")
-  tab.type(field, "100")
+  tab.type(length_box, "100")
   type_in(tab, 3, 0, "70")
   tab.click("Stretch")
   expect column_of(tab, 0)[3..5] == ["70", "250"]
@@ -238,7 +241,7 @@ test "a typed length is what's added, even if a cell was left half typed" {
 test "a half-typed tick that changes the length is kept by one press, and used by the next" {
   press = each(Gesture.all)
   tab = open_tab("/")
-  tab.type("Tick (ms)", "10")
+  tab.type(tick_box, "10")
   press_stretch(tab, press)
   expect saved_plan(tab) == tokamak() and shown_length(tab) == 20 and tab.is_visible(press_again)
   wait(1s)
@@ -250,11 +253,11 @@ test "one press stretches if a half-typed tick leaves the length as it was, or i
   set_time_limit(120s)
   (text, length) = each(("9", 18), ("ten", 18), ("50", 7))
   tab = open_tab("/")
-  if length != 18 { tab.type(field, "{length}") }
-  tab.type("Tick (ms)", text)
+  if length != 18 { tab.type(length_box, "{length}") }
+  tab.type(tick_box, text)
   press_stretch(tab, each(Gesture.all))
   expect saved_plan(tab) == tokamak().stretched(2, length)
-  expect tab.value("Tick (ms)") == (if text == "ten" { "1" } else { text })
+  expect tab.value(tick_box) == (if text == "ten" { "1" } else { text })
   expect tab.has_text(css("body"), "That entry wasn't kept.") == (text == "ten")
 }
 
@@ -280,7 +283,7 @@ test "Enter stretches after a press that was given up, though the plan has chang
   type_in(tab, 3, 0, "70")
   tab.drag("Stretch", css(".answer"))
   expect column_of(tab, 0)[3] == "70"
-  tab.press_in(each(field, "Stretch"), "enter")
+  tab.press_in(each(length_box, "Stretch"), "enter")
   expect column_of(tab, 0)[3] == "78"
 }
 
@@ -288,7 +291,7 @@ test "the notice to press again lasts until the plan or the chosen cell changes,
   tab = open_tab("/")
   type_in(tab, 3, 0, "70")
   tab.click("Stretch")
-  tab.type(field, "9")
+  tab.type(length_box, "9")
   wait(1m)
   expect tab.is_visible(press_again)
 
@@ -302,9 +305,9 @@ test "the notice to press again lasts until the plan or the chosen cell changes,
 
 test "a double click adds the typed length, and not the next suggestion too" {
   tab = open_tab("/")
-  tab.type(field, "5")
+  tab.type(length_box, "5")
   tab.double_click("Stretch")
-  expect column_of(tab, 0)[2..5] == ["0", "65", "255"] and tab.value(field) == "13"
+  expect column_of(tab, 0)[2..5] == ["0", "65", "255"] and tab.value(length_box) == "13"
   tab.click("Undo")
   expect saved_plan(tab) == tokamak() and tab.is_disabled("Undo")
 }
@@ -322,7 +325,7 @@ test "a double click leaves the page just as one click does" {
   )
   (once, twice) = (open_tab("/", browser: "once"), open_tab("/", browser: "twice"))
   for tab in [once, twice] {
-    tab.type(field, length)
+    tab.type(length_box, length)
     if entry != "" { type_in(tab, 3, column, entry) }
   }
 
@@ -333,7 +336,7 @@ test "a double click leaves the page just as one click does" {
 
 test "two separate presses make two stretches" {
   tab = open_tab("/")
-  tab.type(field, "5")
+  tab.type(length_box, "5")
   is_by_key = each(true, false)
   for _ in 0..2 {
     if is_by_key { tab.press("enter") } else { tab.click("Stretch") }
@@ -344,9 +347,9 @@ test "two separate presses make two stretches" {
 
 test "a typed length outlasts each kind of change to the plan, until it's been added" {
   tab = open_tab("/")
-  tab.type(field, "100")
+  tab.type(length_box, "100")
   always(
-    () => tab.value(field) == "100",
+    () => tab.value(length_box) == "100",
     () => {
       tab.paste(css("#sheet"), "-1")
       tab.press_in(css("#sheet"), "delete")
@@ -357,7 +360,7 @@ test "a typed length outlasts each kind of change to the plan, until it's been a
 
   expect tab.has_text(css(".forecast"), "the shot would end at 2400 ms.")
   tab.click("Stretch")
-  expect column_of(tab, 0).last() == "2400" and tab.value(field) == ""
+  expect column_of(tab, 0).last() == "2400" and tab.value(length_box) == ""
 }
 
 // The fewest ticks that bring these supplies within their ranges in the third interval, by trying
@@ -389,12 +392,9 @@ fn make(tab: BrowserTab, change: Change, pick: Size) {
     :coupling => paste_in(tab, :couplings, 0, 5, ["0.1", "1.7", "2"][pick])
     :time => paste_in(tab, :currents, 3, 0, ["45", "70", "200"][pick])
     :current => paste_in(tab, :currents, 3, 5, ["-1", "0.5", ""][pick])
-    :tick => {
-      tab.type("Tick (ms)", ["1", "7", "10"][pick])
-      tab.press("enter")
-    }
+    :tick => set_tick(tab, ["1", "7", "10"][pick])
     :undo => tab.press("ctrl+z")
-    :redo => for key in ["ctrl+z", "ctrl+z", "ctrl+y"] { tab.press(key) }
+    :redo => press_keys(tab, "ctrl+z ctrl+z ctrl+y")
     :other_tab => tab.store(:unsent, "plan", plan_file(saved_plan(tab).stretched(2, pick + 1)))
   }
 }
@@ -404,17 +404,17 @@ test "a length that the page suggests is right after any run of changes" {
   (is_from_link, seed) = (each(false, true), each(0..2))
   var rng = random.new(u64(seed))
   tab = open_tab("/")
-  paste_in(tab, :coils, 0, 4, "-1200")
+  weaken_cs(tab)
   if is_from_link { tab.click("Try 28 ms, which suits every supply here") }
   var changes = Change.all[..] + Change.all
   rng.shuffle(edit changes)
   for change in changes {
     make(tab, change, rng.below(3))
-    (plan, tick) = (saved_plan(tab), tab.value("Tick (ms)").to_int() else panic("it's a number"))
+    (plan, tick) = (saved_plan(tab), tab.value(tick_box).to_int() else panic("it's a number"))
     (own, for_all) = (slow_cure(plan, [4], tick), slow_cure(plan, [0, 1, 2, 3, 4], tick))
     length = (if is_from_link { for_all else own } else { own }) else 0
-    expect (change, tab.value(field)) == (change, if length == 0 { "" } else { "{length}" })
-    expect tab.texts(css("#inspector p > .link")).join("")
+    expect (change, tab.value(length_box)) == (change, if length == 0 { "" } else { "{length}" })
+    expect links(tab).join("")
       == if for_all is some(found) and for_all != own {
         "Try {found} ms, which suits every supply here"
       } else {
@@ -431,17 +431,15 @@ test "a cure that wouldn't fit in the hour isn't offered" {
 }
 
 test "a search that was cut off doesn't answer no" {
-  tab = open_tab("/")
-  tab.store(:unsent, "plan", plan_file(balanced()))
-  tab.reload()
+  tab = open_with(balanced())
   expect answer(tab).starts_with("Not by up to ")
 }
 
 test "a coil that would only overheat sooner is neither cured nor newly failed" {
   tab = open_tab("/")
   tab.click(cell(6, 5))
-  tab.type(field, "200")
-  expect tab.texts(css(".forecast li"))[1..]
+  tab.type(length_box, "200")
+  expect forecast(tab)[1..]
     == ["Causes no new failure.", "Makes worse: DIV's heat (1032.3 → 1189.1 kJ)."]
   tab.click("Stretch")
   expect failures(tab).has("DIV, 500 → 1700 ms, 1006.1 / 950 kJ")
@@ -451,7 +449,7 @@ test "a cure that makes a hot coil hotter warns of it last, with the figure that
   tab = open_tab("/")
   choose_failure(tab, "404.7")
   worse = "Makes worse: DIV's heat (1032.3 → 1044.0 kJ)."
-  expect tab.texts(css(".forecast li"))[2..] == ["Causes no new failure.", worse]
+  expect forecast(tab)[2..] == ["Causes no new failure.", worse]
   expect tab.texts(css(".forecast .warning")) == [worse]
   tab.click("Stretch")
   tab.click("Heat")
@@ -463,13 +461,13 @@ test "a voltage that gets worse is named by its old times, and one that eases is
   sign = each(1, -1)
   tab = open_with(opposed(sign))
   tab.click(cell(1, 2))
-  tab.type(field, "200")
-  expect tab.texts(css(".forecast li"))[1..]
+  tab.type(length_box, "200")
+  expect forecast(tab)[1..]
     == ["Causes no new failure.", "Makes worse: B's voltage in 100 → 200 ms (70.0 → 95.0 V)."]
 
   tab.click(cell(2, 2))
-  tab.type(field, "20")
-  expect tab.texts(css(".forecast li")) == [
+  tab.type(length_box, "20")
+  expect forecast(tab) == [
     "B would peak at {F64(sign) * 54.5} V, and the shot would end at 220 ms.",
     "Causes no new failure.",
   ]
@@ -482,7 +480,7 @@ test "a voltage that gets worse between unequal limits keeps its signs" {
   )
   tab = open_with(plan)
   tab.click(cell(1, 2))
-  tab.type(field, "200")
+  tab.type(length_box, "200")
   expect tab.is_visible("Causes no new failure.")
   expect tab.texts(css(".forecast .warning")).join("") == lines
 }
@@ -490,16 +488,14 @@ test "a voltage that gets worse between unequal limits keeps its signs" {
 // The proofs and the other tests of this plan don't run the page's own JavaScript.
 test "the largest plan is checked, searched and forecast in the browser" {
   set_time_limit(120s)
-  tab = open_tab("/")
-  tab.store(:unsent, "plan", plan_file(largest(3_599_000)))
-  tab.reload()
+  tab = open_with(largest(3_599_000))
   expect tab.texts(css("#verdict")) == ["20,000 limits exceeded"]
   expect answer(tab)
     == "No. However slow the ramp, resistance alone takes 2000000000.0 V. Lower the current."
-  tab.type(field, "1000")
+  tab.type(length_box, "1000")
 
   // 100 Ω × (20 MA)² ÷ 3, for 7199 s and then for 7200 s.
   heats = List.filled_by(4, coil => "C{coil}'s heat (95986666666666672.0 → 96000000000000000.0 kJ)")
-  expect tab.texts(css(".forecast li"))[1..]
+  expect forecast(tab)[1..]
     == ["Causes no new failure.", "Makes worse: {heats.join(", ")} and 36 more."]
 }

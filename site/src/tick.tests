@@ -1,71 +1,49 @@
 import test_tabs { BrowserTab, css, open_tab }
 import ./plan { Coil, Plan, Row }
 import ./samples { ramping, single }
-import ./steps { cell, choose_failure, column_of, enter, failures, open_with, press_keys, row_of }
+import ./steps {
+  answer, cell, choose_failure, column_of, enter, failures, forecast, length_box, links, open_with,
+  open_with_weaker_cs, press_keys, row_of, set_tick, tick_box,
+}
 import ./units { Millihenries }
 
 with test_tabs
 
-const box = "Tick (ms)"
-const field = "Milliseconds to add"
-
-fn set_tick(tab: BrowserTab, text: Str) {
-  tab.type(box, text)
-  tab.press("enter")
-}
-
-fn answer(tab: BrowserTab) -> Text { tab.texts(css(".answer")).join("") }
-
-fn forecast(tab: BrowserTab) -> List<Text> { tab.texts(css(".forecast li")) }
-
-fn links(tab: BrowserTab) -> List<Text> { tab.texts(css("#inspector p > .link")) }
-
-// CS then fails in DIV's interval. It needs -1797 V at 60 ms, of which 99 V is R·I, so it takes 28
-// ms more to come within -1200 V.
-fn open_with_weaker_cs() -> BrowserTab {
-  tab = open_tab("/")
-  tab.click("Coils")
-  enter(tab, 0, 4, "-1200")
-  tab.click("Currents")
-  choose_failure(tab, "-282.0")
-  tab
-}
-
 test "a cure is rounded up to the tick, which Undo leaves alone" {
   tab = open_tab("/")
-  expect tab.value(box) == "1"
+  expect tab.value(tick_box) == "1"
   set_tick(tab, "10")
   expect tab.is_disabled("Undo")
   expect answer(tab)
     == "Yes. In ticks of 10 ms, the shortest cure adds 20 ms, making it 80 ms long."
-  expect tab.value(field) == "20"
+  expect tab.value(length_box) == "20"
   expect forecast(tab)[0] == "DIV would peak at -213.4 V, and the shot would end at 2220 ms."
   tab.click("Stretch")
   expect column_of(tab, 0) == ["-600", "-100", "0", "80", "270", "520", "1520", "1720", "2220"]
   tab.click("Undo")
   expect column_of(tab, 0) == ["-600", "-100", "0", "60", "250", "500", "1500", "1700", "2200"]
-  expect (tab.value(box), tab.value(field)) == ("10", "20")
+  expect (tab.value(tick_box), tab.value(length_box)) == ("10", "20")
 }
 
 test "Undo's key leaves the tick alone, even from its box" {
   tab = open_tab("/")
   tab.click("Stretch")
-  tab.focus(box)
-  for key in ["end", "0", "enter", "ctrl+z", "tab"] { tab.press(key) }
-  expect (tab.value(box), tab.value(field), column_of(tab, 0)[3]) == ("10", "20", "60")
+  tab.focus(tick_box)
+  press_keys(tab, "end 0 enter ctrl+z tab")
+  expect (tab.value(tick_box), tab.value(length_box), column_of(tab, 0)[3]) == ("10", "20", "60")
 }
 
 test "Ctrl+Z in the box for a length undoes the stretch, and not the tick" {
   tab = open_tab("/")
-  tab.type(box, "10")
+  tab.type(tick_box, "10")
   press_keys(tab, "enter tab enter")
   expect column_of(tab, 0)[2..5] == ["0", "80", "270"]
   tab.press("ctrl+z")
-  expect column_of(tab, 0)[2..5] == ["0", "60", "250"] and tab.value(box) == "10"
+  expect column_of(tab, 0)[2..5] == ["0", "60", "250"] and tab.value(tick_box) == "10"
   choose_failure(tab, "404.7")
-  expect tab.value(field) == "50"
+  expect tab.value(length_box) == "50"
   tab.reload()
-  expect tab.value(box) == "10"
+  expect tab.value(tick_box) == "10"
 }
 
 test "Ctrl+Z in a half-typed cell takes back that typing, and not the tick" {
@@ -73,7 +51,7 @@ test "Ctrl+Z in a half-typed cell takes back that typing, and not the tick" {
   set_tick(tab, "10")
   tab.click(cell(3, 1))
   press_keys(tab, "9 ctrl+z")
-  expect (row_of(tab, 3)[0], tab.value(box)) == ("11", "10")
+  expect (row_of(tab, 3)[0], tab.value(tick_box)) == ("11", "10")
   expect tab.is_disabled("Undo") and not tab.is_visible("Cell value")
 }
 
@@ -81,11 +59,11 @@ test "the tick is the same for every failure, and a cure that's on it stays as i
   tab = open_tab("/")
   set_tick(tab, "10")
   choose_failure(tab, "404.7")
-  expect tab.value(field) == "50"
+  expect tab.value(length_box) == "50"
   expect forecast(tab)[0] == "PF3 would peak at 323.2 V, and the shot would end at 2250 ms."
   expect forecast(tab).has("Makes worse: DIV's heat (1032.3 → 1045.3 kJ).")
   set_tick(tab, "15")
-  expect tab.value(field) == "45"
+  expect tab.value(length_box) == "45"
   set_tick(tab, "1")
   expect answer(tab) == "Yes. The shortest cure adds 45 ms, making it 245 ms long."
 }
@@ -93,9 +71,10 @@ test "the tick is the same for every failure, and a cure that's on it stays as i
 test "the length for every supply is rounded too, and left out if it's then the coil's own" {
   tab = open_with_weaker_cs()
   set_tick(tab, "10")
-  expect tab.value(field) == "20" and links(tab) == ["Try 30 ms, which suits every supply here"]
+  expect tab.value(length_box) == "20"
+    and links(tab) == ["Try 30 ms, which suits every supply here"]
   set_tick(tab, "50")
-  expect tab.value(field) == "50" and links(tab).is_empty()
+  expect tab.value(length_box) == "50" and links(tab).is_empty()
 }
 
 test "a length that's taken from the link follows the tick" {
@@ -104,7 +83,7 @@ test "a length that's taken from the link follows the tick" {
   tab.click("Try 30 ms, which suits every supply here")
   for (text, length) in [("9", "36"), ("50", "50"), ("1", "28"), ("8", "32")] {
     set_tick(tab, text)
-    expect tab.value(field) == length
+    expect tab.value(length_box) == length
   }
 
   tab.click("Stretch")
@@ -118,17 +97,17 @@ test "the link's length gives way to the coil's own cure, if no ticks suit every
   tab.click(cell(3, 5))
   tab.click("Try 28 ms, which suits every supply here")
   set_tick(tab, "20")
-  expect tab.value(field) == "20" and links(tab).is_empty()
+  expect tab.value(length_box) == "20" and links(tab).is_empty()
 }
 
 test "a length that's taken from the link follows a change of rating" {
   tab = open_with_weaker_cs()
   for button in ["Try 28 ms, which suits every supply here", "Coils"] { tab.click(button) }
   enter(tab, 0, 4, "-1000")
-  expect tab.value(field) == "45"
+  expect tab.value(length_box) == "45"
   for (text, length) in [("2", "46"), ("1", "45")] {
     set_tick(tab, text)
-    expect tab.value(field) == length
+    expect tab.value(length_box) == length
   }
 
   for button in ["Stretch", "Currents"] { tab.click(button) }
@@ -142,16 +121,16 @@ test "the link's length gives way if a new rating leaves none, but a typed lengt
   for button in ["Try 28 ms, which suits every supply here", "Coils"] { tab.click(button) }
   enter(tab, 0, 4, "-10")
   enter(tab, 0, 2, "10")
-  expect tab.value(field) == "18" and links(tab).is_empty()
-  tab.type(field, "30")
+  expect tab.value(length_box) == "18" and links(tab).is_empty()
+  tab.type(length_box, "30")
   enter(tab, 0, 2, "2000")
-  expect tab.value(field) == "30"
+  expect tab.value(length_box) == "30"
 }
 
 test "it's the added time that's rounded, though the interval is off the tick" {
   coils = ramping(0, 1, (none, 100), 0, 10).coils
   tab = open_with(Plan(coils, [Row { time: 0, currents: [0] }, Row { time: 63, currents: [10] }]))
-  expect tab.value(field) == "37"
+  expect tab.value(length_box) == "37"
   set_tick(tab, "10")
   expect answer(tab)
     == "Yes. In ticks of 10 ms, the shortest cure adds 40 ms, making it 103 ms long."
@@ -161,9 +140,9 @@ test "it's the added time that's rounded, though the interval is off the tick" {
 test "a typed length is used as it is, and stays when the tick changes" {
   tab = open_tab("/")
   set_tick(tab, "10")
-  tab.type(field, "18")
+  tab.type(length_box, "18")
   set_tick(tab, "50")
-  expect tab.value(field) == "18"
+  expect tab.value(length_box) == "18"
   tab.click("Stretch")
   expect column_of(tab, 0).last() == "2218"
 }
@@ -178,9 +157,9 @@ test "the curve's dot follows the rounded cure, and a length that's picked there
   tab.point_at(css(".curve .drawing"), curve.width * 33.0 / 60.0, 20.0)
   tab.pointer_down()
   tab.pointer_up()
-  expect tab.value(field) == "33"
+  expect tab.value(length_box) == "33"
   set_tick(tab, "50")
-  expect tab.value(field) == "33"
+  expect tab.value(length_box) == "33"
 }
 
 test "anything but a whole number from 1 to 1000 is refused, and the tick stays" {
@@ -189,29 +168,30 @@ test "anything but a whole number from 1 to 1000 is refused, and the tick stays"
   set_tick(tab, "10")
   for text in ["0", "-10", "2.5", "1001", "ten", "", "99999999999999999999"] {
     set_tick(tab, text)
-    expect tab.is_visible(why) and (tab.value(box), tab.value(field)) == ("10", "20")
+    expect tab.is_visible(why) and (tab.value(tick_box), tab.value(length_box)) == ("10", "20")
   }
 
   set_tick(tab, " 1000 ")
-  expect not tab.is_visible(why) and (tab.value(box), tab.value(field)) == ("1000", "1000")
+  expect not tab.is_visible(why)
+    and (tab.value(tick_box), tab.value(length_box)) == ("1000", "1000")
 }
 
 test "a half-typed tick is kept or refused on leaving its box, and dropped by Escape" {
   tab = open_tab("/")
-  tab.type(box, "10")
-  expect tab.value(field) == "18"
+  tab.type(tick_box, "10")
+  expect tab.value(length_box) == "18"
   tab.press("tab")
-  expect tab.value(field) == "20"
+  expect tab.value(length_box) == "20"
 
-  tab.focus(box)
-  for key in ["end", "0", "1"] { tab.press(key) }
-  expect tab.value(box) == "1001"
+  tab.focus(tick_box)
+  press_keys(tab, "end 0 1")
+  expect tab.value(tick_box) == "1001"
   tab.click("Heat")
   expect tab.has_text(css(".toast"), "That entry wasn't kept. A tick is a whole number")
   tab.click("Voltage")
-  tab.type(box, "50")
-  for key in ["escape", "tab"] { tab.press(key) }
-  expect (tab.value(box), tab.value(field)) == ("10", "20")
+  tab.type(tick_box, "50")
+  press_keys(tab, "escape tab")
+  expect (tab.value(tick_box), tab.value(length_box)) == ("10", "20")
 }
 
 test "the tick outlasts a reload and New, and is in no file" {
@@ -223,9 +203,9 @@ test "the tick outlasts a reload and New, and is in no file" {
 
   expect tab.downloads()[0].text() == tab.downloads()[1].text()
   tab.reload()
-  expect (tab.value(box), tab.value(field)) == ("10", "20")
+  expect (tab.value(tick_box), tab.value(length_box)) == ("10", "20")
   for button in ["New", "Blank machine"] { tab.click(button) }
-  expect tab.value(box) == "10"
+  expect tab.value(tick_box) == "10"
 }
 
 test "changing the tick changes no time, current or failure, and leaves Redo" {
@@ -246,18 +226,18 @@ test "changing the tick changes no time, current or failure, and leaves Redo" {
 
 test "tabs share the tick, and one that's half typed outlasts another tab's" {
   (first, second) = (open_tab("/"), open_tab("/"))
-  first.type(box, "50")
+  first.type(tick_box, "50")
   set_tick(second, "10")
-  expect (first.value(box), first.value(field)) == ("50", "20")
-  first.press_in(box, "enter")
-  expect (second.value(box), second.value(field)) == ("50", "50")
+  expect (first.value(tick_box), first.value(length_box)) == ("50", "20")
+  first.press_in(tick_box, "enter")
+  expect (second.value(tick_box), second.value(length_box)) == ("50", "50")
 }
 
 test "a saved tick that can't be read counts as 1" {
   tab = open_tab("/")
   tab.store(:local, "tick", each("0", "1001", "ten"))
   tab.reload()
-  expect (tab.value(box), tab.value(field)) == ("1", "18")
+  expect (tab.value(tick_box), tab.value(length_box)) == ("1", "18")
 }
 
 test "nothing is offered if every cure falls between two ticks" {
@@ -266,7 +246,7 @@ test "nothing is offered if every cure falls between two ticks" {
   set_tick(tab, "30")
   expect answer(tab)
     == "No. In ticks of 30 ms, every stretch is too short or too long. There's a cure with a tick of 1 ms."
-  expect tab.value(field) == "" and tab.is_disabled("Stretch") and links(tab).is_empty()
+  expect tab.value(length_box) == "" and tab.is_disabled("Stretch") and links(tab).is_empty()
 }
 
 test "a cure isn't offered if rounding it up would run past the hour" {
@@ -274,11 +254,11 @@ test "a cure isn't offered if rounding it up would run past the hour" {
   enter(tab, 8, 0, "3599981")
   tab.click(cell(3, 5))
   set_tick(tab, "19")
-  expect tab.value(field) == "19"
+  expect tab.value(length_box) == "19"
   set_tick(tab, "10")
   expect answer(tab)
     == "No. In ticks of 10 ms, nothing cures it before the shot would run past one hour. There's a cure with a tick of 1 ms."
-  expect tab.value(field) == "" and tab.is_disabled("Stretch")
+  expect tab.value(length_box) == "" and tab.is_disabled("Stretch")
 }
 
 test "a search in ticks that was cut off doesn't answer no" {

@@ -1,7 +1,7 @@
 import test_tabs { BrowserTab, css, open_tab, role }
 import ./formats { plan_file }
 import ./samples { pair, single }
-import ./steps { cell, column_of, enter, failures, type_in }
+import ./steps { cell, column_of, enter, failures, open_file, type_in }
 
 with test_tabs
 
@@ -57,15 +57,13 @@ test "a saved file opens again, after starting over with a smaller plan" {
   tab.click(cell(8, 5))
   for button in ["Save", "Plan, to open again (JSON)", "New", "Blank machine"] { tab.click(button) }
   expect column_of(tab, 0) == ["0", "100"] and failures(tab).is_empty()
-  tab.add_file("shot.json", "application/json", tab.downloads()[0].body)
-  tab.type(css("input[type=file]"), "shot.json")
+  open_file(tab, tab.downloads()[0].body)
   expect column_of(tab, 0)[3] == "78" and failures(tab).size == 2
 }
 
 test "a file that isn't a plan changes nothing" {
   tab = open_tab("/")
-  tab.add_file("notes.json", "application/json", "[1, 2]")
-  tab.type(css("input[type=file]"), "notes.json")
+  open_file(tab, "[1, 2]")
   expect tab.has_text(css(".toast"), "That file wasn't opened.") and tab.is_disabled("Undo")
 }
 
@@ -90,11 +88,6 @@ test "a plan that another tab replaced isn't lost when that tab is closed" {
   expect column_of(first, 1)[1] == "19"
 }
 
-fn open_file(tab: BrowserTab, plan: Plan) {
-  tab.add_file("shot.json", "application/json", plan_file(plan))
-  tab.type(css("input[type=file]"), "shot.json")
-}
-
 test "however a plan is replaced, it can be brought back whole after a reload" {
   set_time_limit(120s)
   tab = open_tab("/")
@@ -103,7 +96,7 @@ test "however a plan is replaced, it can be brought back whole after a reload" {
     enter(tab, 1, 1, "{turn}")
     before = tab.stored(:unsent, "plan")
     match way {
-      "Open" => open_file(tab, pair())
+      "Open" => open_file(tab, plan_file(pair()))
       "Bring back" => for button in [way, "Plan 1: 2 coils, 4 times, to 600 ms"] {
         tab.click(button)
       }
@@ -120,7 +113,7 @@ test "however a plan is replaced, it can be brought back whole after a reload" {
 test "the last five replaced plans are offered once each, and New's own aren't" {
   set_time_limit(120s)
   tab = open_tab("/")
-  for time in [1, 2, 3, 4, 5, 6, 4] { open_file(tab, single([(0, 0), (time, 1)])) }
+  for time in [1, 2, 3, 4, 5, 6, 4] { open_file(tab, plan_file(single([(0, 0), (time, 1)]))) }
   for button in [
     "New", "Blank machine", "New", "Example shot", "New", "Blank machine", "Bring back",
   ] {
@@ -144,10 +137,7 @@ const older_plan = `{"coils":[{"name":"A","resistance":10.000,"max_voltage":70.0
 test "an older plan opens with its new ratings blank, from a file, the browser or Bring back" {
   tab = open_tab("/")
   match each("file", "browser", "shelf") {
-    "file" => {
-      tab.add_file("older.json", "application/json", older_plan)
-      tab.type(css("input[type=file]"), "older.json")
-    }
+    "file" => open_file(tab, older_plan)
     "browser" => {
       tab.store(:unsent, "plan", older_plan)
       tab.reload()

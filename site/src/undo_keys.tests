@@ -1,25 +1,21 @@
 // The browser has an undo of its own, with one list for all the page's fields. These tests fill
 // that list first, so that they fail if a key ever gets through to it.
-import test_tabs { BrowserTab, css, open_tab }
-import ./steps { cell, choose_failure, column_of, enter, press_keys, row_of }
+import test_tabs { BrowserTab, css }
+import ./steps {
+  cell, column_of, length_box, open_with_weaker_cs, press_keys, row_of, set_tick, tick_box,
+}
 
 with test_tabs
 
-const box = "Tick (ms)"
-const field = "Milliseconds to add"
-
 // Leaves a stretch of 5 ms to undo, one of 2 ms to redo, and a link to 30 ms for every supply.
 fn open_with_history() -> BrowserTab {
-  tab = open_tab("/")
-  tab.click("Coils")
-  enter(tab, 0, 4, "-1200")
-  tab.click("Currents")
-  choose_failure(tab, "-282.0")
-  for (target, text) in [(field, "5"), (field, "2"), (box, "10")] {
-    tab.type(target, text)
+  tab = open_with_weaker_cs()
+  for length in ["5", "2"] {
+    tab.type(length_box, length)
     tab.press("enter")
   }
 
+  set_tick(tab, "10")
   tab.click("Undo")
   tab
 }
@@ -31,7 +27,8 @@ fn expect_keys_to_act_as_buttons(tab: BrowserTab) {
     ("ctrl+y ctrl+shift+z ctrl+z", "65"),
   ] {
     press_keys(tab, keys)
-    expect (column_of(tab, 0)[3], tab.value(box), tab.stored(:local, "tick")) == (time, "10", "10")
+    expect (column_of(tab, 0)[3], tab.value(tick_box), tab.stored(:local, "tick"))
+      == (time, "10", "10")
   }
 }
 
@@ -61,7 +58,7 @@ test "the keys for Undo and Redo act as the buttons do, from where Tab doesn't g
     :menu => tab.click("New")
     :opened_cell => tab.press_in(css("#sheet"), "f2")
     :left_length => {
-      tab.type(field, "7")
+      tab.type(length_box, "7")
       press_keys(tab, "tab shift+tab")
     }
     :disabled_button => {
@@ -82,11 +79,13 @@ test "while something is half typed, Ctrl+Z takes back just that, and Redo's key
   match half_typed {
     :cell | :refused_cell => tab.focus(css("#sheet"))
     :opened_cell => tab.press_in(css("#sheet"), "f2")
-    :tick => tab.focus(box)
-    :own_cure => tab.focus(field)
-    :link => for target in ["Try 30 ms, which suits every supply here", field] { tab.click(target) }
+    :tick => tab.focus(tick_box)
+    :own_cure => tab.focus(length_box)
+    :link => for target in ["Try 30 ms, which suits every supply here", length_box] {
+      tab.click(target)
+    }
     :earlier_length => {
-      tab.type(field, "7")
+      tab.type(length_box, "7")
       press_keys(tab, "tab shift+tab")
     }
   }
