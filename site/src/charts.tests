@@ -1,6 +1,6 @@
 import test_tabs { BrowserTab, css, open_tab }
 import ./samples { ramping }
-import ./steps { cell, enter, length_box, open_with }
+import ./steps { cell, click_along, enter, heading, length_box, open_with }
 
 with test_tabs
 
@@ -19,13 +19,6 @@ fn percent_drawn(tab: BrowserTab, chart: Str, index: Int) -> Text {
   points = drawn(tab, chart)
   limit = number(tab.attribute(part(chart, "line:last-of-type"), "y1"))
   (100.0 * (points[index].1 - points[0].1) / (limit - points[0].1)).to_fixed(0)
-}
-
-fn click_along(tab: BrowserTab, chart: Str, fraction: F64) {
-  frame = css(".plot:has(svg[aria-label^='{chart}'])")
-  tab.point_at(frame, tab.bounding_box(frame).width * fraction, 5.0)
-  tab.pointer_down()
-  tab.pointer_up()
 }
 
 test "the chosen coil's current is drawn to scale, and follows an edit" {
@@ -47,7 +40,7 @@ test "a flag sits on the failing end of its line, and inspects that failure" {
   tab = open_tab("/")
   flag = "Inspect PF3's voltage in 1500 → 1700 ms"
   tab.click(flag)
-  expect tab.texts(css("#inspector h2")) == ["PF3, 1500 → 1700 ms"]
+  expect heading(tab) == "PF3, 1500 → 1700 ms"
   (dot, frame, (x, y)) =
     (tab.bounding_box(flag), tab.bounding_box(part("Supply")), drawn(tab, "Supply")[13])
   expect (x, y) == (82.14, 6.9)
@@ -58,7 +51,7 @@ test "a flag sits on the failing end of its line, and inspects that failure" {
 test "a click on a chart inspects the interval under it" {
   tab = open_tab("/")
   click_along(tab, "Accumulated", 0.5)
-  expect tab.texts(css("#inspector h2")) == ["DIV, 500 → 1500 ms"]
+  expect heading(tab) == "DIV, 500 → 1500 ms"
   expect tab.texts(css(".reading"))[0] == "849.3 kJ"
 }
 
@@ -114,7 +107,7 @@ test "the current chart has the chosen coil's own limits, with its failures outs
   expect tab.count(css(".hollow")) == 1
 
   tab.click("Inspect PF1's current at 1500 ms")
-  expect tab.texts(css("#inspector h2")) == ["PF1, at 1500 ms"]
+  expect heading(tab) == "PF1, at 1500 ms"
   expect limits_drawn(tab, "Current").map(y => y.round()) == [55.0]
   expect flagged(tab, "Current", "PF1's current at 1500 ms") == (75.0, 60.0)
 }

@@ -144,3 +144,34 @@ test "all of a coil's ratings are in sight on a laptop" {
   tab.click("Coils")
   expect not tab.overflows_horizontally(css("#scroller"))
 }
+
+test "a refused name, resistance or limit gets its own reason" {
+  tab = open_tab("/")
+  tab.click("Coils")
+  for (column, text, why) in [
+    (1, "-1", "A resistance is from 0 to 100000 mΩ."),
+    (1, "", "This cell needs a number."),
+    (2, "", "This cell needs a number."),
+    (3, "0", "A limit is above 0, up to 1e9 kJ."),
+    (3, "1e99", "That number is far too large."),
+    (0, " ", "A coil needs a short name, such as PF4."),
+  ] {
+    enter(tab, 4, column, text)
+    expect problem(tab) == why
+    tab.press("escape")
+  }
+
+  expect tab.is_disabled("Undo")
+}
+
+test "a paste can't run past the last rating, and a copied row keeps its blanks" {
+  tab = open_tab("/")
+  tab.click("Coils")
+  tab.click(cell(0, 5))
+  tab.paste(css("#sheet"), "-15\t18\t1")
+  expect problem(tab) == "That has more columns than fit here, so nothing was pasted."
+  expect tab.is_disabled("Undo")
+  tab.drag(cell(1, 0), cell(1, 6))
+  tab.press("ctrl+c")
+  expect tab.copied() == "PF1\t7\t600\t150\t\t\t\r\n"
+}

@@ -3,7 +3,8 @@ import test_tabs { BrowserTab, css, open_tab }
 import ./plan { Coil }
 import ./samples { ramping }
 import ./steps {
-  answer, cell, choose_failure, enter, failures, forecast, length_box, open_file, open_with,
+  answer, cell, choose_failure, chosen_cell, click_along, enter, failures, forecast, heading,
+  length_box, open_file, open_with,
 }
 import ./units { Kiloamps }
 
@@ -94,4 +95,44 @@ test "the first two rows are two failures, and each cell chooses its own" {
 
   enter(tab, 0, 1, "")
   expect failures(tab) == ["A, at 200 ms, 9 / ≤ 8 kA", "A, 0 → 200 ms, 315.0 / ±300 V"]
+}
+
+test "an even range of current is written with ±, and a range of zero alone as 0" {
+  tab = open_example(0, "-18\t18\n\t\n\t\n\t\n0\t0")
+  expect tab.is_visible("7 limits exceeded")
+  expect failures(tab).filter(failure => failure.ends_with("kA")) == [
+    "CS, at -100 ms, 20 / ±18 kA",
+    "CS, at 0 ms, 20 / ±18 kA",
+    "DIV, at 500 ms, 7 / 0 kA",
+    "DIV, at 1500 ms, 7 / 0 kA",
+  ]
+}
+
+// CS starts at 5 kA and can carry 4, and that failure is chosen.
+fn open_at_first_row_failure() -> BrowserTab {
+  tab = open_example(0, "\t4")
+  enter(tab, 0, 1, "5")
+  choose_failure(tab, "at -600 ms")
+  tab
+}
+
+test "Current stays on the first row, but after Voltage it goes to the end of the interval" {
+  tab = open_at_first_row_failure()
+  tab.click(css("button", text: "Current"))
+  expect heading(tab) == "CS, at -600 ms"
+  tab.click("Voltage")
+  expect heading(tab) == "CS, -600 → -100 ms"
+  expect tab.texts(css(".reading")) == ["433.2 V", "568.2 V"]
+  tab.click(css("button", text: "Current"))
+  expect heading(tab) == "CS, at -100 ms" and tab.texts(css(".reading")) == ["20 kA", "≤ 4 kA"]
+}
+
+test "following another coil stays on the first row, and a click on the chart leaves it" {
+  tab = open_at_first_row_failure()
+  tab.click("Follow PF1")
+  expect heading(tab) == "PF1, at -600 ms" and tab.texts(css(".reading")) == ["0 kA", "no limit"]
+  choose_failure(tab, "at -600 ms")
+  click_along(tab, "Current", 0.5)
+  expect heading(tab) == "CS, at 1500 ms" and tab.texts(css(".reading"))[0] == "-16 kA"
+  expect chosen_cell(tab) == cell(6, 1)
 }

@@ -2,14 +2,16 @@ import test_tabs { BrowserTab, css, open_tab }
 import ./model
 import ./plan { Coil, Plan }
 import ./samples { ramping, single }
-import ./steps { answer, cell, choose_failure, enter, failures, length_box, open_with, weaken_cs }
+import ./steps {
+  answer, cell, choose_failure, enter, failures, heading, length_box, open_with, weaken_cs,
+}
 import ./units { Kiloamps, Millihenries, Milliohms, Time, Volts }
 
 with test_tabs
 
 test "an idle coil's failure is traced to its neighbors" {
   tab = open_tab("/")
-  expect tab.texts(css("#inspector h2")) == ["DIV, 0 → 60 ms"]
+  expect heading(tab) == "DIV, 0 → 60 ms"
   expect tab.texts(css(".source")) == ["CS", "PF1", "PF2", "PF3"]
   expect tab.texts(css(".amount")) == ["-240.0", "-30.0", "-9.0", "-3.0"]
   expect tab.texts(css(".working"))[..2] == ["1.6 mH × -150 kA/s", "0.9 mH × -33.33 kA/s"]

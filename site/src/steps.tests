@@ -96,3 +96,13 @@ pub fn open_with_weaker_cs() -> BrowserTab {
   choose_failure(tab, "-282.0")
   tab
 }
+
+pub fn click_along(tab: BrowserTab, chart: Str, fraction: F64) {
+  frame = css(".plot:has(svg[aria-label^='{chart}'])")
+  tab.point_at(frame, tab.bounding_box(frame).width * fraction, 5.0)
+  tab.pointer_down()
+  tab.pointer_up()
+}
+
+// Names the chosen check's coil and its time.
+pub fn heading(tab: BrowserTab) -> Text { tab.texts(css("#inspector h2")).join("") }

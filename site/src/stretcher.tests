@@ -6,10 +6,7 @@ import ./formats { plan_file, read_plan }
 import ./model
 import ./plan { Plan }
 import ./samples { balanced, largest, opposed, single, swinging }
-import ./steps {
-  answer, cell, choose_failure, column_of, enter, failures, forecast, length_box, links, open_with,
-  press_keys, set_tick, tick_box, type_in, weaken_cs,
-}
+import ./steps { answer, cell, choose_failure, column_of, enter, failures, forecast, length_box, links, open_with, press_keys, set_tick, tick_box, type_in, weaken_cs }
 import ./tables { Table }
 import ./units { Kiloamps }
 
@@ -498,4 +495,12 @@ test "the largest plan is checked, searched and forecast in the browser" {
   heats = List.filled_by(4, coil => "C{coil}'s heat (95986666666666672.0 → 96000000000000000.0 kJ)")
   expect forecast(tab)[1..]
     == ["Causes no new failure.", "Makes worse: {heats.join(", ")} and 36 more."]
+}
+
+test "a length counts as it's typed, and Escape doesn't drop it" {
+  tab = open_tab("/")
+  tab.focus(length_box)
+  press_keys(tab, "end 0 escape")
+  expect tab.value(length_box) == "180"
+  expect forecast(tab)[0].starts_with("DIV would peak at -74.9 V,")
 }

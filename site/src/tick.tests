@@ -297,3 +297,12 @@ test "the tick's box is in line with Stretch on a laptop, and both fit a phone" 
   (button, row) = (tab.bounding_box("Stretch"), tab.bounding_box(css(".answer")))
   expect button.x + button.width <= row.x + row.width + 0.5
 }
+
+test "a tick that Enter refused is explained until its box is left, and gets no toast" {
+  why = "A tick is a whole number of milliseconds, from 1 to 1000. It's still 1 ms."
+  tab = open_tab("/")
+  set_tick(tab, "2.5")
+  expect tab.texts(css("#inspector [role=alert]")) == [why] and tab.value(tick_box) == "1"
+  tab.press("tab")
+  expect not tab.has_text(css("body"), why) and tab.count(css(".toast")) == 0
+}

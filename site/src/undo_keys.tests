@@ -1,9 +1,7 @@
 // The browser has an undo of its own, with one list for all the page's fields. These tests fill
 // that list first, so that they fail if a key ever gets through to it.
 import test_tabs { BrowserTab, css }
-import ./steps {
-  cell, column_of, length_box, open_with_weaker_cs, press_keys, row_of, set_tick, tick_box,
-}
+import ./steps { cell, column_of, length_box, open_with_weaker_cs, press_keys, row_of, set_tick, tick_box }
 
 with test_tabs
 
@@ -106,4 +104,16 @@ test "a number that's typed straight after Ctrl+Z has closed a cell isn't lost" 
   tab.click(cell(5, 1))
   press_keys(tab, "{each("9", "f2")} ctrl+z 1 2 enter")
   expect row_of(tab, 5)[0] == "12"
+}
+
+test "a length that Ctrl+Z brings back still follows the link" {
+  tab = open_with_weaker_cs()
+  tab.click("Try 28 ms, which suits every supply here")
+  tab.focus(length_box)
+  press_keys(tab, "end 0")
+  expect tab.value(length_box) == "280"
+  tab.press("ctrl+z")
+  expect tab.value(length_box) == "28"
+  set_tick(tab, "10")
+  expect tab.value(length_box) == "30"
 }
