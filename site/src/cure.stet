@@ -16,6 +16,20 @@ const max_steps = 5000
 // number of ticks, and the longest stretch in whole ticks that was ruled out.
 pub type Cure = stretch(Span) | none_up_to(Int) | off_tick(shortest: Span, longest: Int)
 
+// The milliseconds between the stretches that were tried. The search goes on to whole ticks only
+// once it has found a cure without them.
+pub fn Cure.search_step(self, tick: Tick) -> Tick {
+  if self is :none_up_to(_) { 1 } else { tick }
+}
+
+// Whether the search was cut off with room left for another step, so a longer stretch may cure.
+pub fn Cure.stopped_early(self, room: Span, tick: Tick) -> Bool {
+  match self {
+    :stretch(_) => false
+    :none_up_to(longest) | :off_tick(_, longest) => longest + @search_step(tick) <= room
+  }
+}
+
 spec fn any_exceeds(loads: [Load], extra: Int) -> Bool {
   require extra >= 0
 

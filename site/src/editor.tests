@@ -1,7 +1,10 @@
 import test_tabs { BrowserTab, css, open_tab, wait }
 import ./formats { plan_file }
 import ./samples { single }
-import ./steps { cell, choose_failure, chosen_cell, column_of, is_in_table, open_file, open_with, press_keys, row_of, tick_box, type_in }
+import ./steps {
+  cell, choose_failure, chosen_cell, column_of, is_in_table, open_file, open_with, press_keys,
+  row_of, tick_box, type_in,
+}
 
 with test_tabs
 

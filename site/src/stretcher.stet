@@ -1,10 +1,10 @@
 // Says whether a stretch would cure a supply's failure, and lets one be tried before it's made.
 import extra/data_table/cells { Cell }
 import widgets/shortcuts
-import ./cure { Cure, shortest_cure }
+import ./answer { Answer }
+import ./cure { shortest_cure }
 import ./draft
 import ./editor
-import ./obstacles { needs_reversal, obstacle_to }
 import ./plan { Plan }
 import ./report { Check }
 import ./selection
@@ -14,7 +14,6 @@ import ./tick
 import ./trial { Trial }
 import ./undo_keys
 import ./units { Span }
-import ./voltage { load_on }
 import ./wording { failure_names, gauge_for, worsened_names }
 
 // Where the length in the box comes from. `typed` may have been picked on the curve. The page's
@@ -116,15 +115,7 @@ pub view Stretcher(own: Size, interval: Size) {
     choose(:own_cure)
   }
 
-  if @cure == :stretch(0) {
-    <h3>"Stretch this interval"</h3>
-    <p class="answer">
-      "{draft.plan.coils[own].name} is within its voltage limit here, and needs no stretch."
-    </p>
-  } else {
-    <h3>"Would stretching cure it?"</h3>
-    <p class="answer"><Answer own={own} interval={interval} cure={@cure}/></p>
-  }
+  <Answer own={own} interval={interval} cure={@cure}/>
   if @cure_for_all is :stretch(for_all) and @cure_for_all != @cure {
     <p>
       <button class="link" on.click={choose(:for_all)}>
@@ -205,58 +196,6 @@ view TickBox() {
       on.blur={tick.leave()}
     />
   </label>
-}
-
-view Answer(own: Size, interval: Size, cure: Cure) {
-  length = draft.plan.length(interval)
-  in_ticks = "In ticks of {tick.in_force} ms,"
-
-  match cure {
-    :stretch(extra) => {
-      <b class="success">"Yes."</b>
-      if tick.in_force == 1 { " The" } else { " {in_ticks} the" }
-      " shortest cure adds {extra} ms, making it {length + extra} ms long."
-    }
-    :off_tick(_, longest) if longest + tick.in_force <= draft.plan.room() => {
-      <b class="warning">"Not by up to {longest} ms."</b>
-      " {in_ticks} the search stopped there, since the pulls on this coil nearly cancel."
-      " There's a cure with a tick of 1 ms."
-    }
-    :off_tick(shortest, longest) => {
-      <b class="danger">"No."</b>
-      if shortest > longest {
-        " {in_ticks} nothing cures it before the shot would run past one hour."
-      } else {
-        " {in_ticks} every stretch is too short or too long."
-      }
-      " There's a cure with a tick of 1 ms."
-    }
-    :none_up_to(longest) if longest < draft.plan.room() => {
-      <b class="warning">"Not by up to {longest} ms."</b>
-      " The search stopped there, since the pulls on this coil nearly cancel."
-    }
-    :none_up_to(_) => {
-      <b class="danger">"No."</b>
-      <Reasons own={own} interval={interval}/>
-    }
-  }
-}
-
-view Reasons(own: Size, interval: Size) {
-  (load, room) = (load_on(draft.plan, own, interval), draft.plan.room())
-
-  if needs_reversal(load, room) { " The supply can't reverse its voltage as this ramp needs." }
-  match obstacle_to(load, room) {
-    :resistance(end) => {
-      steady = load.steady(end)
-      " However slow the ramp, resistance alone takes {load.range.size_figure(steady)} V."
-
-      // A smaller current would still be on the wrong side of a limit of 0.
-      if load.range.limit_for(steady) > 0.0 { " Lower the current." }
-    }
-    :one_way => {}
-    :hour => " Nothing cures it before the shot would run past one hour."
-  }
 }
 
 view Forecast(own: Size, interval: Size, extra: Span) {

@@ -5,8 +5,11 @@ import ./examples { tokamak }
 import ./formats { plan_file, read_plan }
 import ./model
 import ./plan { Plan }
-import ./samples { balanced, largest, opposed, single, swinging }
-import ./steps { answer, cell, choose_failure, column_of, enter, failures, forecast, length_box, links, open_with, press_keys, set_tick, tick_box, type_in, weaken_cs }
+import ./samples { largest, opposed, single, swinging }
+import ./steps {
+  answer, cell, choose_failure, column_of, enter, failures, forecast, length_box, links, open_with,
+  press_keys, set_tick, tick_box, type_in, weaken_cs,
+}
 import ./tables { Table }
 import ./units { Kiloamps }
 
@@ -101,15 +104,6 @@ test "a stretch that suits every supply is offered when one supply's isn't enoug
   tab.click("Try 121 ms, which suits every supply here")
   tab.click("Stretch")
   expect tab.count(css("[id^=cell-3-] .mark")) == 0
-}
-
-test "no stretch is offered for a current that the supply can't even hold" {
-  tab = open_tab("/")
-  enter(tab, 5, 5, "20")
-  tab.click(cell(5, 5))
-  expect answer(tab)
-    == "No. However slow the ramp, resistance alone takes 320.0 V. Lower the current."
-  expect tab.is_disabled("Stretch")
 }
 
 test "a half-typed current isn't stretched on the forecast for the old one" {
@@ -418,18 +412,6 @@ test "a length that the page suggests is right after any run of changes" {
         ""
       }
   }
-}
-
-test "a cure that wouldn't fit in the hour isn't offered" {
-  tab = open_tab("/")
-  enter(tab, 8, 0, each("3599983", "3600000"))
-  tab.click(cell(3, 5))
-  expect answer(tab) == "No. Nothing cures it before the shot would run past one hour."
-}
-
-test "a search that was cut off doesn't answer no" {
-  tab = open_with(balanced())
-  expect answer(tab).starts_with("Not by up to ")
 }
 
 test "a coil that would only overheat sooner is neither cured nor newly failed" {

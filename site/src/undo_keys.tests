@@ -1,7 +1,9 @@
 // The browser has an undo of its own, with one list for all the page's fields. These tests fill
 // that list first, so that they fail if a key ever gets through to it.
 import test_tabs { BrowserTab, css }
-import ./steps { cell, column_of, length_box, open_with_weaker_cs, press_keys, row_of, set_tick, tick_box }
+import ./steps {
+  cell, column_of, length_box, open_with_weaker_cs, press_keys, row_of, set_tick, tick_box,
+}
 
 with test_tabs
 
