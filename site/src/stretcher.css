@@ -4,7 +4,3 @@ form { flex: 1 1 15rem; min-width: 0; display: flex; flex-direction: row; align-
 form label { flex: 1; min-width: 0; padding-inline: 0.75rem }
 input { text-align: right; font-weight: 600 }
 .kept { font-size: 0.8125rem; font-weight: 600; text-align: end }
-
-.forecast { margin: 0; padding-left: 1.1rem; font-size: 0.8125rem; color: var(--muted-foreground) }
-.forecast li { margin: 0 }
-.forecast .danger { font-weight: 600 }

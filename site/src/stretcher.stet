@@ -5,16 +5,15 @@ import ./answer { Answer }
 import ./cure { shortest_cure }
 import ./draft
 import ./editor
+import ./forecast { Forecast }
 import ./plan { Plan }
 import ./report { Check }
 import ./selection
 import ./stretch_curve { StretchCurve }
 import ./tables { Table }
 import ./tick
-import ./trial { Trial }
 import ./undo_keys
 import ./units { Span }
-import ./wording { failure_names, gauge_for, worsened_names }
 
 // Where the length in the box comes from. `typed` may have been picked on the curve. The page's
 // own suggestions hold no number, so that they can't go stale.
@@ -196,30 +195,4 @@ view TickBox() {
       on.blur={tick.leave()}
     />
   </label>
-}
-
-view Forecast(own: Size, interval: Size, extra: Span) {
-  live trial = Trial(draft.report, interval, extra)
-
-  (coil, rows) = (draft.plan.coils[own], @trial.report.plan.rows)
-  gauge = gauge_for(coil, @trial.report.readings[interval][own], :voltage)
-
-  <ul class="forecast">
-    <li>
-      "{coil.name} would peak at {gauge.figure()} V, and the shot would end at {rows[rows.size - 1].time} ms."
-    </li>
-    if not @trial.cured.is_empty() {
-      <li class="success">"Cures {failure_names(draft.plan, @trial.cured)}."</li>
-    }
-    if @trial.caused.is_empty() {
-      <li>"Causes no new failure."</li>
-    } else {
-      <li class="danger">"Puts {failure_names(draft.plan, @trial.caused)} over the limit."</li>
-    }
-    if not @trial.worsened.is_empty() {
-      <li class="warning">
-        "Makes worse: {worsened_names(draft.report, @trial.report, @trial.worsened)}."
-      </li>
-    }
-  </ul>
 }
