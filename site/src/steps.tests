@@ -1,6 +1,7 @@
 // Steps and questions that the page tests share. Lines and columns count from zero.
 import test_tabs { BrowserTab, css, open_tab }
-import ./formats { plan_file }
+import ./examples { tokamak }
+import ./formats { plan_file, read_plan }
 import ./plan { Plan }
 
 // The labels of the two boxes beside Stretch.
@@ -106,3 +107,8 @@ pub fn click_along(tab: BrowserTab, chart: Str, fraction: F64) {
 
 // Names the chosen check's coil and its time.
 pub fn heading(tab: BrowserTab) -> Text { tab.texts(css("#inspector h2")).join("") }
+
+// The browser has no plan saved until the example is changed.
+pub fn saved_plan(tab: BrowserTab) -> Plan {
+  read_plan(tab.stored(:unsent, "plan") else return tokamak())
+}

@@ -1,8 +1,6 @@
 // Says whether a stretch would cure a supply's failure, and lets one be tried before it's made.
 import extra/data_table/cells { Cell }
-import widgets/shortcuts
 import ./answer { Answer }
-import ./cure { shortest_cure }
 import ./draft
 import ./editor
 import ./forecast { Forecast }
@@ -10,14 +8,11 @@ import ./plan { Plan }
 import ./report { Check }
 import ./selection
 import ./stretch_curve { StretchCurve }
+import ./stretch_length { LengthBox, stretch_length }
 import ./tables { Table }
 import ./tick
-import ./undo_keys
+import ./tick_box { TickBox }
 import ./units { Span }
-
-// Where the length in the box comes from. `typed` may have been picked on the curve. The page's
-// own suggestions hold no number, so that they can't go stale.
-type Length = own_cure | for_all | typed(Text)
 
 // The stretch that's forecast, which has no `extra` while the button is disabled.
 data Offer { plan: Plan, interval: Size, extra: Span? }
@@ -36,49 +31,18 @@ live situation = Situation {
 }
 
 pub view Stretcher(own: Size, interval: Size) {
-  var length = Length.own_cure
   var press: Press? = none
-
-  // What Ctrl+Z goes back to, while a length is half typed.
-  var before_typing: Length? = none
 
   // Where a press left things when it kept an entry and didn't stretch.
   var entry_kept_in: Situation? = none
 
-  live cure = shortest_cure(draft.plan, [own], interval, tick: tick.in_force)
-  live every_coil: List<Size> = List.filled_by(draft.plan.coils.size, coil => coil)
-  live cure_for_all = shortest_cure(draft.plan, @every_coil, interval, tick: tick.in_force)
-  live suggested: Span = if @cure is :stretch(found) { found } else { 0 }
-  live text: Text = match @length {
-    :typed(typed) => typed
-    :for_all if @cure_for_all is :stretch(for_all) and for_all > 0 => "{for_all}"
-    else => if @suggested > 0 { "{@suggested}" } else { "" }
-  }
-
-  live extra = read_stretch(@text, draft.plan.room())
-  live offer = Offer { plan: draft.plan, interval, extra: @extra }
-
-  task forget_typed_length {
-    restart on own, interval
-
-    choose(:own_cure)
-  }
+  live length = stretch_length(own, interval)
+  live offer = Offer { plan: draft.plan, interval, extra: @length.extra }
 
   task forget_kept_entry {
     restart on @situation
 
     if @entry_kept_in != @situation { @entry_kept_in = none }
-  }
-
-  fn choose(chosen: Length) { (@length, @before_typing) = (chosen, none) }
-
-  fn type_length(typed: Str) {
-    @before_typing = @before_typing else @length
-    @length = :typed(typed)
-  }
-
-  fn press_in_box(event: KeyEvent) {
-    if @before_typing is some(earlier) and undo_keys.takes_back_typing(event) { choose(earlier) }
   }
 
   fn press_now() -> Press {
@@ -110,14 +74,14 @@ pub view Stretcher(own: Size, interval: Size) {
   }
 
   fn stretch() {
-    draft.change_to(draft.plan.stretched(interval, @extra else return))
-    choose(:own_cure)
+    draft.change_to(draft.plan.stretched(interval, @length.extra else return))
+    @length.choose(:own_cure)
   }
 
-  <Answer own={own} interval={interval} cure={@cure}/>
-  if @cure_for_all is :stretch(for_all) and @cure_for_all != @cure {
+  <Answer own={own} interval={interval} cure={@length.cure}/>
+  if @length.cure_for_all is :stretch(for_all) and @length.cure_for_all != @length.cure {
     <p>
-      <button class="link" on.click={choose(:for_all)}>
+      <button class="link" on.click={@length.choose(:for_all)}>
         "Try {for_all} ms, which suits every supply here"
       </button>
     </p>
@@ -125,29 +89,18 @@ pub view Stretcher(own: Size, interval: Size) {
   <StretchCurve
     own={own}
     interval={interval}
-    extra={@extra else 0}
-    suggested={@suggested}
-    on.pick={choose(:typed("{value}"))}
+    extra={@length.extra else 0}
+    suggested={@length.suggested}
+    on.pick={@length.choose(:typed("{value}"))}
   />
   <div class="controls">
+    // This is outside the form, so that Enter in it doesn't stretch.
     <TickBox/>
     <form on.submit={stretch()}>
-      <label class="input">
-        "Add"
-        <input
-          aria-label="Milliseconds to add"
-          inputmode="numeric"
-          autocomplete="off"
-          value={@text}
-          on.input={type_length(value)}
-          on.keydown={press_in_box(event)}
-          on.blur={@before_typing = none}
-        />
-        "ms"
-      </label>
+      <LengthBox length={@length}/>
       <button
         class="primary"
-        disabled={@extra is none}
+        disabled={@length.extra is none}
         on.pointerdown={@press = press_now()}
         on.mousedown={hold_focus(event)}
         on.click={finish_press(event)}
@@ -160,39 +113,11 @@ pub view Stretcher(own: Size, interval: Size) {
   if @entry_kept_in is not none {
     <p class="kept warning" role="alert">"Your entry was kept. Press Stretch again."</p>
   }
-  if @extra is some(extra) {
+  if @length.extra is some(extra) {
     <Forecast own={own} interval={interval} extra={extra}/>
-  } else if not @text.is_blank() {
+  } else if not @length.text.is_blank() {
     <p class="danger" role="alert">
       "Type a whole number of milliseconds, from 1 to {draft.plan.room()}."
     </p>
   }
-}
-
-fn read_stretch(text: Str, room: Span) -> Span? {
-  extra = try text.trim().to_int()
-  if 1 <= extra <= room { extra } else { none }
-}
-
-// It's outside the form, so that Enter in it doesn't stretch.
-view TickBox() {
-  fn press(event: KeyEvent) {
-    match shortcuts.keys_of(event) else "" {
-      "enter" => tick.keep()
-      "escape" => tick.cancel()
-      else => if tick.typed is not none and undo_keys.takes_back_typing(event) { tick.cancel() }
-    }
-  }
-
-  <label class="input tick">
-    "Tick (ms)"
-    <input
-      inputmode="numeric"
-      autocomplete="off"
-      value={tick.typed else "{tick.in_force}"}
-      on.input={tick.set_typed(value)}
-      on.keydown={press(event)}
-      on.blur={tick.leave()}
-    />
-  </label>
 }

@@ -1,14 +1,11 @@
-import random
 import test_tabs { BrowserTab, css, open_tab, wait }
 import ./entries { Entry }
 import ./examples { tokamak }
-import ./formats { plan_file, read_plan }
-import ./model
-import ./plan { Plan }
+import ./formats { plan_file }
 import ./samples { largest, single }
 import ./steps {
-  answer, cell, choose_failure, column_of, enter, failures, forecast, length_box, links, open_with,
-  press_keys, set_tick, tick_box, type_in, weaken_cs,
+  answer, cell, column_of, enter, failures, forecast, length_box, open_with, saved_plan, tick_box,
+  type_in,
 }
 import ./tables { Table }
 import ./units { Kiloamps }
@@ -19,10 +16,6 @@ const press_again = "Your entry was kept. Press Stretch again."
 
 fn typed_currents(tab: BrowserTab) -> List<Text> {
   tab.texts(css(".value:not(.implied) > .figure"))
-}
-
-fn saved_plan(tab: BrowserTab) -> Plan {
-  read_plan(tab.stored(:unsent, "plan") else return tokamak())
 }
 
 fn shown_length(tab: BrowserTab) -> Span {
@@ -72,32 +65,6 @@ test "a millisecond less isn't called a cure, and leaves one more to add" {
     == ["DIV would peak at -221.4 V, and the shot would end at 2217 ms.", "Causes no new failure."]
   tab.press("enter")
   expect column_of(tab, 0)[3] == "77" and tab.value(length_box) == "1"
-}
-
-test "only a whole, positive number that fits can be applied" {
-  tab = open_tab("/")
-  for text in ["1.5", "-5", "0", "soon", "3597801"] {
-    tab.type(length_box, text)
-    expect tab.is_disabled("Stretch")
-    expect tab.is_visible("Type a whole number of milliseconds, from 1 to 3597800.")
-  }
-}
-
-test "a length that was typed for one failure isn't carried to the next" {
-  tab = open_tab("/")
-  tab.type(length_box, "5")
-  choose_failure(tab, "404.7")
-  expect tab.value(length_box) == "45"
-}
-
-test "a stretch that suits every supply is offered when one supply's isn't enough" {
-  tab = open_tab("/")
-  enter(tab, 3, 4, "-4")
-  tab.click(cell(3, 5))
-  expect tab.value(length_box) == "23" and tab.count(css("[id^=cell-3-] .mark")) == 3
-  tab.click("Try 121 ms, which suits every supply here")
-  tab.click("Stretch")
-  expect tab.count(css("[id^=cell-3-] .mark")) == 0
 }
 
 test "a half-typed current isn't stretched on the forecast for the old one" {
@@ -330,84 +297,6 @@ test "two separate presses make two stretches" {
   expect column_of(tab, 0)[3] == "78"
 }
 
-test "a typed length outlasts each kind of change to the plan, until it's been added" {
-  tab = open_tab("/")
-  tab.type(length_box, "100")
-  always(
-    () => tab.value(length_box) == "100",
-    () => {
-      tab.paste(css("#sheet"), "-1")
-      tab.press_in(css("#sheet"), "delete")
-      for button in ["Undo", "Redo", "Insert above"] { tab.click(button) }
-      enter(open_tab("/"), 9, 0, "2300")
-    },
-  )
-
-  expect tab.has_text(css(".forecast"), "the shot would end at 2400 ms.")
-  tab.click("Stretch")
-  expect column_of(tab, 0).last() == "2400" and tab.value(length_box) == ""
-}
-
-// The fewest ticks that bring these supplies within their ranges in the third interval, by trying
-// each on the textbook model. None of the plans below needs as much as 300 ms, if it has a cure.
-fn slow_cure(plan: Plan, coils: [Size], tick: Int) -> Int? {
-  for extra in 0..300 by tick {
-    if not coils.any(coil => model.is_over(plan.stretched(2, extra), coil, 2)) { return extra }
-  }
-
-  none
-}
-
-type Change = rating | coupling | time | current | tick | undo | redo | other_tab
-
-// A paste doesn't move the cursor, as Enter would.
-fn paste_in(tab: BrowserTab, sheet: Table, line: Int, column: Int, text: Str) {
-  tab.click(sheet.title)
-  tab.click(cell(line, column))
-  tab.paste(css("#sheet"), "{text}\n")
-}
-
-// Each of these leaves DIV's voltage in the third interval chosen.
-fn make(tab: BrowserTab, change: Change, pick: Size) {
-  match change {
-    :rating => {
-      (lowest, highest) = [(-1000, 2000), (-1400, 2000), (-10, 10)][pick]
-      paste_in(tab, :coils, 0, 2, "{highest}\t3200\t{lowest}")
-    }
-    :coupling => paste_in(tab, :couplings, 0, 5, ["0.1", "1.7", "2"][pick])
-    :time => paste_in(tab, :currents, 3, 0, ["45", "70", "200"][pick])
-    :current => paste_in(tab, :currents, 3, 5, ["-1", "0.5", ""][pick])
-    :tick => set_tick(tab, ["1", "7", "10"][pick])
-    :undo => tab.press("ctrl+z")
-    :redo => press_keys(tab, "ctrl+z ctrl+z ctrl+y")
-    :other_tab => tab.store(:unsent, "plan", plan_file(saved_plan(tab).stretched(2, pick + 1)))
-  }
-}
-
-test "a length that the page suggests is right after any run of changes" {
-  set_time_limit(120s)
-  (is_from_link, seed) = (each(false, true), each(0..2))
-  var rng = random.new(u64(seed))
-  tab = open_tab("/")
-  weaken_cs(tab)
-  if is_from_link { tab.click("Try 28 ms, which suits every supply here") }
-  var changes = Change.all[..] + Change.all
-  rng.shuffle(edit changes)
-  for change in changes {
-    make(tab, change, rng.below(3))
-    (plan, tick) = (saved_plan(tab), tab.value(tick_box).to_int() else panic("it's a number"))
-    (own, for_all) = (slow_cure(plan, [4], tick), slow_cure(plan, [0, 1, 2, 3, 4], tick))
-    length = (if is_from_link { for_all else own } else { own }) else 0
-    expect (change, tab.value(length_box)) == (change, if length == 0 { "" } else { "{length}" })
-    expect links(tab).join("")
-      == if for_all is some(found) and for_all != own {
-        "Try {found} ms, which suits every supply here"
-      } else {
-        ""
-      }
-  }
-}
-
 // The proofs and the other tests of this plan don't run the page's own JavaScript.
 test "the largest plan is checked, searched and forecast in the browser" {
   set_time_limit(120s)
@@ -421,12 +310,4 @@ test "the largest plan is checked, searched and forecast in the browser" {
   heats = List.filled_by(4, coil => "C{coil}'s heat (95986666666666672.0 → 96000000000000000.0 kJ)")
   expect forecast(tab)[1..]
     == ["Causes no new failure.", "Makes worse: {heats.join(", ")} and 36 more."]
-}
-
-test "a length counts as it's typed, and Escape doesn't drop it" {
-  tab = open_tab("/")
-  tab.focus(length_box)
-  press_keys(tab, "end 0 escape")
-  expect tab.value(length_box) == "180"
-  expect forecast(tab)[0].starts_with("DIV would peak at -74.9 V,")
 }

@@ -76,56 +76,6 @@ test "the length for every supply is rounded too, and left out if it's then the 
   expect tab.value(length_box) == "50" and links(tab).is_empty()
 }
 
-test "a length that's taken from the link follows the tick" {
-  tab = open_with_weaker_cs()
-  set_tick(tab, "10")
-  tab.click("Try 30 ms, which suits every supply here")
-  for (text, length) in [("9", "36"), ("50", "50"), ("1", "28"), ("8", "32")] {
-    set_tick(tab, text)
-    expect tab.value(length_box) == length
-  }
-
-  tab.click("Stretch")
-  expect column_of(tab, 0)[3] == "92"
-}
-
-test "the link's length gives way to the coil's own cure, if no ticks suit every supply" {
-  // DIV needs 18 ms and every supply 28 ms, and there's room for 30 ms.
-  tab = open_with_weaker_cs()
-  enter(tab, 8, 0, "3599970")
-  tab.click(cell(3, 5))
-  tab.click("Try 28 ms, which suits every supply here")
-  set_tick(tab, "20")
-  expect tab.value(length_box) == "20" and links(tab).is_empty()
-}
-
-test "a length that's taken from the link follows a change of rating" {
-  tab = open_with_weaker_cs()
-  for button in ["Try 28 ms, which suits every supply here", "Coils"] { tab.click(button) }
-  enter(tab, 0, 4, "-1000")
-  expect tab.value(length_box) == "45"
-  for (text, length) in [("2", "46"), ("1", "45")] {
-    set_tick(tab, text)
-    expect tab.value(length_box) == length
-  }
-
-  for button in ["Stretch", "Currents"] { tab.click(button) }
-  expect column_of(tab, 0)[2..5] == ["0", "105", "295"]
-  expect tab.count(css("[id^=cell-][id$='-1'] .mark-voltage, [id^=cell-][id$='-5'] .mark-voltage"))
-    == 0
-}
-
-test "the link's length gives way if a new rating leaves none, but a typed length stays" {
-  tab = open_with_weaker_cs()
-  for button in ["Try 28 ms, which suits every supply here", "Coils"] { tab.click(button) }
-  enter(tab, 0, 4, "-10")
-  enter(tab, 0, 2, "10")
-  expect tab.value(length_box) == "18" and links(tab).is_empty()
-  tab.type(length_box, "30")
-  enter(tab, 0, 2, "2000")
-  expect tab.value(length_box) == "30"
-}
-
 test "it's the added time that's rounded, though the interval is off the tick" {
   coils = ramping(0, 1, (none, 100), 0, 10).coils
   tab = open_with(Plan(coils, [Row { time: 0, currents: [0] }, Row { time: 63, currents: [10] }]))
@@ -134,16 +84,6 @@ test "it's the added time that's rounded, though the interval is off the tick" {
   expect answer(tab)
     == "Yes. In ticks of 10 ms, the shortest cure adds 40 ms, making it 103 ms long."
   expect forecast(tab)[0] == "A would peak at 97.1 V, and the shot would end at 103 ms."
-}
-
-test "a typed length is used as it is, and stays when the tick changes" {
-  tab = open_tab("/")
-  set_tick(tab, "10")
-  tab.type(length_box, "18")
-  set_tick(tab, "50")
-  expect tab.value(length_box) == "18"
-  tab.click("Stretch")
-  expect column_of(tab, 0).last() == "2218"
 }
 
 test "the curve's dot follows the rounded cure, and a length that's picked there isn't rounded" {

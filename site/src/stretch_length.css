@@ -1,0 +1,1 @@
+label { flex: 1; min-width: 0; padding-inline: 0.75rem }
