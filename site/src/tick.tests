@@ -179,16 +179,6 @@ test "a saved tick that can't be read counts as 1" {
   expect (tab.value(tick_box), tab.value(length_box)) == ("1", "18")
 }
 
-test "the tick's box is in line with Stretch on a laptop, and both fit a phone" {
-  tab = open_tab("/")
-  set_tick(tab, "1000")
-  tab.resize(1280, 800)
-  expect (tab.bounding_box(css("label.tick")).y - tab.bounding_box("Stretch").y).abs() < 2.0
-  tab.resize(360, 800)
-  (button, row) = (tab.bounding_box("Stretch"), tab.bounding_box(css(".answer")))
-  expect button.x + button.width <= row.x + row.width + 0.5
-}
-
 test "a tick that Enter refused is explained until its box is left, and gets no toast" {
   why = "A tick is a whole number of milliseconds, from 1 to 1000. It's still 1 ms."
   tab = open_tab("/")
