@@ -1,8 +1,9 @@
-// The browser has an undo of its own, with one list for all the page's fields. These tests fill
-// that list first, so that they fail if a key ever gets through to it.
-import test_tabs { BrowserTab, css }
+// The browser has an undo of its own, with one list for all the page's fields. These tests type
+// in a field first, so that they fail if a key ever gets through to that list.
+import test_tabs { BrowserTab, css, open_tab }
 import ./steps {
-  cell, column_of, length_box, open_with_weaker_cs, press_keys, row_of, set_tick, tick_box,
+  cell, choose_failure, column_of, length_box, open_with_weaker_cs, press_keys, row_of, set_tick,
+  tick_box,
 }
 
 with test_tabs
@@ -118,4 +119,34 @@ test "a length that Ctrl+Z brings back still follows the link" {
   expect tab.value(length_box) == "28"
   set_tick(tab, "10")
   expect tab.value(length_box) == "30"
+}
+
+test "Undo's key leaves the tick alone, even from its box" {
+  tab = open_tab("/")
+  tab.click("Stretch")
+  tab.focus(tick_box)
+  press_keys(tab, "end 0 enter ctrl+z tab")
+  expect (tab.value(tick_box), tab.value(length_box), column_of(tab, 0)[3]) == ("10", "20", "60")
+}
+
+test "Ctrl+Z in the box for a length undoes the stretch, and not the tick" {
+  tab = open_tab("/")
+  tab.type(tick_box, "10")
+  press_keys(tab, "enter tab enter")
+  expect column_of(tab, 0)[2..5] == ["0", "80", "270"]
+  tab.press("ctrl+z")
+  expect column_of(tab, 0)[2..5] == ["0", "60", "250"] and tab.value(tick_box) == "10"
+  choose_failure(tab, "404.7")
+  expect tab.value(length_box) == "50"
+  tab.reload()
+  expect tab.value(tick_box) == "10"
+}
+
+test "Ctrl+Z in a half-typed cell takes back that typing, and not the tick" {
+  tab = open_tab("/")
+  set_tick(tab, "10")
+  tab.click(cell(3, 1))
+  press_keys(tab, "9 ctrl+z")
+  expect (row_of(tab, 3)[0], tab.value(tick_box)) == ("11", "10")
+  expect tab.is_disabled("Undo") and not tab.is_visible("Cell value")
 }
