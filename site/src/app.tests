@@ -11,15 +11,6 @@ test "typing a current moves the blanks on either side of it" {
   expect tab.texts(css("td:nth-child(4) .implied .figure")) == ["2.5", "1.92", "-1.5"]
 }
 
-test "the keys are a spreadsheet's" {
-  tab = open_tab("/")
-  tab.click(cell(1, 1))
-  press_keys(tab, "1 8 enter 1 9 tab 7 escape up delete")
-  expect column_of(tab, 1)[..3] == ["0", "18", "19"]
-  expect column_of(tab, 2)[..3] == ["0", "5", "6"]
-  expect tab.is_focused(css("#sheet"))
-}
-
 test "a time that's out of order stays open to be corrected" {
   tab = open_tab("/")
   enter(tab, 3, 0, "250")
@@ -46,40 +37,6 @@ test "a time that's typed on the last line adds a row" {
   tab.press("escape")
   enter(tab, 9, 0, "2500")
   expect column_of(tab, 0)[8..] == ["2200", "2500"]
-}
-
-test "a block is copied with its blanks still blank" {
-  tab = open_tab("/")
-  tab.click(cell(3, 0))
-  press_keys(tab, "shift+right shift+right shift+down ctrl+c")
-  expect tab.copied() == "60\t11\t4\r\n250\t2\t\r\n"
-}
-
-test "a block that's dragged out is filled by one value, and cleared by Delete" {
-  tab = open_tab("/")
-  tab.drag(cell(1, 1), cell(2, 2))
-  tab.hover(cell(5, 5))
-  tab.paste(css("#sheet"), "3")
-  expect (column_of(tab, 1)[..4], column_of(tab, 2)[..4])
-    == (["0", "3", "3", "11"], ["0", "3", "3", "4"])
-  tab.press("delete")
-  expect column_of(tab, 1)[..4] == ["0", "8.333", "10", "11"]
-}
-
-test "a paste that runs past the last row adds rows" {
-  tab = open_tab("/")
-  tab.click(cell(8, 0))
-  tab.paste(css("#sheet"), "2000\t1\r\n2100\t\r\n2400\t5\r\n")
-  expect column_of(tab, 0)[8..] == ["2000", "2100", "2400"]
-  expect column_of(tab, 1)[8..] == ["1", "2", "5"]
-}
-
-test "a paste that's too wide, or has a bad cell, changes nothing" {
-  tab = open_tab("/")
-  before = tab.texts(css(".figure"))
-  tab.click(cell(1, 4))
-  tab.paste(css("#sheet"), each("1\t2\t3", "1\t2\n3\tx"))
-  expect tab.texts(css(".figure")) == before and problem(tab) != ""
 }
 
 test "failures are listed, and marked where their intervals end" {
@@ -156,13 +113,6 @@ test "every table fits a phone" {
 test "random use never breaks the page" {
   set_time_limit(120s)
   open_tab("/").run_random_steps(120)
-}
-
-test "a block that's pasted into an open cell still goes to the table" {
-  tab = open_tab("/")
-  tab.double_click(cell(1, 1))
-  tab.paste("Cell value", "1\n2")
-  expect column_of(tab, 1)[..4] == ["0", "1", "2", "11"] and not tab.is_visible("Cell value")
 }
 
 test "the cursor reaches the end of a long table, and an edit outlasts being scrolled away" {

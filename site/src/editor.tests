@@ -2,8 +2,7 @@ import test_tabs { BrowserTab, css, open_tab, wait }
 import ./formats { plan_file }
 import ./samples { single }
 import ./steps {
-  cell, choose_failure, chosen_cell, column_of, is_in_table, open_file, open_with, press_keys,
-  row_of, tick_box, type_in,
+  cell, choose_failure, chosen_cell, column_of, open_file, open_with, press_keys, row_of, type_in,
 }
 
 with test_tabs
@@ -77,106 +76,6 @@ test "whatever an entry is left for, it's either in the plan or said to be dropp
     expect (tab.stored(:unsent, "plan") else "").contains("0.007") == is_good
     expect tab.has_text(css("body"), "That entry wasn't kept.") != is_good
   }
-}
-
-test "a negative current that's copied can be pasted into an open cell" {
-  tab = open_tab("/")
-  tab.click(cell(5, 1))
-  tab.press("ctrl+c")
-  tab.double_click(cell(4, 3))
-  tab.paste("Cell value", tab.copied() else "")
-  tab.press("enter")
-  expect column_of(tab, 3)[4] == "-5"
-}
-
-test "whatever a cell holds, its copy goes into an open cell as the same text" {
-  set_time_limit(120s)
-  tab = open_tab("/")
-  tab.click("Coils")
-  for text in ["5", "-1.5", "+U", "=U", "@U", `12" coil`, `"U"`, "U, L; V", "Ω₁"] {
-    type_in(tab, 0, 0, text)
-    press_keys(tab, "enter up ctrl+c")
-    type_in(tab, 2, 0, "«»")
-    tab.press("left")
-    tab.paste("Cell value", tab.copied() else "")
-    tab.press("!")
-    expect tab.value("Cell value") == "«{text}!»"
-    tab.press("escape")
-  }
-}
-
-// A test's tab has neither Caps Lock nor another layout, so these events are made by hand.
-test "Ctrl+C and Ctrl+A work with Caps Lock on, or on a Russian keyboard" {
-  (key, code, letter) = each(("C", "KeyC", "c"), ("A", "KeyA", "a"), ("ф", "KeyA", "a"))
-  expect is_shortcut(KeyEvent { key, code, ctrl: true }, letter)
-  expect not is_shortcut(KeyEvent { key, code }, letter)
-}
-
-test "Tab passes a cell that's left alone, and goes on to the next row" {
-  tab = open_tab("/")
-  tab.click(cell(5, 1))
-  press_keys(tab, "5 tab tab 6 enter")
-  expect row_of(tab, 5) == ["5", "1", "6", "-7", "7"]
-  tab.click(cell(5, 5))
-  press_keys(tab, "6 tab tab - 1 5 enter")
-  expect (row_of(tab, 5)[4], column_of(tab, 0)[6], row_of(tab, 6)[0]) == ("6", "1500", "-15")
-  tab.click(cell(6, 0))
-  tab.press("shift+tab")
-  expect chosen_cell(tab) == cell(5, 5) and is_in_table(tab)
-  press_keys(tab, "escape tab")
-  expect not is_in_table(tab)
-}
-
-test "a new row with a blank is typed whole, and none of it reaches the tick" {
-  tab = open_tab("/")
-  for button in ["New", "Blank shot on these coils", "Coils", "Add coil", "Add coil", "Currents"] {
-    tab.click(button)
-  }
-
-  tab.click(cell(2, 0))
-  press_keys(tab, "2 0 0 tab tab 2 tab 3 tab 4 tab 5 tab 6 tab 7 enter")
-  expect column_of(tab, 0) == ["0", "100", "200"]
-  expect row_of(tab, 2) == ["0", "2", "3", "4", "5", "6", "7"]
-  expect tab.count(css("#cell-2-1 .implied")) == 1 and tab.value(tick_box) == "1"
-}
-
-test "Escape lets Tab leave only if nothing comes between them, and it dropped no entry" {
-  set_time_limit(120s)
-  tab = open_tab("/")
-  tab.click(cell(5, 1))
-  match each("click", "focus", "held") {
-    "click" => {
-      tab.press("escape")
-      tab.click(cell(5, 1))
-    }
-    "focus" => {
-      tab.press("escape")
-      for target in [tick_box, css("#sheet")] { tab.focus(target) }
-    }
-    else => {
-      tab.press("5")
-      tab.key_down("escape")
-      tab.key_repeat("escape")
-      tab.key_up("escape")
-    }
-  }
-
-  tab.press("tab")
-  expect chosen_cell(tab) == cell(5, 2) and is_in_table(tab)
-  tab.press("escape")
-  tab.key_down("shift")
-  tab.press("tab")
-  expect chosen_cell(tab) == cell(5, 2) and not is_in_table(tab)
-}
-
-test "a side arrow ends an entry that was typed over, and moves the caret in one that was opened" {
-  tab = open_tab("/")
-  tab.click(cell(5, 1))
-  press_keys(tab, "5 right 6 right 7 left 8 enter")
-  expect row_of(tab, 5) == ["5", "8", "7", "-7", "7"]
-  tab.click(cell(6, 1))
-  press_keys(tab, "f2 left 0 enter")
-  expect row_of(tab, 6)[0] == "-106"
 }
 
 test "after one click on the chosen cell, typing or pasting replaces its number" {

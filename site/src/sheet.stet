@@ -4,6 +4,8 @@ import ./cell_views { Contents, Heading }
 import ./draft
 import ./editor
 import ./selection
+import ./table_clipboard
+import ./table_keys
 
 // This runs for as long as the button is down, even if it's let go outside the table.
 action drag() {
@@ -23,10 +25,10 @@ pub view Sheet() {
       aria-multiselectable="true"
       aria-label={selection.open_table.title}
       aria-activedescendant="cell-{@cursor.line}-{@cursor.column}"
-      on.paste={editor.paste(event)}
-      on.keydown={editor.press(event)}
-      on.pointerdown={editor.forget_escape()}
-      on.blur={editor.forget_escape()}
+      on.paste={table_clipboard.paste(event)}
+      on.keydown={table_keys.press(event)}
+      on.pointerdown={table_keys.forget_escape()}
+      on.blur={table_keys.forget_escape()}
     >
       <thead>
         <tr>
