@@ -1,46 +1,61 @@
-// The edit that's under way in the open table.
+// The edit that's under way in the open table, and the changes that the table makes to the plan.
 import extra/data_table/cells { Cell }
-import widgets/toasts
 import ./draft
 import ./entries { Entry, Mistake }
 import ./plan { Plan }
 import ./selection
 import ./tables { not_editable }
+import ./typing { Typing }
 
-pub var editing: Cell? = none
+// `is_opened` says that the cell was opened for editing, and not just typed over.
+pub data Edit { cell: Cell, is_opened: Bool, typing: Typing }
 
-// What's in the open cell, which is none until something is typed there.
-pub var typed: Text? = none
+pub var under_way: Edit? = none
 
-// Whether the cell was opened for editing, and not just typed over.
-pub var is_opened = false
+// Why the latest change was refused, if no cell was open for it.
+var complaint: Text? = none
 
-// Why the latest entry was refused.
-pub var problem: Text? = none
+// Every cell asks for this, and isn't drawn again for each key, as it would be for `under_way`.
+pub live open_cell: Cell? = @under_way?.cell
 
-pub fn set_typed(text: Str) { @typed = text }
+pub live problem: Text? = if @under_way is some(open) { open.typing.refusal } else { @complaint }
 
-pub fn complain(why: Str) { @problem = why }
+pub fn complain(why: Str) {
+  if edit @under_way is some(open) { open.typing.refusal = why } else { @complaint = why }
+}
 
-// With no `first_key`, this opens the cell for editing, with what it has now.
-pub fn begin(first_key: Str? = none) {
-  @is_opened = first_key is none
-  if @editing is not none { return }
-  if selection.open_table.is_calculated() {
-    @problem = not_editable
-    return
+// Opens the chosen cell for editing, with what it has now.
+pub fn open_for_editing() {
+  if edit @under_way is some(open) {
+    open.is_opened = true
+  } else {
+    begin(Edit { cell: selection.cursor, is_opened: true, typing: Typing {} })
   }
+}
 
-  (@editing, @typed, @problem) = (selection.cursor, first_key, none)
+pub fn type_over(first_key: Str) {
+  begin(Edit { cell: selection.cursor, is_opened: false, typing: Typing { text: first_key } })
+}
+
+fn begin(next: Edit) {
+  if selection.open_table.is_calculated() { return complain(not_editable) }
+  (@under_way, @complaint) = (next, none)
 
   // A row that's far out of sight isn't drawn, so it would have no field to take the next keys.
   selection.scroll_to_cursor()
 }
 
-pub fn cancel() { (@editing, @typed, @problem) = (none, none, none) }
+// A refusal stays in sight while the entry is being corrected.
+pub fn set_typed(text: Str) {
+  if edit @under_way is some(open) { open.typing.text = text }
+}
 
-pub fn take_back_typing() {
-  if @is_opened { (@typed, @problem) = (none, none) } else { cancel() }
+pub fn cancel() { (@under_way, @complaint) = (none, none) }
+
+// A cell that was only typed over closes when that typing is taken back.
+pub fn handle_undo_keys(event: KeyEvent) {
+  if edit @under_way is some(open) { open.typing.handle_undo_keys(event) }
+  if @under_way is some(open) and not (open.is_opened or open.typing.is_half_typed()) { cancel() }
 }
 
 // An edit or a complaint is about one table of one plan, and mustn't outlast either.
@@ -53,7 +68,7 @@ task drop_stale_edit {
 // Makes a change to the plan, or else returns false and says why not.
 pub fn attempt(change: fn(Plan) -> Plan fails Mistake) -> Bool {
   next = change(draft.plan) catch mistake {
-    @problem = mistake.message
+    complain(mistake.message)
     return false
   }
 
@@ -69,17 +84,13 @@ pub fn enter(entries: [Entry]) {
 
 // An entry that's refused stays open, so that it can be corrected.
 pub fn keep() {
-  cell = @editing else return
-  text = @typed else return cancel()
-  enter([Entry { line: cell.line, column: cell.column, text }])
+  open = @under_way else return
+  text = open.typing.text else return cancel()
+  enter([Entry { line: open.cell.line, column: open.cell.column, text }])
 }
 
-// A refused entry can't stay once the person has moved on, or it would pass for part of the plan.
-// That's said in a toast, since what they've moved on to may clear `problem`.
 pub fn leave() {
   keep()
-  if @editing is not none and @problem is some(why) {
-    toasts.show("That entry wasn't kept. {why}", kind: :error, duration: 15s)
-    cancel()
-  }
+  if edit @under_way is some(refused) { refused.typing.abandon() }
+  @under_way = none
 }

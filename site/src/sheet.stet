@@ -68,14 +68,14 @@ view SheetCell(cell: Cell, text: Str, is_current: Bool, is_selected: Bool) {
   fn point(event: PointerEvent) {
     (@was_current, @is_by_finger) = (is_current and not event.shift, event.touch)
     drag()
-    if editor.editing != cell { editor.leave() }
+    if editor.open_cell != cell { editor.leave() }
     selection.go_to(cell, extend: event.shift)
   }
 
   // A finger has no Enter or F2 to press, so one tap opens the current cell. A mouse takes two
   // clicks.
   fn finish_click(event: PointerEvent) {
-    if @was_current and (@is_by_finger or event.click_count > 1) { editor.begin() }
+    if @was_current and (@is_by_finger or event.click_count > 1) { editor.open_for_editing() }
   }
 
   <td
@@ -85,19 +85,19 @@ view SheetCell(cell: Cell, text: Str, is_current: Bool, is_selected: Bool) {
     aria-selected={is_selected}
     on.pointerdown={point(event)}
     on.pointerenter={
-      if drag.running and editor.editing is none { selection.go_to(cell, extend: true) }
+      if drag.running and editor.open_cell is none { selection.go_to(cell, extend: true) }
     }
     on.click={finish_click(event)}
   >
     <Contents cell={cell} text={text}/>
-    if editor.editing == cell {
+    if editor.open_cell == cell {
       <input
         id="cell-value"
         aria-label="Cell value"
         autocomplete="off"
         autofocus
         aria-invalid={editor.problem is not none}
-        value={editor.typed else text}
+        value={editor.under_way?.typing.text else text}
         on.input={editor.set_typed(value)}
         on.blur={editor.leave()}
       />

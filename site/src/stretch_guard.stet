@@ -9,7 +9,7 @@ import ./report { Check }
 import ./selection
 import ./stretch_length { stretch_length }
 import ./tables { Table }
-import ./tick
+import ./tick_box
 import ./units { Span }
 
 // The stretch that's forecast, which has no `extra` while the button is disabled.
@@ -45,7 +45,10 @@ pub helper stretch_guard(interval: Size, length: stretch_length) {
   }
 
   fn press_now() -> Press {
-    Press { offer: @offer, has_entry: editor.editing is not none or tick.typed is not none }
+    Press {
+      offer: @offer,
+      has_entry: editor.open_cell is not none or tick_box.typing.is_half_typed(),
+    }
   }
 
   pub fn begin_press() { @press = press_now() }
@@ -62,7 +65,7 @@ pub helper stretch_guard(interval: Size, length: stretch_length) {
 
     // Not every way of pressing a button moves the focus.
     editor.leave()
-    tick.leave()
+    tick_box.leave()
     if began.offer == @offer { return }
     event.prevent_default()
     if began.has_entry { @entry_kept_in = @situation }
@@ -71,7 +74,7 @@ pub helper stretch_guard(interval: Size, length: stretch_length) {
   // A new tick can rewrap the answer and move the button from under the pointer. So a half-typed
   // one holds on to the focus, and is kept as the press finishes.
   pub fn hold_focus(event: PointerEvent) {
-    if tick.typed is not none { event.prevent_default() }
+    if tick_box.typing.is_half_typed() { event.prevent_default() }
   }
 }
 

@@ -2,7 +2,7 @@
 import ./cure { shortest_cure }
 import ./draft
 import ./tick
-import ./undo_keys
+import ./typing { Typing }
 import ./units { Span }
 
 // Where the length in the box comes from. `typed` may have been picked on the curve. The page's
@@ -11,20 +11,20 @@ pub type Length = own_cure | for_all | typed(Text)
 
 pub helper stretch_length(own: Size, interval: Size) {
   var length = Length.own_cure
-
-  // What Ctrl+Z goes back to, while a length is half typed.
-  var before_typing: Length? = none
+  var typing = Typing {}
 
   live every_coil: List<Size> = List.filled_by(draft.plan.coils.size, coil => coil)
   pub live cure = shortest_cure(draft.plan, [own], interval, tick: tick.in_force)
   pub live cure_for_all = shortest_cure(draft.plan, @every_coil, interval, tick: tick.in_force)
   pub live suggested: Span = if @cure is :stretch(found) { found } else { 0 }
 
-  pub live text: Text = match @length {
+  live kept_text: Text = match @length {
     :typed(typed) => typed
     :for_all if @cure_for_all is :stretch(for_all) and for_all > 0 => "{for_all}"
     else => if @suggested > 0 { "{@suggested}" } else { "" }
   }
+
+  pub live text: Text = @typing.text else @kept_text
 
   // The milliseconds to add, which are none unless the box has a length that fits.
   pub live extra = read_stretch(@text, draft.plan.room())
@@ -35,18 +35,13 @@ pub helper stretch_length(own: Size, interval: Size) {
     choose(:own_cure)
   }
 
-  pub fn choose(chosen: Length) { (@length, @before_typing) = (chosen, none) }
+  pub fn choose(chosen: Length) { (@length, @typing) = (chosen, Typing {}) }
 
-  pub fn set_typed(typed: Str) {
-    @before_typing = @before_typing else @length
-    @length = :typed(typed)
-  }
+  pub fn set_typed(typed: Str) { @typing.text = typed }
 
-  pub fn press(event: KeyEvent) {
-    if @before_typing is some(earlier) and undo_keys.takes_back_typing(event) { choose(earlier) }
-  }
+  pub fn press(event: KeyEvent) { @typing.handle_undo_keys(event) }
 
-  pub fn leave() { @before_typing = none }
+  pub fn leave() { choose(:typed(@typing.text else return)) }
 }
 
 fn read_stretch(text: Str, room: Span) -> Span? {

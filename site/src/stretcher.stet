@@ -5,7 +5,6 @@ import ./forecast { Forecast }
 import ./stretch_curve { StretchCurve }
 import ./stretch_guard { StretchButton, stretch_guard }
 import ./stretch_length { LengthBox, stretch_length }
-import ./tick
 import ./tick_box { TickBox }
 
 pub view Stretcher(own: Size, interval: Size) {
@@ -40,7 +39,7 @@ pub view Stretcher(own: Size, interval: Size) {
       <StretchButton guard={@guard}/>
     </form>
   </div>
-  if tick.problem is some(why) { <p class="danger" role="alert">{why}</p> }
+  if tick_box.typing.refusal is some(why) { <p class="danger" role="alert">{why}</p> }
   if @guard.needs_second_press {
     <p class="kept warning" role="alert">"Your entry was kept. Press Stretch again."</p>
   }

@@ -19,8 +19,8 @@ fn paste_in_field(event: TextEvent, text: Str) {
   if text.trim() == event.text.trim() { return }
   (from, to) = event.selection else panic("a text field has a selection")
   event.prevent_default()
-  cell = editor.editing else panic("only an open cell has a field")
-  shown = editor.typed else selection.texts[cell.line][cell.column]
+  open = editor.under_way else panic("only an open cell has a field")
+  shown = open.typing.text else selection.texts[open.cell.line][open.cell.column]
   before_caret = "{shown[..from]}{text}"
   editor.set_typed("{before_caret}{shown[to..]}")
   Window.place_caret("cell-value", before_caret)

@@ -6,7 +6,6 @@ import ./entries { spread }
 import ./selection
 import ./table_clipboard
 import ./tables { after_tab }
-import ./undo_keys
 
 const lines_per_page = 10
 
@@ -23,14 +22,14 @@ fn move(direction: Move, extend: Bool = false) {
 pub fn press(event: KeyEvent) {
   // Shift goes down by itself on the way to Shift+Tab.
   if event.key == "Shift" { return }
-  is_idle_escape = event.key == "Escape" and editor.editing is none and not event.repeat
+  is_idle_escape = event.key == "Escape" and editor.open_cell is none and not event.repeat
 
   if (shortcuts.keys_of(event) else "") is "tab" | "shift+tab" {
     press_tab(event)
-  } else if editor.editing is none {
-    press_in_table(event)
+  } else if editor.under_way is some(open) {
+    press_in_field(event, open.is_opened)
   } else {
-    press_in_field(event)
+    press_in_table(event)
   }
 
   @can_tab_out = is_idle_escape
@@ -40,7 +39,7 @@ pub fn press(event: KeyEvent) {
 fn press_tab(event: KeyEvent) {
   if @can_tab_out { return }
   editor.keep()
-  if editor.editing is not none { return event.prevent_default() }
+  if editor.open_cell is not none { return event.prevent_default() }
   next = after_tab(selection.cursor, selection.last, event.shift) else return
   event.prevent_default()
   selection.go_to(next)
@@ -56,7 +55,7 @@ fn press_in_table(event: KeyEvent) {
   if move_for(event.key, is_command, false) is some(direction) and not event.alt {
     move(direction, extend: event.shift)
   } else if event.key is "Enter" | "F2" {
-    editor.begin()
+    editor.open_for_editing()
   } else if event.key is "Delete" | "Backspace" {
     editor.enter(spread([[""]], selection.block))
   } else if is_shortcut(event, "c") {
@@ -67,7 +66,7 @@ fn press_in_table(event: KeyEvent) {
   } else if event.key == "Escape" {
     editor.cancel()
   } else if event.key.char_count() == 1 and not is_command {
-    editor.begin(event.key)
+    editor.type_over(event.key)
   } else {
     return
   }
@@ -75,23 +74,20 @@ fn press_in_table(event: KeyEvent) {
   event.prevent_default()
 }
 
-fn press_in_field(event: KeyEvent) {
-  if editor.typed is not none and undo_keys.takes_back_typing(event) {
-    return editor.take_back_typing()
-  }
-
+fn press_in_field(event: KeyEvent, is_opened: Bool) {
+  editor.handle_undo_keys(event)
   direction: Move = match event.key {
     "Enter" => if event.shift { :up } else { :down }
     "ArrowUp" => :up
     "ArrowDown" => :down
-    "ArrowLeft" if not editor.is_opened => :back
-    "ArrowRight" if not editor.is_opened => :forward
-    "F2" => return editor.begin()
+    "ArrowLeft" if not is_opened => :back
+    "ArrowRight" if not is_opened => :forward
+    "F2" => return editor.open_for_editing()
     "Escape" => return editor.cancel()
     else => return
   }
 
   event.prevent_default()
   editor.keep()
-  if editor.editing is none { move(direction) }
+  if editor.open_cell is none { move(direction) }
 }

@@ -3,7 +3,7 @@
 import widgets/shortcuts
 import ./draft
 
-type Command = undo | redo
+pub type Command = undo | redo
 
 table command_for(keys: Str) -> Command? {
   "mod+z"                  => :undo
@@ -11,7 +11,8 @@ table command_for(keys: Str) -> Command? {
   else                     => none
 }
 
-fn intercept(event: KeyEvent) -> Command? {
+// If the key is for Undo or Redo, this returns which, and lets it go no further.
+pub fn intercept(event: KeyEvent) -> Command? {
   command = try command_for(try shortcuts.keys_of(event))
   event.prevent_default()
   event.stop_propagation()
@@ -25,10 +26,6 @@ pub fn press(event: KeyEvent) {
     :redo => draft.redo()
   }
 }
-
-// For a field that's half typed, which keeps these keys from the plan. Returns whether it should
-// take its typing back.
-pub fn takes_back_typing(event: KeyEvent) -> Bool { intercept(event) == :undo }
 
 // The browser's menus lead to its undo too.
 pub fn refuse_browser_undo(event: TextEvent) {
