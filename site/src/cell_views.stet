@@ -1,6 +1,7 @@
 // What's drawn inside each table's cells.
 import icons { Icon }
 import extra/data_table/cells { Cell }
+import ./coil_columns { CoilColumn }
 import ./currents { is_typed_outside }
 import ./draft
 import ./figures { exact }
@@ -58,13 +59,8 @@ pub view Contents(cell: Cell, text: Str) {
   } else if table is :coils | :couplings and cell.column == 0 {
     <div class="value figure"><CoilName coil={cell.line}/></div>
   } else if table is :coils and text.is_empty() {
-    <div class="value implied">
-      if cell.column == 4 {
-        {exact(draft.plan.coils[cell.line].lowest_voltage())}
-      } else {
-        "no limit"
-      }
-    </div>
+    meaning = CoilColumn.all[cell.column].meaning_of_blank(draft.plan.coils[cell.line])
+    <div class="value implied">{meaning else panic("this column can't be left blank")}</div>
   } else {
     <div class="value figure">{text}</div>
   }

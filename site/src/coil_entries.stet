@@ -1,16 +1,8 @@
 // Turns entries in the tables of coils and couplings into a new plan.
-import ./entries { Entry, Mistake, checked, read_decimal }
-import ./plan { Coil, Name, Plan }
-import ./units {
-  ForwardKiloamps, Kilojoules, Millihenries, Milliohms, Millionths, ReverseKiloamps, ReverseVolts,
-  Thousandths, Volts,
-}
-
-fn refuse(message: Str) -> never { fail Mistake { message } }
-
-fn refuse_end(rating: Str, bounds: Str) -> never {
-  refuse("A range has to include zero, and a {rating} is from {bounds}.")
-}
+import ./coil_columns { CoilColumn }
+import ./entries { Entry, Mistake, checked, read_decimal, refuse }
+import ./plan { Plan }
+import ./units { Millihenries, Millionths }
 
 fn check_lines(plan: Plan, entries: [Entry]) {
   if entries.any(entry => entry.line >= plan.coils.size) {
@@ -18,43 +10,11 @@ fn check_lines(plan: Plan, entries: [Entry]) {
   }
 }
 
-fn read_rating(text: Str) -> Thousandths {
-  read_decimal<Thousandths>(text) else refuse("That number is far too large.")
-}
-
-fn set_rating(edit coil: Coil, column: Size, text: Str) {
-  match column {
-    4 if text.is_blank() => coil.min_voltage = none
-    5 if text.is_blank() => coil.min_current = none
-    6 if text.is_blank() => coil.max_current = none
-    else => set_number(edit coil, column, read_rating(text))
-  }
-}
-
-fn set_number(edit coil: Coil, column: Size, number: Thousandths) {
-  match column {
-    1 => coil.resistance = Milliohms.of(number) else refuse("A resistance is from 0 to 100000 mΩ.")
-    2 => coil.max_voltage = Volts.of(number) else refuse_end("highest voltage", "0 to 1000000 V")
-    3 => coil.max_heat = Kilojoules.of(number) else refuse("A limit is above 0, up to 1e9 kJ.")
-    4 => coil.min_voltage =
-      ReverseVolts.of(number) else refuse_end("lowest voltage", "-1000000 to 0 V")
-    5 => coil.min_current =
-      ReverseKiloamps.of(number) else refuse_end("lowest current", "-20000 to 0 kA")
-    else => coil.max_current =
-      ForwardKiloamps.of(number) else refuse_end("highest current", "0 to 20000 kA")
-  }
-}
-
 pub fn with_coils(plan: Plan, entries: [Entry]) -> Plan fails Mistake {
   check_lines(plan, entries)
   var coils = plan.coils
   for entry in entries {
-    edit coil = coils[entry.line]
-    if entry.column == 0 {
-      coil.name = Name.of(entry.text.trim()) else refuse("A coil needs a short name, such as PF4.")
-    } else {
-      set_rating(edit coil, entry.column, entry.text)
-    }
+    CoilColumn.all[entry.column].set(edit coils[entry.line], entry.text)
   }
 
   checked(coils, plan.rows)

@@ -9,6 +9,8 @@ pub data Entry { line: Size, column: Size, text: Text }
 // Says what's wrong in a sentence for the person who typed it.
 pub data Mistake { message: Text }
 
+pub fn refuse(message: Str) -> never { fail Mistake { message } }
+
 // Lays pasted cells over a table. A single value fills the block, and any more go in from its
 // corner.
 pub fn spread(values: [List<Text>], block: Block) -> List<Entry> {

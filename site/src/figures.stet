@@ -1,4 +1,5 @@
 // How numbers are written on the page.
+import ./units { Thousandths }
 
 // Drops the zeros that end a fraction, so that 12.500 is 12.5 and 20.000 is 20.
 pub fn trimmed(number: Str) -> Text {
@@ -10,6 +11,10 @@ pub fn trimmed(number: Str) -> Text {
 }
 
 pub fn exact<D: Decimal>(number: D) -> Text { trimmed(number.text()) }
+
+pub fn exact_or_blank(cell: Thousandths?) -> Text {
+  if cell is some(number) { exact(number) } else { "" }
+}
 
 pub fn tenths(value: F64) -> Text {
   text = value.to_fixed(1)

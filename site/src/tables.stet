@@ -1,12 +1,12 @@
 // The tables that the page can show, each as the plain text that's edited in it or copied from it.
 import extra/data_table/cells { Cell }
+import ./coil_columns { CoilColumn }
 import ./coil_entries { with_coils, with_couplings }
 import ./entries { Entry, Mistake, with_currents }
-import ./figures { exact }
+import ./figures { exact, exact_or_blank }
 import ./plan { Coil, Plan, Row }
 import ./ranges { voltage_range }
 import ./report { Limit, Report }
-import ./units { Thousandths }
 import ./wording { gauge_for, interval_name }
 
 pub table Table | title: Str {
@@ -37,15 +37,7 @@ pub fn Table.headings(self, plan: Plan) -> List<Text> {
   match self {
     :currents => ["Time (ms)"] + names
     :voltages | :heating => ["Interval (ms)"] + names
-    :coils => [
-      "Coil",
-      "Resistance (mΩ)",
-      "Highest voltage (V)",
-      "Heat limit (kJ)",
-      "Lowest voltage (V)",
-      "Lowest current (kA)",
-      "Highest current (kA)",
-    ]
+    :coils => CoilColumn.all.map(column => column.heading)
     :couplings => ["Coil"] + names
   }
 }
@@ -76,15 +68,7 @@ pub fn Table.texts(self, plan: Plan, report: Report) -> List<List<Text>> {
     :currents => plan.rows.map(row_texts) + [List.filled(plan.coils.size + 1, Text(""))]
     :voltages => result_texts(plan, report, :voltage)
     :heating => result_texts(plan, report, :heat)
-    :coils => plan.coils.map(coil => [
-      coil.name,
-      exact(coil.resistance),
-      exact(coil.max_voltage),
-      exact(coil.max_heat),
-      cell_text(coil.min_voltage),
-      cell_text(coil.min_current),
-      cell_text(coil.max_current),
-    ])
+    :coils => plan.coils.map(coil => CoilColumn.all.map(column => column.text_for(coil)))
     :couplings =>
       plan.coils.map(coil => [Text(coil.name)] + coil.couplings.map(mutual => exact(mutual)))
   }
@@ -101,10 +85,8 @@ fn result_texts(plan: Plan, report: Report, limit: Limit) -> List<List<Text>> {
   })
 }
 
-fn row_texts(row: Row) -> List<Text> { ["{row.time}"] + row.currents.map(cell => cell_text(cell)) }
-
-fn cell_text(cell: Thousandths?) -> Text {
-  if cell is some(number) { exact(number) } else { "" }
+fn row_texts(row: Row) -> List<Text> {
+  ["{row.time}"] + row.currents.map(cell => exact_or_blank(cell))
 }
 
 pub fn Table.entered(self, plan: Plan, entries: [Entry]) -> Plan fails Mistake {
