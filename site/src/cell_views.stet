@@ -4,21 +4,20 @@ import extra/data_table/cells { Cell }
 import ./coil_columns { CoilColumn }
 import ./currents { is_typed_outside }
 import ./draft
-import ./figures { exact }
 import ./plan { Coil }
 import ./ranges { voltage_range }
-import ./report { Limit, Reading }
+import ./report { Check, Limit, Reading }
 import ./selection
-import ./wording { Gauge, gauge_for }
+import ./wording { Gauge, current_figure, gauge_for }
 
 pub view CoilName(coil: Size) {
   <span class="name coil-{coil % 8}">{draft.plan.coils[coil].name}</span>
 }
 
 pub view LimitIcon(limit: Limit) {
-  <span class="mark mark-{limit.noun}" role="img" aria-label="Over its {limit.noun} limit">
+  <span class="mark mark-{limit.name}" role="img" aria-label="Over its {limit.name} limit">
     match limit {
-      :first_current | :current => <Icon name={icons.gauge}/>
+      :current => <Icon name={icons.gauge}/>
       :voltage => <Icon name={icons.zap}/>
       :heat => <Icon name={icons.flame}/>
     }
@@ -48,8 +47,8 @@ pub view Contents(cell: Cell, text: Str) {
       :voltages => <Voltages coil={coil} reading={reading}/>
       :heating => <Heating gauge={gauge_for(coil, reading, :heat)}/>
       else => <Current
+        check={Check.of_current(cell.line, cell.column - 1)}
         reading={reading}
-        is_first={cell.line == 0}
         is_blank={text.is_empty()}
         is_outside={is_typed_outside(draft.plan, cell.column - 1, cell.line)}
       />
@@ -67,15 +66,14 @@ pub view Contents(cell: Cell, text: Str) {
 }
 
 // A row has the marks of the interval that leads up to it, so the first has only its current's.
-view Current(reading: Reading, is_first: Bool, is_blank: Bool, is_outside: Bool) {
-  current = reading.ramp.current(if is_first { :start } else { :finish })
-  is_over = not is_first and (reading.is_over_voltage or reading.is_too_hot)
+view Current(check: Check, reading: Reading, is_blank: Bool, is_outside: Bool) {
+  is_over = not check.is_first_row and (reading.is_over_voltage or reading.is_too_hot)
 
   <div class="value" class.implied={is_blank} class.over={is_over or is_outside}>
     if is_outside { <LimitIcon limit={:current}/> }
     if is_over and reading.is_over_voltage { <LimitIcon limit={:voltage}/> }
     if is_over and reading.is_too_hot { <LimitIcon limit={:heat}/> }
-    <span class="figure">{exact(current)}</span>
+    <span class="figure">{current_figure(check, reading)}</span>
   </div>
 }
 

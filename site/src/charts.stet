@@ -2,7 +2,7 @@
 import ./cell_views { CoilName }
 import ./draft
 import ./plot { Axis, Plot, Trace }
-import ./report { Check, Limit }
+import ./report { Check }
 import ./scale { Scale }
 import ./selection
 import ./traces { Quantity, time_at }
@@ -48,8 +48,11 @@ view Chart(quantity: Quantity) {
 
   fn pick(time: F64) {
     interval = draft.plan.rows[1..draft.plan.rows.size - 1].count(row => F64(row.time) < time)
-    kept: Limit = if @check.limit is :first_current { :current } else { @check.limit }
-    selection.inspect(Check { interval, coil: @check.coil, limit: quantity.limit else kept })
+    selection.inspect(Check {
+      interval,
+      coil: @check.coil,
+      limit: quantity.limit else @check.limit,
+    })
   }
 
   <h3>
@@ -90,9 +93,7 @@ view Chart(quantity: Quantity) {
 // the dashed lines aren't its own coil's limits, since it may then be between them.
 view Flag(quantity: Quantity, failure: Check, levels: Scale, is_hollow: Bool) {
   reading = draft.report.readings[failure.interval][failure.coil]
-  is_at_start =
-    failure.limit is :first_current or (failure.limit is :voltage and reading.worse_end is :start)
-  along = if is_at_start { 0.0 } else { 1.0 }
+  along = if failure.end_in(reading) is :start { 0.0 } else { 1.0 }
 
   <button
     class="plain flag"

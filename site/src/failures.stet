@@ -44,10 +44,11 @@ fn choose(failure: Check) {
 
 view FailureButton(failure: Check) {
   coil = draft.plan.coils[failure.coil]
-  (figure, rating) = if failure.limit.is_current() {
-    (current_figure(draft.report, failure), current_rating(coil))
+  reading = draft.report.readings[failure.interval][failure.coil]
+  (figure, rating) = if failure.limit is :current {
+    (current_figure(failure, reading), current_rating(coil))
   } else {
-    gauge = gauge_for(coil, draft.report.readings[failure.interval][failure.coil], failure.limit)
+    gauge = gauge_for(coil, reading, failure.limit)
     (gauge.figure(), gauge.rating())
   }
 

@@ -21,11 +21,9 @@ pub view Inspector() {
       <div class="segmented" role="group" aria-label="Limit">
         <button
           class="small"
-          aria-pressed={@check.limit.is_current()}
+          aria-pressed={@check.limit is :current}
           on.click={
-            if not @check.limit.is_current() {
-              selection.inspect(Check { ..@check, limit: :current })
-            }
+            if @check.limit is not :current { selection.inspect(@check.with_limit(:current)) }
           }
         >
           "Current"
@@ -33,21 +31,21 @@ pub view Inspector() {
         <button
           class="small"
           aria-pressed={@check.limit is :voltage}
-          on.click={selection.inspect(Check { ..@check, limit: :voltage })}
+          on.click={selection.inspect(@check.with_limit(:voltage))}
         >
           "Voltage"
         </button>
         <button
           class="small"
           aria-pressed={@check.limit is :heat}
-          on.click={selection.inspect(Check { ..@check, limit: :heat })}
+          on.click={selection.inspect(@check.with_limit(:heat))}
         >
           "Heat"
         </button>
       </div>
     </header>
     match @check.limit {
-      :first_current | :current => <CurrentDetails check={@check}/>
+      :current => <CurrentDetails check={@check}/>
       :voltage => <VoltageDetails own={@check.coil} interval={@check.interval}/>
       :heat => <HeatDetails own={@check.coil} interval={@check.interval}/>
     }
@@ -56,13 +54,13 @@ pub view Inspector() {
 
 view CurrentDetails(check: Check) {
   (coil, row) = (draft.plan.coils[check.coil], draft.plan.rows[check.row()])
-  ramp = draft.report.readings[check.interval][check.coil].ramp
+  reading = draft.report.readings[check.interval][check.coil]
   is_failure = is_typed_outside(draft.plan, check.coil, check.row())
 
   <dl>
     <div class="dial" class.over={is_failure}>
       <dt>"At {row.time} ms"</dt>
-      <dd class="reading">"{current_figure(draft.report, check)} kA"</dd>
+      <dd class="reading">"{current_figure(check, reading)} kA"</dd>
     </div>
     <div class="dial">
       <dt>"Allowed"</dt>
@@ -76,7 +74,7 @@ view CurrentDetails(check: Check) {
       " No stretch cures it, since a stretch leaves typed currents alone. Type one that's within "
       "{coil.name}'s range."
     </p>
-  } else if check.limit is :current and is_outside_at(coil, ramp, :finish) {
+  } else if is_outside_at(coil, reading.ramp, check.end_in(reading)) {
     <p class="answer">
       "This blank follows a typed current that's outside {coil.name}'s range. That current is the "
       "failure."

@@ -27,23 +27,37 @@ pub fn Reading.peak(self) -> F64 {
   if @worse_end is :start { @start_volts } else { @finish_volts }
 }
 
-// `current` is checked on the row that ends an interval. No interval leads up to the first row, so
-// that has a check of its own, which goes with interval 0.
-pub table Limit | noun: Literal {
-  first_current | "current"
-  current       | "current"
-  voltage       | "voltage"
-  heat          | "heat"
+pub type Limit = current | voltage | heat
+
+// One limit of one coil, in one interval. A current is checked on the row that ends its interval.
+// No interval leads up to the first row, so that has a check of its own, which goes with
+// interval 0.
+pub data Check { interval: Size, coil: Size, limit: Limit, is_first_row: Bool = false }
+  where not is_first_row or (interval == 0 and limit is :current)
+
+pub fn Check.of_current(row: Size, coil: Size) -> Check {
+  claim result.row() == row and result.coil == coil and result.limit is :current
+
+  Check { interval: max(row - 1, 0), coil, limit: :current, is_first_row: row == 0 }
 }
-
-pub fn Limit.is_current(self) -> Bool { self is :first_current | :current }
-
-// One limit of one coil, in one interval.
-pub data Check { interval: Size, coil: Size, limit: Limit }
 
 // The row of currents that has the check's mark.
 pub fn Check.row(self) -> Int {
-  if @limit is :first_current { 0 } else { @interval + 1 }
+  if @is_first_row { 0 } else { @interval + 1 }
+}
+
+// The end of its interval that the check's figure is for, given its coil's reading there.
+pub fn Check.end_in(self, reading: Reading) -> End {
+  match @limit {
+    :current => if @is_first_row { :start } else { :finish }
+    :voltage => reading.worse_end
+    :heat => :finish
+  }
+}
+
+// A check of the same coil in the same interval, which is this one if the limit is its own.
+pub fn Check.with_limit(self, limit: Limit) -> Check {
+  if limit == @limit { self } else { Check { interval: @interval, coil: @coil, limit } }
 }
 
 // `readings` has a list for each interval, with a place for each coil. Only this file can make a
@@ -128,8 +142,7 @@ fn read_interval(plan: Plan, interval: Size, heats: [Heat]) -> List<Reading> {
 pub spec fn is_failure(plan: Plan, check: Check) -> Bool {
   (interval, coil) = (check.interval, check.coil)
   interval < plan.interval_count() and coil < plan.coils.size and match check.limit {
-    :first_current => interval == 0 and is_typed_outside(plan, coil, 0)
-    :current => is_typed_outside(plan, coil, interval + 1)
+    :current => is_typed_outside(plan, coil, if check.is_first_row { 0 } else { interval + 1 })
     :voltage => load_on(plan, coil, interval).exceeds(0)
     :heat => is_overheated(plan, coil, interval)
       and (interval == 0 or not is_overheated(plan, coil, interval - 1))
@@ -137,10 +150,7 @@ pub spec fn is_failure(plan: Plan, check: Check) -> Bool {
 }
 
 pub spec fn Check.is_before(self, other: Check) -> Bool {
-  if (@limit is :first_current) != (other.limit is :first_current) {
-    return @limit is :first_current
-  }
-
+  if @is_first_row != other.is_first_row { return @is_first_row }
   if @interval != other.interval { return @interval < other.interval }
   if @coil != other.coil { return @coil < other.coil }
   (@limit, other.limit) is (:current, :voltage) | (:current, :heat) | (:voltage, :heat)
@@ -157,8 +167,7 @@ fn has_failed(plan: Plan, readings: [List<Reading>], check: Check) -> Bool {
   if interval >= plan.interval_count() or coil >= plan.coils.size { return false }
   reading = readings[interval][coil]
   match check.limit {
-    :first_current => interval == 0 and is_typed_outside(plan, coil, 0)
-    :current => is_typed_outside(plan, coil, interval + 1)
+    :current => is_typed_outside(plan, coil, check.row())
     :voltage => reading.is_over_voltage
     :heat => reading.is_too_hot and (interval == 0 or not readings[interval - 1][coil].is_too_hot)
   }
@@ -167,12 +176,9 @@ fn has_failed(plan: Plan, readings: [List<Reading>], check: Check) -> Bool {
 // Whether these are the checks that come before this coil's in this interval, in order.
 spec fn are_checks_before(checks: [Check], plan: Plan, interval: Int, coil: Int) -> Bool {
   are_in_order(checks) and every check: Check {
-    is_earlier = if check.limit is :first_current {
-      check.interval == 0
-    } else {
-      check.interval < interval or (check.interval == interval and check.coil < coil)
-    }
-
+    is_earlier = check.is_first_row
+      or check.interval < interval
+      or (check.interval == interval and check.coil < coil)
     checks.has(check) == (is_earlier and check.coil < plan.coils.size)
   }
 }
@@ -180,14 +186,12 @@ spec fn are_checks_before(checks: [Check], plan: Plan, interval: Int, coil: Int)
 // Every check that a plan has to pass, in order of time.
 fn all_checks(plan: Plan) -> List<Check> {
   claim every check: Check {
-    intervals = if check.limit is :first_current { 1 } else { plan.interval_count() }
-    if check.interval < intervals and check.coil < plan.coils.size { result.has(check) }
+    if check.interval < plan.interval_count() and check.coil < plan.coils.size { result.has(check) }
   }
 
   claim are_in_order(result)
 
-  var all =
-    List.filled_by(plan.coils.size, coil => Check { interval: 0, coil, limit: :first_current })
+  var all = List.filled_by(plan.coils.size, coil => Check.of_current(0, coil))
   for interval in 0..plan.interval_count() {
     for coil in 0..plan.coils.size {
       invariant are_checks_before(all, plan, interval, coil)
@@ -231,7 +235,7 @@ pub fn Report.new(plan: Plan) -> Report {
 // shot, whichever interval it overheats in.
 pub fn Report.value_of(self, check: Check) -> F64 {
   require check.interval < @plan.interval_count() and check.coil < @plan.coils.size
-  require not check.limit.is_current()
+  require check.limit is not :current
   claim identical(result, match check.limit {
     :voltage => load_on(@plan, check.coil, check.interval)
       .at(@readings[check.interval][check.coil].worse_end)
@@ -247,7 +251,7 @@ pub fn Report.value_of(self, check: Check) -> F64 {
 
 // The volts or kilojoules that the check allows.
 pub fn Report.range_of(self, check: Check) -> Range {
-  require check.coil < @plan.coils.size and not check.limit.is_current()
+  require check.coil < @plan.coils.size and check.limit is not :current
 
   coil = @plan.coils[check.coil]
   if check.limit is :voltage { voltage_range(coil) } else { heat_range(coil) }
@@ -256,7 +260,7 @@ pub fn Report.range_of(self, check: Check) -> Range {
 // How large a failure is, which is how far it's outside its range on either side.
 pub fn Report.size_of(self, check: Check) -> F64 {
   require check.interval < @plan.interval_count() and check.coil < @plan.coils.size
-  require not check.limit.is_current()
+  require check.limit is not :current
 
   spec coil = @plan.coils[check.coil]
   spec value = @value_of(check)
@@ -299,8 +303,7 @@ pub proof fn no_failure_is_safe(report: Report, coil: Size, interval: Size, done
   )
 
   prove every row in 0..report.plan.rows.size { not is_typed_outside(report.plan, coil, row) } by {
-    prove not report.failures.has(Check { interval: 0, coil, limit: :first_current })
-    prove not report.failures.has(Check { interval: max(row - 1, 0), coil, limit: :current })
+    prove not report.failures.has(Check.of_current(row, coil))
   }
 
   typed_currents_bound_the_ramp(report.plan, coil, interval, done, whole)

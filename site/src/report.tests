@@ -123,9 +123,9 @@ test "each typed current that the model finds outside is listed, ahead of its co
   var expected = List<Check>()
   for line, row in plan.rows {
     for coil, cell in row.currents {
-      check = Check { interval: max(line - 1, 0), coil, limit: :first_current }
+      check = Check { interval: max(line - 1, 0), coil, limit: :current }
       if cell is not none and model.is_current_outside(plan, coil, F64(row.time)) {
-        expected.push(if line == 0 { check } else { Check { ..check, limit: :current } })
+        expected.push(Check { ..check, is_first_row: line == 0 })
       }
 
       if line > 0 and model.is_over(plan, coil, line - 1) {

@@ -43,22 +43,23 @@ pub fn go_to(cell: Cell, extend: Bool = false) {
 
   interval = min(@open_table.interval_at(cell.line) else return, draft.plan.interval_count() - 1)
   coil = if cell.column == 0 { @inspected.coil } else { cell.column - 1 }
-  @wanted_check = Check { interval, coil, limit: limit_of_interest(cell.line, interval, coil) }
+  @wanted_check = check_of_interest(cell.line, interval, coil)
 }
 
-fn limit_of_interest(line: Size, interval: Size, coil: Size) -> Limit {
+fn check_of_interest(line: Size, interval: Size, coil: Size) -> Check {
   reading = draft.report.readings[interval][coil]
-  match @open_table {
+  has_currents = @open_table is :currents and line < draft.plan.rows.size
+  if has_currents and is_typed_outside(draft.plan, coil, line) {
+    return Check.of_current(line, coil)
+  }
+
+  limit: Limit = match @open_table {
     :heating => :heat
-    :currents if line < draft.plan.rows.size and is_typed_outside(draft.plan, coil, line) => if line
-        == 0 {
-      :first_current
-    } else {
-      :current
-    }
     :currents if reading.is_too_hot and not reading.is_over_voltage => :heat
     else => :voltage
   }
+
+  Check { interval, coil, limit }
 }
 
 pub fn inspect(check: Check) {
@@ -80,7 +81,7 @@ pub fn open(table: Table) {
     else => @inspected.limit
   }
 
-  inspect(Check { ..@inspected, limit })
+  inspect(@inspected.with_limit(limit))
   scroll_to_cursor()
 }
 

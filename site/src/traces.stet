@@ -12,7 +12,7 @@ pub table Quantity | title: Str         | unit: Str         | limit: Limit? {
 }
 
 pub fn Quantity.has_flag_for(self, limit: Limit) -> Bool {
-  if self is :current { limit.is_current() } else { limit == @limit }
+  if self is :current { limit is :current } else { limit == @limit }
 }
 
 pub fn Quantity.limit_lines(self, coil: Coil) -> List<F64> {

@@ -19,7 +19,7 @@ pub data Trial { report: Report, cured: List<Check>, caused: List<Check>, worsen
 // Whether the check fails in that interval, or for heat by the end of the shot.
 spec fn has_problem(plan: Plan, check: Check) -> Bool {
   check.interval < plan.interval_count() and check.coil < plan.coils.size and match check.limit {
-    :first_current | :current => is_failure(plan, check)
+    :current => is_failure(plan, check)
     :voltage => load_on(plan, check.coil, check.interval).exceeds(0)
     :heat => is_overheated(plan, check.coil, plan.interval_count() - 1)
   }
@@ -69,7 +69,7 @@ fn is_visible_rise(from: F64, to: F64, range: Range) -> Bool {
 
 // A typed current has no size to compare, since no stretch changes it.
 fn is_comparable(before: Report, after: Report, check: Check) -> Bool {
-  not check.limit.is_current()
+  check.limit is not :current
     and check.interval < min(before.plan.interval_count(), after.plan.interval_count())
     and check.coil < min(before.plan.coils.size, after.plan.coils.size)
 }
@@ -90,7 +90,7 @@ fn rank_of(before: Report, after: Report, check: Check) -> i128 {
 }
 
 spec fn is_worse(before: Report, after: Report, check: Check) -> Bool {
-  not check.limit.is_current()
+  check.limit is not :current
     and is_failure(before.plan, check)
     and has_problem(after.plan, check)
     and has_grown(before, after, check)
@@ -122,7 +122,7 @@ fn worse_in(after: Report, before: Report) -> List<Check> {
   }
 
   before.failures.filter(
-    failure => not failure.limit.is_current()
+    failure => failure.limit is not :current
       and problems.has(problem_of(failure))
       and has_grown(before, after, failure)
   )
@@ -166,7 +166,7 @@ pub fn Trial.new(before: Report, interval: Size, extra: Span) -> Trial {
 
   // No stretch adds or removes a current failure, and no forecast speaks of one.
   claim every check: Check {
-    if check.limit.is_current() {
+    if check.limit is :current {
       result.report.failures.has(check) == before.failures.has(check)
         and not (result.cured.has(check) or result.caused.has(check) or result.worsened.has(check))
     }

@@ -149,7 +149,7 @@ test "the model agrees with what a stretch is said to make worse, and in what or
   (before, longer) = (Report(plan), plan.stretched(interval, extra))
   var expected = List<(Check, F64)>()
   for failure in before.failures {
-    if failure.limit.is_current() { continue }
+    if failure.limit is :current { continue }
     (from, old_figure, limit) = model_size(plan, failure)
     (to, new_figure, _) = model_size(longer, failure)
     if to > from and old_figure != new_figure { expected.push((failure, (to - from) / limit)) }

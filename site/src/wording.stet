@@ -12,14 +12,13 @@ pub fn interval_name(plan: Plan, interval: Size) -> Text {
 
 // A current goes by its row's time, and the other checks by their interval.
 pub fn when(plan: Plan, check: Check) -> Text {
-  if check.limit.is_current() { return "at {plan.rows[check.row()].time} ms" }
+  if check.limit is :current { return "at {plan.rows[check.row()].time} ms" }
   "{interval_name(plan, check.interval)} ms"
 }
 
 // The current on a check's row, which for a blank is rounded to the amp.
-pub fn current_figure(report: Report, check: Check) -> Text {
-  ramp = report.readings[check.interval][check.coil].ramp
-  exact(ramp.current(if check.limit is :first_current { :start } else { :finish }))
+pub fn current_figure(check: Check, reading: Reading) -> Text {
+  exact(reading.ramp.current(check.end_in(reading)))
 }
 
 pub fn current_rating(coil: Coil) -> Text {
@@ -35,7 +34,7 @@ pub fn current_rating(coil: Coil) -> Text {
 fn failure_name(plan: Plan, failure: Check) -> Text {
   name = plan.coils[failure.coil].name
   match failure.limit {
-    :first_current | :current => "{name}'s current {when(plan, failure)}"
+    :current => "{name}'s current {when(plan, failure)}"
     :voltage => "{name}'s voltage in {when(plan, failure)}"
     :heat => "{name}'s heat"
   }
@@ -67,7 +66,7 @@ pub fn worsened_names(before: Report, after: Report, failures: [Check]) -> Text 
 pub data Gauge { value: F64, range: Range, limit: Limit, is_over: Bool }
 
 pub fn gauge_for(coil: Coil, reading: Reading, limit: Limit) -> Gauge {
-  require not limit.is_current()
+  require limit is not :current
 
   match limit {
     :voltage => Gauge {
