@@ -4,11 +4,12 @@ import extra/data_table/cells { Cell }
 import ./coil_columns { CoilColumn }
 import ./currents { is_typed_outside }
 import ./draft
+import ./gauge { Gauge, gauge_for }
 import ./plan { Coil }
 import ./ranges { voltage_range }
 import ./report { Check, Limit, Reading }
 import ./selection
-import ./wording { Gauge, current_figure, gauge_for }
+import ./wording { current_figure }
 
 pub view CoilName(coil: Size) {
   <span class="name coil-{coil % 8}">{draft.plan.coils[coil].name}</span>

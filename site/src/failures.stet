@@ -2,10 +2,11 @@
 import icons { Icon }
 import ./cell_views { CoilName, LimitIcon }
 import ./draft
+import ./gauge { gauge_for }
 import ./more_below { MoreBelow }
 import ./report { Check }
 import ./selection
-import ./wording { current_figure, current_rating, gauge_for, when }
+import ./wording { current_figure, current_rating, when }
 
 pub view Failures() {
   live failures = draft.report.failures

@@ -1,8 +1,9 @@
 // What a stretch would cure, break or make worse, which is shown before it's made.
 import ./draft
+import ./gauge { gauge_for }
 import ./trial { Trial }
 import ./units { Span }
-import ./wording { failure_names, gauge_for, worsened_names }
+import ./wording { failure_names, worsened_names }
 
 pub view Forecast(own: Size, interval: Size, extra: Span) {
   live trial = Trial(draft.report, interval, extra)

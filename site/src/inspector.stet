@@ -5,12 +5,13 @@ import ./cooling { cool_scale }
 import ./currents { is_outside_at, is_typed_outside }
 import ./draft
 import ./figures { tenths }
+import ./gauge { Gauge, gauge_at, gauge_for }
 import ./report { Check }
 import ./selection
 import ./shares { heat_shares, voltage_shares }
 import ./stretcher { Stretcher }
 import ./voltage { load_on }
-import ./wording { Gauge, current_figure, current_rating, gauge_at, gauge_for, when }
+import ./wording { current_figure, current_rating, when }
 
 pub view Inspector() {
   live check = selection.inspected

@@ -1,13 +1,13 @@
 // Checks a whole plan: every coil in every interval.
 import ./currents { can_carry_along, is_typed_outside, typed_currents_bound_the_ramp }
 import ./demand { ends_bound_the_line, is_within_along }
+import ./gauge { Gauge, gauge_for }
 import ./heating {
   Heat, heat_by, heat_during, heat_verdict_is_exact, is_overheated, is_too_hot, kilojoules,
   stays_overheated,
 }
 import ./plan { Plan }
 import ./ramps { End, Ramp, ramp_of, ramps_in }
-import ./ranges { Range, heat_range, voltage_range }
 import ./units { Thousandths }
 import ./voltage { Load, load_on, worse_of }
 
@@ -27,7 +27,11 @@ pub fn Reading.peak(self) -> F64 {
   if @worse_end is :start { @start_volts } else { @finish_volts }
 }
 
-pub type Limit = current | voltage | heat
+pub table Limit | unit: Str {
+  current       | "kA"
+  voltage       | "V"
+  heat          | "kJ"
+}
 
 // One limit of one coil, in one interval. A current is checked on the row that ends its interval.
 // No interval leads up to the first row, so that has a check of its own, which goes with
@@ -233,28 +237,20 @@ pub fn Report.new(plan: Plan) -> Report {
 
 // A supply's volts at the worse end of that interval, or a coil's kilojoules at the end of the
 // shot, whichever interval it overheats in.
-pub fn Report.value_of(self, check: Check) -> F64 {
+pub fn Report.gauge_of(self, check: Check) -> Gauge {
   require check.interval < @plan.interval_count() and check.coil < @plan.coils.size
   require check.limit is not :current
-  claim identical(result, match check.limit {
-    :voltage => load_on(@plan, check.coil, check.interval)
-      .at(@readings[check.interval][check.coil].worse_end)
-      .volts()
-    else => kilojoules(heat_by(@plan, check.coil, @plan.interval_count()))
-  })
-
-  match check.limit {
-    :voltage => @readings[check.interval][check.coil].peak()
-    else => kilojoules(@readings[@readings.size - 1][check.coil].heat)
+  claim if check.limit is :voltage {
+    end = @readings[check.interval][check.coil].worse_end
+    identical(result.value, load_on(@plan, check.coil, check.interval).at(end).volts())
   }
-}
 
-// The volts or kilojoules that the check allows.
-pub fn Report.range_of(self, check: Check) -> Range {
-  require check.coil < @plan.coils.size and check.limit is not :current
+  claim if check.limit is :heat {
+    identical(result.value, kilojoules(heat_by(@plan, check.coil, @plan.interval_count())))
+  }
 
-  coil = @plan.coils[check.coil]
-  if check.limit is :voltage { voltage_range(coil) } else { heat_range(coil) }
+  interval = if check.limit is :heat { @readings.size - 1 } else { check.interval }
+  gauge_for(@plan.coils[check.coil], @readings[interval][check.coil], check.limit)
 }
 
 // How large a failure is, which is how far it's outside its range on either side.
@@ -263,13 +259,17 @@ pub fn Report.size_of(self, check: Check) -> F64 {
   require check.limit is not :current
 
   spec coil = @plan.coils[check.coil]
-  spec value = @value_of(check)
-  claim identical(result, match check.limit {
-    :voltage => max(F64(coil.lowest_voltage()) - value, value - F64(coil.max_voltage))
-    else => max(F64(Thousandths(0)) - value, value - F64(coil.max_heat))
-  })
+  spec value = @gauge_of(check).value
+  claim if check.limit is :voltage {
+    identical(result, max(F64(coil.lowest_voltage()) - value, value - F64(coil.max_voltage)))
+  }
 
-  @range_of(check).excess(@value_of(check))
+  claim if check.limit is :heat {
+    identical(result, max(F64(Thousandths(0)) - value, value - F64(coil.max_heat)))
+  }
+
+  gauge = @gauge_of(check)
+  gauge.range.excess(gauge.value)
 }
 
 // No coil gets too hot without a failure by then, and one that's still cool enough has had none.

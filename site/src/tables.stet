@@ -4,10 +4,11 @@ import ./coil_columns { CoilColumn }
 import ./coil_entries { with_coils, with_couplings }
 import ./entries { Entry, Mistake, with_currents }
 import ./figures { exact, exact_or_blank }
+import ./gauge { gauge_for }
 import ./plan { Coil, Plan, Row }
 import ./ranges { voltage_range }
 import ./report { Limit, Report }
-import ./wording { gauge_for, interval_name }
+import ./wording { interval_name }
 
 pub table Table | title: Str {
   currents      | "Currents"

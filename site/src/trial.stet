@@ -77,7 +77,8 @@ fn is_comparable(before: Report, after: Report, check: Check) -> Bool {
 fn has_grown(before: Report, after: Report, check: Check) -> Bool {
   require is_comparable(before, after, check)
 
-  is_visible_rise(before.value_of(check), after.value_of(check), before.range_of(check))
+  was = before.gauge_of(check)
+  is_visible_rise(was.value, after.gauge_of(check).value, was.range)
 }
 
 // Orders checks by their rise as a share of their larger limit. That's rounded to a whole number of
@@ -85,7 +86,8 @@ fn has_grown(before: Report, after: Report, check: Check) -> Bool {
 fn rank_of(before: Report, after: Report, check: Check) -> i128 {
   require is_comparable(before, after, check)
 
-  share = (after.size_of(check) - before.size_of(check)) / before.range_of(check).larger_limit()
+  limit = before.gauge_of(check).range.larger_limit()
+  share = (after.size_of(check) - before.size_of(check)) / limit
   (share * steps_in_limit).round().ordered_bits()
 }
 

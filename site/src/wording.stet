@@ -1,10 +1,8 @@
 // Names and figures that several parts of the page show, and have to agree on.
-import ./demand { Demand }
-import ./figures { exact, percent }
-import ./heating { kilojoules }
+import ./figures { exact }
 import ./plan { Coil, Plan }
-import ./ranges { Range, heat_range, voltage_range }
-import ./report { Check, Limit, Reading, Report }
+import ./ranges { Range }
+import ./report { Check, Reading, Report }
 
 pub fn interval_name(plan: Plan, interval: Size) -> Text {
   "{plan.rows[interval].time} → {plan.rows[interval + 1].time}"
@@ -54,60 +52,8 @@ pub fn failure_names(plan: Plan, failures: [Check]) -> Text {
 // Gives each its figure before a stretch and after it.
 pub fn worsened_names(before: Report, after: Report, failures: [Check]) -> Text {
   first_few(failures, failure => {
-    range = before.range_of(failure)
-    from = range.size_figure(before.value_of(failure))
-    to = range.size_figure(after.value_of(failure))
-    unit = if failure.limit is :voltage { "V" } else { "kJ" }
-    "{failure_name(before.plan, failure)} ({from} → {to} {unit})"
+    (was, now) = (before.gauge_of(failure), after.gauge_of(failure))
+    (from, to) = (was.range.size_figure(was.value), was.range.size_figure(now.value))
+    "{failure_name(before.plan, failure)} ({from} → {to} {failure.limit.unit})"
   })
-}
-
-// A value beside the range that's allowed.
-pub data Gauge { value: F64, range: Range, limit: Limit, is_over: Bool }
-
-pub fn gauge_for(coil: Coil, reading: Reading, limit: Limit) -> Gauge {
-  require limit is not :current
-
-  match limit {
-    :voltage => Gauge {
-      value: reading.peak(),
-      range: voltage_range(coil),
-      limit,
-      is_over: reading.is_over_voltage,
-    }
-    else => Gauge {
-      value: kilojoules(reading.heat),
-      range: heat_range(coil),
-      limit,
-      is_over: reading.is_too_hot,
-    }
-  }
-}
-
-pub fn gauge_at(coil: Coil, demand: Demand) -> Gauge {
-  Gauge {
-    value: demand.volts(),
-    range: voltage_range(coil),
-    limit: :voltage,
-    is_over: demand.is_over(),
-  }
-}
-
-pub fn Gauge.figure(self) -> Text { @range.figure(@value) }
-
-pub fn Gauge.rating(self) -> Text {
-  if @limit is :voltage { "{@range.text()} V" } else { "{exact(@range.highest)} kJ" }
-}
-
-// There's no percentage of a limit of 0.
-pub fn Gauge.standing(self) -> Text {
-  most = @range.limit_for(@value)
-  if most == 0.0 { return "Allowed: {@rating()}" }
-  "{percent(@value, most, @is_over)} of {@rating()}"
-}
-
-// This is 0 at zero, and 1 at the limit on the value's own side or beyond it.
-pub fn Gauge.fullness(self) -> F64 {
-  most = @range.limit_for(@value)
-  if @value.abs() >= most { 1.0 } else { @value.abs() / most }
 }
