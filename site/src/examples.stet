@@ -12,8 +12,8 @@ fn coil(
   Coil { name, resistance, max_voltage, max_heat, couplings }
 }
 
-// A shot on a small tokamak, with one failure of each kind to explore: the solenoid's swing
-// overloads DIV while that's idle, PF3 is ramped down too fast, and DIV gets too hot.
+// A shot on a small tokamak, with three failures to explore: the solenoid's swing overloads DIV
+// while that's idle, PF3 is ramped down too fast, and DIV gets too hot. No current has a limit.
 pub fn tokamak() -> Plan {
   coils: List<Coil> = [
     coil("CS", 9, 2000, 3200, [12, 2.1, 1.2, 0.8, 1.6]),

@@ -155,11 +155,6 @@ pub proof fn stays_overheated(plan: Plan, coil: Size, earlier: Size, later: Size
 
 pub fn kilojoules(heat: Heat) -> F64 { F64(heat) / F64(heat_per_joule * 1000) }
 
-pub proof fn longer_ramp_is_no_cooler(coil: Coil, was: Ramp, now: Ramp, extra: Size) {
-  require now.is_stretch_of(was, extra) and was.after == 0
-  claim heat_until(coil, now, :finish) >= heat_until(coil, was, :finish)
-}
-
 // This is why the page never offers a stretch as a cure for heating.
 pub proof fn no_stretch_cools(plan: Plan, coil: Size, interval: Size, extra: Span) {
   require coil < plan.coils.size and interval < plan.interval_count() and extra <= plan.room()
