@@ -12,5 +12,5 @@ polyline { stroke: var(--coil); stroke-width: 1.25; stroke-linejoin: round; opac
 
 .level { position: absolute; inset-inline: 0; border-top: 1px solid var(--border) }
 .level span { position: absolute; right: calc(100% + 0.4rem); translate: 0 -50% }
-.tick { position: absolute; translate: -50% 0 }
+.graduation { position: absolute; translate: -50% 0 }
 .unit { position: absolute; left: -2.75rem }

@@ -16,8 +16,10 @@ pub view Plot(
   on.pick: F64,
 ) {
   <div class="plot">
-    for tick in up.ticks(5) key "{tick}" {
-      <span class="level" style.bottom="{up.percent(tick)}%"><span>{tick_text(tick)}</span></span>
+    for graduation in up.graduations(5) key "{graduation}" {
+      <span class="level" style.bottom="{up.percent(graduation)}%">
+        <span>{label_for(graduation)}</span>
+      </span>
     }
     <div
       class="drawing"
@@ -55,14 +57,20 @@ view Line(trace: Trace, across: Scale, up: Scale, ...polyline) {
 pub view Axis(scale: Scale, parts: Int, unit: Str) {
   <div class="axis" aria-hidden="true">
     <span class="unit">{unit}</span>
-    for tick in scale.ticks(parts) key "{tick}" {
-      <span class="tick" style.left="{scale.percent(tick)}%">{tick_text(tick)}</span>
+    for graduation in scale.graduations(parts) key "{graduation}" {
+      <span class="graduation" style.left="{scale.percent(graduation)}%">
+        {label_for(graduation)}
+      </span>
     }
   </div>
 }
 
-fn tick_text(tick: F64) -> Text {
-  if tick.abs() >= 1e6 { "{trimmed((tick / 1e6).to_fixed(6))}M" } else { trimmed(tick.to_fixed(4)) }
+fn label_for(value: F64) -> Text {
+  if value.abs() >= 1e6 {
+    "{trimmed((value / 1e6).to_fixed(6))}M"
+  } else {
+    trimmed(value.to_fixed(4))
+  }
 }
 
 fn points_text(trace: Trace, across: Scale, up: Scale) -> Text {
