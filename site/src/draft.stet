@@ -12,21 +12,19 @@ var history = History<Plan>.new(200)
 live slot = storage.slot(
   "plan",
   Saved(examples.tokamak()),
-  from_text: read_saved,
+  from_text: decode_if_valid,
   area: :unsent,
   on.outside_change: @history.clear(),
 )
 
-pub live plan = Plan(@slot.value.coils, @slot.value.rows) catch _ {
-  panic("the slot only takes valid plans")
-}
+pub live plan = @slot.value.to_plan() catch _ { panic("the slot only takes valid plans") }
 
 pub live report = Report(@plan)
 pub live is_unreadable = @slot.is_unreadable
 pub live can_undo = @history.can_undo()
 pub live can_redo = @history.can_redo()
 
-fn read_saved(text: Str) -> Saved? {
+fn decode_if_valid(text: Str) -> Saved? {
   Saved(read_plan(text) catch _ { return none })
 }
 

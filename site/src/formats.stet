@@ -15,6 +15,8 @@ pub Saved is Json
 
 pub fn Saved.new(plan: Plan) -> Saved { Saved { coils: plan.coils, rows: plan.rows } }
 
+pub fn Saved.to_plan(self) -> Plan fails Mistake { checked(@coils, @rows) }
+
 pub fn plan_file(plan: Plan) -> Text { json.pretty(json.encode(Saved(plan))) }
 
 pub fn read_plan(text: Str) -> Plan fails Mistake {
@@ -22,7 +24,7 @@ pub fn read_plan(text: Str) -> Plan fails Mistake {
     fail Mistake { message: "It isn't a plan ({error})." }
   }
 
-  checked(saved.coils, saved.rows)
+  saved.to_plan()
 }
 
 const results_headings: List<Text> = [

@@ -14,12 +14,8 @@ Shelf is Json
 
 live slot = storage.slot("shelf", Shelf {}, area: :unsent)
 
-// The latest is first.
-pub live plans = @slot.value.plans.filter_map(read_saved)
-
-fn read_saved(saved: Saved) -> Plan? {
-  Plan(saved.coils, saved.rows) catch _ { return none }
-}
+// The latest is first, and any that isn't a valid plan is left out.
+pub live plans = @slot.value.plans.filter_map(saved => some(saved.to_plan()) catch _ { none })
 
 // A plan that New can make again isn't kept, so that it never pushes out someone's work.
 pub fn keep(plan: Plan) {
