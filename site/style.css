@@ -23,7 +23,7 @@ h3 { font-size: 0.875rem; margin: 0 }
 /* A refused entry's toast appears as Stretch goes down, and mustn't take the rest of that press. */
 main:active ~ div :is(.notices, .toast) { pointer-events: none }
 
-/* Each coil has a color. None of them is red, which is kept for failures. */
+/* The coils' colors, which src/coil_colors.stet counts. None of them is red, which is kept for failures. */
 .coil-0 { --coil: light-dark(#1f6fd0, #6aaeff) }
 .coil-1 { --coil: light-dark(#0d8f7f, #3fd0bb) }
 .coil-2 { --coil: light-dark(#6f9412, #abd14f) }

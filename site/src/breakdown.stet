@@ -1,5 +1,6 @@
 // A table of shares, each with a bar that grows from a common zero.
 import extra/data_table { column }
+import ./coil_colors { color_of }
 import ./figures { at_scale }
 import ./more_below { MoreBelow }
 import ./shares { Share }
@@ -39,7 +40,7 @@ view Bar(share: Share, limit: F64, low: F64, high: F64) {
   scale = 100.0 / (high - low)
 
   <div class="result">
-    <div class="track coil-{share.coil % 8}">
+    <div class="track coil-{color_of(share.coil)}">
       <span
         class="bar"
         style.left="{(min(share.amount, 0.0) - low) * scale}%"

@@ -1,6 +1,7 @@
 // What's drawn inside each table's cells.
 import icons { Icon }
 import extra/data_table/cells { Cell }
+import ./coil_colors { color_of }
 import ./coil_columns { CoilColumn }
 import ./currents { is_typed_outside }
 import ./draft
@@ -12,7 +13,7 @@ import ./selection
 import ./wording { current_figure }
 
 pub view CoilName(coil: Size) {
-  <span class="name coil-{coil % 8}">{draft.plan.coils[coil].name}</span>
+  <span class="name coil-{color_of(coil)}">{draft.plan.coils[coil].name}</span>
 }
 
 pub view LimitIcon(limit: Limit) {

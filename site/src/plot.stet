@@ -1,4 +1,5 @@
 // A line chart. Its drawing is 100 units each way and stretches to fit, so its labels are HTML.
+import ./coil_colors { color_count, color_of }
 import ./figures { trimmed }
 import ./scale { Scale }
 
@@ -31,7 +32,7 @@ pub view Plot(
         preserveAspectRatio="none"
         role="img"
         aria-label={label}
-        class.crowded={traces.size > 8}
+        class.crowded={traces.size > color_count}
       >
         for index, trace in traces key index { <Line trace={trace} across={across} up={up}/> }
         for index, limit in limits key index {
@@ -51,7 +52,7 @@ pub view Plot(
 view Line(trace: Trace, across: Scale, up: Scale, ...polyline) {
   live points = points_text(trace, across, up)
 
-  <polyline class="coil-{trace.coil % 8}" points={@points} .../>
+  <polyline class="coil-{color_of(trace.coil)}" points={@points} .../>
 }
 
 pub view Axis(scale: Scale, parts: Int, unit: Str) {
