@@ -1,7 +1,26 @@
 import test_tabs { css, open_tab }
-import ./steps { cell, choose_failure, column_of, enter, failures, press_keys, problem, type_in }
+import ./steps {
+  answer, cell, choose_failure, column_of, enter, failures, forecast, press_keys, problem, type_in,
+}
 
 with test_tabs
+
+test "the example in README.md works as shown" {
+  tab = open_tab("/")
+  for button in ["New", "Blank machine", "New", "Example shot"] { tab.click(button) }
+  expect tab.is_visible("3 limits exceeded")
+  expect failures(tab)[0] == "DIV, 0 → 60 ms, -282.0 / ±220 V"
+  choose_failure(tab, "-282.0")
+  expect tab.texts(css(".source, .amount"))
+    == ["CS", "-240.0", "PF1", "-30.0", "PF2", "-9.0", "PF3", "-3.0"]
+  expect tab.texts(css(".working"))[0] == "1.6 mH × -150 kA/s"
+  expect answer(tab) == "Yes. The shortest cure adds 18 ms, making it 78 ms long."
+  expect forecast(tab)[0] == "DIV would peak at -218.7 V, and the shot would end at 2218 ms."
+  expect forecast(tab).has("Causes no new failure.")
+  tab.click("Stretch")
+  expect column_of(tab, 0)[3..] == ["78", "268", "518", "1518", "1718", "2218"]
+  expect tab.is_visible("2 limits exceeded")
+}
 
 test "typing a current moves the blanks on either side of it" {
   tab = open_tab("/")
