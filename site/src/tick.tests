@@ -1,4 +1,4 @@
-import test_tabs { BrowserTab, css, open_tab }
+import test_tabs { css, open_tab }
 import ./plan { Plan, Row }
 import ./samples { ramping }
 import ./steps {

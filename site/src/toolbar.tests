@@ -1,4 +1,4 @@
-import test_tabs { BrowserTab, css, open_tab, role }
+import test_tabs { css, open_tab, role }
 import ./formats { plan_file }
 import ./samples { pair, single }
 import ./steps { cell, column_of, enter, failures, open_file, type_in }
